@@ -1,0 +1,27 @@
+# Notes
+
+## Open questions
+The spec is silent on these. Each says what the service does until the owner decides otherwise.
+
+- **Is measuring a side twice an independent check?** No: a tape hooked on the wrong spot gives the
+  same wrong length twice. A side's check is the length that the *other* lines give for it. So a
+  triangular or very narrow balcony needs a chalk mark on the floor, which the service asks for.
+- **What is the tolerance?** 5 mm, unless the survey sets another from 1 to 25. A workshop says what
+  the loosest is that it accepts.
+- **Where does the railing stand?** Its center line is the measured outline. The installer measures
+  between the spots where the corner posts will stand, with no inset from the slab's edge.
+
+## Rules that must always hold
+1. Nothing reaches the workshop until every side is confirmed by an independent check within
+   tolerance.
+2. A reading that I replace stays visible, and no longer affects the shape.
+3. A panel's bars and gaps add up to its length in whole millimeters, and a side's posts and panels
+   add up to the side.
+4. No gap and no post spacing is wider than the workshop allows.
+5. The workshop never gets a shape that was guessed: if my readings fit two shapes, I'm asked for
+   more.
+6. An order doesn't change once the workshop has it. I can only withdraw it, and the workshop sees
+   that.
+7. Only I see my surveys, and only the workshop that I chose sees the order.
+
+## Other rules
