@@ -17,7 +17,7 @@ import ./survey_routes
 
 // A private row can only be read for its owner, once they've signed in or in a change that's made
 // for them. That takes this claim and those in access.stet.
-claim never uses private_rows.read_as except [access.writer_for]
+claim never uses private_rows.read_as except [access.viewer_for, access.writer_for]
 
 fn add_routes(edit router: http.Router<Text>) {
   accounts.add_routes(edit router)

@@ -2,6 +2,7 @@
 import server/access_test { Customer }
 import server/request_search
 import server/scenarios { Reply, TestClient, anonymous, as_user, day, kill, start, wait }
+import server/two_worlds
 
 with scenarios
 
@@ -31,10 +32,37 @@ test "a survey needs three corners, a direction and walls that are sides" {
   })
 }
 
+// Returns the path of the new survey.
+fn start_survey(installer: TestClient, body: Str = balcony) -> Text {
+  "/surveys/{installer.post("/surveys", body).text_at("id")}"
+}
+
+test "surveys are listed newest first, and can be changed and deleted" {
+  with_server(() => {
+    ann = sign_up("ann")
+    survey = start_survey(ann)
+    _ = start_survey(ann, balcony.replace("Flat 4", "Flat 5"))
+    first_page = ann.get("/surveys?limit=1")
+    expect first_page.text_at("surveys.0.name") == "Flat 5"
+    expect ann.get("/surveys?from={first_page.text_at("next")}").text_at("surveys.0.name")
+      == "Flat 4"
+
+    expect ann.get(survey).int_at("tolerance_mm") == 5
+    expect ann.put("{survey}/tolerance", `{"tolerance_mm":3}`).status() == 204
+    expect ann.put("{survey}/tolerance", `{"tolerance_mm":26}`).status() == 400
+    expect ann.get(survey).int_at("tolerance_mm") == 3
+
+    expect sign_up("bo").get(survey).status() == 404
+    expect ann.delete(survey).status() == 204
+    expect ann.get(survey).status() == 404
+  })
+}
+
 // The next tests find each route by themselves. If they can't make a request work, send one here.
 fn set_up_customer(name: Str) -> Customer {
   (owner, spare) = (sign_up(name), log_in(name))
-  _ = owner.post("/surveys", balcony.replace("Flat 4", "{name}'s flat"))
+  _ = start_survey(owner, balcony.replace("Flat 4", "{name}'s flat"))
+  _ = start_survey(owner, balcony.replace(`"clockwise"`, `"counterclockwise","tolerance_mm":3`))
   Customer { people: [owner], leavers: [(spare, spare.new_request("POST", "/logout", ""))] }
 }
 
@@ -45,6 +73,17 @@ test "each route keeps customers apart" {
 
 test "no sequence of requests breaks a rule" (seed: request_search.Seed) {
   request_search.run(with_server, seed, set_up_customer)
+}
+
+test "nobody else can tell that Ann has a survey" {
+  two_worlds.run(with_server, worlds => {
+    (ann, bo) = (set_up_customer("ann").people[0], set_up_customer("bo").people[0])
+    _ = worlds.secretly(
+      owner: ann,
+      outsiders: [bo, anonymous()],
+      () => ann.post("/surveys", balcony),
+    )
+  })
 }
 
 test "an old session needs the password to delete the account" {

@@ -5,11 +5,19 @@ import server/http { Created, Reply, Request, Response, SignedIn }
 import server/private_rows { Private }
 import server/verbs { Verbs }
 import ./access
+import ./paging { Page }
 import ./site { Corners, Direction, Ends, Site, SiteError }
 import ./state { database }
 import ./survey { Survey, Title, Tolerance }
+import ./survey_view
 
-pub fn add_routes(edit router: http.Router<Text>) { router.write("POST /surveys", create) }
+pub fn add_routes(edit router: http.Router<Text>) {
+  router.write("POST /surveys", create)
+  router.read("GET /surveys", list)
+  router.read("GET /surveys/:id", show)
+  router.write("PUT /surveys/:id/tolerance", set_tolerance)
+  router.write("DELETE /surveys/:id", delete)
+}
 
 fn site_refusal(reason: SiteError) -> error.Error {
   match reason {
@@ -38,5 +46,59 @@ fn create(caller: SignedIn<Text>, request: Request, new: NewSurvey) -> Response 
     survey = Survey { name: new.name, site, tolerance: new.tolerance_mm }
     state.surveys.insert(access.writer_for(tx).key(id), Private(tx.user_id, survey))
     Created(SurveySummary { id, name: new.name }).respond()
+  })
+}
+
+data SurveyList is Json { surveys: List<SurveySummary>, next: Text? }
+
+fn list(caller: SignedIn<Text>, request: Request, wanted: Page) -> SurveyList {
+  database.read(request, state => {
+    viewer = access.viewer_for(caller)
+    rows = state.surveys.all().under(viewer.member()).reversed()
+    page = rows.page(wanted.from, wanted.limit, ((_, id), stored) => {
+      SurveySummary { id, name: (try access.read_survey(viewer, stored)).name }
+    })
+
+    SurveyList { surveys: page.items, next: page.next }
+  })
+}
+
+fn show(caller: SignedIn<Text>, request: Request, id: Str) -> survey_view.SurveyView {
+  database.read(request, state => {
+    survey_view.of(id, access.survey(state, access.viewer_for(caller), id))
+  })
+}
+
+// Edits one of the caller's surveys in a single change.
+fn change_survey(
+  caller: SignedIn<Text>,
+  request: Request,
+  id: Str,
+  change: pure fn(edit Survey, Moment) -> Response fails error.Error,
+) -> Response {
+  database.write(request, caller, (state, tx) => {
+    viewer = access.writer_for(tx)
+    var survey = access.survey(state, viewer, id)
+    response = change(edit survey, tx.now)
+    state.surveys.put(viewer.key(id), Private(tx.user_id, survey))
+    response
+  })
+}
+
+data NewTolerance is Json { tolerance_mm: Tolerance }
+
+fn set_tolerance(caller: SignedIn<Text>, request: Request, id: Str, new: NewTolerance) -> Response {
+  change_survey(caller, request, id, (survey, _) => {
+    survey.tolerance = new.tolerance_mm
+    http.empty(204)
+  })
+}
+
+fn delete(caller: SignedIn<Text>, request: Request, id: Str) -> Response {
+  database.write(request, caller, (state, tx) => {
+    viewer = access.writer_for(tx)
+    _ = access.survey(state, viewer, id)
+    state.surveys.remove(viewer.key(id))
+    http.empty(204)
   })
 }
