@@ -25,3 +25,6 @@ The spec is silent on these. Each says what the service does until the owner dec
 7. Only I see my surveys, and only the workshop that I chose sees the order.
 
 ## Other rules
+- Names of points are compared without regard to case, or to spaces at either end.
+- A line has one current reading, from whichever end it was measured. Striking that out doesn't bring
+  back the one that it replaced.

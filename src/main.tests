@@ -1,4 +1,6 @@
 // These tests run the real server on a simulated network, disk and clock.
+import json
+import tasks
 import server/access_test { Customer }
 import server/request_search
 import server/scenarios { Reply, TestClient, anonymous, as_user, day, kill, start, wait }
@@ -58,10 +60,84 @@ test "surveys are listed newest first, and can be changed and deleted" {
   })
 }
 
+fn measure(installer: TestClient, survey: Str, from: Str, to: Str, mm: Int) -> Reply {
+  installer.post(
+    "{survey}/readings",
+    json.object().put("from", from).put("to", to).put("mm", mm).finish(),
+  )
+}
+
+test "replaced and struck-out readings stay visible, even after a crash" {
+  with_server(() => {
+    ann = sign_up("ann")
+    survey = start_survey(ann)
+    expect measure(ann, survey, "A", "B", 4230).int_at("number") == 1
+    expect measure(ann, survey, "B", "A", 4320).int_at("number") == 2
+    expect measure(ann, survey, "B", "C", 1500).int_at("number") == 3
+    expect ann.post("{survey}/readings/3/strike-out", "").text_at("status") == "struck_out"
+    expect ann.post("{survey}/readings/1/strike-out", "").text_at("error") == "not_current"
+    for number in [0, 4] {
+      expect ann.post("{survey}/readings/{number}/strike-out", "").status() == 404
+    }
+
+    kill()
+    start([])
+    shown = ann.get(survey)
+    for i, (mm, status) in [(4230, "replaced"), (4320, "current"), (1500, "struck_out")] {
+      expect shown.int_at("readings.{i}.mm") == mm
+        and shown.text_at("readings.{i}.status") == status
+    }
+  })
+}
+
+test "a reading is a whole number of millimeters between two of the survey's points" {
+  with_server(() => {
+    ann = sign_up("ann")
+    survey = start_survey(ann)
+    for mm in [-1, 0, 100_001] {
+      expect measure(ann, survey, "A", "B", mm).text_at("field") == "mm"
+    }
+
+    expect ann.post("{survey}/readings", `{"from":"A","to":"B","mm":4.32}`).status() == 400
+    expect measure(ann, survey, "A", "X", 900).text_at("error") == "unknown_point"
+    expect measure(ann, survey, "A", "A", 900).text_at("error") == "same_point"
+    expect ann.get(survey).int_at("readings.size") == 0
+  })
+}
+
+fn measure_once(installer: TestClient, survey: Str, i: Int) -> Reply {
+  measure(installer.with_header("idempotency-key", "key-{i}"), survey, "A", "B", 4000 + i)
+}
+
+test "whatever fails, readings sent at once are each kept once, and one is current" {
+  with_server(() => {
+    ann = sign_up("ann")
+    survey = start_survey(ann)
+    replies = simulate(() => tasks.map_index(3, i => measure_once(ann, survey, i)))
+    saved = ann.get(survey)
+    for i, reply in replies {
+      if reply.end is :status(201) {
+        expect saved.int_at("readings.{reply.int_at("number") - 1}.mm") == 4000 + i
+      }
+    }
+
+    // A client that got no reply can't tell if its reading was saved, so it tries again.
+    expect tasks.map_index(3, i => measure_once(ann, survey, i)).all(reply => reply.status() == 201)
+    shown = ann.get(survey)
+    expect shown.int_at("readings.size") == 3
+    for i, status in ["replaced", "replaced", "current"] {
+      expect shown.text_at("readings.{i}.status") == status
+    }
+  })
+}
+
 // The next tests find each route by themselves. If they can't make a request work, send one here.
 fn set_up_customer(name: Str) -> Customer {
   (owner, spare) = (sign_up(name), log_in(name))
-  _ = start_survey(owner, balcony.replace("Flat 4", "{name}'s flat"))
+  survey = start_survey(owner, balcony.replace("Flat 4", "{name}'s flat"))
+  _ = measure(owner, survey, "A", "B", 4230)
+  _ = owner.post("{survey}/readings/1/strike-out", "")
+  _ = measure(owner, survey, "A", "B", 4320)
   _ = start_survey(owner, balcony.replace(`"clockwise"`, `"counterclockwise","tolerance_mm":3`))
   Customer { people: [owner], leavers: [(spare, spare.new_request("POST", "/logout", ""))] }
 }

@@ -5,8 +5,9 @@ import server/http { Created, Reply, Request, Response, SignedIn }
 import server/private_rows { Private }
 import server/verbs { Verbs }
 import ./access
+import ./notebook { Length, Millimeters, max_readings }
 import ./paging { Page }
-import ./site { Corners, Direction, Ends, Site, SiteError }
+import ./site { Corners, Direction, Ends, Line, PointName, Site, SiteError }
 import ./state { database }
 import ./survey { Survey, Title, Tolerance }
 import ./survey_view
@@ -17,6 +18,8 @@ pub fn add_routes(edit router: http.Router<Text>) {
   router.read("GET /surveys/:id", show)
   router.write("PUT /surveys/:id/tolerance", set_tolerance)
   router.write("DELETE /surveys/:id", delete)
+  router.write("POST /surveys/:id/readings", add_reading)
+  router.write("POST /surveys/:id/readings/:number/strike-out", strike_out)
 }
 
 fn site_refusal(reason: SiteError) -> error.Error {
@@ -27,6 +30,10 @@ fn site_refusal(reason: SiteError) -> error.Error {
     :not_a_side => error.bad_request("a wall joins neighboring corners", code: "not_a_side")
     :no_railing => error.bad_request("at least one side needs a railing", code: "no_railing")
   }
+}
+
+fn find_line(site: Site, ends: Ends) -> Line {
+  site.line(ends) catch e { fail site_refusal(e) }
 }
 
 data NewSurvey is Json {
@@ -100,5 +107,31 @@ fn delete(caller: SignedIn<Text>, request: Request, id: Str) -> Response {
     _ = access.survey(state, viewer, id)
     state.surveys.remove(viewer.key(id))
     http.empty(204)
+  })
+}
+
+data NewReading is Json { from: PointName, to: PointName, mm: Millimeters }
+
+fn add_reading(caller: SignedIn<Text>, request: Request, id: Str, new: NewReading) -> Response {
+  change_survey(caller, request, id, (survey, now) => {
+    line = find_line(survey.site, Ends { from: new.from, to: new.to })
+    index = survey.notebook.readings.size
+    if index >= max_readings {
+      fail error.conflict("a survey holds at most {max_readings} readings", code: "too_many")
+    }
+
+    survey.notebook.record(Length { line, mm: new.mm }, now)
+    Created(survey_view.reading(survey, index)).respond()
+  })
+}
+
+fn strike_out(caller: SignedIn<Text>, request: Request, id: Str, number: Int) -> Response {
+  change_survey(caller, request, id, (survey, _) => {
+    if not (1 <= number <= survey.notebook.readings.size) { fail error.not_found() }
+    if not survey.notebook.strike_out(number - 1) {
+      fail error.conflict("that reading is already replaced or struck out", code: "not_current")
+    }
+
+    http.json_of(200, survey_view.reading(survey, number - 1))
   })
 }

@@ -1,5 +1,6 @@
 // A survey as its installer sees it.
 import json { Json }
+import ./notebook { Standing }
 import ./site { Direction, Ends }
 import ./survey { Survey }
 
@@ -10,6 +11,7 @@ pub data SurveyView is Json {
   direction: Direction,
   walls: List<Ends>,
   tolerance_mm: Int,
+  readings: List<ReadingView>,
 }
 
 pub fn of(id: Str, survey: Survey) -> SurveyView {
@@ -21,5 +23,29 @@ pub fn of(id: Str, survey: Survey) -> SurveyView {
     direction: site.direction,
     walls: site.walls.map(wall => site.ends(wall)),
     tolerance_mm: survey.tolerance,
+    readings: List.filled_by(survey.notebook.readings.size, index => reading(survey, index)),
+  }
+}
+
+// Readings are numbered from 1.
+pub data ReadingView is Json {
+  number: Int,
+  from: Text,
+  to: Text,
+  mm: Int,
+  at: Moment,
+  status: Standing,
+}
+
+pub fn reading(survey: Survey, index: Size) -> ReadingView {
+  entry = survey.notebook.readings[index]
+  Ends { from, to } = survey.site.ends(entry.length.line)
+  ReadingView {
+    number: index + 1,
+    from,
+    to,
+    mm: entry.length.mm,
+    at: entry.at,
+    status: entry.standing,
   }
 }

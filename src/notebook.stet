@@ -1,0 +1,72 @@
+// A survey's readings. Nothing is ever erased from it.
+import server/store
+import ./site { Line }
+
+pub const max_readings = 1_000
+
+pub type Millimeters = Int where 1 <= it <= 100_000
+pub data Length { line: Line, mm: Millimeters }
+
+pub type Standing = current | replaced | struck_out
+pub data Reading { length: Length, at: Moment, standing: Standing }
+
+pub type Notebook { pub readonly readings: List<Reading> = [] }
+  // Only a line's latest reading can be current.
+  // allow(slow-guard): the routes keep a notebook to `max_readings`
+  claim every later in 0..@readings.size {
+    every earlier in 0..later {
+      if @readings[earlier].standing is :current {
+        @readings[earlier].length.line != @readings[later].length.line
+      }
+    }
+  }
+
+pub Notebook is store.Row
+
+pub fn Notebook.new() -> Notebook { Notebook {} }
+
+// The lengths that shape the outline.
+pub fn Notebook.current(self) -> List<Length> {
+  claim every length in result {
+    any reading in @readings { reading.standing is :current and reading.length == length }
+  }
+
+  claim every reading in @readings {
+    if reading.standing is :current { result.has(reading.length) }
+  }
+
+  @readings.filter(reading => reading.standing is :current).map(reading => reading.length)
+}
+
+// Adds a reading, which replaces any that its line already has.
+pub fn Notebook.record(edit self, length: Length, at: Moment) {
+  claim @readings.size == (old @readings).size + 1
+  claim @readings.last() == Reading { length, at, standing: :current }
+  claim every i, before in old @readings {
+    is_replaced = before.standing is :current and before.length.line == length.line
+    @readings[i] == if is_replaced { Reading { ..before, standing: :replaced } } else { before }
+  }
+
+  for edit reading in @readings {
+    if reading.standing is :current and reading.length.line == length.line {
+      reading.standing = :replaced
+    }
+  }
+
+  @readings.push(Reading { length, at, standing: :current })
+}
+
+// Leaves a reading's line with no length. Returns false if that reading isn't current.
+pub fn Notebook.strike_out(edit self, index: Size) -> Bool {
+  require index < @readings.size
+  claim result == ((old @readings)[index].standing is :current)
+  claim @readings.size == (old @readings).size
+  claim every i, before in old @readings {
+    @readings[i]
+      == if result and i == index { Reading { ..before, standing: :struck_out } } else { before }
+  }
+
+  if @readings[index].standing is not :current { return false }
+  @readings[index].standing = :struck_out
+  true
+}
