@@ -1,0 +1,26 @@
+// Balconies whose true shapes are known. Their points are called A, B, C and so on.
+import vectors { vec2 }
+import ./fit { Position }
+import ./notebook { Length }
+import ./site { Line }
+
+pub fn at(points: [(Int, Int)]) -> List<Position> { points.map(((x, y)) => vec2(F64(x), F64(y))) }
+
+pub fn skewed() -> List<Position> { at([(0, 0), (3200, 0), (3130, 1480), (40, 1530)]) }
+
+pub fn line(name: Str) -> Line { Line.between(Int(name[0] - 'A'), Int(name[1] - 'A')) }
+
+pub fn true_mm(points: [Position], of: Line) -> Int {
+  (points[of.to] - points[of.from]).length().round().to_int() else panic("not a length")
+}
+
+// Exact readings of some lines, such as "AB BC AC".
+pub fn measured(points: [Position], names: Str) -> List<Length> {
+  names.words().map(name => Length { line: line(name), mm: true_mm(points, line(name)) })
+}
+
+pub fn length(name: Str, mm: Int) -> Length { Length { line: line(name), mm } }
+
+pub fn is_near(value: F64, expected: F64, within: F64) -> Bool {
+  (value - expected).abs() <= within
+}
