@@ -1,12 +1,29 @@
 // Balconies whose true shapes are known. Their points are called A, B, C and so on.
 import vectors { vec2 }
 import ./fit { Position }
+import ./network { Network }
 import ./notebook { Length }
 import ./site { Line }
 
 pub fn at(points: [(Int, Int)]) -> List<Position> { points.map(((x, y)) => vec2(F64(x), F64(y))) }
 
 pub fn skewed() -> List<Position> { at([(0, 0), (3200, 0), (3130, 1480), (40, 1530)]) }
+
+pub fn l_shaped() -> List<Position> {
+  at([(0, 0), (5000, 0), (5000, 1400), (1500, 1400), (1500, 4000), (0, 4000)])
+}
+
+// A curved front, made of many short sides.
+pub fn curved(corner_count: Size) -> List<Position> {
+  List.filled_by(corner_count, i => {
+    angle = 3.0 * F64(i) / F64(corner_count - 1)
+    vec2(4000.0 * angle.cos(), 2500.0 * angle.sin())
+  })
+}
+
+pub fn network(corner_count: Size, take lengths: List<Length>, mark_count: Size = 0) -> Network {
+  Network { corner_count, point_count: corner_count + mark_count, lengths, tolerance: 5.0 }
+}
 
 pub fn line(name: Str) -> Line { Line.between(Int(name[0] - 'A'), Int(name[1] - 'A')) }
 

@@ -27,6 +27,15 @@ pub fn sides(corner_count: Size) -> List<Line> {
   List.filled_by(corner_count, i => Line.between(i, (i + 1) % corner_count))
 }
 
+pub fn all_lines(point_count: Size) -> List<Line> {
+  var lines = List<Line>()
+  for to in 0..point_count {
+    for from in 0..to { lines.push(Line { from, to }) }
+  }
+
+  lines
+}
+
 // Which way the corners were named, as seen from above. Lengths can't tell a balcony from its
 // mirror image, so this has no default.
 pub type Direction = clockwise | counterclockwise

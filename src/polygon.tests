@@ -1,0 +1,16 @@
+import vectors { vec2 }
+import ./samples { at, is_near, l_shaped }
+
+test "an L has one inward corner, whichever way it's walked" {
+  corners = if each(true, false) { l_shaped() } else { l_shaped().map(p => vec2(-p.x, p.y)) }
+  for i in 0..6 {
+    expect is_near(interior_angle(corners, i), if i == 3 { 270.0 } else { 90.0 }, 1e-9)
+  }
+
+  expect not crosses_itself(corners)
+}
+
+expect crosses_itself(at([(0, 0), (10, 0), (0, 10), (10, 10)]))
+expect contains(l_shaped(), vec2(500.0, 3000.0))
+expect not contains(l_shaped(), vec2(3000.0, 3000.0))
+expect not contains(l_shaped(), vec2(-10.0, 500.0))

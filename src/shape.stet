@@ -1,0 +1,148 @@
+// Finds every shape that fits a network's lengths. Two lengths put a point on either side of the
+// line between their other ends, so this tries both sides for each point in turn, and drops the
+// shapes that later lengths rule out.
+import vectors { vec2 }
+import ./fit { Fit, Position }
+import ./network { Network }
+import ./notebook { Length }
+import ./polygon
+import ./precision { Precision }
+import ./site { Line, Point }
+
+pub type Verdict =
+  | incomplete  // Some corner isn't tied to the rest yet.
+  | ambiguous   // More than one outline fits.
+  | conflict    // The lengths disagree.
+  | crossed     // The lengths agree, but only on outlines that cross themselves.
+  | fixed
+
+// `fits` has the likeliest shape first, and then its rivals. They cover the points in `placed`, and
+// were fitted to `lengths`, which are those between such points.
+pub data Shapes { verdict: Verdict, placed: List<Point>, lengths: List<Length>, fits: List<Fit> }
+
+pub fn Shapes.best(self) -> Fit { @fits[0] }
+
+pub fn Shapes.covers(self, line: Line) -> Bool { @placed.has(line.from) and @placed.has(line.to) }
+
+// With more shapes than this, the search stops and calls the lengths ambiguous. It never drops a
+// shape for lack of room, since that could be the true one.
+const max_shapes = 64
+
+pub fn reconstruct(whole: Network) -> Shapes {
+  network = whole.without_idle_marks()
+  (neighbors, tolerance) = (network.neighbors(), network.tolerance)
+  start = Fit(List.filled(network.point_count, vec2(0.0, 0.0)), [])
+  var shapes = Shapes { verdict: :incomplete, placed: [], lengths: [], fits: [start] }
+  for point in network.placing_order() {
+    ties = neighbors[point].filter(((other, _)) => shapes.placed.has(other))
+    shapes.placed.push(point)
+    shapes.lengths = network.lengths.filter(length => shapes.covers(length.line))
+
+    tried = shapes.fits.flat_map(fit => extended(fit, point, ties, shapes.lengths))
+    shapes.fits = distinct(tried.sorted_by(fit => fit.cost), shapes.placed, tolerance)
+    close = shapes.fits.filter(
+      fit => shapes.lengths.all(length => fit.residual(length).abs() <= tolerance)
+    )
+    if close.is_empty() { return Shapes { ..shapes, verdict: :conflict } }
+
+    shapes.fits = close
+    if shapes.fits.size > max_shapes { return Shapes { ..shapes, verdict: :ambiguous } }
+  }
+
+  judged(shapes, network.corner_count, tolerance)
+}
+
+// Returns the ways to add a point to a fit. `ties` are its lengths to the points already there.
+fn extended(fit: Fit, point: Point, ties: [(Point, F64)], lengths: [Length]) -> List<Fit> {
+  spots(fit, ties).map(spot => {
+    var positions = copy fit.positions
+    positions[point] = spot
+    rough = Fit(positions, lengths)
+    if rough.cost <= fit.cost + 1e-6 { rough } else { rough.refined(lengths) }
+  })
+}
+
+// Where two arcs cross. Of all the pairs of ties, this takes the one that crosses most squarely.
+fn spots(fit: Fit, ties: [(Point, F64)]) -> List<Position> {
+  if ties.size < 2 { return [vec2(ties.first()?.1 else 0.0, 0.0)] }
+
+  var best = List<Position>(), best_sine = -1.0
+  for i, (p, from_p) in ties {
+    for (q, from_q) in ties[..i] {
+      (line, origin) = (Line.between(p, q), fit.positions[p])
+      toward_q = fit.direction(line).scale(if p < q { 1.0 } else { -1.0 })
+      base = max(fit.distance(line), 1.0)
+      along = (from_p * from_p - from_q * from_q + base * base) / (2.0 * base)
+
+      // Arcs that don't meet give the nearest spot on the line, and the fit then shows the misfit.
+      height = max(from_p * from_p - along * along, 0.0).sqrt()
+      sine = height * base / (from_p * from_q)
+      if sine > best_sine {
+        foot = origin + toward_q.scale(along.clamp(-from_p, from_p))
+        offset = toward_q.perpendicular().scale(height)
+        (best, best_sine) = ([foot + offset, foot - offset], sine)
+      }
+    }
+  }
+
+  best
+}
+
+// Keeps the first of any fits that are the same, or are mirror images.
+fn distinct(fits: [Fit], placed: [Point], tolerance: F64) -> List<Fit> {
+  if placed.size < 2 { return copy fits }
+
+  var kept = List<Fit>(), seen = List<List<Position>>()
+  for fit in fits {
+    (origin, axis) = (fit.positions[placed[0]], fit.direction(Line.between(placed[0], placed[1])))
+    local = placed.map(point => {
+      offset = fit.positions[point] - origin
+      vec2(axis.dot(offset), axis.cross(offset))
+    })
+
+    if seen.any(other => is_alike(local, other, tolerance)) { continue }
+    kept.push(fit)
+    seen.push(local.map(spot => vec2(spot.x, -spot.y)))
+    seen.push(local)
+  }
+
+  kept
+}
+
+fn is_alike(a: [Position], b: [Position], tolerance: F64) -> Bool {
+  for i, spot in a {
+    if (spot - b[i]).length() > tolerance { return false }
+  }
+
+  true
+}
+
+// Gives the verdict once every point that can be placed has been.
+fn judged(take shapes: Shapes, corner_count: Size, tolerance: F64) -> Shapes {
+  is_complete = shapes.placed.count(point => point < corner_count) == corner_count
+  if is_complete {
+    simple = shapes.fits.filter(fit => not polygon.crosses_itself(fit.positions[..corner_count]))
+    if simple.is_empty() { return Shapes { ..shapes, verdict: :crossed } }
+    shapes.fits = simple
+  }
+
+  best = shapes.best()
+  if Precision(best, shapes.lengths).has_conflict(tolerance) {
+    return Shapes { ..shapes, verdict: :conflict }
+  }
+
+  shapes.fits.retain(fit => fit.cost <= best.cost + tolerance * tolerance)
+  if not is_complete { return shapes }
+
+  if shapes.fits.all(fit => is_same_outline(fit, best, corner_count, tolerance)) {
+    return Shapes { ..shapes, verdict: :fixed }
+  }
+
+  // A corner that's folded inward takes away floor, and most corners aren't.
+  shapes.fits.sort_by(fit => -polygon.signed_area(fit.positions[..corner_count]).abs())
+  Shapes { ..shapes, verdict: :ambiguous }
+}
+
+fn is_same_outline(a: Fit, b: Fit, corner_count: Size, tolerance: F64) -> Bool {
+  site.all_lines(corner_count).all(line => (a.distance(line) - b.distance(line)).abs() <= tolerance)
+}
