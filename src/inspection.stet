@@ -1,0 +1,133 @@
+// Checks each side and angle of a fixed shape against readings other than its own.
+import ./fit { Fit, Gradient, Position }
+import ./network { Network }
+import ./outline { Corner, Degrees, Extent, Outline, Side }
+import ./polygon
+import ./precision { Precision, Quantity }
+import ./shape { Shapes }
+import ./site { Direction, Line }
+
+// A check counts if it's at most 8 times as uncertain as one reading. A looser one could agree with
+// a wrong reading by luck.
+const firm_variance = 64.0
+
+// A check this sharp can only be out of tolerance if the readings conflict (see `has_conflict`).
+const sharp_variance = 3.0
+
+// An angle is judged by how far it swings the end of its shorter side, or a point this far out.
+const longest_arm = 2_000.0
+
+// A side or an angle that leans too hard on one reading, which is `Precision.rows[row]`. Without
+// that reading its variance is over `goal`. `side` is where it is.
+pub data Doubt { quantity: Quantity, row: Size, goal: F64, side: Line }
+
+pub data Inspection { precision: Precision, sides: List<Side>, doubts: List<Doubt> }
+
+pub fn inspect(shapes: Shapes, network: Network, tolerance: Int) -> Inspection {
+  claim result.sides.size == network.corner_count
+
+  precision = Precision(shapes.best(), shapes.lengths)
+  fitted = Network { ..network, lengths: shapes.lengths }
+  lines = site.sides(network.corner_count)
+  var sides = List<Side>(), doubts = List<Doubt>()
+  for i, line in lines {
+    quantity = precision.quantity(precision.fit.stretch(line))
+    side = checked_side(precision, fitted, line, quantity)
+    goal = if side.check_mm is none or side.is_confirmed(tolerance) {
+      firm_variance
+    } else {
+      sharp_variance
+    }
+
+    sides.push(side)
+    doubts.append(doubts_about(precision, quantity, goal, line))
+
+    arriving = lines[(i + lines.size - 1) % lines.size]
+    shorter = if precision.fit.distance(arriving) < precision.fit.distance(line) {
+      arriving
+    } else {
+      line
+    }
+
+    swing = precision.quantity(swing(precision.fit.positions[..lines.size], i))
+    doubts.append(doubts_about(precision, swing, firm_variance, shorter))
+  }
+
+  Inspection { precision, sides, doubts }
+}
+
+fn checked_side(precision: Precision, network: Network, line: Line, quantity: Quantity) -> Side {
+  own = precision.rows.first_where(row => row.length.line == line)
+  left_out = own
+    else precision.rows.max_by(row => row.shift_without(quantity).abs())
+    else panic("a fixed shape has readings")
+
+  is_firm = precision.rows.all(row => row.variance_without(quantity) <= firm_variance)
+  Side {
+    length_mm: extent(precision.fit.distance(line)),
+    measured_mm: own.map(row => Extent(row.length.mm)),
+    check_mm: if is_firm {
+      extent(refit_without(precision.fit, network, left_out.length.line).distance(line))
+    } else {
+      none
+    },
+  }
+}
+
+fn refit_without(fit: Fit, network: Network, left_out: Line) -> Fit {
+  claim before Fit.refined(_, lengths) {
+    every length in lengths { length.line != left_out }
+  }
+
+  fit.refined(network.without(left_out).lengths)
+}
+
+fn doubts_about(precision: Precision, quantity: Quantity, goal: F64, side: Line) -> List<Doubt> {
+  var doubts = List<Doubt>()
+  for row, reading in precision.rows {
+    if reading.variance_without(quantity) > goal {
+      doubts.push(Doubt { quantity, row, goal, side })
+    }
+  }
+
+  doubts
+}
+
+// The gradient of a corner's angle, scaled to millimeters at the end of its arm.
+fn swing(corners: [Position], i: Size) -> Gradient {
+  (before, after) = ((i + corners.size - 1) % corners.size, (i + 1) % corners.size)
+  (back, ahead) = (corners[before] - corners[i], corners[after] - corners[i])
+  arm = min(min(back.length(), ahead.length()), longest_arm)
+  at_before = back.perpendicular().scale(-arm / max(back.length_squared(), 1.0))
+  at_after = ahead.perpendicular().scale(arm / max(ahead.length_squared(), 1.0))
+  [(before, at_before), (after, at_after), (i, -(at_before + at_after))]
+}
+
+// Returns none unless every side is confirmed, and no side or angle rests on a single reading.
+pub fn Inspection.outline(self, direction: Direction, tolerance: Int) -> Outline? {
+  claim if result is some(outline) { outline.sides == @sides and outline.tolerance == tolerance }
+
+  if not @doubts.is_empty() { return none }
+  Outline.if_confirmed(corners(@precision.fit, @sides.size, direction), @sides, tolerance)
+}
+
+pub fn corners(fit: Fit, corner_count: Size, direction: Direction) -> List<Corner> {
+  positions = fit.positions[..corner_count]
+  axis = fit.direction(Line.between(0, 1))
+  is_mirrored = (polygon.signed_area(positions) > 0.0) != (direction is :counterclockwise)
+  List.filled_by(corner_count, i => {
+    offset = positions[i] - positions[0]
+    y = if is_mirrored { -axis.cross(offset) } else { axis.cross(offset) }
+    angle = Degrees.from_float(polygon.interior_angle(positions, i), :half_even)
+      else panic("an angle is finite")
+    Corner { x_mm: whole(axis.dot(offset)), y_mm: whole(y), angle }
+  })
+}
+
+fn whole(mm: F64) -> Int {
+  mm.round().to_int() else panic("a fitted position is finite")
+}
+
+pub fn extent(mm: F64) -> Extent {
+  Extent.of(whole(mm)) else panic("a fit stays near its lengths")
+}
