@@ -34,3 +34,4 @@ The spec is silent on these. Each says what the service does until the owner dec
 - A side that can't be measured is worked out from other lines. Its check is its length with the
   reading that moves it most left out.
 - The workshop gets each side's length as fitted to all the readings, so it may differ from the tape's.
+- Blocking a line keeps its reading, if it has one. Measuring a line clears its block.

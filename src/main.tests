@@ -105,6 +105,29 @@ test "a reading is a whole number of millimeters between two of the survey's poi
   })
 }
 
+fn set_blocked(installer: TestClient, survey: Str, from: Str, to: Str, blocked: Bool) -> Reply {
+  body = json.object().put("from", from).put("to", to).put("blocked", blocked).finish()
+  installer.put("{survey}/blocked", body)
+}
+
+test "a line is blocked until it's cleared or measured" {
+  with_server(() => {
+    ann = sign_up("ann")
+    survey = start_survey(ann)
+    expect ann.post("{survey}/marks", `{"name":"M"}`).status() == 201
+    expect ann.post("{survey}/marks", `{"name":"m"}`).text_at("error") == "name_taken"
+    for to in ["C", "C", "D", "M"] {
+      expect set_blocked(ann, survey, "A", to, true).status() == 204
+    }
+
+    expect ann.get(survey).int_at("blocked.size") == 3
+
+    expect set_blocked(ann, survey, "D", "A", false).status() == 204
+    expect measure(ann, survey, "M", "A", 900).status() == 201
+    expect ann.get(survey).json_at("blocked") == `[{"from":"A","to":"C"}]`
+  })
+}
+
 fn measure_once(installer: TestClient, survey: Str, i: Int) -> Reply {
   measure(installer.with_header("idempotency-key", "key-{i}"), survey, "A", "B", 4000 + i)
 }
@@ -136,6 +159,8 @@ fn set_up_customer(name: Str) -> Customer {
   (owner, spare) = (sign_up(name), log_in(name))
   survey = start_survey(owner, balcony.replace("Flat 4", "{name}'s flat"))
   _ = measure(owner, survey, "A", "B", 4230)
+  _ = owner.post("{survey}/marks", `{"name":"M"}`)
+  for blocked in [true, false] { _ = set_blocked(owner, survey, "A", "M", blocked) }
   _ = owner.post("{survey}/readings/1/strike-out", "")
   _ = measure(owner, survey, "A", "B", 4320)
   _ = start_survey(owner, balcony.replace(`"clockwise"`, `"counterclockwise","tolerance_mm":3`))

@@ -3,12 +3,13 @@ import json { Json }
 import unicode
 
 pub const max_corners = 24
+pub const max_marks = 24
 
 pub type PointName = Text
   where 1 <= it.char_count() <= 24 and not unicode.trim(it).is_empty(),
     "must have 1 to 24 characters"
 
-// A point's number. The corners come first, in their order around the outline.
+// A point's number. The corners come first, in their order around the outline, and then the marks.
 pub type Point = Size
 
 // A straight line between two points. It's the same line from either end.
@@ -45,10 +46,21 @@ pub data Ends is Json { from: PointName, to: PointName }
 
 pub type Corners = List<PointName> where 3 <= it.size <= max_corners, "must list 3 to 24 corners"
 
-// `walls` are the sides that get no railing.
-pub data Site { corners: Corners, direction: Direction, walls: List<Line> = [] }
+pub data Site {
+  corners: Corners,
+  direction: Direction,
+  walls: List<Line> = [],       // the sides that get no railing
+  marks: List<PointName> = [],  // spots on the floor to measure from, which aren't on the outline
+  blocked: List<Line> = [],     // lines that the tape can't follow
+}
 
-pub type SiteError = name_taken | unknown_point | same_point | not_a_side | no_railing
+pub type SiteError =
+  | name_taken
+  | unknown_point
+  | same_point
+  | not_a_side
+  | no_railing
+  | too_many_marks
 
 pub fn Site.new(take corners: Corners, direction: Direction, walls: [Ends]) -> Site {
   if Set.of(corners.map(name => unicode.name_key(name))).size < corners.size {
@@ -68,11 +80,26 @@ pub fn Site.new(take corners: Corners, direction: Direction, walls: [Ends]) -> S
 
 pub fn Site.sides(self) -> List<Line> { sides(@corners.size) }
 
-pub fn Site.name(self, point: Point) -> Str { @corners[point] }
+pub fn Site.point_count(self) -> Size { @corners.size + @marks.size }
+
+pub fn Site.name(self, point: Point) -> Str {
+  if point < @corners.size { @corners[point] } else { @marks[point - @corners.size] }
+}
 
 fn Site.find(self, name: Str) -> Point? {
   key = unicode.name_key(name)
-  @corners.find_where(each => unicode.name_key(each) == key)
+  (@corners + @marks).find_where(each => unicode.name_key(each) == key)
+}
+
+pub fn Site.add_mark(edit self, take name: PointName) {
+  if @find(name) is not none { fail SiteError.name_taken }
+  if @marks.size >= max_marks { fail SiteError.too_many_marks }
+  @marks.push(name)
+}
+
+pub fn Site.set_blocked(edit self, line: Line, is_blocked: Bool) {
+  @blocked.retain(other => other != line)
+  if is_blocked { @blocked.push(line) }
 }
 
 pub fn Site.line(self, ends: Ends) -> Line {

@@ -18,3 +18,11 @@ test "walls are sides, and leave at least one side for the railing" {
   all_walls = [ends("A", "B"), ends("B", "C"), ends("C", "A")]
   expect Site(["A", "B", "C"], :clockwise, all_walls) fails :no_railing
 }
+
+test "marks are numbered after the corners, up to a limit" {
+  var site = Site(["A", "B", "C"], :clockwise, [])
+  expect site.add_mark("a") fails :name_taken
+  for i in 0..24 { site.add_mark("M{i}") }
+  expect site.line(ends("M1", "B")) == Line { from: 1, to: 4 } and site.name(4) == "M1"
+  expect site.add_mark("X") fails :too_many_marks
+}

@@ -20,6 +20,8 @@ pub fn add_routes(edit router: http.Router<Text>) {
   router.write("DELETE /surveys/:id", delete)
   router.write("POST /surveys/:id/readings", add_reading)
   router.write("POST /surveys/:id/readings/:number/strike-out", strike_out)
+  router.write("POST /surveys/:id/marks", add_mark)
+  router.write("PUT /surveys/:id/blocked", set_blocked)
 }
 
 fn site_refusal(reason: SiteError) -> error.Error {
@@ -29,6 +31,7 @@ fn site_refusal(reason: SiteError) -> error.Error {
     :same_point => error.bad_request("a line needs two different points", code: "same_point")
     :not_a_side => error.bad_request("a wall joins neighboring corners", code: "not_a_side")
     :no_railing => error.bad_request("at least one side needs a railing", code: "no_railing")
+    :too_many_marks => error.conflict("the survey can't hold more marks", code: "too_many")
   }
 }
 
@@ -121,6 +124,7 @@ fn add_reading(caller: SignedIn<Text>, request: Request, id: Str, new: NewReadin
     }
 
     survey.notebook.record(Length { line, mm: new.mm }, now)
+    survey.site.set_blocked(line, false)
     Created(survey_view.reading(survey, index)).respond()
   })
 }
@@ -133,5 +137,24 @@ fn strike_out(caller: SignedIn<Text>, request: Request, id: Str, number: Int) ->
     }
 
     http.json_of(200, survey_view.reading(survey, number - 1))
+  })
+}
+
+data NewMark is Json { name: PointName }
+
+fn add_mark(caller: SignedIn<Text>, request: Request, id: Str, new: NewMark) -> Response {
+  change_survey(caller, request, id, (survey, _) => {
+    survey.site.add_mark(new.name) catch e { fail site_refusal(e) }
+    Created(new).respond()
+  })
+}
+
+data Obstacle is Json { from: PointName, to: PointName, blocked: Bool }
+
+fn set_blocked(caller: SignedIn<Text>, request: Request, id: Str, obstacle: Obstacle) -> Response {
+  change_survey(caller, request, id, (survey, _) => {
+    line = find_line(survey.site, Ends { from: obstacle.from, to: obstacle.to })
+    survey.site.set_blocked(line, obstacle.blocked)
+    http.empty(204)
   })
 }

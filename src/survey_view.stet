@@ -10,6 +10,8 @@ pub data SurveyView is Json {
   corners: List<Text>,
   direction: Direction,
   walls: List<Ends>,
+  marks: List<Text>,
+  blocked: List<Ends>,
   tolerance_mm: Int,
   readings: List<ReadingView>,
 }
@@ -22,6 +24,8 @@ pub fn of(id: Str, survey: Survey) -> SurveyView {
     corners: site.corners.map(name => Text(name)),
     direction: site.direction,
     walls: site.walls.map(wall => site.ends(wall)),
+    marks: site.marks.map(name => Text(name)),
+    blocked: site.blocked.map(line => site.ends(line)),
     tolerance_mm: survey.tolerance,
     readings: List.filled_by(survey.notebook.readings.size, index => reading(survey, index)),
   }
