@@ -24,6 +24,25 @@ pub fn Network.neighbors(self) -> List<List<(Point, F64)>> {
   lists
 }
 
+// The shortest way between each two points along measured lines. It's infinite if there's none.
+pub fn Network.shortest_paths(self) -> List<List<F64>> {
+  var paths = List.filled(@point_count, List.filled(@point_count, F64.infinity()))
+  for point, ties in @neighbors() {
+    paths[point][point] = 0.0
+    for (other, mm) in ties { paths[point][other] = mm }
+  }
+
+  for via in 0..@point_count {
+    for a in 0..@point_count {
+      for b in 0..@point_count {
+        paths[a][b] = min(paths[a][b], paths[a][via] + paths[via][b])
+      }
+    }
+  }
+
+  paths
+}
+
 // Two lengths only locate a mark. It takes a third before the mark says anything about the outline.
 pub fn Network.without_idle_marks(self) -> Network {
   var network = copy self

@@ -31,9 +31,13 @@ pub fn Precision.quantity(self, gradient: Gradient) -> Quantity {
   @factor.half_solve(@fit.coordinates(gradient))
 }
 
-// The variance that a quantity would have if this reading were left out.
+// The covariance that two quantities would have if this reading were left out.
+pub fn Row.covariance_without(self, a: Quantity, b: Quantity) -> F64 {
+  dot(a, b) + dot(a, @quantity) * dot(b, @quantity) / @redundancy
+}
+
 pub fn Row.variance_without(self, quantity: Quantity) -> F64 {
-  dot(quantity, quantity) + dot(quantity, @quantity).powi(2) / @redundancy
+  @covariance_without(quantity, quantity)
 }
 
 // How far a quantity would move if this reading were left out.

@@ -21,6 +21,10 @@ pub fn Line.between(a: Point, b: Point) -> Line {
   Line { from: min(a, b), to: max(a, b) }
 }
 
+pub fn Line.other_end(self, end: Point) -> Point {
+  if end == @from { @to } else { @from }
+}
+
 // Returns the sides of an outline. Side i goes from corner i to the next one.
 pub fn sides(corner_count: Size) -> List<Line> {
   require corner_count >= 3
