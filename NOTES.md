@@ -28,8 +28,8 @@ The spec is silent on these. Each says what the service does until the owner dec
 - Names of points are compared without regard to case, or to spaces at either end.
 - A line has one current reading, from whichever end it was measured. Striking that out doesn't bring
   back the one that it replaced.
-- A check counts only if it's at most 8 times as uncertain as one reading. Every angle has to be known
-  that well with any one reading left out, judged at the end of its shorter side or at 2 m.
+- A check counts only if it's at most 8 times as uncertain as one reading. With any one reading left
+  out, an angle may be 4 times as uncertain, judged at the end of its shorter side or at 2 m.
 - Walls are confirmed like any other side.
 - A side that can't be measured is worked out from other lines. Its check is its length with the
   reading that moves it most left out.

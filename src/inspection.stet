@@ -15,12 +15,15 @@ const firm_variance = 64.0
 const sharp_variance = 3.0
 
 // An angle is judged by how far it swings the end of its shorter side, or a point this far out.
+// Leaving out any one reading, that has to be at most 4 times as uncertain as a reading is.
+const swing_variance = 16.0
 const longest_arm = 2_000.0
 
 // A side or an angle that leans too hard on one reading, which is `Precision.rows[row]`. Without
-// that reading its variance is over `goal`. `side` is where it is.
-pub data Doubt { quantity: Quantity, row: Size, goal: F64, side: Line }
+// that reading it has `variance`, which is over `goal`. `side` is where it is.
+pub data Doubt { quantity: Quantity, row: Size, variance: F64, goal: F64, side: Line }
 
+// `doubts` has the worst first.
 pub data Inspection { precision: Precision, sides: List<Side>, doubts: List<Doubt> }
 
 pub fn inspect(shapes: Shapes, network: Network, tolerance: Int) -> Inspection {
@@ -50,10 +53,26 @@ pub fn inspect(shapes: Shapes, network: Network, tolerance: Int) -> Inspection {
     }
 
     swing = precision.quantity(swing(precision.fit.positions[..lines.size], i))
-    doubts.append(doubts_about(precision, swing, firm_variance, shorter))
+    doubts.append(doubts_about(precision, swing, swing_variance, shorter))
   }
 
+  doubts.sort_by(doubt => -doubt.variance / doubt.goal)
   Inspection { precision, sides, doubts }
+}
+
+// The worst doubts are enough to choose one line by.
+const max_weighed = 24
+
+// How much good a new reading with this gradient would do. It adds up the logarithms of the factors
+// by which that would shrink each doubt.
+pub fn Inspection.gain(self, gradient: Gradient) -> F64 {
+  added = @precision.quantity(gradient)
+  @doubts.first_items(max_weighed).sum(doubt => {
+    row = @precision.rows[doubt.row]
+    shared = row.covariance_without(doubt.quantity, added)
+    after = doubt.variance - shared * shared / (1.0 + row.variance_without(added))
+    (doubt.variance / max(after, doubt.goal / 2.0)).ln()
+  })
 }
 
 fn checked_side(precision: Precision, network: Network, line: Line, quantity: Quantity) -> Side {
@@ -85,9 +104,8 @@ fn refit_without(fit: Fit, network: Network, left_out: Line) -> Fit {
 fn doubts_about(precision: Precision, quantity: Quantity, goal: F64, side: Line) -> List<Doubt> {
   var doubts = List<Doubt>()
   for row, reading in precision.rows {
-    if reading.variance_without(quantity) > goal {
-      doubts.push(Doubt { quantity, row, goal, side })
-    }
+    variance = reading.variance_without(quantity)
+    if variance > goal { doubts.push(Doubt { quantity, row, variance, goal, side }) }
   }
 
   doubts

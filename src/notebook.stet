@@ -38,6 +38,17 @@ pub fn Notebook.current(self) -> List<Length> {
   @readings.filter(reading => reading.standing is :current).map(reading => reading.length)
 }
 
+// Whether a line's last two readings agree, so that a third would tell nothing new.
+pub fn Notebook.is_repeated(self, line: Line, tolerance: Int) -> Bool {
+  readings = @readings.filter(reading => reading.length.line == line)
+  [earlier, latest] = readings.last_items(2) else return false
+  (earlier.length.mm - latest.length.mm).abs() <= tolerance
+}
+
+pub fn Notebook.strike_count(self, line: Line) -> Int {
+  @readings.count(reading => reading.length.line == line and reading.standing is :struck_out)
+}
+
 // Adds a reading, which replaces any that its line already has.
 pub fn Notebook.record(edit self, length: Length, at: Moment) {
   claim @readings.size == (old @readings).size + 1

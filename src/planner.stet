@@ -1,23 +1,31 @@
 // Chooses which line to measure next. Each choice is a list of lines that are neither measured nor
 // blocked, with the most useful first and its alternatives after it.
+import ./fit { Fit }
 import ./inspection { Doubt, Inspection }
 import ./network { Network }
 import ./polygon
-import ./precision { Precision, Quantity }
 import ./shape { Shapes }
 import ./site { Line, Point }
+import ./marks { Tripod }
 
-// If `lines` is empty, it takes a new mark from which the tape reaches both ends of `near`.
-pub data Choice { lines: List<Line>, near: Line }
+// A point that the tape should reach from a new mark, and about how far away, if that matters.
+pub data Anchor { point: Point, about_mm: Int? = none }
+
+// A mark is asked for only when no line would help.
+pub type Choice = lines(List<Line>) | mark(List<Anchor>)
+
+fn lines_or_mark(take lines: List<Line>, anchors: [Point]) -> Choice {
+  if lines.is_empty() { :mark(anchors.map(point => Anchor { point })) } else { :lines(lines) }
+}
 
 // `paths[a][b]` is the shortest way from a to b along measured lines. It stands in for a distance
 // while the shape isn't known.
-pub type Planner { network: Network, open: List<Line>, paths: List<List<F64>> }
+pub type Planner { network: Network, blocked: List<Line>, open: List<Line>, paths: List<List<F64>> }
 
 pub fn Planner.new(network: Network, blocked: [Line]) -> Planner {
   closed = Set.of(blocked + network.lengths.map(length => length.line))
   open = site.all_lines(network.point_count).filter(line => not closed.has(line))
-  Planner { network, open, paths: network.shortest_paths() }
+  Planner { network, blocked: copy blocked, open, paths: network.shortest_paths() }
 }
 
 fn Planner.path(self, line: Line) -> F64 { @paths[line.from][line.to] }
@@ -41,10 +49,10 @@ fn Planner.tie_count(self, point: Point, others: [Point]) -> Int {
 // Lines that tie another point to those that are placed. Short ones are the least often blocked.
 pub fn Planner.to_complete(self) -> Choice {
   placed = @network.placing_order()
-  sides = site.sides(@network.corner_count)
-  near = sides.first_where(side => placed.has(side.from) != placed.has(side.to)) else sides[0]
-  if placed.is_empty() { return Choice { lines: @open, near } }
-
+  frontier =
+    site.sides(@network.corner_count).filter(side => placed.has(side.from) != placed.has(side.to))
+  bridge = frontier.min_by(side => @path(side)) else return @to_start()
+  last = if placed.has(bridge.from) { bridge.from } else { bridge.to }
   var ranked = List<((Int, Bool, F64), Line)>()
   for point in 0..@network.point_count {
     if placed.has(point) { continue }
@@ -54,40 +62,54 @@ pub fn Planner.to_complete(self) -> Choice {
 
     is_mark = point >= @network.corner_count
     for line in ties {
-      reach = if is_mark { @path_to(line.other_end(point), near) } else { @path(line) }
+      reach = if is_mark { @paths[last][line.other_end(point)] } else { @path(line) }
       ranked.push(((needed, is_mark, reach), line))
     }
   }
 
-  Choice { lines: ranked.sorted_by(((rank, _)) => rank).map(((_, line)) => line), near }
+  // A mark that sees two placed points and the next corner carries the shape on to that corner.
+  behind = placed.filter(point => point != last).min_by(point => @paths[last][point])
+    else panic("a line has two ends")
+  lines = ranked.sorted_by(((rank, _)) => rank).map(((_, line)) => line)
+  lines_or_mark(lines, [last, behind, bridge.other_end(last)])
+}
+
+// For when no line from a corner has been measured.
+fn Planner.to_start(self) -> Choice {
+  lines_or_mark(@open.filter(line => line.from < @network.corner_count), [0, 1])
 }
 
 fn Planner.path_to(self, point: Point, line: Line) -> F64 {
   @paths[point][line.from] + @paths[point][line.to]
 }
 
-// Lines that bring a new mark into the shape. It was asked for at `near`, so they start there.
-fn Planner.to_tie_mark(self, placed: [Point], near: Line) -> List<Line> {
+// A mark that isn't part of the shape yet, but has enough open lines to become so.
+fn Planner.new_mark(self, placed: [Point]) -> Point? {
   for mark in @network.corner_count..@network.point_count {
-    ties = @ties(mark, placed)
-    if placed.has(mark) or ties.is_empty() or @tie_count(mark, placed) + ties.size < 3 { continue }
-
-    return ties.sorted_by(line => @path_to(line.other_end(mark), near))
+    ties = @ties(mark, placed).size
+    if not placed.has(mark) and ties > 0 and @tie_count(mark, placed) + ties >= 3 { return mark }
   }
 
-  []
+  none
 }
 
 // Lines whose length tells rival shapes apart.
-pub fn Planner.to_decide(self, shapes: Shapes) -> Choice {
+pub fn Planner.to_decide(self, rivals: Shapes) -> Choice {
+  shapes = Shapes { ..rivals, fits: rivals.fits.sorted_by(fit => @oddities(rivals, fit)) }
   gap = 4.0 * @network.tolerance
   telling = @open.filter(line => shapes.covers(line) and spread(shapes, line) > gap)
-  lines = telling.sorted_by(line => (not @is_over_floor(shapes, line), @path(line)))
+  lines = telling.sorted_by(line => (not is_over_floor(shapes, shapes.fits[0], line), @path(line)))
+
+  if not lines.is_empty() { return :lines(lines) }
 
   covered = site.all_lines(@network.point_count).filter(line => shapes.covers(line))
   unsure = covered.filter(line => spread(shapes, line) > @network.tolerance)
   near = unsure.min_by(line => @path(line)) else covered[0]
-  Choice { lines: if lines.is_empty() { @to_tie_mark(shapes.placed, near) } else { lines }, near }
+  @by_mark(
+    shapes,
+    near,
+    tripod => shapes.fits[1..].sum(rival => tripod.misfit(shapes.fits[0], rival)),
+  )
 }
 
 // How far the rivals are from the best shape on a line's length.
@@ -100,19 +122,25 @@ fn spread(shapes: Shapes, line: Line) -> F64 {
   widest
 }
 
+// Counts the measured lines that would be off this fit's floor, and the blocked ones that would be
+// on it. That only guides where to look next, and never rules a shape out.
+fn Planner.oddities(self, shapes: Shapes, fit: Fit) -> Int {
+  sides = site.sides(shapes.corner_count)
+  shapes.lengths.count(it => not sides.has(it.line) and not is_over_floor(shapes, fit, it.line))
+    + @blocked.count(
+      it => shapes.covers(it) and not sides.has(it) and is_over_floor(shapes, fit, it)
+    )
+}
+
 // Whether a tape along this line would stay on the balcony. That's assumed until every corner has
 // a place.
-fn Planner.is_over_floor(self, shapes: Shapes, line: Line) -> Bool {
-  count = @network.corner_count
-  if shapes.placed.count(point => point < count) < count { return true }
-
-  positions = shapes.fits[0].positions
-  for step in 1..16 {
-    spot = positions[line.from].mix(positions[line.to], F64(step) / 16.0)
-    if not polygon.contains(positions[..count], spot) { return false }
-  }
-
-  true
+fn is_over_floor(shapes: Shapes, fit: Fit, line: Line) -> Bool {
+  if not shapes.is_complete() { return true }
+  polygon.holds_line(
+    fit.positions[..shapes.corner_count],
+    fit.positions[line.from],
+    fit.positions[line.to],
+  )
 }
 
 // A line is worth asking for if it takes about a fifth off the variances that are in doubt.
@@ -120,31 +148,55 @@ const least_gain = 0.2
 
 // Spare lines, ranked by how much they'd firm up the sides and angles that are in doubt.
 pub fn Planner.to_check(self, shapes: Shapes, inspection: Inspection) -> Choice {
-  precision = inspection.precision
-  worst = inspection.doubts.max_by(
-    doubt => precision.rows[doubt.row].variance_without(doubt.quantity) / doubt.goal
-  )
-  near = worst?.side else site.sides(@network.corner_count)[0]
-  for_mark = @to_tie_mark(shapes.placed, near)
-  if not for_mark.is_empty() { return Choice { lines: for_mark, near } }
-
-  usable = @open.filter(line => shapes.covers(line) and @is_over_floor(shapes, line))
-  gains = usable.map(line => (line, gain(precision, inspection.doubts, line)))
-  useful = gains.filter(((_, amount)) => amount >= least_gain).sorted_by(((_, amount)) => -amount)
-  Choice { lines: useful.map(((line, _)) => line), near }
-}
-
-// Adds up the logarithms of the factors by which measuring a line would shrink each doubt.
-fn gain(precision: Precision, doubts: [Doubt], line: Line) -> F64 {
-  added = precision.quantity(precision.fit.stretch(line))
-  var total = 0.0
-  for doubt in doubts {
-    row = precision.rows[doubt.row]
-    before = row.variance_without(doubt.quantity)
-    shared = row.covariance_without(doubt.quantity, added)
-    after = before - shared * shared / (1.0 + row.variance_without(added))
-    total += (before / max(after, doubt.goal / 2.0)).ln()
+  usable = @open.filter(line => shapes.covers(line) and is_over_floor(shapes, shapes.fits[0], line))
+  gains = usable.map(line => (line, inspection.gain(inspection.precision.fit.stretch(line))))
+  useful = gains.filter(((_, gain)) => gain >= least_gain).sorted_by(((_, gain)) => -gain)
+  if not useful.is_empty() and @new_mark(shapes.placed) is none {
+    return :lines(useful.map(((line, _)) => line))
   }
 
-  total
+  near = inspection.doubts.first()?.side else site.sides(@network.corner_count)[0]
+  @by_mark(shapes, near, tripod => tripod.gain(inspection))
+}
+
+// Asks for a mark where it's worth the most, or for the lines of the one that was just chalked. If
+// no spot can be worked out, the mark goes anywhere that both ends of `near` can be reached from.
+fn Planner.by_mark(self, shapes: Shapes, near: Line, worth: fn(Tripod) -> F64) -> Choice {
+  best = marks.best_tripod(shapes, worth)
+  mark = @new_mark(shapes.placed) else {
+    tripod = best else return lines_or_mark([], [near.from, near.to])
+    positions = shapes.best().positions
+    return :mark(tripod.points.map(point => Anchor {
+      point,
+      about_mm: roughly((positions[point] - tripod.spot).length()),
+    }))
+  }
+
+  var lines = List<Line>()
+  if best is some(asked) {
+    possible = marks.tripods(shapes, asked.spot)
+      .filter(tripod => @ties(mark, tripod.points).size + @tie_count(mark, tripod.points) == 3)
+    if possible.max_by(tripod => worth(tripod)) is some(tripod) {
+      lines = @ties(mark, tripod.points)
+    }
+  }
+
+  for line in @ties(mark, shapes.placed).sorted_by(line => @path_to(line.other_end(mark), near)) {
+    _ = lines.push_unique(line)
+  }
+
+  :lines(lines)
+}
+
+// To the nearest 50 mm, so that nobody takes it for a length to enter.
+fn roughly(mm: F64) -> Int { 50 * inspection.extent(mm / 50.0) }
+
+// Lines that reach the ends of the suspects by other ways. There has to be a suspect.
+pub fn Planner.to_single_out(self, suspects: [Line]) -> Choice {
+  near = suspects[0]
+  ends = suspects.flat_map(line => [line.from, line.to])
+  lines = @open.filter(
+    line => ends.has(line.from) and (ends.has(line.to) or line.to >= @network.corner_count)
+  )
+  lines_or_mark(lines.sorted_by(line => (line.to, @path_to(line.from, near))), [near.from, near.to])
 }

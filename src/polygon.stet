@@ -45,3 +45,12 @@ pub fn contains(corners: [Position], point: Position) -> Bool {
 
   is_inside
 }
+
+// Whether the line between two spots stays inside. It's only sampled, so it can miss a thin notch.
+pub fn holds_line(corners: [Position], from: Position, to: Position) -> Bool {
+  for step in 1..16 {
+    if not contains(corners, from.mix(to, F64(step) / 16.0)) { return false }
+  }
+
+  true
+}

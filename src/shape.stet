@@ -18,9 +18,19 @@ pub type Verdict =
 
 // `fits` has the likeliest shape first, and then its rivals. They cover the points in `placed`, and
 // were fitted to `lengths`, which are those between such points.
-pub data Shapes { verdict: Verdict, placed: List<Point>, lengths: List<Length>, fits: List<Fit> }
+pub data Shapes {
+  verdict: Verdict,
+  corner_count: Size,
+  placed: List<Point>,
+  lengths: List<Length>,
+  fits: List<Fit>,
+}
 
 pub fn Shapes.best(self) -> Fit { @fits[0] }
+
+pub fn Shapes.is_complete(self) -> Bool {
+  @placed.count(point => point < @corner_count) == @corner_count
+}
 
 pub fn Shapes.covers(self, line: Line) -> Bool { @placed.has(line.from) and @placed.has(line.to) }
 
@@ -32,7 +42,14 @@ pub fn reconstruct(whole: Network) -> Shapes {
   network = whole.without_idle_marks()
   (neighbors, tolerance) = (network.neighbors(), network.tolerance)
   start = Fit(List.filled(network.point_count, vec2(0.0, 0.0)), [])
-  var shapes = Shapes { verdict: :incomplete, placed: [], lengths: [], fits: [start] }
+  var shapes = Shapes {
+    verdict: :incomplete,
+    corner_count: network.corner_count,
+    placed: [],
+    lengths: [],
+    fits: [start],
+  }
+
   for point in network.placing_order() {
     ties = neighbors[point].filter(((other, _)) => shapes.placed.has(other))
     shapes.placed.push(point)
@@ -49,7 +66,7 @@ pub fn reconstruct(whole: Network) -> Shapes {
     if shapes.fits.size > max_shapes { return Shapes { ..shapes, verdict: :ambiguous } }
   }
 
-  judged(shapes, network.corner_count, tolerance)
+  judged(shapes, tolerance)
 }
 
 // Returns the ways to add a point to a fit. `ties` are its lengths to the points already there.
@@ -63,7 +80,7 @@ fn extended(fit: Fit, point: Point, ties: [(Point, F64)], lengths: [Length]) -> 
 }
 
 // Where two arcs cross. Of all the pairs of ties, this takes the one that crosses most squarely.
-fn spots(fit: Fit, ties: [(Point, F64)]) -> List<Position> {
+pub fn spots(fit: Fit, ties: [(Point, F64)]) -> List<Position> {
   if ties.size < 2 { return [vec2(ties.first()?.1 else 0.0, 0.0)] }
 
   var best = List<Position>(), best_sine = -1.0
@@ -118,8 +135,8 @@ fn is_alike(a: [Position], b: [Position], tolerance: F64) -> Bool {
 }
 
 // Gives the verdict once every point that can be placed has been.
-fn judged(take shapes: Shapes, corner_count: Size, tolerance: F64) -> Shapes {
-  is_complete = shapes.placed.count(point => point < corner_count) == corner_count
+fn judged(take shapes: Shapes, tolerance: F64) -> Shapes {
+  (corner_count, is_complete) = (shapes.corner_count, shapes.is_complete())
   if is_complete {
     simple = shapes.fits.filter(fit => not polygon.crosses_itself(fit.positions[..corner_count]))
     if simple.is_empty() { return Shapes { ..shapes, verdict: :crossed } }

@@ -12,8 +12,14 @@ import ./precision { Precision, Row }
 import ./shape { Shapes }
 import ./slips { Slip }
 
-// `expected_mm` is what the other readings give, if they agree and can say.
-pub data Suspect { length: Length, expected_mm: Extent? = none, slip: Slip? = none }
+// `explains_all` says that all the other readings agree without this one. `expected_mm` is what
+// those around it give, if they can say.
+pub data Suspect {
+  length: Length,
+  explains_all: Bool = false,
+  expected_mm: Extent? = none,
+  slip: Slip? = none,
+}
 
 // `weight` is the logarithm of a likelihood.
 data Theory { suspect: Suspect, weight: F64 }
@@ -26,19 +32,22 @@ pub fn rank(network: Network, clash: Shapes) -> List<Suspect> {
   precision = Precision(clash.best(), clash.lengths)
   worst = precision.rows.sorted_by(row => -precision.surprise(row))
   tried = worst.first_items(max_tried)
-  var theories = explanations(network, clash, tried)
-
-  // There may be a second blunder elsewhere, so look only at the part that was found to disagree.
-  if theories.is_empty() and clash.lengths.size < network.lengths.size {
-    theories = explanations(Network { ..network, lengths: clash.lengths }, clash, tried)
+  whole = explanations(network, clash, tried)
+  if not whole.is_empty() {
+    return whole.map(suspect => Suspect { ..suspect, explains_all: true })
   }
 
-  if theories.is_empty() { return tried.map(row => Suspect { length: row.length }) }
-  theories.sorted_by(theory => -theory.weight).map(theory => theory.suspect)
+  // There may be a second blunder elsewhere, so look only at the part that was found to disagree.
+  if clash.lengths.size < network.lengths.size {
+    local = explanations(Network { ..network, lengths: clash.lengths }, clash, tried)
+    if not local.is_empty() { return local }
+  }
+
+  tried.map(row => Suspect { length: row.length })
 }
 
-// Returns a theory for each of these readings without which the rest agree.
-fn explanations(network: Network, clash: Shapes, tried: [Row]) -> List<Theory> {
+// Returns those of these readings without which the rest agree, the likeliest first.
+fn explanations(network: Network, clash: Shapes, tried: [Row]) -> List<Suspect> {
   var theories = List<Theory>()
   for row in tried {
     rest = shape.reconstruct(network.without(row.length.line))
@@ -53,7 +62,7 @@ fn explanations(network: Network, clash: Shapes, tried: [Row]) -> List<Theory> {
     }
   }
 
-  theories
+  theories.sorted_by(theory => -theory.weight).map(theory => theory.suspect)
 }
 
 fn best_theory(rest: Shapes, length: Length, tolerance: F64) -> Theory {

@@ -30,7 +30,7 @@ test "with many spare lengths, the geometry alone finds an error of any size" {
 
 test "a length in centimeters is picked out of a triangle that doesn't close" {
   suspects = suspects_in(4, measured(skewed(), "BC CD DA AC") + [length("AB", 320)])
-  expect suspects[0] == Suspect { length: length("AB", 320) }
+  expect suspects[0] == Suspect { length: length("AB", 320), explains_all: true }
   expect Set.of(suspects.map(it => it.length.line)) == Set.of([line("AB"), line("BC"), line("AC")])
 }
 

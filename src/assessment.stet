@@ -1,0 +1,150 @@
+// Works out where a survey stands, and what the installer should do next. Nothing here is stored:
+// it all follows from the current readings.
+import ./inspection { Inspection }
+import ./network { Network }
+import ./outline { Corner, Outline, Side }
+import ./planner { Anchor, Choice, Planner }
+import ./shape { Shapes }
+import ./site { Direction, Line, max_marks }
+import ./survey { Survey }
+import ./suspects { Suspect }
+
+pub type Status = measuring | checking | disagreeing | crossed | ready
+
+// A list of lines has the one that's asked for, and then its alternatives.
+pub type Task =
+  | measure(List<Line>)
+  | measure_again(List<Line>)
+  | strike_out(Line)
+  | add_mark(List<Anchor>)
+  | clear_a_line
+  | send
+
+// `corners` and `sides` are empty until the shape is fixed.
+pub data Assessment {
+  status: Status,
+  task: Task,
+  corners: List<Corner> = [],
+  sides: List<Side> = [],
+  suspects: List<Suspect> = [],
+}
+
+// The only way from a survey to the geometry, so replaced readings never get there.
+fn network_of(survey: Survey) -> Network {
+  claim result.lengths == survey.notebook.current()
+  claim result.corner_count == survey.site.corners.size
+
+  Network {
+    corner_count: survey.site.corners.size,
+    point_count: survey.site.point_count(),
+    lengths: survey.notebook.current(),
+    tolerance: F64(survey.tolerance),
+  }
+}
+
+// Returns none unless the survey is ready for the workshop.
+pub fn confirmed_outline(survey: Survey) -> Outline? {
+  claim if result is some(outline) {
+    outline.sides.size == survey.site.corners.size and outline.tolerance == survey.tolerance
+  }
+
+  outline_of(network_of(survey), survey.site.direction, survey.tolerance)
+}
+
+fn outline_of(network: Network, direction: Direction, tolerance: Int) -> Outline? {
+  shapes = shape.reconstruct(network)
+  if shapes.verdict is not :fixed { return none }
+  inspection.inspect(shapes, network, tolerance).outline(direction, tolerance)
+}
+
+pub fn assess(survey: Survey) -> Assessment {
+  network = network_of(survey)
+  (shapes, planner) = (shape.reconstruct(network), Planner(network, survey.site.blocked))
+  match shapes.verdict {
+    :incomplete => Assessment {
+      status: :measuring,
+      task: measuring_task(survey, planner, planner.to_complete()),
+    }
+    :ambiguous => Assessment {
+      status: :measuring,
+      task: measuring_task(survey, planner, planner.to_decide(shapes)),
+    }
+    :conflict | :crossed => {
+      ranked = suspects.rank(network, shapes)
+      status = if shapes.verdict is :crossed { Status.crossed } else { Status.disagreeing }
+      Assessment { status, task: hunting_task(survey, planner, ranked), suspects: ranked }
+    }
+    :fixed =>
+      assess_fixed(survey, planner, shapes, inspection.inspect(shapes, network, survey.tolerance))
+  }
+}
+
+fn assess_fixed(
+  survey: Survey,
+  planner: Planner,
+  shapes: Shapes,
+  checks: Inspection,
+) -> Assessment {
+  if checks.outline(survey.site.direction, survey.tolerance) is some(outline) {
+    return Assessment {
+      status: :ready,
+      task: :send,
+      corners: outline.corners,
+      sides: outline.sides,
+    }
+  }
+
+  // A side that just misses its check is cheaper to measure again than to surround with new lines.
+  var missed = List<Line>()
+  for i, line in survey.site.sides() {
+    side = checks.sides[i]
+    is_compared = side.measured_mm is not none and side.check_mm is not none
+    if is_compared
+        and not side.is_confirmed(survey.tolerance)
+        and is_worth_repeating(survey, line) {
+      missed.push(line)
+    }
+  }
+
+  Assessment {
+    status: :checking,
+    task: if missed.is_empty() {
+      measuring_task(survey, planner, planner.to_check(shapes, checks))
+    } else {
+      :measure_again(missed)
+    },
+    corners: inspection.corners(shapes.best(), checks.sides.size, survey.site.direction),
+    sides: checks.sides,
+  }
+}
+
+// The sides come before any diagonal.
+fn measuring_task(survey: Survey, planner: Planner, choice: Choice) -> Task {
+  sides = planner.open_sides()
+  if not sides.is_empty() { return :measure(sides) }
+  match choice {
+    :lines(lines) => :measure(lines)
+    :mark(anchors) if survey.site.marks.size < max_marks => :add_mark(anchors)
+    :mark(_) => :clear_a_line
+  }
+}
+
+fn hunting_task(survey: Survey, planner: Planner, ranked: [Suspect]) -> Task {
+  lines = ranked.map(suspect => suspect.length.line)
+  fresh = lines.filter(line => is_worth_repeating(survey, line))
+  if not fresh.is_empty() { return :measure_again(fresh) }
+
+  // The blunder repeats itself, as when something bends the tape. Only new lines can single it out.
+  if ranked.count(suspect => suspect.explains_all) > 1 {
+    return measuring_task(survey, planner, planner.to_single_out(lines))
+  }
+
+  // Striking a suspect out before didn't help, so the others get their turn.
+  :strike_out(
+    lines.min_by(line => survey.notebook.strike_count(line)) else panic("there's a suspect")
+  )
+}
+
+fn is_worth_repeating(survey: Survey, line: Line) -> Bool {
+  not survey.site.blocked.has(line) and not survey.notebook.is_repeated(line, survey.tolerance)
+}

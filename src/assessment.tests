@@ -1,0 +1,228 @@
+// A simulated installer does whatever the service asks, on balconies whose true shapes are known.
+import random { Rng }
+import vectors { vec2 }
+import ./fit { Position }
+import ./notebook { Length }
+import ./polygon
+import ./samples { at, curved, is_near, l_shaped, length, line, measured, skewed, true_mm }
+import ./site { Site }
+
+fn blank_survey(corner_count: Size) -> Survey {
+  corners = List.filled_by(corner_count, i => site.PointName("P{i}"))
+  Survey { name: "Balcony", site: Site { corners, direction: :counterclockwise }, tolerance: 5 }
+}
+
+fn survey_with(corner_count: Size, lengths: [Length]) -> Survey {
+  var survey = blank_survey(corner_count)
+  for each_length in lengths { survey.notebook.record(each_length, Moment.epoch()) }
+  survey
+}
+
+test "the same length twice is no check" {
+  survey = survey_with(4, measured(skewed(), "AB BC CD DA AC AB BC CD DA AC"))
+  expect assess(survey).task == :measure([line("BD")]) and confirmed_outline(survey) is none
+}
+
+test "replaced readings change nothing" (wrong: [notebook.Millimeters; 6]) {
+  right = measured(skewed(), "AB BC CD DA AC BD")
+  replaced = List.filled_by(6, i => Length { ..right[i], mm: wrong[i] })
+  expect assess(survey_with(4, replaced + right)) == assess(survey_with(4, right))
+  expect confirmed_outline(survey_with(4, replaced + right))
+    == confirmed_outline(survey_with(4, right))
+}
+
+test "a suspect that reads the same again, or is blocked, gives way to the next" {
+  var survey = survey_with(4, measured(skewed(), "BC CD DA AC BD") + [length("AB", 3020)])
+  expect assess(survey).task is :measure_again(lines) and lines[0] == line("AB")
+
+  if each(true, false) {
+    survey.notebook.record(length("AB", 3021), Moment.epoch())
+  } else {
+    survey.site.set_blocked(line("AB"), true)
+  }
+
+  expect assess(survey).task is :measure_again(lines) and not lines.has(line("AB"))
+}
+
+test "an innocent side isn't blamed when a triangle stays open" {
+  lengths = measured(skewed(), "AB BC CD AC") + [length("BD", 10_542)]
+  var survey = survey_with(4, lengths + lengths)
+  survey.site.set_blocked(line("DA"), true)
+  expect assess(survey).task is :add_mark(_)
+}
+
+type Plan =
+  | triangle
+  | quadrilateral
+  | narrow
+  | bay
+  | straight_corner
+  | l_shape
+  | u_shape
+  | column
+  | curve
+
+fn corners_of(plan: Plan) -> List<Position> {
+  match plan {
+    :triangle => at([(0, 0), (3000, 0), (400, 2200)])
+    :quadrilateral => skewed()
+    :narrow => at([(0, 0), (9000, 0), (9000, 1000), (0, 1000)])
+    :bay => at([(0, 0), (4200, 0), (4200, 900), (3300, 1700), (900, 1700), (0, 900)])
+    :straight_corner => at([(0, 0), (2000, 0), (4000, 0), (4000, 1600), (0, 1600)])
+    :l_shape => l_shaped()
+    :u_shape => at([
+      (0, 0),
+      (7000, 0),
+      (7000, 4000),
+      (5700, 4000),
+      (5700, 1300),
+      (1300, 1300),
+      (1300, 4000),
+      (0, 4000),
+    ])
+    :column => at([
+      (0, 0),
+      (4000, 0),
+      (4000, 1800),
+      (2300, 1800),
+      (2300, 1500),
+      (1900, 1500),
+      (1900, 1800),
+      (0, 1800),
+    ])
+    :curve => curved(10)
+  }
+}
+
+// `points` are where the corners and marks really are. `bent` is a line that always reads too long.
+type Installer {
+  rng: Rng,
+  points: List<Position>,
+  survey: Survey,
+  obstacle_rate: F64 = 0.0,
+  typo_rate: F64 = 0.0,
+  bent: Line? = none,
+}
+
+fn Installer.new(plan: Plan, seed: Int) -> Installer {
+  var rng = random.new(seed), points = corners_of(plan)
+  for edit point in points { point += vec2(rng.normal(), rng.normal()).scale(25.0) }
+  Installer { rng, survey: blank_survey(points.size), points }
+}
+
+fn Installer.floor(self) -> List<Position> { copy @points[..@survey.site.corners.size] }
+
+fn Installer.is_clear(self, from: Position, to: Position) -> Bool {
+  for step in 1..50 {
+    if not polygon.contains(@floor(), from.mix(to, F64(step) / 50.0)) { return false }
+  }
+
+  true
+}
+
+fn Installer.read(edit self, asked: Line) {
+  var mm = true_mm(@points, asked) + (@rng.between(0, 2) - 1)
+  if @bent == asked { mm += 60 }
+  if @rng.chance(@typo_rate) {
+    mm = @rng.choice([mm / 10, mm + 1000, mm + 90, mm - 27, mm * 3]) else panic("it has five")
+  }
+
+  @survey.notebook.record(Length { line: asked, mm: max(mm, 1) }, Moment.epoch())
+}
+
+fn Installer.try_to_read(edit self, asked: Line) {
+  is_side = @survey.site.sides().has(asked)
+  is_outside = not is_side and not @is_clear(@points[asked.from], @points[asked.to])
+  if is_outside or @rng.chance(@obstacle_rate) {
+    @survey.site.set_blocked(asked, true)
+  } else {
+    @read(asked)
+  }
+}
+
+// Chalks a mark roughly where it's asked for, by trying spots near the first anchor.
+fn Installer.chalk(edit self, anchors: [planner.Anchor]) {
+  around = @points[anchors[0].point]
+  reach = F64(anchors[0].about_mm else 700)
+  var spot = around, least_miss = F64.infinity()
+  for _ in 0..200 {
+    tried = around + vec2(@rng.normal(), @rng.normal()).scale(reach)
+    miss = anchors.sum(anchor => {
+      target = @points[anchor.point]
+      match anchor.about_mm {
+        some(mm) => ((target - tried).length() - F64(mm)).abs()
+        none => if @is_clear(tried, target) { 0.0 } else { 1.0 }
+      }
+    })
+
+    if miss < least_miss and polygon.contains(@floor(), tried) {
+      (spot, least_miss) = (tried, miss)
+    }
+  }
+
+  @survey.site.add_mark("M{@points.size}")
+  @points.push(spot)
+}
+
+// Returns how many requests it took.
+fn Installer.finish(edit self) -> Int {
+  for step in 0..400 {
+    assessment = assess(@survey)
+    expect (assessment.status == :ready) == (confirmed_outline(@survey) is not none)
+    match assessment.task {
+      :send => return step
+      :measure(lines) => {
+        expect lines.all(it => not @survey.site.blocked.has(it) and not network_of(@survey).has(it))
+        @try_to_read(lines[0])
+      }
+      :measure_again(lines) => @read(lines[0])
+      :add_mark(anchors) => @chalk(anchors)
+      :strike_out(suspect) => {
+        latest = @survey.notebook.readings.find_last_where(it => it.length.line == suspect)
+        expect @survey.notebook.strike_out(latest else panic("it was measured"))
+        if @bent == suspect { @survey.site.set_blocked(suspect, true) }
+      }
+      :clear_a_line => panic("it ran out of marks")
+    }
+  }
+
+  panic("it never finished")
+}
+
+// Each side is within twice the tolerance of the truth, and each angle within half a degree, or a
+// centimeter at the end of a short side.
+fn Installer.expect_true_outline(self) {
+  outline = confirmed_outline(@survey) else panic("it's ready")
+  sides = @survey.site.sides()
+  for i, side in sides {
+    expect (outline.sides[i].length_mm - true_mm(@points, side)).abs() <= 10
+    arm = min(true_mm(@points, side), true_mm(@points, sides[(i + sides.size - 1) % sides.size]))
+    angle = F64(outline.corners[i].angle.units) / 100.0
+    expect is_near(
+      angle,
+      polygon.interior_angle(@floor(), i),
+      max(0.5, (10.0 / F64(arm)).to_degrees()),
+    )
+  }
+}
+
+test "an ordinary balcony takes four sides and two diagonals" {
+  var installer = Installer(:quadrilateral, 1)
+  expect installer.finish() == 6
+}
+
+test "every kind of balcony comes out true, despite obstacles and typos" {
+  set_time_limit(120s)
+  var installer = Installer(each(Plan.all), each(0..4))
+  (installer.obstacle_rate, installer.typo_rate) = (each(0.0, 0.15), each(0.0, 0.08))
+  _ = installer.finish()
+  installer.expect_true_outline()
+}
+
+test "a line that reads wrong every time is singled out and struck" {
+  var installer = Installer(:quadrilateral, each(0..3))
+  installer.bent = line(each("AB", "BC", "AC"))
+  _ = installer.finish()
+  installer.expect_true_outline()
+  expect installer.survey.notebook.current().all(it => installer.bent != it.line)
+}
