@@ -35,3 +35,5 @@ The spec is silent on these. Each says what the service does until the owner dec
   reading that moves it most left out.
 - The workshop gets each side's length as fitted to all the readings, so it may differ from the tape's.
 - Blocking a line keeps its reading, if it has one. Measuring a line clears its block.
+- If one reading that's mistyped, or up to 300 mm out, could be hiding an outline with a part folded
+  over, the service asks for another line.

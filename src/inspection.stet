@@ -1,5 +1,6 @@
 // Checks each side and angle of a fixed shape against readings other than its own.
 import ./fit { Fit, Gradient, Position }
+import ./folds
 import ./network { Network }
 import ./outline { Corner, Degrees, Extent, Outline, Side }
 import ./polygon
@@ -23,8 +24,9 @@ const longest_arm = 2_000.0
 // that reading it has `variance`, which is over `goal`. `side` is where it is.
 pub data Doubt { quantity: Quantity, row: Size, variance: F64, goal: F64, side: Line }
 
-// `doubts` has the worst first.
-pub data Inspection { precision: Precision, sides: List<Side>, doubts: List<Doubt> }
+// `doubts` has the worst first. Once there are none, `rival` is any outline that a single wrong
+// reading could be hiding.
+pub data Inspection { precision: Precision, sides: List<Side>, doubts: List<Doubt>, rival: Fit? }
 
 pub fn inspect(shapes: Shapes, network: Network, tolerance: Int) -> Inspection {
   claim result.sides.size == network.corner_count
@@ -57,7 +59,8 @@ pub fn inspect(shapes: Shapes, network: Network, tolerance: Int) -> Inspection {
   }
 
   doubts.sort_by(doubt => -doubt.variance / doubt.goal)
-  Inspection { precision, sides, doubts }
+  rival = if doubts.is_empty() { folds.find_rival(shapes, network) } else { none }
+  Inspection { precision, sides, doubts, rival }
 }
 
 // The worst doubts are enough to choose one line by.
@@ -121,11 +124,12 @@ fn swing(corners: [Position], i: Size) -> Gradient {
   [(before, at_before), (after, at_after), (i, -(at_before + at_after))]
 }
 
-// Returns none unless every side is confirmed, and no side or angle rests on a single reading.
+// Returns none unless every side is confirmed, and no side, angle or fold rests on a single
+// reading.
 pub fn Inspection.outline(self, direction: Direction, tolerance: Int) -> Outline? {
   claim if result is some(outline) { outline.sides == @sides and outline.tolerance == tolerance }
 
-  if not @doubts.is_empty() { return none }
+  if not @doubts.is_empty() or @rival is not none { return none }
   Outline.if_confirmed(corners(@precision.fit, @sides.size, direction), @sides, tolerance)
 }
 

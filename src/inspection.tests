@@ -54,3 +54,13 @@ test "the outline turns the way that the corners were named" {
     expect 269.95 <= inward.angle <= 270.05
   }
 }
+
+test "one wrong reading can't pass for a fold" {
+  // The side BC is blocked, and AF reads 83 mm too long. That fits a triangle with C folded over.
+  points =
+    at([(-54, 56), (2992, -16), (411, 2249), (654, 65), (433, 1791), (2694, 57), (2298, 419)])
+  var lengths = measured(points, "AF AC AD AE CE DE CD CF AB EG CG AG BE BF")
+  lengths[0].mm += 83
+  inspection = inspected(3, lengths, mark_count: 4)
+  expect inspection.rival is not none and not is_ready(inspection)
+}

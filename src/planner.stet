@@ -148,6 +148,10 @@ const least_gain = 0.2
 
 // Spare lines, ranked by how much they'd firm up the sides and angles that are in doubt.
 pub fn Planner.to_check(self, shapes: Shapes, inspection: Inspection) -> Choice {
+  if inspection.rival is some(rival) {
+    return @to_decide(Shapes { ..shapes, fits: [shapes.best(), rival] })
+  }
+
   usable = @open.filter(line => shapes.covers(line) and is_over_floor(shapes, shapes.fits[0], line))
   gains = usable.map(line => (line, inspection.gain(inspection.precision.fit.stretch(line))))
   useful = gains.filter(((_, gain)) => gain >= least_gain).sorted_by(((_, gain)) => -gain)

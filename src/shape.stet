@@ -38,8 +38,10 @@ pub fn Shapes.covers(self, line: Line) -> Bool { @placed.has(line.from) and @pla
 // shape for lack of room, since that could be the true one.
 const max_shapes = 64
 
-pub fn reconstruct(whole: Network) -> Shapes {
-  network = whole.without_idle_marks()
+// Idle marks are left out, since each would double the number of shapes.
+pub fn reconstruct(network: Network) -> Shapes { search(network.without_idle_marks()) }
+
+pub fn search(network: Network) -> Shapes {
   (neighbors, tolerance) = (network.neighbors(), network.tolerance)
   start = Fit(List.filled(network.point_count, vec2(0.0, 0.0)), [])
   var shapes = Shapes {
@@ -151,7 +153,7 @@ fn judged(take shapes: Shapes, tolerance: F64) -> Shapes {
   shapes.fits.retain(fit => fit.cost <= best.cost + tolerance * tolerance)
   if not is_complete { return shapes }
 
-  if shapes.fits.all(fit => is_same_outline(fit, best, corner_count, tolerance)) {
+  if shapes.fits.all(fit => shapes.outline_gap(fit, best) <= tolerance) {
     return Shapes { ..shapes, verdict: :fixed }
   }
 
@@ -160,6 +162,12 @@ fn judged(take shapes: Shapes, tolerance: F64) -> Shapes {
   Shapes { ..shapes, verdict: :ambiguous }
 }
 
-fn is_same_outline(a: Fit, b: Fit, corner_count: Size, tolerance: F64) -> Bool {
-  site.all_lines(corner_count).all(line => (a.distance(line) - b.distance(line)).abs() <= tolerance)
+// The most that two fits differ on the distance between two corners.
+pub fn Shapes.outline_gap(self, a: Fit, b: Fit) -> F64 {
+  var widest = 0.0
+  for line in site.all_lines(@corner_count) {
+    widest = max(widest, (a.distance(line) - b.distance(line)).abs())
+  }
+
+  widest
 }

@@ -1,0 +1,41 @@
+// A reading can be wrong and still agree with all the others, if it happens to match the outline
+// with some part folded over. That's far from rare where a fold is shallow, so this looks for
+// readings that alone decide a fold.
+import ./fit { Fit }
+import ./network { Network }
+import ./notebook { Length }
+import ./precision { Precision }
+import ./shape { Shapes }
+import ./slips
+
+// Each try rebuilds the whole shape, so only this many of the least checked readings are tried.
+const max_tried = 48
+
+// Any error up to this many millimeters is taken to be an easy one to make.
+const easy_error = 300.0
+
+// Returns another outline that fits every reading but one, where that one is an easy mistake away
+// from fitting too.
+pub fn find_rival(shapes: Shapes, network: Network) -> Fit? {
+  best = shapes.best()
+  rows = Precision(best, shapes.lengths).rows.sorted_by(row => row.redundancy)
+  for row in rows.first_items(max_tried) {
+    rest = shape.search(Network { ..network, lengths: shapes.lengths }.without(row.length.line))
+    if rest.verdict is not :ambiguous or rest.placed.size < shapes.placed.size { continue }
+
+    // The same fold settles a little differently without the reading, so compare with that.
+    same = rest.fits.min_by(fit => rest.outline_gap(fit, best)) else panic("a search gives a fit")
+    for fit in rest.fits {
+      is_other = rest.outline_gap(fit, same) > network.tolerance
+      if is_other and is_easy_mistake(row.length, fit, network.tolerance) { return fit }
+    }
+  }
+
+  none
+}
+
+fn is_easy_mistake(length: Length, truth: Fit, tolerance: F64) -> Bool {
+  true_mm = truth.distance(length.line)
+  (true_mm - F64(length.mm)).abs() <= easy_error
+    or slips.meanings(length.mm).any((meant, _) => (true_mm - F64(meant)).abs() <= tolerance)
+}
