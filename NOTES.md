@@ -32,7 +32,7 @@ The spec is silent on these. Each says what the service does until the owner dec
   out, an angle may be 4 times as uncertain, judged at the end of its shorter side or at 2 m.
 - Walls are confirmed like any other side.
 - A side that can't be measured is worked out from other lines. Its check is its length with the
-  reading that moves it most left out.
+  reading that moves it most left out, and may be only 3 times as uncertain as one reading.
 - The workshop gets each side's length as fitted to all the readings, so it may differ from the tape's.
 - Blocking a line keeps its reading, if it has one. Measuring a line clears its block.
 - If one reading that's mistyped, or up to 300 mm out, could be hiding an outline with a part folded

@@ -15,19 +15,19 @@ const max_tried = 48
 const easy_error = 300.0
 
 // Returns another outline that fits every reading but one, where that one is an easy mistake away
-// from fitting too.
-pub fn find_rival(shapes: Shapes, network: Network) -> Fit? {
+// from fitting too. `fitted` has just the lengths that `shapes` used.
+pub fn find_rival(shapes: Shapes, fitted: Network) -> Fit? {
   best = shapes.best()
   rows = Precision(best, shapes.lengths).rows.sorted_by(row => row.redundancy)
   for row in rows.first_items(max_tried) {
-    rest = shape.search(Network { ..network, lengths: shapes.lengths }.without(row.length.line))
+    rest = shape.search(fitted.without(row.length.line))
     if rest.verdict is not :ambiguous or rest.placed.size < shapes.placed.size { continue }
 
     // The same fold settles a little differently without the reading, so compare with that.
     same = rest.fits.min_by(fit => rest.outline_gap(fit, best)) else panic("a search gives a fit")
     for fit in rest.fits {
-      is_other = rest.outline_gap(fit, same) > network.tolerance
-      if is_other and is_easy_mistake(row.length, fit, network.tolerance) { return fit }
+      is_other = rest.outline_gap(fit, same) > fitted.tolerance
+      if is_other and is_easy_mistake(row.length, fit, fitted.tolerance) { return fit }
     }
   }
 

@@ -12,6 +12,9 @@ import ./site { Direction, Line }
 // a wrong reading by luck.
 const firm_variance = 64.0
 
+// A side with no reading is cut to what the others give for it, so that has to be better still.
+const derived_variance = 9.0
+
 // A check this sharp can only be out of tolerance if the readings conflict (see `has_conflict`).
 const sharp_variance = 3.0
 
@@ -38,12 +41,8 @@ pub fn inspect(shapes: Shapes, network: Network, tolerance: Int) -> Inspection {
   for i, line in lines {
     quantity = precision.quantity(precision.fit.stretch(line))
     side = checked_side(precision, fitted, line, quantity)
-    goal = if side.check_mm is none or side.is_confirmed(tolerance) {
-      firm_variance
-    } else {
-      sharp_variance
-    }
-
+    is_missed = side.check_mm is not none and not side.is_confirmed(tolerance)
+    goal = if is_missed { sharp_variance } else { variance_limit(side.measured_mm is not none) }
     sides.push(side)
     doubts.append(doubts_about(precision, quantity, goal, line))
 
@@ -59,7 +58,7 @@ pub fn inspect(shapes: Shapes, network: Network, tolerance: Int) -> Inspection {
   }
 
   doubts.sort_by(doubt => -doubt.variance / doubt.goal)
-  rival = if doubts.is_empty() { folds.find_rival(shapes, network) } else { none }
+  rival = if doubts.is_empty() { folds.find_rival(shapes, fitted) } else { none }
   Inspection { precision, sides, doubts, rival }
 }
 
@@ -78,13 +77,18 @@ pub fn Inspection.gain(self, gradient: Gradient) -> F64 {
   })
 }
 
+fn variance_limit(is_measured: Bool) -> F64 {
+  if is_measured { firm_variance } else { derived_variance }
+}
+
 fn checked_side(precision: Precision, network: Network, line: Line, quantity: Quantity) -> Side {
   own = precision.rows.first_where(row => row.length.line == line)
   left_out = own
     else precision.rows.max_by(row => row.shift_without(quantity).abs())
     else panic("a fixed shape has readings")
 
-  is_firm = precision.rows.all(row => row.variance_without(quantity) <= firm_variance)
+  is_firm =
+    precision.rows.all(row => row.variance_without(quantity) <= variance_limit(own is not none))
   Side {
     length_mm: extent(precision.fit.distance(line)),
     measured_mm: own.map(row => Extent(row.length.mm)),

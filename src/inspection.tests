@@ -32,10 +32,11 @@ test "diagonals can't check the ends of a narrow balcony, but marks can" {
 }
 
 test "a side that can't be measured needs two ways of working it out" {
-  points = skewed() + at([(2500, 750)])
+  points = skewed() + at([(2500, 750), (2900, 1200)])
   expect not is_ready(inspected(4, measured(points, "AB CD DA AC BD AE BE DE"), mark_count: 1))
 
-  inspection = inspected(4, measured(points, "AB CD DA AC BD AE BE CE DE"), mark_count: 1)
+  lengths = measured(points, "AB CD DA AC BD AE BE CE DE AF BF CF DF EF")
+  inspection = inspected(4, lengths, mark_count: 2)
   expect is_ready(inspection) and inspection.sides[1].measured_mm is none
   expect (inspection.sides[1].length_mm - 1482).abs() <= 1
 }
@@ -63,4 +64,11 @@ test "one wrong reading can't pass for a fold" {
   lengths[0].mm += 83
   inspection = inspected(3, lengths, mark_count: 4)
   expect inspection.rival is not none and not is_ready(inspection)
+}
+
+test "a side that can't be measured isn't taken from lines that barely fix it" {
+  points = at([(-18, -16), (3203, 8), (3163, 1488), (7, 1543), (2968, 648), (206, 1500)])
+  inspection =
+    inspected(4, measured(points, "BC CD BD BE CE AC AE DE DF AF BF CF EF"), mark_count: 2)
+  expect inspection.sides[3].check_mm is none and not is_ready(inspection)
 }
