@@ -128,6 +128,60 @@ test "a line is blocked until it's cleared or measured" {
   })
 }
 
+const readings = [
+  ("A", "B", 3200),
+  ("B", "C", 1482),
+  ("C", "D", 3090),
+  ("A", "D", 1531),
+  ("A", "C", 3462),
+  ("B", "D", 3511),
+]
+
+fn progress(installer: TestClient, survey: Str) -> Reply { installer.get("{survey}/progress") }
+
+test "the service asks for each length, and tracks down a typo" {
+  with_server(() => {
+    ann = sign_up("ann")
+    survey = start_survey(ann)
+    for i, (from, to, mm) in readings {
+      asked = progress(ann, survey)
+      expect asked.text_at("status") == if i < 5 { "measuring" } else { "checking" }
+      expect asked.text_at("next.say") == "Measure from {from} to {to}."
+      _ = measure(ann, survey, from, to, if mm == 1482 { 1842 } else { mm })
+    }
+
+    clash = progress(ann, survey)
+    expect clash.text_at("status") == "disagreeing" and clash.int_at("sides.size") == 0
+    expect clash.text_at("next.say") == "Measure from B to C again."
+    expect clash.int_at("suspects.0.reading") == 2
+      and clash.text_at("suspects.0.slip") == "swapped_digits"
+
+    _ = measure(ann, survey, "B", "C", 1482)
+    done = progress(ann, survey)
+    expect done.text_at("status") == "ready" and done.int_at("sides.1.length_mm") == 1482
+    expect done.json_at("corners.1.angle").to_float() is some(angle) and 87.26 < angle < 87.32
+  })
+}
+
+test "a blocked diagonal gives way to the other, and then to a mark" {
+  with_server(() => {
+    ann = sign_up("ann")
+    survey = start_survey(ann)
+    for (from, to, mm) in readings[..4] { _ = measure(ann, survey, from, to, mm) }
+    expect progress(ann, survey).json_at("next.alternatives") == `[{"from":"A","to":"C"}]`
+
+    _ = set_blocked(ann, survey, "B", "D", true)
+    expect progress(ann, survey).text_at("next.say") == "Measure from A to C."
+
+    _ = measure(ann, survey, "A", "C", 3462)
+    asked = progress(ann, survey)
+    expect asked.text_at("next.action") == "add_mark" and asked.int_at("next.anchors.size") == 3
+
+    _ = ann.post("{survey}/marks", `{"name":"M"}`)
+    expect progress(ann, survey).text_at("next.to") == "M"
+  })
+}
+
 fn measure_once(installer: TestClient, survey: Str, i: Int) -> Reply {
   measure(installer.with_header("idempotency-key", "key-{i}"), survey, "A", "B", 4000 + i)
 }
@@ -163,7 +217,8 @@ fn set_up_customer(name: Str) -> Customer {
   for blocked in [true, false] { _ = set_blocked(owner, survey, "A", "M", blocked) }
   _ = owner.post("{survey}/readings/1/strike-out", "")
   _ = measure(owner, survey, "A", "B", 4320)
-  _ = start_survey(owner, balcony.replace(`"clockwise"`, `"counterclockwise","tolerance_mm":3`))
+  mirrored = balcony.replace(`"clockwise"`, `"counterclockwise","tolerance_mm":3`)
+  _ = progress(owner, start_survey(owner, mirrored.replace(`"B"`, json.quote("{name}'s door"))))
   Customer { people: [owner], leavers: [(spare, spare.new_request("POST", "/logout", ""))] }
 }
 

@@ -5,8 +5,10 @@ import server/http { Created, Reply, Request, Response, SignedIn }
 import server/private_rows { Private }
 import server/verbs { Verbs }
 import ./access
+import ./assessment
 import ./notebook { Length, Millimeters, max_readings }
 import ./paging { Page }
+import ./progress_view { ProgressView }
 import ./site { Corners, Direction, Ends, Line, PointName, Site, SiteError }
 import ./state { database }
 import ./survey { Survey, Title, Tolerance }
@@ -16,6 +18,7 @@ pub fn add_routes(edit router: http.Router<Text>) {
   router.write("POST /surveys", create)
   router.read("GET /surveys", list)
   router.read("GET /surveys/:id", show)
+  router.read("GET /surveys/:id/progress", show_progress)
   router.write("PUT /surveys/:id/tolerance", set_tolerance)
   router.write("DELETE /surveys/:id", delete)
   router.write("POST /surveys/:id/readings", add_reading)
@@ -77,6 +80,11 @@ fn show(caller: SignedIn<Text>, request: Request, id: Str) -> survey_view.Survey
   database.read(request, state => {
     survey_view.of(id, access.survey(state, access.viewer_for(caller), id))
   })
+}
+
+fn show_progress(caller: SignedIn<Text>, request: Request, id: Str) -> ProgressView {
+  survey = access.survey(database.state(), access.viewer_for(caller), id)
+  request.compute(() => progress_view.of(survey, assessment.assess(survey)))
 }
 
 // Edits one of the caller's surveys in a single change.

@@ -1,0 +1,139 @@
+// An assessment as the installer sees it, with names in place of numbers.
+import json { Json }
+import ./assessment { Assessment, Status, Task }
+import ./outline { Corner, Degrees, Side }
+import ./planner { Anchor }
+import ./site { Ends, Line, Site }
+import ./slips { Slip }
+import ./survey { Survey }
+import ./suspects { Suspect }
+
+// The most alternatives and suspects that are worth reading on a balcony.
+const max_shown = 5
+
+pub type Action = measure | measure_again | strike_out | add_mark | clear_a_line | send
+
+pub data AnchorView { point: Text, about_mm: Int? }
+
+pub data NextView {
+  action: Action,
+  say: Text,
+  from: Text? = none,
+  to: Text? = none,
+  reading: Int? = none,
+  alternatives: List<Ends> = [],
+  anchors: List<AnchorView> = [],
+}
+
+pub data CornerView { name: Text, angle: Degrees, x_mm: Int, y_mm: Int }
+
+pub data SideView {
+  from: Text,
+  to: Text,
+  length_mm: Int,
+  measured_mm: Int?,
+  check_mm: Int?,
+  confirmed: Bool,
+}
+
+pub data SuspectView { reading: Int, from: Text, to: Text, mm: Int, expected_mm: Int?, slip: Slip? }
+
+pub data ProgressView is Json {
+  status: Status,
+  next: NextView,
+  suspects: List<SuspectView>,
+  corners: List<CornerView>,
+  sides: List<SideView>,
+}
+
+pub fn of(survey: Survey, assessment: Assessment) -> ProgressView {
+  ProgressView {
+    status: assessment.status,
+    next: next(survey, assessment.task, assessment.status),
+    suspects: assessment.suspects.first_items(max_shown).map(it => suspect(survey, it)),
+    corners: corners(survey.site.corners, assessment.corners),
+    sides: sides(survey.site.corners, assessment.sides, survey.tolerance),
+  }
+}
+
+fn next(survey: Survey, task: Task, status: Status) -> NextView {
+  site = survey.site
+  why = if status is :crossed {
+    "The outline crosses itself, so either a length is wrong or the corners aren't in order. "
+  } else {
+    ""
+  }
+
+  match task {
+    :measure(lines) => ask_for(site, :measure, lines, "Measure {spoken(site, lines[0])}.")
+    :measure_again(lines) =>
+      ask_for(site, :measure_again, lines, "{why}Measure {spoken(site, lines[0])} again.")
+    :strike_out(line) => NextView {
+      ..ask_for(
+        site,
+        :strike_out,
+        [line],
+        "{why}Strike out the reading {spoken(site, line)}, and block that line if the tape can't run straight.",
+      ),
+      reading: reading_number(survey, line),
+    }
+    :add_mark(anchors) => NextView {
+      action: :add_mark,
+      say: "Chalk a mark on the floor, with a clear line to {anchors.map(it => spoken_anchor(site, it)).join(", ")}.",
+      anchors: anchors.map(it => AnchorView { point: site.name(it.point), about_mm: it.about_mm }),
+    }
+    :clear_a_line => NextView {
+      action: :clear_a_line,
+      say: "No open line would help, and there's no room for another mark. Clear a blocked line, or start a new survey.",
+    }
+    :send => NextView { action: :send, say: "Every side is confirmed." }
+  }
+}
+
+fn ask_for(site: Site, action: Action, lines: [Line], take say: Text) -> NextView {
+  Ends { from, to } = site.ends(lines[0])
+  alternatives = lines[1..].first_items(max_shown).map(line => site.ends(line))
+  NextView { action, say, from: Text(from), to: Text(to), alternatives }
+}
+
+fn spoken(site: Site, line: Line) -> Text { "from {site.name(line.from)} to {site.name(line.to)}" }
+
+fn spoken_anchor(site: Site, anchor: Anchor) -> Text {
+  name = site.name(anchor.point)
+  if anchor.about_mm is some(mm) { "{name} (about {mm} mm away)" } else { name }
+}
+
+fn reading_number(survey: Survey, line: Line) -> Int {
+  1
+    + (survey.notebook.readings.find_last_where(it => it.length.line == line)
+      else panic("a suspect has a reading"))
+}
+
+fn suspect(survey: Survey, it: Suspect) -> SuspectView {
+  Ends { from, to } = survey.site.ends(it.length.line)
+  SuspectView {
+    reading: reading_number(survey, it.length.line),
+    from,
+    to,
+    mm: it.length.mm,
+    expected_mm: it.expected_mm,
+    slip: it.slip,
+  }
+}
+
+pub fn corners(names: site.Corners, found: [Corner]) -> List<CornerView> {
+  List.filled_by(found.size, i => {
+    CornerView { name: names[i], angle: found[i].angle, x_mm: found[i].x_mm, y_mm: found[i].y_mm }
+  })
+}
+
+pub fn sides(names: site.Corners, found: [Side], tolerance: Int) -> List<SideView> {
+  List.filled_by(found.size, i => SideView {
+    from: names[i],
+    to: names[(i + 1) % names.size],
+    length_mm: found[i].length_mm,
+    measured_mm: found[i].measured_mm,
+    check_mm: found[i].check_mm,
+    confirmed: found[i].is_confirmed(tolerance),
+  })
+}
