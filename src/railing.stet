@@ -1,0 +1,106 @@
+// Lays out the posts and bars along one side, in whole millimeters.
+import json { Json }
+import ./outline { Extent }
+
+pub type Width = Int where 5 <= it <= 500
+pub type Span = Int where 100 <= it <= 10_000
+
+// A workshop's limits and stock. Post spacing is from center to center, and a gap is the clear
+// space beside a bar.
+pub data Limits is Json {
+  max_post_spacing_mm: Span,
+  max_gap_mm: Width,
+  post_width_mm: Width,
+  bar_width_mm: Width,
+  post_length_mm: Span,
+  bar_length_mm: Span,
+} where 2 * post_width_mm < max_post_spacing_mm, "posts must be under half as wide as their spacing"
+
+// What fills the clear space between two posts: a gap, and then a bar and a gap for each bar.
+pub data Panel is Json { length_mm: Int, bars: Int, gaps_mm: List<Int> }
+
+// `posts_mm` has each post's center, measured from the start of the side.
+pub data Run { posts_mm: List<Int>, panels: List<Panel> }
+
+pub spec fn is_sound(panel: Panel, limits: Limits) -> Bool {
+  panel.gaps_mm.size == panel.bars + 1
+    and panel.bars * limits.bar_width_mm + panel.gaps_mm.sum() == panel.length_mm
+    and every gap in panel.gaps_mm { 1 <= gap <= limits.max_gap_mm }
+}
+
+// Splits a total into whole parts that differ by at most 1, with the larger ones first.
+fn shares(total: Extent, count: Extent) -> List<Int> {
+  require count >= 1
+  claim result.size == count and result.sum() == total
+  claim every part in result { total / count <= part <= total.ceil_div(count) }
+
+  var parts = List<Int>()
+  for i in 0..count {
+    invariant parts.size == i and parts.sum() == i * (total / count) + min(i, total % count)
+
+    parts.push(total / count + if i < total % count { 1 } else { 0 })
+  }
+
+  parts
+}
+
+// Returns none if bars this wide can't leave a gap on each side of them.
+pub fn fill(length: Extent, limits: Limits) -> Panel? {
+  claim if result is some(panel) { panel.length_mm == length and is_sound(panel, limits) }
+
+  // One bar fewer would leave a gap too wide.
+  claim if result is some(panel) and panel.bars > 0 {
+    (panel.bars - 1) * limits.bar_width_mm + panel.bars * limits.max_gap_mm < length
+  }
+
+  claim if length >= 1 and limits.bar_width_mm < limits.max_gap_mm { result is not none }
+
+  bars = max(length - limits.max_gap_mm, 0).ceil_div(limits.bar_width_mm + limits.max_gap_mm)
+  free = length - bars * limits.bar_width_mm
+  if free < bars + 1 { return none }
+  Panel { length_mm: length, bars, gaps_mm: shares(free, bars + 1) }
+}
+
+// A post at a corner of the railing is centered on it. One at a wall stands against the wall.
+pub fn setback(is_at_wall: Bool, limits: Limits) -> Int {
+  claim if is_at_wall { 0 <= 2 * result - limits.post_width_mm <= 1 } else { result == 0 }
+
+  if is_at_wall { limits.post_width_mm.ceil_div(2) } else { 0 }
+}
+
+// The posts go from `first` to `last`, and the posts and panels fill that span exactly.
+pub spec fn is_laid_out(run: Run, first: Int, last: Int, limits: Limits) -> Bool {
+  run.panels.size >= 1
+    and run.posts_mm.size == run.panels.size + 1
+    and run.posts_mm[0] == first
+    and run.posts_mm[run.panels.size] == last
+    and every i, panel in run.panels {
+      is_sound(panel, limits)
+        and run.posts_mm[i + 1] - run.posts_mm[i] == panel.length_mm + limits.post_width_mm
+        and run.posts_mm[i + 1] - run.posts_mm[i] <= limits.max_post_spacing_mm
+    }
+}
+
+// Uses as few posts as the limits allow. Returns none if the side is too short for them.
+pub fn lay_out(first: Extent, last: Int, limits: Limits) -> Run? {
+  require last <= 100_000_000
+  claim if result is some(run) { is_laid_out(run, first, last, limits) }
+  claim if result is some(run) {
+    (run.panels.size - 1) * limits.max_post_spacing_mm < last - first
+  }
+
+  claim if last > first + limits.post_width_mm and limits.bar_width_mm < limits.max_gap_mm {
+    result is not none
+  }
+
+  if last <= first + limits.post_width_mm { return none }
+
+  spacings = shares(last - first, (last - first).ceil_div(limits.max_post_spacing_mm))
+  var run = Run { posts_mm: [first], panels: [] }
+  for i, spacing in spacings {
+    run.panels.push(try fill(try Extent.of(spacing - limits.post_width_mm), limits))
+    run.posts_mm.push(run.posts_mm[i] + spacing)
+  }
+
+  run
+}
