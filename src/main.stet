@@ -14,6 +14,7 @@ import ./access
 import ./accounts
 import ./state { database }
 import ./survey_routes
+import ./workshop_routes
 
 // A private row can only be read for its owner, once they've signed in or in a change that's made
 // for them. That takes this claim and those in access.stet.
@@ -22,6 +23,7 @@ claim never uses private_rows.read_as except [access.viewer_for, access.writer_f
 fn add_routes(edit router: http.Router<Text>) {
   accounts.add_routes(edit router)
   survey_routes.add_routes(edit router)
+  workshop_routes.add_routes(edit router)
   router.health("/healthz", () => true)
 }
 

@@ -5,6 +5,8 @@ import server/access_test { Customer }
 import server/request_search
 import server/scenarios { Reply, TestClient, anonymous, as_user, day, kill, start, wait }
 import server/two_worlds
+import ./railing
+import ./samples { usual }
 
 with scenarios
 
@@ -208,6 +210,28 @@ test "whatever fails, readings sent at once are each kept once, and one is curre
   })
 }
 
+fn open_workshop(owner: TestClient, name: Str = "Forge", limits: railing.Limits = usual) -> Reply {
+  owner.put(
+    "/workshop",
+    json.object().put("name", name).put("max_tolerance_mm", 5).put("limits", limits).finish(),
+  )
+}
+
+test "a workshop keeps its code when its limits change" {
+  with_server(() => {
+    bo = sign_up("bo")
+    expect bo.get("/workshop").status() == 404
+    first = open_workshop(bo)
+    _ = open_workshop(bo, limits: railing.Limits { ..usual, max_gap_mm: 80 })
+    expect bo.get("/workshop").text_at("code") == first.text_at("code")
+    expect bo.get("/workshop").int_at("limits.max_gap_mm") == 80
+
+    crowded = json.encode(usual).replace(":1200", ":100").replace(":40", ":50")
+    expect bo.put("/workshop", `{"name":"Forge","limits":` + crowded + "}").text_at("field")
+      == "limits"
+  })
+}
+
 // The next tests find each route by themselves. If they can't make a request work, send one here.
 fn set_up_customer(name: Str) -> Customer {
   (owner, spare) = (sign_up(name), log_in(name))
@@ -219,6 +243,7 @@ fn set_up_customer(name: Str) -> Customer {
   _ = measure(owner, survey, "A", "B", 4320)
   mirrored = balcony.replace(`"clockwise"`, `"counterclockwise","tolerance_mm":3`)
   _ = progress(owner, start_survey(owner, mirrored.replace(`"B"`, json.quote("{name}'s door"))))
+  _ = open_workshop(owner, "{name}'s forge")
   Customer { people: [owner], leavers: [(spare, spare.new_request("POST", "/logout", ""))] }
 }
 

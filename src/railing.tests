@@ -1,11 +1,4 @@
-const usual = Limits {
-  max_post_spacing_mm: 1200,
-  max_gap_mm: 99,
-  post_width_mm: 40,
-  bar_width_mm: 12,
-  post_length_mm: 1100,
-  bar_length_mm: 950,
-}
+import ./samples { usual }
 
 expect fill(99, usual) == Panel { length_mm: 99, bars: 0, gaps_mm: [99] }
 expect fill(100, usual) == Panel { length_mm: 100, bars: 1, gaps_mm: [44, 44] }

@@ -3,7 +3,17 @@ import vectors { vec2 }
 import ./fit { Position }
 import ./network { Network }
 import ./notebook { Length }
+import ./railing { Limits }
 import ./site { Line }
+
+pub const usual = Limits {
+  max_post_spacing_mm: 1200,
+  max_gap_mm: 99,
+  post_width_mm: 40,
+  bar_width_mm: 12,
+  post_length_mm: 1100,
+  bar_length_mm: 950,
+}
 
 pub fn at(points: [(Int, Int)]) -> List<Position> { points.map(((x, y)) => vec2(F64(x), F64(y))) }
 

@@ -1,5 +1,6 @@
 // These tests break each rule in `State.rules` on purpose. The routes never do, so nothing else
 // would notice if a rule were weakened or removed.
+import ./samples { usual }
 import ./site { Site }
 
 fn porch() -> Survey {
@@ -33,6 +34,13 @@ test "a member can change only their own surveys" {
 
 test "a survey belongs to the member who made it" {
   expect not is_allowed("bo", state => state.surveys.insert(("bo", "1"), Private("ann", porch())))
+}
+
+const forge = Workshop { code: "code", name: "Forge", max_tolerance: 5, limits: usual }
+
+test "a member can change only their own workshop" {
+  expect is_allowed("bo", state => state.workshops.put("bo", forge))
+  expect not is_allowed("ann", state => state.workshops.put("bo", forge))
 }
 
 test "a member has at most 2,000 surveys" {

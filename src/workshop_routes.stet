@@ -1,0 +1,45 @@
+// The workshop's routes.
+import error
+import json { Json }
+import server/http { Request, Response, SignedIn }
+import server/verbs { Verbs }
+import ./railing { Limits }
+import ./state { database }
+import ./survey { Title, Tolerance }
+import ./workshop { Workshop }
+
+pub fn add_routes(edit router: http.Router<Text>) {
+  router.write("PUT /workshop", set_up)
+  router.read("GET /workshop", show)
+}
+
+data Settings is Json { name: Title, max_tolerance_mm: Tolerance = 5, limits: Limits }
+data WorkshopView is Json { code: Text, name: Text, max_tolerance_mm: Int, limits: Limits }
+
+fn view(it: Workshop) -> WorkshopView {
+  WorkshopView {
+    code: it.code,
+    name: it.name,
+    max_tolerance_mm: it.max_tolerance,
+    limits: it.limits,
+  }
+}
+
+fn set_up(caller: SignedIn<Text>, request: Request, new: Settings) -> Response {
+  database.write(request, caller, (state, tx) => {
+    code = state.workshops.get(tx.user_id)?.code else tx.new_id()
+    saved = Workshop {
+      code,
+      name: new.name,
+      max_tolerance: new.max_tolerance_mm,
+      limits: new.limits,
+    }
+
+    state.workshops.put(tx.user_id, saved)
+    http.json_of(200, view(saved))
+  })
+}
+
+fn show(caller: SignedIn<Text>) -> WorkshopView {
+  view(error.found(database.state().workshops.get(caller.id)))
+}
