@@ -37,3 +37,8 @@ The spec is silent on these. Each says what the service does until the owner dec
 - Blocking a line keeps its reading, if it has one. Measuring a line clears its block.
 - If one reading that's mistyped, or up to 300 mm out, could be hiding an outline with a part folded
   over, the service asks for another line.
+- A post at a corner is centered on it, and one at a wall stands against the wall. Each takes half its
+  width from the panel beside it at any angle, so cutting the miters is left to the workshop.
+- A side gets the fewest posts, and a panel the fewest bars, that the limits allow. Spare millimeters
+  go to the first panels and gaps, one each.
+- A side that's too short for its posts and bars makes the whole order fail.

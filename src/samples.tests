@@ -4,7 +4,11 @@ import ./fit { Position }
 import ./network { Network }
 import ./notebook { Length }
 import ./railing { Limits }
-import ./site { Line }
+import ./order { Order }
+import ./outline { Corner, Outline, Side }
+import ./site { Line, Site }
+import ./survey { Survey }
+import ./workshop { Workshop }
 
 pub const usual = Limits {
   max_post_spacing_mm: 1200,
@@ -50,4 +54,20 @@ pub fn length(name: Str, mm: Int) -> Length { Length { line: line(name), mm } }
 
 pub fn is_near(value: F64, expected: F64, within: F64) -> Bool {
   (value - expected).abs() <= within
+}
+
+pub const forge = Workshop { code: "code", name: "Forge", max_tolerance: 5, limits: usual }
+
+// An order for sides of these lengths. Its angles mean nothing.
+pub fn order_for(lengths: [outline.Extent], walls: Str, tolerance: Int = 5) -> Order {
+  corners = List.filled_by(lengths.size, i => site.PointName("P{i}"))
+  plan = Site { corners, direction: :clockwise, walls: walls.words().map(name => line(name)) }
+  sides = lengths.map(mm => Side { length_mm: mm, measured_mm: mm, check_mm: mm })
+  confirmed =
+    Outline.if_confirmed(lengths.map(_ => Corner { x_mm: 0, y_mm: 0, angle: 90 }), sides, tolerance)
+  Order(
+    Survey { name: "Porch", site: plan, tolerance },
+    confirmed else panic("its checks agree"),
+    forge,
+  )
 }

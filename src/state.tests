@@ -1,6 +1,6 @@
 // These tests break each rule in `State.rules` on purpose. The routes never do, so nothing else
 // would notice if a rule were weakened or removed.
-import ./samples { usual }
+import ./samples { forge }
 import ./site { Site }
 
 fn porch() -> Survey {
@@ -35,8 +35,6 @@ test "a member can change only their own surveys" {
 test "a survey belongs to the member who made it" {
   expect not is_allowed("bo", state => state.surveys.insert(("bo", "1"), Private("ann", porch())))
 }
-
-const forge = Workshop { code: "code", name: "Forge", max_tolerance: 5, limits: usual }
 
 test "a member can change only their own workshop" {
   expect is_allowed("bo", state => state.workshops.put("bo", forge))

@@ -1,0 +1,102 @@
+// What a workshop is sent: a confirmed outline, and the limits that the workshop had at the time.
+import server/store
+import ./outline { Outline }
+import ./railing { Limits, Run, is_laid_out, setback }
+import ./site { Corners, Direction }
+import ./survey { Survey, Title }
+import ./workshop { Workshop }
+
+// `is_wall` has an entry for each side.
+pub type Order {
+  pub readonly name: Title,
+  pub readonly corners: Corners,
+  pub readonly direction: Direction,
+  pub readonly is_wall: List<Bool>,
+  pub readonly outline: Outline,
+  pub readonly limits: Limits,
+}
+  claim @outline.sides.size == @corners.size and @is_wall.size == @corners.size
+
+pub Order is store.Row
+
+pub type OrderError = tolerance_too_loose | does_not_fit(Size)
+
+pub fn Order.new(survey: Survey, take outline: Outline, workshop: Workshop) -> Order {
+  require outline.sides.size == survey.site.corners.size
+  claim if succeeds {
+    result.outline.tolerance <= workshop.max_tolerance and result.limits == workshop.limits
+  }
+
+  if outline.tolerance > workshop.max_tolerance { fail OrderError.tolerance_too_loose }
+
+  order = Order {
+    name: survey.name,
+    corners: survey.site.corners,
+    direction: survey.site.direction,
+    is_wall: survey.site.sides().map(side => survey.site.walls.has(side)),
+    outline,
+    limits: workshop.limits,
+  }
+
+  for side in order.railed_sides() {
+    if order.run(side) is none { fail OrderError.does_not_fit(side) }
+  }
+
+  order
+}
+
+pub fn Order.railed_sides(self) -> List<Size> {
+  List.filled_by(@is_wall.size, side => Size(side)).filter(side => not @is_wall[side])
+}
+
+fn Order.starts_at_wall(self, side: Size) -> Bool {
+  require side < @is_wall.size
+
+  @is_wall[if side == 0 { @is_wall.size - 1 } else { side - 1 }]
+}
+
+fn Order.ends_at_wall(self, side: Size) -> Bool {
+  require side < @is_wall.size
+
+  @is_wall[if side == @is_wall.size - 1 { 0 } else { side + 1 }]
+}
+
+// The railing along one side. `Order.new` has seen to it that each railed side has one.
+pub fn Order.run(self, side: Size) -> Run? {
+  require side < @is_wall.size
+  claim if result is some(run) {
+    first = setback(@starts_at_wall(side), @limits)
+    last = @outline.sides[side].length_mm - setback(@ends_at_wall(side), @limits)
+    is_laid_out(run, first, last, @limits)
+  }
+
+  last = @outline.sides[side].length_mm - setback(@ends_at_wall(side), @limits)
+  railing.lay_out(setback(@starts_at_wall(side), @limits), last, @limits)
+}
+
+pub type Part = post | rail | bar
+pub data Cut { part: Part, length_mm: Int, count: Int }
+
+// Each panel has a top and a bottom rail. Two sides that meet share their corner post.
+pub fn Order.cutting_list(self) -> List<Cut> {
+  var posts = 0, bars = 0, rails = Map<Int, Int>()
+  for side in @railed_sides() {
+    run = @run(side) else panic("an order's sides all fit")
+    posts += run.panels.size + if @starts_at_wall(side) { 1 } else { 0 }
+    for panel in run.panels {
+      bars += panel.bars
+      rails.get_or_insert(panel.length_mm, 0) += 2
+    }
+  }
+
+  var cuts: List<Cut> = [Cut { part: :post, length_mm: @limits.post_length_mm, count: posts }]
+  for length_mm in rails.keys().sorted().reversed() {
+    cuts.push(Cut { part: :rail, length_mm, count: rails[length_mm] })
+  }
+
+  if bars > 0 {
+    cuts.push(Cut { part: :bar, length_mm: @limits.bar_length_mm, count: bars })
+  }
+
+  cuts
+}
