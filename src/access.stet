@@ -3,7 +3,8 @@ import error
 import server/http
 import server/private_rows { Private, Reader }
 import server/saved_state { Tx }
-import ./state { State }
+import ./order { Order }
+import ./state { Delivery, State }
 import ./survey { Survey }
 
 // Who is asking. The field is private, so that handlers can't read a row themselves.
@@ -38,4 +39,23 @@ pub fn read_survey(viewer: Viewer, stored: Private<Survey>) -> Survey? {
 pub fn survey(state: State, viewer: Viewer, id: Str) -> Survey {
   stored = error.found(state.surveys.get(viewer.key(id)))
   error.found(read_survey(viewer, stored))
+}
+
+// A survey can't change while a workshop has it, so that the two never differ.
+pub fn open_survey(state: State, viewer: Viewer, id: Str) -> Survey {
+  claim if succeeds { result.sent is none }
+
+  found = survey(state, viewer, id)
+  if found.sent is not none {
+    fail error.conflict("the survey is with a workshop", code: "sent")
+  }
+
+  found
+}
+
+// Returns none if the order wasn't sent to the viewer's workshop.
+pub fn read_order(viewer: Viewer, delivery: Delivery) -> Order? {
+  claim if result is not none { delivery.order.owner == viewer.reader.owner }
+
+  delivery.order.read(viewer.reader)
 }

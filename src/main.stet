@@ -12,6 +12,7 @@ import server/private_rows
 import server/saved_state
 import ./access
 import ./accounts
+import ./order_routes
 import ./state { database }
 import ./survey_routes
 import ./workshop_routes
@@ -24,6 +25,7 @@ fn add_routes(edit router: http.Router<Text>) {
   accounts.add_routes(edit router)
   survey_routes.add_routes(edit router)
   workshop_routes.add_routes(edit router)
+  order_routes.add_routes(edit router)
   router.health("/healthz", () => true)
 }
 

@@ -232,6 +232,89 @@ test "a workshop keeps its code when its limits change" {
   })
 }
 
+fn finished_survey(installer: TestClient, body: Str = balcony) -> Text {
+  survey = start_survey(installer, body)
+  for (from, to, mm) in readings { _ = measure(installer, survey, from, to, mm) }
+  survey
+}
+
+fn send(installer: TestClient, survey: Str, code: Str) -> Reply {
+  installer.post("{survey}/send", json.object().put("workshop", code).finish())
+}
+
+test "nothing reaches the workshop until every side is confirmed" {
+  with_server(() => {
+    (ann, bo) = (sign_up("ann"), sign_up("bo"))
+    (survey, code) = (start_survey(ann), open_workshop(bo).text_at("code"))
+    for (from, to, mm) in readings {
+      expect send(ann, survey, code).text_at("error") == "not_confirmed"
+      _ = measure(ann, survey, from, to, if mm == 3090 { 3099 } else { mm })
+    }
+
+    expect send(ann, survey, code).text_at("error") == "not_confirmed"
+
+    // A looser tolerance confirms the survey, but not for this workshop.
+    _ = ann.put("{survey}/tolerance", `{"tolerance_mm":25}`)
+    expect send(ann, survey, code).text_at("error") == "tolerance_too_loose"
+    expect bo.get("/orders").int_at("orders.size") == 0
+
+    _ = ann.put("{survey}/tolerance", `{"tolerance_mm":5}`)
+    _ = measure(ann, survey, "C", "D", 3090)
+    expect send(ann, survey, "guess").text_at("error") == "unknown_workshop"
+    expect send(ann, survey, code).status() == 201
+    expect bo.get("/orders").text_at("orders.0.name") == "Flat 4"
+  })
+}
+
+test "only the chosen workshop gets the order, made to the limits that it had then" {
+  with_server(() => {
+    (ann, bo, cy) = (sign_up("ann"), sign_up("bo"), sign_up("cy"))
+    _ = open_workshop(cy)
+    survey = finished_survey(ann)
+    path = "/orders/{send(ann, survey, open_workshop(bo).text_at("code")).text_at("order")}"
+    expect ann.get(path).status() == 404 and cy.get(path).status() == 404
+
+    order = bo.get(path)
+    expect order.json_at("corners") == progress(ann, survey).json_at("corners")
+    expect order.int_at("railings.size") == 3
+    expect order.json_at("railings.0.posts_mm") == "[20,1080,2140,3200]"
+    expect order.json_at("railings.0.panels.0")
+      == `{"length_mm":1020,"bars":9,"gaps_mm":[92,92,91,91,91,91,91,91,91,91]}`
+    expect order.json_at("cutting_list.0") == `{"part":"post","length_mm":1100,"count":9}`
+
+    _ = open_workshop(bo, limits: railing.Limits { ..usual, max_gap_mm: 80 })
+    expect measure(ann, survey, "A", "B", 3201).text_at("error") == "sent"
+    expect ann.delete(survey).status() == 204
+    expect bo.get(path).body == order.body
+  })
+}
+
+test "of two sends and a wrong reading at once, at most one gets through" {
+  with_server(() => {
+    ann = sign_up("ann")
+    (survey, code) = (finished_survey(ann), open_workshop(ann).text_at("code"))
+    statuses = simulate(only: [], () => tasks.map_index(3, i => {
+      (if i == 1 { measure(ann, survey, "A", "B", 2300) } else { send(ann, survey, code) }).status()
+    }))
+
+    expect statuses.sorted() == [201, 409, 409]
+    expect ann.get("/orders").int_at("orders.size") == if statuses[1] == 201 { 0 } else { 1 }
+  })
+}
+
+test "whatever fails, a send that's retried makes one order" {
+  with_server(() => {
+    ann = sign_up("ann")
+    (survey, code) = (finished_survey(ann), open_workshop(ann).text_at("code"))
+    once = ann.with_header("idempotency-key", "send")
+    _ = simulate(() => send(once, survey, code))
+    id = send(once, survey, code).text_at("order")
+    orders = ann.get("/orders")
+    expect orders.int_at("orders.size") == 1 and orders.text_at("orders.0.id") == id
+    expect ann.get(survey).text_at("order") == id
+  })
+}
+
 // The next tests find each route by themselves. If they can't make a request work, send one here.
 fn set_up_customer(name: Str) -> Customer {
   (owner, spare) = (sign_up(name), log_in(name))
@@ -243,7 +326,8 @@ fn set_up_customer(name: Str) -> Customer {
   _ = measure(owner, survey, "A", "B", 4320)
   mirrored = balcony.replace(`"clockwise"`, `"counterclockwise","tolerance_mm":3`)
   _ = progress(owner, start_survey(owner, mirrored.replace(`"B"`, json.quote("{name}'s door"))))
-  _ = open_workshop(owner, "{name}'s forge")
+  code = open_workshop(owner, "{name}'s forge").text_at("code")
+  _ = send(owner, finished_survey(owner, balcony.replace("Flat 4", "{name}'s loft")), code)
   Customer { people: [owner], leavers: [(spare, spare.new_request("POST", "/logout", ""))] }
 }
 

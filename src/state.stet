@@ -2,10 +2,15 @@
 import server/private_rows { Private }
 import server/saved_state { Tx }
 import server/store
+import ./order { Order }
 import ./survey { Survey }
 import ./workshop { Workshop }
 
 const max_surveys = 2_000
+const max_orders = 20_000
+
+// An order on its workshop's desk. Only the workshop can look inside.
+pub data Delivery { installer: Text, sent_at: Moment, order: Private<Order> }
 
 pub data WorkshopIndexes { code: store.Index<Text> }
 
@@ -19,6 +24,9 @@ pub type State {
 
   // By member. These aren't private, since an installer's order is made to a workshop's limits.
   pub workshops: store.Table<Text, Workshop, store.InMemory, WorkshopIndexes> = store.Table(),
+
+  // By the workshop's member, and id.
+  pub orders: store.Table<(Text, Text), Delivery> = store.Table(),
 }
 
 pub State is store.Tables
@@ -27,8 +35,10 @@ pub const database = saved_state.Database<State>.new()
 
 // Deletes a removed member's data. The library calls it as that member.
 pub fn State.remove_member(edit self, edit tx: Tx, _member_id: Str) {
-  State { surveys: _, workshops: _ } = self  // A new table won't compile until it's listed here.
+  // A new table won't compile until it's listed here.
+  State { surveys: _, workshops: _, orders: _ } = self
   _ = @surveys.remove_range(:under(tx.user_id))
+  _ = @orders.remove_range(:under(tx.user_id))
   @workshops.remove(tx.user_id)
 }
 
@@ -36,7 +46,8 @@ pub State is saved_state.Stored {
   keeps_members = true
 
   fn rules(before: State, after: State, edit tx: Tx) {
-    State { surveys, workshops } = after  // A new table won't compile until it's listed here.
+    // A new table won't compile until it's listed here.
+    State { surveys, workshops, orders } = after
 
     only_own = surveys.all_changes(before.surveys, ((owner, _), _, _) => owner == tx.user_id)
     tx.guard_rule("a member can change only their own surveys", only_own)
@@ -47,10 +58,33 @@ pub State is saved_state.Stored {
     own_workshop = workshops.all_changes(before.workshops, (owner, _, _) => owner == tx.user_id)
     tx.guard_rule("a member can change only their own workshop", own_workshop)
 
+    left_as_sent = orders.all_changes(
+      before.orders,
+      ((owner, _), was, now) => may_change_order(tx.user_id, owner, was, now),
+    )
+    tx.guard_rule("an order stays as it was sent", left_as_sent)
+
+    tx.guard_rule(
+      "a workshop's orders are within the quota",
+      orders.all_changes(
+        before.orders,
+        ((owner, _), _, _) => orders.count_under(owner) <= max_orders,
+      ),
+      message: "The workshop has too many orders.",
+    )
+
     tx.guard_rule(
       "a member's surveys are within the quota",
       surveys.count_under(tx.user_id) <= max_surveys,
       message: "You have too many surveys.",
     )
+  }
+}
+
+fn may_change_order(member: Str, workshop: Str, was: Delivery?, now: Delivery?) -> Bool {
+  match (was, now) {
+    (none, some(new)) => new.installer == member and new.order.owner == workshop
+    (some(_), some(_)) => false
+    (_, none) => member == workshop
   }
 }

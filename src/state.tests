@@ -1,7 +1,8 @@
 // These tests break each rule in `State.rules` on purpose. The routes never do, so nothing else
 // would notice if a rule were weakened or removed.
-import ./samples { forge }
+import ./samples { forge, order_for }
 import ./site { Site }
+import ./outline
 
 fn porch() -> Survey {
   Survey {
@@ -15,11 +16,17 @@ fn add_survey(edit state: State, owner: Str, number: Int) {
   state.surveys.put((owner, "{number}"), Private(owner, porch()))
 }
 
+fn delivery(installer: Str, workshop: Str, side_mm: outline.Extent = 900) -> Delivery {
+  order = order_for([side_mm, 900, 900], walls: "") catch _ { panic("it fits") }
+  Delivery { installer, sent_at: Moment.epoch(), order: Private(workshop, order) }
+}
+
 // Returns whether the rules let `user_id` make this edit, starting from a State in which Ann has
-// one survey.
+// one survey, and has sent an order to Bo's workshop.
 fn is_allowed(user_id: Str, make_edit: fn(edit State)) -> Bool {
   var before = State {}
   add_survey(edit before, "ann", 0)
+  before.orders.put(("bo", "0"), delivery("ann", "bo"))
   var after = copy before, tx = saved_state.fake_tx(user_id, Moment.epoch())
   make_edit(edit after)
   saved_state.run_rules(before, after, edit tx)
@@ -41,14 +48,39 @@ test "a member can change only their own workshop" {
   expect not is_allowed("ann", state => state.workshops.put("bo", forge))
 }
 
+test "an order is sent in its installer's name, and only its workshop can remove it" {
+  expect is_allowed("ann", state => state.orders.put(("bo", "1"), delivery("ann", "bo")))
+  expect not is_allowed("cy", state => state.orders.put(("bo", "1"), delivery("ann", "bo")))
+  expect not is_allowed("ann", state => state.orders.put(("bo", "1"), delivery("ann", "cy")))
+  expect is_allowed("bo", state => state.orders.remove(("bo", "0")))
+  expect not is_allowed("ann", state => state.orders.remove(("bo", "0")))
+}
+
+test "nobody can alter an order" {
+  longer = delivery("ann", "bo", side_mm: 901)
+  expect not is_allowed(each("ann", "bo"), state => state.orders.put(("bo", "0"), longer))
+}
+
+test "a workshop has at most 20,000 orders" {
+  (sent, count) = (delivery("ann", "bo"), each(20_000, 20_001))
+  expect is_allowed("ann", state => for i in 1..count { state.orders.put(("bo", "{i}"), sent) })
+    == (count == 20_000)
+}
+
 test "a member has at most 2,000 surveys" {
   expect is_allowed("ann", state => for i in 1..2_000 { add_survey(edit state, "ann", i) })
   expect not is_allowed("ann", state => for i in 1..2_001 { add_survey(edit state, "ann", i) })
 }
 
-test "a removed member's surveys are deleted, and nobody else's are" {
+test "a removed member's rows are deleted, but not the orders that they sent" {
   var state = State {}, tx = saved_state.fake_tx("ann", Moment.epoch())
-  for owner in ["ann", "bo"] { add_survey(edit state, owner, 0) }
+  for (member, other) in [("ann", "bo"), ("bo", "ann")] {
+    add_survey(edit state, member, 0)
+    state.workshops.put(member, Workshop { ..forge, code: member })
+    state.orders.put((member, "0"), delivery(other, member))
+  }
+
   state.remove_member(edit tx, "ann")
-  expect state.surveys.size() == 1 and state.surveys.has(("bo", "0"))
+  expect state.surveys.all().keys() == [("bo", "0")] and state.orders.all().keys() == [("bo", "0")]
+  expect state.workshops.all().keys() == ["bo"]
 }

@@ -7,4 +7,13 @@ pub type Title = Text where 1 <= it.char_count() <= 200
 // How many millimeters a side may differ from its check.
 pub type Tolerance = Int where 1 <= it <= 25
 
-pub data Survey { name: Title, site: Site, tolerance: Tolerance, notebook: Notebook = Notebook() }
+// The key of an order: the member whose workshop has it, and its id.
+pub data Sent { workshop: Text, order: Text }
+
+pub data Survey {
+  name: Title,
+  site: Site,
+  tolerance: Tolerance,
+  notebook: Notebook = Notebook(),
+  sent: Sent? = none,
+}

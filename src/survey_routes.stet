@@ -96,7 +96,7 @@ fn change_survey(
 ) -> Response {
   database.write(request, caller, (state, tx) => {
     viewer = access.writer_for(tx)
-    var survey = access.survey(state, viewer, id)
+    var survey = access.open_survey(state, viewer, id)
     response = change(edit survey, tx.now)
     state.surveys.put(viewer.key(id), Private(tx.user_id, survey))
     response

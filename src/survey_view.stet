@@ -14,6 +14,7 @@ pub data SurveyView is Json {
   blocked: List<Ends>,
   tolerance_mm: Int,
   readings: List<ReadingView>,
+  order: Text?,
 }
 
 pub fn of(id: Str, survey: Survey) -> SurveyView {
@@ -28,6 +29,7 @@ pub fn of(id: Str, survey: Survey) -> SurveyView {
     blocked: site.blocked.map(line => site.ends(line)),
     tolerance_mm: survey.tolerance,
     readings: List.filled_by(survey.notebook.readings.size, index => reading(survey, index)),
+    order: survey.sent?.order,
   }
 }
 

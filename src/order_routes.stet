@@ -1,0 +1,88 @@
+// Sending a survey to a workshop, and the workshop's orders.
+import error
+import json { Json }
+import server/http { Created, Reply, Request, Response, SignedIn }
+import server/private_rows { Private }
+import server/verbs { Verbs }
+import ./access
+import ./assessment
+import ./order { Order, OrderError }
+import ./order_view { OrderView }
+import ./paging { Page }
+import ./state { database, Delivery }
+import ./survey { Sent }
+
+pub fn add_routes(edit router: http.Router<Text>) {
+  router.write("POST /surveys/:id/send", send)
+  router.read("GET /orders", list)
+  router.read("GET /orders/:id", show)
+}
+
+fn order_refusal(reason: OrderError) -> error.Error {
+  match reason {
+    :tolerance_too_loose =>
+      error.conflict("the workshop asks for a tighter tolerance", code: "tolerance_too_loose")
+    :does_not_fit(side) => error.conflict(
+      "side {side + 1} is too short for the workshop's posts and bars",
+      code: "does_not_fit",
+    )
+  }
+}
+
+type Code = Text where it.size <= 100
+data Address is Json { workshop: Code }
+data Receipt is Json { order: Text, workshop_name: Text }
+
+// The geometry is too slow for a change, so it's done first, and the change makes sure that the
+// survey is still the one that was checked.
+fn send(caller: SignedIn<Text>, request: Request, id: Str, address: Address) -> Response {
+  checked = access.survey(database.state(), access.viewer_for(caller), id)
+  confirmed = request.compute(() => assessment.confirmed_outline(checked))
+  database.write(request, caller, (state, tx) => {
+    viewer = access.writer_for(tx)
+    var survey = access.open_survey(state, viewer, id)
+    if survey != checked {
+      fail error.conflict("the survey has just changed, so try again", code: "changed")
+    }
+
+    outline =
+      confirmed else fail error.conflict("the survey isn't confirmed yet", code: "not_confirmed")
+    (owner, workshop) = state.workshops.find(it => it.code, address.workshop)
+      else fail error.bad_request("no workshop has that code", code: "unknown_workshop")
+    order = Order(survey, outline, workshop) catch e { fail order_refusal(e) }
+    order_id = tx.new_id()
+    state.orders.insert((owner, order_id), Delivery {
+      installer: tx.user_id,
+      sent_at: tx.now,
+      order: Private(owner, order),
+    })
+
+    survey.sent = Sent { workshop: owner, order: order_id }
+    state.surveys.put(viewer.key(id), Private(tx.user_id, survey))
+    Created(Receipt { order: order_id, workshop_name: workshop.name }).respond()
+  })
+}
+
+data OrderSummary { id: Text, name: Text, sent_at: Moment }
+data OrderList is Json { orders: List<OrderSummary>, next: Text? }
+
+fn list(caller: SignedIn<Text>, request: Request, wanted: Page) -> OrderList {
+  database.read(request, state => {
+    viewer = access.viewer_for(caller)
+    rows = state.orders.all().under(viewer.member()).reversed()
+    page = rows.page(wanted.from, wanted.limit, ((_, id), delivery) => {
+      order = try access.read_order(viewer, delivery)
+      OrderSummary { id, name: order.name, sent_at: delivery.sent_at }
+    })
+
+    OrderList { orders: page.items, next: page.next }
+  })
+}
+
+fn show(caller: SignedIn<Text>, request: Request, id: Str) -> OrderView {
+  database.read(request, state => {
+    viewer = access.viewer_for(caller)
+    delivery = error.found(state.orders.get(viewer.key(id)))
+    order_view.of(id, delivery, error.found(access.read_order(viewer, delivery)))
+  })
+}

@@ -1,0 +1,51 @@
+// An order as its workshop sees it.
+import json { Json }
+import ./order { Cut, Order }
+import ./progress_view { CornerView, SideView }
+import ./railing { Limits, Panel }
+import ./site { Direction }
+import ./state { Delivery }
+
+pub data RailingView {
+  from: Text,
+  to: Text,
+  length_mm: Int,
+  posts_mm: List<Int>,
+  panels: List<Panel>,
+}
+
+pub data OrderView is Json {
+  id: Text,
+  name: Text,
+  sent_at: Moment,
+  direction: Direction,
+  tolerance_mm: Int,
+  limits: Limits,
+  corners: List<CornerView>,
+  sides: List<SideView>,
+  railings: List<RailingView>,
+  cutting_list: List<Cut>,
+}
+
+pub fn of(id: Str, delivery: Delivery, order: Order) -> OrderView {
+  outline = order.outline
+  sides = progress_view.sides(order.corners, outline.sides, outline.tolerance)
+  railings = order.railed_sides().map(i => {
+    run = order.run(i) else panic("an order's sides all fit")
+    SideView { from, to, length_mm, .. } = sides[i]
+    RailingView { from, to, length_mm, posts_mm: run.posts_mm, panels: run.panels }
+  })
+
+  OrderView {
+    id,
+    name: order.name,
+    sent_at: delivery.sent_at,
+    direction: order.direction,
+    tolerance_mm: outline.tolerance,
+    limits: order.limits,
+    corners: progress_view.corners(order.corners, outline.corners),
+    sides,
+    railings,
+    cutting_list: order.cutting_list(),
+  }
+}
