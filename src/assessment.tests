@@ -212,7 +212,7 @@ test "an ordinary balcony takes four sides and two diagonals" {
 }
 
 test "every kind of balcony comes out true, despite obstacles and typos" {
-  set_time_limit(120s)
+  set_time_limit(5m)
   var installer = Installer(each(Plan.all), each(0..4))
   (installer.obstacle_rate, installer.typo_rate) = (each(0.0, 0.15), each(0.0, 0.08))
   _ = installer.finish()

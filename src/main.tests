@@ -289,6 +289,26 @@ test "only the chosen workshop gets the order, made to the limits that it had th
   })
 }
 
+test "a withdrawn order stays on the workshop's list, and its survey reopens" {
+  with_server(() => {
+    (ann, bo) = (sign_up("ann"), sign_up("bo"))
+    (survey, code) = (finished_survey(ann), open_workshop(bo).text_at("code"))
+    expect ann.post("{survey}/withdraw", "").text_at("error") == "not_sent"
+    _ = send(ann, survey, code)
+    expect ann.post("{survey}/withdraw", "").status() == 204
+    expect measure(ann, survey, "A", "B", 3201).status() == 201
+
+    second = "/orders/{send(ann, survey, code).text_at("order")}"
+    orders = bo.get("/orders")
+    expect orders.text_at("orders.0.status") == "sent"
+      and orders.text_at("orders.1.status") == "withdrawn"
+
+    expect ann.delete(second).status() == 404 and bo.delete(second).status() == 204
+    expect ann.post("{survey}/withdraw", "").status() == 204
+    expect bo.get("/orders").int_at("orders.size") == 1
+  })
+}
+
 test "of two sends and a wrong reading at once, at most one gets through" {
   with_server(() => {
     ann = sign_up("ann")
@@ -327,13 +347,20 @@ fn set_up_customer(name: Str) -> Customer {
   mirrored = balcony.replace(`"clockwise"`, `"counterclockwise","tolerance_mm":3`)
   _ = progress(owner, start_survey(owner, mirrored.replace(`"B"`, json.quote("{name}'s door"))))
   code = open_workshop(owner, "{name}'s forge").text_at("code")
-  _ = send(owner, finished_survey(owner, balcony.replace("Flat 4", "{name}'s loft")), code)
+  loft = finished_survey(owner, balcony.replace("Flat 4", "{name}'s loft"))
+  _ = send(owner, loft, code)
+  _ = owner.post("{loft}/withdraw", "")
+  _ = send(owner, loft, code)
   Customer { people: [owner], leavers: [(spare, spare.new_request("POST", "/logout", ""))] }
 }
 
 test "each route keeps customers apart" {
   set_time_limit(5m)
-  access_test.run(with_server, set_up_customer)
+
+  // A workshop's code is meant to work for whoever it's given to.
+  access_test.run(with_server, set_up_customer, [
+    :shared_input("POST /surveys/:id/send", "workshop"),
+  ])
 }
 
 test "no sequence of requests breaks a rule" (seed: request_search.Seed) {

@@ -7,15 +7,17 @@ import server/verbs { Verbs }
 import ./access
 import ./assessment
 import ./order { Order, OrderError }
-import ./order_view { OrderView }
+import ./order_view { OrderStatus, OrderView }
 import ./paging { Page }
 import ./state { database, Delivery }
 import ./survey { Sent }
 
 pub fn add_routes(edit router: http.Router<Text>) {
   router.write("POST /surveys/:id/send", send)
+  router.write("POST /surveys/:id/withdraw", withdraw)
   router.read("GET /orders", list)
   router.read("GET /orders/:id", show)
+  router.write("DELETE /orders/:id", delete)
 }
 
 fn order_refusal(reason: OrderError) -> error.Error {
@@ -63,7 +65,23 @@ fn send(caller: SignedIn<Text>, request: Request, id: Str, address: Address) -> 
   })
 }
 
-data OrderSummary { id: Text, name: Text, sent_at: Moment }
+// The workshop may have deleted the order already, and the survey reopens all the same.
+fn withdraw(caller: SignedIn<Text>, request: Request, id: Str) -> Response {
+  database.write(request, caller, (state, tx) => {
+    viewer = access.writer_for(tx)
+    var survey = access.survey(state, viewer, id)
+    sent =
+      survey.sent.take() else fail error.conflict("no workshop has the survey", code: "not_sent")
+    _ = state.orders.update((sent.workshop, sent.order), delivery => {
+      delivery.withdrawn_at = tx.now
+    })
+
+    state.surveys.put(viewer.key(id), Private(tx.user_id, survey))
+    http.empty(204)
+  })
+}
+
+data OrderSummary { id: Text, name: Text, status: OrderStatus, sent_at: Moment }
 data OrderList is Json { orders: List<OrderSummary>, next: Text? }
 
 fn list(caller: SignedIn<Text>, request: Request, wanted: Page) -> OrderList {
@@ -72,7 +90,12 @@ fn list(caller: SignedIn<Text>, request: Request, wanted: Page) -> OrderList {
     rows = state.orders.all().under(viewer.member()).reversed()
     page = rows.page(wanted.from, wanted.limit, ((_, id), delivery) => {
       order = try access.read_order(viewer, delivery)
-      OrderSummary { id, name: order.name, sent_at: delivery.sent_at }
+      OrderSummary {
+        id,
+        name: order.name,
+        status: order_view.status(delivery),
+        sent_at: delivery.sent_at,
+      }
     })
 
     OrderList { orders: page.items, next: page.next }
@@ -84,5 +107,14 @@ fn show(caller: SignedIn<Text>, request: Request, id: Str) -> OrderView {
     viewer = access.viewer_for(caller)
     delivery = error.found(state.orders.get(viewer.key(id)))
     order_view.of(id, delivery, error.found(access.read_order(viewer, delivery)))
+  })
+}
+
+fn delete(caller: SignedIn<Text>, request: Request, id: Str) -> Response {
+  database.write(request, caller, (state, tx) => {
+    key = access.writer_for(tx).key(id)
+    if not state.orders.has(key) { fail error.not_found() }
+    state.orders.remove(key)
+    http.empty(204)
   })
 }

@@ -6,6 +6,12 @@ import ./railing { Limits, Panel }
 import ./site { Direction }
 import ./state { Delivery }
 
+pub type OrderStatus = sent | withdrawn
+
+pub fn status(delivery: Delivery) -> OrderStatus {
+  if delivery.withdrawn_at is none { :sent } else { :withdrawn }
+}
+
 pub data RailingView {
   from: Text,
   to: Text,
@@ -17,7 +23,9 @@ pub data RailingView {
 pub data OrderView is Json {
   id: Text,
   name: Text,
+  status: OrderStatus,
   sent_at: Moment,
+  withdrawn_at: Moment?,
   direction: Direction,
   tolerance_mm: Int,
   limits: Limits,
@@ -39,7 +47,9 @@ pub fn of(id: Str, delivery: Delivery, order: Order) -> OrderView {
   OrderView {
     id,
     name: order.name,
+    status: status(delivery),
     sent_at: delivery.sent_at,
+    withdrawn_at: delivery.withdrawn_at,
     direction: order.direction,
     tolerance_mm: outline.tolerance,
     limits: order.limits,

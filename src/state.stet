@@ -10,7 +10,12 @@ const max_surveys = 2_000
 const max_orders = 20_000
 
 // An order on its workshop's desk. Only the workshop can look inside.
-pub data Delivery { installer: Text, sent_at: Moment, order: Private<Order> }
+pub data Delivery {
+  installer: Text,
+  sent_at: Moment,
+  order: Private<Order>,
+  withdrawn_at: Moment? = none,
+}
 
 pub data WorkshopIndexes { code: store.Index<Text> }
 
@@ -62,7 +67,7 @@ pub State is saved_state.Stored {
       before.orders,
       ((owner, _), was, now) => may_change_order(tx.user_id, owner, was, now),
     )
-    tx.guard_rule("an order stays as it was sent", left_as_sent)
+    tx.guard_rule("an order stays as it was sent, but its installer can withdraw it", left_as_sent)
 
     tx.guard_rule(
       "a workshop's orders are within the quota",
@@ -84,7 +89,11 @@ pub State is saved_state.Stored {
 fn may_change_order(member: Str, workshop: Str, was: Delivery?, now: Delivery?) -> Bool {
   match (was, now) {
     (none, some(new)) => new.installer == member and new.order.owner == workshop
-    (some(_), some(_)) => false
+    (some(sent), some(edited)) => {
+      is_withdrawal = sent.withdrawn_at is none
+        and edited == Delivery { ..sent, withdrawn_at: edited.withdrawn_at }
+      member == sent.installer and is_withdrawal
+    }
     (_, none) => member == workshop
   }
 }

@@ -61,6 +61,13 @@ test "nobody can alter an order" {
   expect not is_allowed(each("ann", "bo"), state => state.orders.put(("bo", "0"), longer))
 }
 
+test "only its installer can withdraw an order" {
+  withdrawn = Delivery { ..delivery("ann", "bo"), withdrawn_at: Moment.epoch() }
+  expect is_allowed("ann", state => state.orders.put(("bo", "0"), withdrawn))
+  expect not is_allowed("bo", state => state.orders.put(("bo", "0"), withdrawn))
+  expect not may_change_order("ann", "bo", withdrawn, delivery("ann", "bo"))
+}
+
 test "a workshop has at most 20,000 orders" {
   (sent, count) = (delivery("ann", "bo"), each(20_000, 20_001))
   expect is_allowed("ann", state => for i in 1..count { state.orders.put(("bo", "{i}"), sent) })
