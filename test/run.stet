@@ -1,0 +1,98 @@
+// Takes the largest survey that the limits allow through the built server, and through a crash.
+// The program's path is in PROGRAM, and its address in URL.
+import exec
+import json { Json }
+import math { tau }
+import settings
+import web
+
+data Joined is Json { token: Text }
+data Made is Json { id: Text }
+data Workshop is Json { code: Text }
+data Numbered is Json { number: Int }
+data Next { action: Text, from: Text? }
+data Suspect { reading: Int }
+data Progress is Json { status: Text, next: Next, suspects: List<Suspect> }
+data Receipt is Json { order: Text }
+data Panel { length_mm: Int, bars: Int, gaps_mm: List<Int> }
+data Railing { length_mm: Int, panels: List<Panel> }
+data Order is Json { railings: List<Railing> }
+
+const finest = `{"name":"Forge","limits":{"max_post_spacing_mm":100,"max_gap_mm":6,"post_width_mm":5,"bar_width_mm":5,"post_length_mm":1100,"bar_length_mm":950}}`
+
+fn start() -> exec.Child {
+  program = settings.program("PROGRAM") else panic("PROGRAM isn't set")
+  options = exec.Start { output: :pipe, overrides: exec.any_environment() }
+  :started(server) = exec.start(program, options) else panic("the server didn't start")
+  if Exec.stream(server, :output)?.next() is none { panic("the server didn't start") }
+  server
+}
+
+// 24 corners on a circle that's 98 m across, and then 24 marks on a spiral inside it.
+fn position(point: Int) -> (F64, F64) {
+  (radius, angle) = if point < 24 {
+    (49_000.0, tau * F64(point) / 24.0)
+  } else {
+    (700.0 * F64(point), 2.4 * F64(point))
+  }
+
+  (radius * angle.cos(), radius * angle.sin())
+}
+
+fn measure(api: web.Client, id: Str, from: Int, to: Int, error: Int = 0) -> Int {
+  ((x0, y0), (x1, y1)) = (position(from), position(to))
+  mm = (x1 - x0).hypot(y1 - y0).round().to_int() else panic("it's finite")
+  body = json.object().put("from", "P{from}").put("to", "P{to}").put("mm", mm + error).finish()
+  api.post_json<Numbered>("/surveys/{id}/readings", body).number
+}
+
+fn main() {
+  url = settings.url("URL") else panic("URL isn't set")
+  var api = web.Client { site: web.site(url), timeout: 60s }, server = start()
+  token = api.post_json<Joined>("/join", `{"name":"ann","password":"a long password"}`).token
+  api.auth = web.bearer_from_secret(copy token, url)
+  _ = api.request("/workshop", web.Request { method: "PUT", body: :json(finest) })
+
+  corners = List.filled_by(24, point => "P{point}")
+  plan = json.object().put("name", "Roof").put("corners", corners).put("direction", "clockwise")
+  id = api.post_json<Made>("/surveys", plan.finish()).id
+  for mark in 24..48 {
+    _ = api.post("/surveys/{id}/marks", :json(json.object().put("name", "P{mark}").finish()))
+  }
+
+  var count = 0
+  for from in 0..48 {
+    for to in (from + 1)..48 {
+      if count < 999 {
+        count = measure(api, id, from, to, error: if to == 1 { 90 } else { 0 })
+      }
+    }
+  }
+
+  clash = api.get_json<Progress>("/surveys/{id}/progress")
+  if clash.status != "disagreeing" or clash.suspects[0].reading != 1 {
+    panic("the blunder wasn't found")
+  }
+
+  if measure(api, id, 0, 1) != 1_000 { panic("a reading is lost") }
+
+  one_more = web.Request { method: "POST", body: :json(`{"from":"P0","to":"P1","mm":900}`) }
+  :response(refusal) = api.send("/surveys/{id}/readings", one_more) else panic("there was no reply")
+  if refusal.status != 409 { panic("the quota is ignored") }
+
+  address = json.object().put("workshop", api.get_json<Workshop>("/workshop").code).finish()
+  order_id = api.post_json<Receipt>("/surveys/{id}/send", address).order
+  _ = exec.stop(server, :kill, 0s)
+  server = start()
+
+  railings = api.get_json<Order>("/orders/{order_id}").railings
+  if railings.size != 24 { panic("a side has no railing") }
+  for railing in railings {
+    if (railing.length_mm - 12_792).abs() > 1 { panic("a side has the wrong length") }
+
+    pieces = railing.panels.sum(panel => 5 + 5 * panel.bars + panel.gaps_mm.sum())
+    if pieces != railing.length_mm { panic("the pieces don't add up") }
+  }
+
+  if exec.stop(server, :term, 10s) is not :exited(0) { panic("the server didn't stop cleanly") }
+}
