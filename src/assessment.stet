@@ -57,6 +57,14 @@ fn outline_of(network: Network, direction: Direction, tolerance: Int) -> Outline
   inspection.inspect(shapes, network, tolerance).outline(direction, tolerance)
 }
 
+// Whatever was replaced or struck out along the way, the same current readings give the same
+// outline.
+pub proof fn only_current_readings_count(a: Survey, b: Survey) {
+  require a.site == b.site, a.tolerance == b.tolerance
+  require a.notebook.current() == b.notebook.current()
+  claim confirmed_outline(a) == confirmed_outline(b)
+}
+
 pub fn assess(survey: Survey) -> Assessment {
   network = network_of(survey)
   (shapes, planner) = (shape.reconstruct(network), Planner(network, survey.site.blocked))

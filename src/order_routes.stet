@@ -73,6 +73,10 @@ fn withdraw(caller: SignedIn<Text>, request: Request, id: Str) -> Response {
     sent =
       survey.sent.take() else fail error.conflict("no workshop has the survey", code: "not_sent")
     _ = state.orders.update((sent.workshop, sent.order), delivery => {
+      if delivery.installer != tx.user_id or delivery.withdrawn_at is not none {
+        panic("a sent survey names its own open order")
+      }
+
       delivery.withdrawn_at = tx.now
     })
 

@@ -2,7 +2,7 @@
 import json { Json }
 import ./order { Cut, Order }
 import ./progress_view { CornerView, SideView }
-import ./railing { Limits, Panel }
+import ./railing { Limits, Panel, is_sound }
 import ./site { Direction }
 import ./state { Delivery }
 
@@ -36,14 +36,11 @@ pub data OrderView is Json {
 }
 
 pub fn of(id: Str, delivery: Delivery, order: Order) -> OrderView {
-  outline = order.outline
-  sides = progress_view.sides(order.corners, outline.sides, outline.tolerance)
-  railings = order.railed_sides().map(i => {
-    run = order.run(i) else panic("an order's sides all fit")
-    SideView { from, to, length_mm, .. } = sides[i]
-    RailingView { from, to, length_mm, posts_mm: run.posts_mm, panels: run.panels }
-  })
+  claim every railing in result.railings {
+    every panel in railing.panels { is_sound(panel, result.limits) }
+  }
 
+  outline = order.outline
   OrderView {
     id,
     name: order.name,
@@ -54,8 +51,22 @@ pub fn of(id: Str, delivery: Delivery, order: Order) -> OrderView {
     tolerance_mm: outline.tolerance,
     limits: order.limits,
     corners: progress_view.corners(order.corners, outline.corners),
-    sides,
-    railings,
+    sides: progress_view.sides(order.corners, outline.sides, outline.tolerance),
+    railings: order.railed_sides().map(side => railing_along(order, side)),
     cutting_list: order.cutting_list(),
+  }
+}
+
+fn railing_along(order: Order, side: Size) -> RailingView {
+  require side < order.corners.size
+  claim every panel in result.panels { is_sound(panel, order.limits) }
+
+  run = order.run(side) else panic("an order's sides all fit")
+  RailingView {
+    from: order.corners[side],
+    to: order.corners[(side + 1) % order.corners.size],
+    length_mm: order.outline.sides[side].length_mm,
+    posts_mm: run.posts_mm,
+    panels: run.panels,
   }
 }

@@ -55,19 +55,26 @@ pub State is saved_state.Stored {
     State { surveys, workshops, orders } = after
 
     only_own = surveys.all_changes(before.surveys, ((owner, _), _, _) => owner == tx.user_id)
-    tx.guard_rule("a member can change only their own surveys", only_own)
+    kept_only_own = tx.keeps_rule("a member can change only their own surveys", only_own)
+    proved require kept_only_own
 
     true_owner = surveys.all_new_values(before.surveys, row => row.owner, id => id == tx.user_id)
-    tx.guard_rule("a survey belongs to the member who made it", true_owner)
+    kept_true_owner = tx.keeps_rule("a survey belongs to the member who made it", true_owner)
+    proved require kept_true_owner
 
     own_workshop = workshops.all_changes(before.workshops, (owner, _, _) => owner == tx.user_id)
-    tx.guard_rule("a member can change only their own workshop", own_workshop)
+    kept_own_workshop = tx.keeps_rule("a member can change only their own workshop", own_workshop)
+    proved require kept_own_workshop
 
     left_as_sent = orders.all_changes(
       before.orders,
       ((owner, _), was, now) => may_change_order(tx.user_id, owner, was, now),
     )
-    tx.guard_rule("an order stays as it was sent, but its installer can withdraw it", left_as_sent)
+    kept_left_as_sent = tx.keeps_rule(
+      "an order stays as it was sent, but its installer can withdraw it",
+      left_as_sent,
+    )
+    proved require kept_left_as_sent
 
     tx.guard_rule(
       "a workshop's orders are within the quota",
