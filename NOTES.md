@@ -42,5 +42,5 @@ The spec is silent on these. Each says what the service does until the owner dec
 - A side gets the fewest posts, and a panel the fewest bars, that the limits allow. Spare millimeters
   go to the first panels and gaps, one each.
 - A side that's too short for its posts and bars makes the whole order fail.
-- Anyone with a workshop's code can send it orders. An order stays with the workshop if its survey or
+- Anyone with a workshop's code can send it orders. An order names its installer, and stays with the workshop if its survey or
   its installer's account is deleted.

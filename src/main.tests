@@ -276,6 +276,7 @@ test "only the chosen workshop gets the order, made to the limits that it had th
 
     order = bo.get(path)
     expect order.json_at("corners") == progress(ann, survey).json_at("corners")
+    expect order.text_at("installer") == "ann"
     expect order.int_at("railings.size") == 3
     expect order.json_at("railings.0.posts_mm") == "[20,1080,2140,3200]"
     expect order.json_at("railings.0.panels.0")

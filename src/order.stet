@@ -9,6 +9,7 @@ import ./workshop { Workshop }
 // `is_wall` has an entry for each side.
 pub type Order {
   pub readonly name: Title,
+  pub readonly installer_name: Text,
   pub readonly corners: Corners,
   pub readonly direction: Direction,
   pub readonly is_wall: List<Bool>,
@@ -21,7 +22,12 @@ pub Order is store.Row
 
 pub type OrderError = tolerance_too_loose | does_not_fit(Size)
 
-pub fn Order.new(survey: Survey, take outline: Outline, workshop: Workshop) -> Order {
+pub fn Order.new(
+  survey: Survey,
+  installer_name: Str,
+  take outline: Outline,
+  workshop: Workshop,
+) -> Order {
   require outline.sides.size == survey.site.corners.size
   claim if succeeds {
     result.outline.tolerance <= workshop.max_tolerance and result.limits == workshop.limits
@@ -31,6 +37,7 @@ pub fn Order.new(survey: Survey, take outline: Outline, workshop: Workshop) -> O
 
   order = Order {
     name: survey.name,
+    installer_name,
     corners: survey.site.corners,
     direction: survey.site.direction,
     is_wall: survey.site.sides().map(side => survey.site.walls.has(side)),

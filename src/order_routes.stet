@@ -51,7 +51,8 @@ fn send(caller: SignedIn<Text>, request: Request, id: Str, address: Address) -> 
       confirmed else fail error.conflict("the survey isn't confirmed yet", code: "not_confirmed")
     (owner, workshop) = state.workshops.find(it => it.code, address.workshop)
       else fail error.bad_request("no workshop has that code", code: "unknown_workshop")
-    order = Order(survey, outline, workshop) catch e { fail order_refusal(e) }
+    installer = tx.members.get(tx.user_id) else panic("a change is made for a member")
+    order = Order(survey, installer.name, outline, workshop) catch e { fail order_refusal(e) }
     order_id = tx.new_id()
     state.orders.insert((owner, order_id), Delivery {
       installer: tx.user_id,
@@ -85,7 +86,7 @@ fn withdraw(caller: SignedIn<Text>, request: Request, id: Str) -> Response {
   })
 }
 
-data OrderSummary { id: Text, name: Text, status: OrderStatus, sent_at: Moment }
+data OrderSummary { id: Text, name: Text, installer: Text, status: OrderStatus, sent_at: Moment }
 data OrderList is Json { orders: List<OrderSummary>, next: Text? }
 
 fn list(caller: SignedIn<Text>, request: Request, wanted: Page) -> OrderList {
@@ -97,6 +98,7 @@ fn list(caller: SignedIn<Text>, request: Request, wanted: Page) -> OrderList {
       OrderSummary {
         id,
         name: order.name,
+        installer: order.installer_name,
         status: order_view.status(delivery),
         sent_at: delivery.sent_at,
       }

@@ -23,6 +23,7 @@ pub data RailingView {
 pub data OrderView is Json {
   id: Text,
   name: Text,
+  installer: Text,
   status: OrderStatus,
   sent_at: Moment,
   withdrawn_at: Moment?,
@@ -44,6 +45,7 @@ pub fn of(id: Str, delivery: Delivery, order: Order) -> OrderView {
   OrderView {
     id,
     name: order.name,
+    installer: order.installer_name,
     status: status(delivery),
     sent_at: delivery.sent_at,
     withdrawn_at: delivery.withdrawn_at,

@@ -67,6 +67,7 @@ pub fn order_for(lengths: [outline.Extent], walls: Str, tolerance: Int = 5) -> O
     Outline.if_confirmed(lengths.map(_ => Corner { x_mm: 0, y_mm: 0, angle: 90 }), sides, tolerance)
   Order(
     Survey { name: "Porch", site: plan, tolerance },
+    "ann",
     confirmed else panic("its checks agree"),
     forge,
   )
