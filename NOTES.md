@@ -42,5 +42,8 @@ The spec is silent on these. Each says what the service does until the owner dec
 - A side gets the fewest posts, and a panel the fewest bars, that the limits allow. Spare millimeters
   go to the first panels and gaps, one each.
 - A side that's too short for its posts and bars makes the whole order fail.
-- Anyone with a workshop's code can send it orders. An order names its installer, and stays with the workshop if its survey or
-  its installer's account is deleted.
+- Anyone with a workshop's code can send it orders. An order names its installer, and stays with the
+  workshop if its survey or its installer's account is deleted.
+- An order keeps the limits that the workshop had when it was sent.
+- A suspect isn't asked for again if it's blocked, or if its last two readings agree. When no suspect
+  is left to ask for, the service asks for new lines to single one out, or for one to be struck out.

@@ -1,4 +1,111 @@
 # Measuring for a Railing
 
-An HTTP service that guides an installer through measuring a balcony, and gives a workshop the
-cutting list for its railing.
+An HTTP service that guides an installer through measuring a balcony. It asks for sides and diagonals
+until the shape is fixed, asks for spare lengths as checks, and says which length to measure again
+when they disagree. Once every side is confirmed, a workshop gets the corner angles, post positions
+and a cutting list to its own limits. [NOTES.md](NOTES.md) has the rules, and the open questions.
+
+## Running it
+
+    stet build
+    tmp/main
+
+It listens on `HOST` and `PORT` (127.0.0.1:8080), and keeps its data in the folder `DATA` (data).
+
+## A balcony, from start to finish
+
+This needs curl and Python. Bo has a workshop, and Ann measures.
+
+```sh
+url=http://127.0.0.1:8080
+field() { python3 -c "import json, sys; print(json.load(sys.stdin)$1)"; }
+join() { curl -s $url/join --json "{\"name\": \"$1\", \"password\": \"a long password\"}" | field "['token']"; }
+ann="Authorization: Bearer $(join ann)"
+bo="Authorization: Bearer $(join bo)"
+
+code=$(curl -s -X PUT $url/workshop -H "$bo" --json '{"name": "Forge", "limits": {
+  "max_post_spacing_mm": 1200, "max_gap_mm": 99, "post_width_mm": 40, "bar_width_mm": 12,
+  "post_length_mm": 1100, "bar_length_mm": 950}}' | field "['code']")
+
+survey=$url/surveys/$(curl -s $url/surveys -H "$ann" --json '{"name": "Flat 4",
+  "corners": ["A", "B", "C", "D"], "direction": "clockwise",
+  "walls": [{"from": "D", "to": "A"}]}' | field "['id']")
+
+measure() {
+  curl -s -o /dev/null $survey/readings -H "$ann" --json "{\"from\": \"$1\", \"to\": \"$2\", \"mm\": $3}"
+  curl -s $survey/progress -H "$ann" | field "['next']['say']"
+}
+measure A B 3200  # Measure from B to C.
+measure B C 1842  # Measure from C to D.
+measure C D 3090  # Measure from A to D.
+measure A D 1531  # Measure from A to C.
+measure A C 3462  # Measure from B to D.
+measure B D 3511  # Measure from B to C again.
+measure B C 1482  # Every side is confirmed.
+
+order=$(curl -s $survey/send -H "$ann" --json "{\"workshop\": \"$code\"}" | field "['order']")
+curl -s $url/orders/$order -H "$bo"
+```
+
+## Routes
+
+Lengths are whole millimeters, and angles are degrees on the floor's side of a corner. Any member can
+be an installer, a workshop or both. A write may carry an `Idempotency-Key`. Lists are newest first,
+and take `?limit=` and `?from=`, which is the `next` of the page before.
+
+| Route | Body | What it does |
+|-|-|-|
+| `POST /join`, `/login` | `name`, `password` | Returns a `token`. `POST /logout` ends it, and `DELETE /me` deletes the account |
+| `POST /surveys` | `name`, `corners`, `direction`, and optionally `walls`, `tolerance_mm` | Corners go in order, `clockwise` or `counterclockwise` as seen from above. Walls get no railing |
+| `GET /surveys`, `/surveys/:id` | | A survey lists every reading, as `current`, `replaced` or `struck_out` |
+| `GET /surveys/:id/progress` | | `status`, the `next` request, any `suspects`, and the `corners` and `sides` once the shape is fixed |
+| `POST /surveys/:id/readings` | `from`, `to`, `mm` | Adds a reading, which replaces the line's last one |
+| `POST /surveys/:id/readings/:number/strike-out` | | Takes a reading out of the shape |
+| `PUT /surveys/:id/blocked` | `from`, `to`, `blocked` | Says whether something blocks the tape |
+| `POST /surveys/:id/marks` | `name` | Adds a chalk mark on the floor, to measure from |
+| `PUT /surveys/:id/tolerance` | `tolerance_mm` | |
+| `POST /surveys/:id/send` | `workshop`, its code | Makes an order, and locks the survey |
+| `POST /surveys/:id/withdraw` | | Marks the order as withdrawn, and unlocks the survey |
+| `DELETE /surveys/:id` | | |
+| `PUT /workshop`, `GET /workshop` | `name`, `limits`, and optionally `max_tolerance_mm` | Returns the `code` to give to installers |
+| `GET /orders`, `/orders/:id` | | `corners`, `sides`, `railings` and the `cutting_list` |
+| `DELETE /orders/:id` | | |
+
+A survey's `status` is `measuring`, `checking`, `disagreeing`, `crossed` (the outline crosses itself)
+or `ready`. `next.action` is `measure` or `measure_again`, with `alternatives`; `add_mark`, with
+`anchors` that say where; `strike_out`; `clear_a_line`; or `send`.
+
+In an order, `posts_mm` has each post's center from the start of its side, so a corner post is in
+both of its sides. A panel is the clear space between two posts, and has two rails.
+
+A survey holds 24 corners, 24 marks and 1,000 readings of up to 100 m. A member can keep 2,000
+surveys, and a workshop 20,000 orders. The largest survey takes about 3 seconds to assess, and
+nonsense of that size can take over 20.
+
+## What's proved, and what isn't
+
+Proved, for every call that returns:
+- An order can only hold an outline in which every side has a check, and both its reading and its
+  fitted length are within tolerance of that check. The tolerance is one that the workshop accepts.
+  Working out the checks is only tested.
+- A new reading marks its line's earlier one as replaced, and erases nothing. A survey's confirmed
+  outline depends on its current readings, and on no others.
+- In the order that a workshop is shown, each panel's bars and gaps add up to its length, and every
+  gap is from 1 mm to the workshop's limit.
+- A side's layout runs exactly from its first post to its last, with the fewest posts that keep within
+  the workshop's spacing. It always succeeds if the side has room for two posts and a gap, and bars
+  are narrower than the widest gap.
+- No route alters an order, except that its installer can withdraw it and its workshop can delete it.
+  Nobody changes another member's survey or workshop.
+- A stored survey or order is read only for its owner. That trusts sign-in and the store.
+
+Only tested:
+- All of the geometry: finding the shape and its rivals, the checks, the angles, the choice of the next
+  line and the ranking of suspects. A simulated installer follows the service's requests on nine kinds
+  of balcony, with obstacles and typos, and the result is compared with the true shape.
+- The totals in the cutting list, that an order is made from its own survey for the workshop whose
+  code was given, and that a sent survey is locked.
+- Crashes, retries, requests at the same time, and the largest survey.
+
+The checks are built to expose any one wrong reading. Several wrong readings that happen to agree with
+one another, as from a tape that stretches, can still pass.
