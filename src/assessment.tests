@@ -51,6 +51,23 @@ test "an innocent side isn't blamed when a triangle stays open" {
   expect assess(survey).task is :add_mark(_)
 }
 
+// Zero leaves a line unmeasured, and a number that's divisible by 7 blocks it.
+type AnyReading = Int where 0 <= it <= 100_000
+
+test "any numbers at all get an answer" (numbers: [AnyReading; 15], corner_count: Size) {
+  var survey = blank_survey(3 + corner_count % 4)
+  while survey.site.point_count() < 6 { survey.site.add_mark("M{survey.site.marks.size}") }
+  for i, each_line in site.all_lines(6) {
+    if numbers[i] > 0 {
+      survey.notebook.record(Length { line: each_line, mm: numbers[i] }, Moment.epoch())
+    }
+
+    survey.site.set_blocked(each_line, numbers[i] % 7 == 0)
+  }
+
+  expect (assess(survey).status == :ready) == (confirmed_outline(survey) is not none)
+}
+
 type Plan =
   | triangle
   | quadrilateral
