@@ -111,14 +111,17 @@ fn corners_of(plan: Plan) -> List<Position> {
   }
 }
 
-// `points` are where the corners and marks really are. `bent` is a line that always reads too long.
+// `points` are where the corners and marks really are. A reading is off by up to `scatter`. `bent`
+// is a line that always reads too long, and `blocks_bent` is whether striking it out shows why.
 type Installer {
   rng: Rng,
   points: List<Position>,
   survey: Survey,
   obstacle_rate: F64 = 0.0,
   typo_rate: F64 = 0.0,
+  scatter: Int = 1,
   bent: Line? = none,
+  blocks_bent: Bool = true,
 }
 
 fn Installer.new(plan: Plan, seed: Int) -> Installer {
@@ -138,7 +141,7 @@ fn Installer.is_clear(self, from: Position, to: Position) -> Bool {
 }
 
 fn Installer.read(edit self, asked: Line) {
-  var mm = true_mm(@points, asked) + (@rng.between(0, 2) - 1)
+  var mm = true_mm(@points, asked) + (@rng.between(0, 2 * @scatter) - @scatter)
   if @bent == asked { mm += 60 }
   if @rng.chance(@typo_rate) {
     mm = @rng.choice([mm / 10, mm + 1000, mm + 90, mm - 27, mm * 3]) else panic("it has five")
@@ -182,8 +185,8 @@ fn Installer.chalk(edit self, anchors: [planner.Anchor]) {
 }
 
 // Returns how many requests it took.
-fn Installer.finish(edit self) -> Int {
-  for step in 0..400 {
+fn Installer.finish(edit self, max_requests: Int = 400) -> Int {
+  for step in 0..=max_requests {
     assessment = assess(@survey)
     expect (assessment.status == :ready) == (confirmed_outline(@survey) is not none)
     match assessment.task {
@@ -197,7 +200,7 @@ fn Installer.finish(edit self) -> Int {
       :strike_out(suspect) => {
         latest = @survey.notebook.readings.find_last_where(it => it.length.line == suspect)
         expect @survey.notebook.strike_out(latest else panic("it was measured"))
-        if @bent == suspect { @survey.site.set_blocked(suspect, true) }
+        if @blocks_bent and @bent == suspect { @survey.site.set_blocked(suspect, true) }
       }
       :clear_a_line => panic("it ran out of marks")
     }
@@ -206,13 +209,13 @@ fn Installer.finish(edit self) -> Int {
   panic("it never finished")
 }
 
-// Each side is within twice the tolerance of the truth, and each angle within half a degree, or a
-// centimeter at the end of a short side.
-fn Installer.expect_true_outline(self) {
+// Each side is within `slack` of the truth, and each angle within half a degree, or a centimeter at
+// the end of a short side.
+fn Installer.expect_true_outline(self, slack: Int = 10) {
   outline = confirmed_outline(@survey) else panic("it's ready")
   sides = @survey.site.sides()
   for i, side in sides {
-    expect (outline.sides[i].length_mm - true_mm(@points, side)).abs() <= 10
+    expect (outline.sides[i].length_mm - true_mm(@points, side)).abs() <= slack
     arm = min(true_mm(@points, side), true_mm(@points, sides[(i + sides.size - 1) % sides.size]))
     angle = F64(outline.corners[i].angle.units) / 100.0
     expect is_near(
@@ -242,4 +245,67 @@ test "a line that reads wrong every time is singled out and struck" {
   _ = installer.finish()
   installer.expect_true_outline()
   expect installer.survey.notebook.current().all(it => installer.bent != it.line)
+}
+
+// An installer with a true tape, who has already entered readings such as "AB 1671, BC 3349".
+fn Installer.resuming(corners: [(Int, Int)], entered: Str, seed: Int) -> Installer {
+  survey = blank_survey(corners.size)
+  var installer = Installer { rng: random.new(seed), points: at(corners), survey, scatter: 0 }
+  installer.enter(entered)
+  installer
+}
+
+fn Installer.enter(edit self, entries: Str) {
+  for entry in entries.split(',') {
+    [name, value] = entry.words().list() else continue
+    match value.to_int() {
+      some(mm) => @survey.notebook.record(length(name, mm), Moment.epoch())
+      none => @survey.site.set_blocked(line(name), true)
+    }
+  }
+}
+
+fn Installer.expect_ready_soon(edit self) {
+  marks_before = @survey.site.marks.size
+  _ = @finish(max_requests: 50)
+  expect @survey.site.marks.size - marks_before <= 6
+  @expect_true_outline(slack: 5)
+}
+
+test "a typo on a cut corner is found, though scatter puts the blame on another line" {
+  var installer = Installer.resuming(
+    [(0, 0), (20, -1670), (-3330, -1690), (-3350, 310), (-320, 310)],
+    "AB 1671, BC 3349, CD 1961, DE 3032, AE 449, BE 2010, AD 3364, AC 3734, BD 3909",
+    each(0..3),
+  )
+  installer.expect_ready_soon()
+}
+
+test "an L whose readings only scatter gets ready" {
+  var installer = Installer.resuming(
+    [(0, 0), (-50, -1590), (-6710, -1650), (-6700, 2950), (-5100, 2940), (-5110, -10)],
+    "AB 1591, BC 6663, CD 4598, DE 1598, EF 2952, AF 5112, BF 5299, AE blocked, AC 6910, DF 3358, CE 4861, CF 2291",
+    each(0..3),
+  )
+  installer.expect_ready_soon()
+}
+
+test "a typo at the end of a narrow balcony is found" {
+  var installer = Installer.resuming(
+    [(0, 0), (-20, 820), (-6040, 830), (-6050, -20)],
+    "AB 888, BC 6018, CD 849, AD 6047, AC 6098, BD 6089",
+    each(0..3),
+  )
+  installer.expect_ready_soon()
+}
+
+test "a bent tape that nobody notices is left out, and its readings stay listed" {
+  var installer =
+    Installer.resuming([(0, 0), (3200, 0), (3130, -1480), (40, -1530)], "", each(0..5))
+  bent = line(each("AC", "AB"))
+  (installer.bent, installer.blocks_bent) = (bent, false)
+  installer.expect_ready_soon()
+
+  listed = installer.survey.notebook.readings.filter(it => it.length.line == bent)
+  expect listed.size >= 2 and listed.all(it => it.standing is not :current)
 }
