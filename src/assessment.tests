@@ -113,6 +113,7 @@ fn corners_of(plan: Plan) -> List<Position> {
 
 // `points` are where the corners and marks really are. A reading is off by up to `scatter`. `bent`
 // is a line that always reads too long, and `blocks_bent` is whether striking it out shows why.
+// `roam` is about how far off a mark is chalked when the request doesn't say.
 type Installer {
   rng: Rng,
   points: List<Position>,
@@ -122,6 +123,7 @@ type Installer {
   scatter: Int = 1,
   bent: Line? = none,
   blocks_bent: Bool = true,
+  roam: Int = 700,
 }
 
 fn Installer.new(plan: Plan, seed: Int) -> Installer {
@@ -163,7 +165,7 @@ fn Installer.try_to_read(edit self, asked: Line) {
 // Chalks a mark roughly where it's asked for, by trying spots near the first anchor.
 fn Installer.chalk(edit self, anchors: [planner.Anchor]) {
   around = @points[anchors[0].point]
-  reach = F64(anchors[0].about_mm else 700)
+  reach = F64(anchors[0].about_mm else @roam)
   var spot = around, least_miss = F64.infinity()
   for _ in 0..200 {
     tried = around + vec2(@rng.normal(), @rng.normal()).scale(reach)
@@ -308,4 +310,28 @@ test "a bent tape that nobody notices is left out, and its readings stay listed"
 
   listed = installer.survey.notebook.readings.filter(it => it.length.line == bent)
   expect listed.size >= 2 and listed.all(it => it.standing is not :current)
+}
+
+test "readings that only scatter don't lead to mark after mark" {
+  var installer = Installer.resuming(
+    [(3486, 1189), (3114, 1565), (25, 1528), (-14, 6), (3511, 2)],
+    "AB 528, BC 3088, CD 1523, DE 3524, AE 1185, BE 1614, AC 3509, BD 3497, CD 1520, DE 3525",
+    each(0..3),
+  )
+  installer.enter("AB 526, BD 3493, AE 1187, BE 1616, BC 3090, AC 3477, AC 3478, AD 3693")
+  installer.roam = each(700, 3000)
+  installer.expect_ready_soon()
+}
+
+test "an L doesn't fill one arm with marks" {
+  var installer = Installer.resuming(
+    [(1253, 4576), (-23, 4576), (8, -11), (5707, -12), (5749, 1265), (1215, 1205)],
+    "AB 1278, BC 4589, CD 5700, DE 1278, EF 4536, AF 3371, BF 3594, AC 4751, DF 4658, CE 5879, CF 1709",
+    each(0..3),
+  )
+  installer.survey.site.add_mark("G")
+  installer.points.push(vec2(820.0, 531.0))
+  installer.enter("FG 783, CG 979, BG 4132, CF 1712, BG 4132, FG 783, CG 975, DG 4915, DG 4914")
+  installer.enter("BD blocked")
+  installer.expect_ready_soon()
 }

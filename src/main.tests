@@ -266,6 +266,48 @@ test "nothing reaches the workshop until every side is confirmed" {
   })
 }
 
+// Does what's asked, except that A to C always reads 60 mm long and every line to a mark is
+// blocked. Returns the first answer that isn't a request.
+fn follow_with_bent_tape(installer: TestClient, survey: Str) -> Reply {
+  for step in 0..=50 {
+    asked = progress(installer, survey)
+    match asked.text_at("next.action") {
+      "add_mark" =>
+        _ = installer.post("{survey}/marks", json.object().put("name", "M{step}").finish())
+      "strike_out" =>
+        _ = installer.post("{survey}/readings/{asked.int_at("next.reading")}/strike-out", "")
+      "measure" | "measure_again" => {
+        (from, to) = (asked.text_at("next.from"), asked.text_at("next.to"))
+        _ = match readings.first_where(((a, b, _)) => a == from and b == to) {
+          some((_, _, mm)) =>
+            measure(installer, survey, from, to, if mm == 3462 { 3522 } else { mm })
+          none => set_blocked(installer, survey, from, to, true)
+        }
+      }
+      else => return asked
+    }
+  }
+
+  panic("the requests never ended")
+}
+
+test "a disagreement that nothing can settle is left unsettled, until the readings change" {
+  with_server(() => {
+    ann = sign_up("ann")
+    (survey, code) = (start_survey(ann), open_workshop(ann).text_at("code"))
+    stopped = follow_with_bent_tape(ann, survey)
+    expect stopped.text_at("next.action") == "unsettled"
+    expect readings.all(((from, to, _)) => stopped.text_at("next.say").contains("{from} to {to}"))
+
+    refusal = send(ann, survey, code)
+    expect refusal.status() == 409 and refusal.text_at("error") == "not_confirmed"
+
+    for (from, to, mm) in readings { _ = measure(ann, survey, from, to, mm) }
+    expect progress(ann, survey).text_at("status") == "ready"
+    expect send(ann, survey, code).status() == 201
+  })
+}
+
 test "only the chosen workshop gets the order, made to the limits that it had then" {
   with_server(() => {
     (ann, bo, cy) = (sign_up("ann"), sign_up("bo"), sign_up("cy"))
