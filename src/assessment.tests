@@ -124,6 +124,9 @@ type Installer {
   bent: Line? = none,
   blocks_bent: Bool = true,
   roam: Int = 700,
+  blocks_marks: Bool = false,
+  struck: List<Line> = [],
+  chalked: List<Set<site.Point>> = [],  // each mark's anchors
 }
 
 fn Installer.new(plan: Plan, seed: Int) -> Installer {
@@ -155,7 +158,8 @@ fn Installer.read(edit self, asked: Line) {
 fn Installer.try_to_read(edit self, asked: Line) {
   is_side = @survey.site.sides().has(asked)
   is_outside = not is_side and not @is_clear(@points[asked.from], @points[asked.to])
-  if is_outside or @rng.chance(@obstacle_rate) {
+  is_to_mark = asked.to >= @survey.site.corners.size
+  if is_outside or (@blocks_marks and is_to_mark) or @rng.chance(@obstacle_rate) {
     @survey.site.set_blocked(asked, true)
   } else {
     @read(asked)
@@ -184,31 +188,68 @@ fn Installer.chalk(edit self, anchors: [planner.Anchor]) {
 
   @survey.site.add_mark("M{@points.size}")
   @points.push(spot)
+  @chalked.push(Set.of(anchors.map(anchor => anchor.point)))
+}
+
+fn Installer.strike_out(edit self, suspect: Line) {
+  latest = @survey.notebook.readings.find_last_where(it => it.length.line == suspect)
+  expect @survey.notebook.strike_out(latest else panic("it was measured"))
+  @struck.push(suspect)
+  if @blocks_bent and @bent == suspect { @survey.site.set_blocked(suspect, true) }
+}
+
+// No request may send the installer round in a circle, whatever he has entered.
+fn Installer.expect_fair(self, assessment: Assessment) {
+  match assessment.task {
+    :measure(lines) | :measure_again(lines) =>
+      expect lines.all(asked => not @survey.site.blocked.has(asked) and @strikes(asked) < 2)
+    :strike_out(asked) => expect @strikes(asked) < 2
+    :add_mark(anchors) => {
+      expect @chalked.count(it => it == Set.of(anchors.map(anchor => anchor.point))) < 4
+      for suspect in assessment.suspects {
+        doubtful = suspect.length.line
+        expect @survey.site.blocked.has(doubtful)
+          or @survey.notebook.readings.count(it => it.length.line == doubtful) > 1
+      }
+    }
+    else => {}
+  }
+}
+
+fn Installer.strikes(self, of: Line) -> Int { @struck.count(it => it == of) }
+
+// Does what's asked next. Returns false if the service has nothing more to ask.
+fn Installer.follow(edit self) -> Bool {
+  assessment = assess(@survey)
+  expect (assessment.status == :ready) == (confirmed_outline(@survey) is not none)
+  @expect_fair(assessment)
+  match assessment.task {
+    :measure(lines) => {
+      expect lines.all(it => not network_of(@survey).has(it))
+      @try_to_read(lines[0])
+    }
+    :measure_again(lines) => @read(lines[0])
+    :add_mark(anchors) => @chalk(anchors)
+    :strike_out(suspect) => @strike_out(suspect)
+    else => return false
+  }
+
+  true
 }
 
 // Returns how many requests it took.
-fn Installer.finish(edit self, max_requests: Int = 400) -> Int {
+fn Installer.follow_to_end(edit self, max_requests: Int) -> Int {
   for step in 0..=max_requests {
-    assessment = assess(@survey)
-    expect (assessment.status == :ready) == (confirmed_outline(@survey) is not none)
-    match assessment.task {
-      :send => return step
-      :measure(lines) => {
-        expect lines.all(it => not @survey.site.blocked.has(it) and not network_of(@survey).has(it))
-        @try_to_read(lines[0])
-      }
-      :measure_again(lines) => @read(lines[0])
-      :add_mark(anchors) => @chalk(anchors)
-      :strike_out(suspect) => {
-        latest = @survey.notebook.readings.find_last_where(it => it.length.line == suspect)
-        expect @survey.notebook.strike_out(latest else panic("it was measured"))
-        if @blocks_bent and @bent == suspect { @survey.site.set_blocked(suspect, true) }
-      }
-      :clear_a_line => panic("it ran out of marks")
-    }
+    if not @follow() { return step }
   }
 
   panic("it never finished")
+}
+
+fn Installer.finish(edit self, max_requests: Int = 400) -> Int {
+  steps = @follow_to_end(max_requests)
+  expect assess(@survey).task == :send
+  steps
 }
 
 // Each side is within `slack` of the truth, and each angle within half a degree, or a centimeter at
@@ -247,6 +288,41 @@ test "a line that reads wrong every time is singled out and struck" {
   _ = installer.finish()
   installer.expect_true_outline()
   expect installer.survey.notebook.current().all(it => installer.bent != it.line)
+}
+
+type Trouble = typos | bent_line | bent_line_and_no_marks | wild_tape
+
+fn Installer.troubled(plan: Plan, trouble: Trouble, seed: Int) -> Installer {
+  var installer = Installer(plan, seed)
+  (installer.scatter, installer.blocks_bent, installer.roam) = (3, false, 1500)
+  corner_count = installer.points.size
+  from = installer.rng.below(corner_count)
+  some_line = Line.between(from, (from + installer.rng.between(1, 2)) % corner_count)
+  match trouble {
+    :typos => installer.typo_rate = 0.08
+    :bent_line => installer.bent = some_line
+    :bent_line_and_no_marks => (installer.bent, installer.blocks_marks) = (some_line, true)
+    :wild_tape => installer.scatter = 200
+  }
+
+  installer
+}
+
+test "whatever the tape does, the requests come to an end" {
+  set_time_limit(10m)
+  var installer = Installer.troubled(each(Plan.all), each(Trouble.all), each(0..2))
+  _ = installer.follow_to_end(400)
+}
+
+test "once the tape reads true and the lines are open, the end is a true outline" {
+  set_time_limit(10m)
+  var installer =
+    Installer.troubled(each(Plan.all), each(:typos, :bent_line, :wild_tape), each(2..4))
+  for _ in 0..(installer.points.size * installer.rng.between(2, 5)) { _ = installer.follow() }
+
+  (installer.scatter, installer.typo_rate, installer.bent) = (0, 0.0, none)
+  _ = installer.finish()
+  installer.expect_true_outline()
 }
 
 // An installer with a true tape, who has already entered readings such as "AB 1671, BC 3349".
