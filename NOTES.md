@@ -45,5 +45,9 @@ The spec is silent on these. Each says what the service does until the owner dec
 - Anyone with a workshop's code can send it orders. An order names its installer, and stays with the
   workshop if its survey or its installer's account is deleted.
 - An order keeps the limits that the workshop had when it was sent.
-- A suspect isn't asked for again if it's blocked, or if its last two readings agree. When no suspect
-  is left to ask for, the service asks for new lines to single one out, or for one to be struck out.
+- When readings disagree, the suspects are asked for again until their last two readings agree, and
+  then so are the other lines that fit worst. If the disagreement is slight, or no one reading explains
+  it, those lines get a third reading. Only then does the service ask for new lines or a mark to single
+  a suspect out, or for one to be struck out.
+- A side that misses its check is asked for again, and the lines that fit worst come before any mark.
+- A line isn't asked for again if it's blocked, or has been read six times.

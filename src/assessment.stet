@@ -1,5 +1,7 @@
 // Works out where a survey stands, and what the installer should do next. Nothing here is stored:
-// it all follows from the current readings.
+// it all follows from the survey.
+import ./dispute { Dispute }
+import ./effort
 import ./inspection { Inspection }
 import ./network { Network }
 import ./outline { Corner, Outline, Side }
@@ -80,7 +82,8 @@ pub fn assess(survey: Survey) -> Assessment {
     :conflict | :crossed => {
       ranked = suspects.rank(network, shapes)
       status = if shapes.verdict is :crossed { Status.crossed } else { Status.disagreeing }
-      Assessment { status, task: hunting_task(survey, planner, ranked), suspects: ranked }
+      task = hunting_task(survey, planner, ranked, Dispute(shapes, survey.tolerance))
+      Assessment { status, task, suspects: ranked }
     }
     :fixed =>
       assess_fixed(survey, planner, shapes, inspection.inspect(shapes, network, survey.tolerance))
@@ -102,28 +105,33 @@ fn assess_fixed(
     }
   }
 
-  // A side that just misses its check is cheaper to measure again than to surround with new lines.
-  var missed = List<Line>()
-  for i, line in survey.site.sides() {
-    side = checks.sides[i]
-    is_compared = side.measured_mm is not none and side.check_mm is not none
-    if is_compared
-        and not side.is_confirmed(survey.tolerance)
-        and is_worth_repeating(survey, line) {
-      missed.push(line)
-    }
-  }
-
   Assessment {
     status: :checking,
-    task: if missed.is_empty() {
-      measuring_task(survey, planner, planner.to_check(shapes, checks))
-    } else {
-      :measure_again(missed)
-    },
+    task: checking_task(survey, planner, shapes, checks),
     corners: inspection.corners(shapes.best(), checks.sides.size, survey.site.direction),
     sides: checks.sides,
   }
+}
+
+fn checking_task(survey: Survey, planner: Planner, shapes: Shapes, checks: Inspection) -> Task {
+  var missed = List<Line>()
+  for i, line in survey.site.sides() {
+    side = checks.sides[i]
+    if side.check_mm is not none and not side.is_confirmed(survey.tolerance) { missed.push(line) }
+  }
+
+  // A side that just misses its check is cheaper to measure again than to surround with new lines.
+  measured = missed.filter(line => shapes.lengths.any(length => length.line == line))
+  if again(effort.unrepeated(survey, measured)) is some(task) { return task }
+
+  choice = planner.to_check(shapes, checks)
+  if missed.is_empty() or choice is :lines(_) { return measuring_task(survey, planner, choice) }
+
+  // So are the lines that its check comes from.
+  dispute = Dispute(shapes, survey.tolerance)
+  again(effort.unrepeated(survey, dispute.foremost))
+    else again(effort.short_of_three(survey, dispute.foremost))
+    else measuring_task(survey, planner, choice)
 }
 
 // The sides come before any diagonal.
@@ -137,13 +145,19 @@ fn measuring_task(survey: Survey, planner: Planner, choice: Choice) -> Task {
   }
 }
 
-fn hunting_task(survey: Survey, planner: Planner, ranked: [Suspect]) -> Task {
+fn hunting_task(survey: Survey, planner: Planner, ranked: [Suspect], dispute: Dispute) -> Task {
   lines = ranked.map(suspect => suspect.length.line)
-  fresh = lines.filter(line => is_worth_repeating(survey, line))
-  if not fresh.is_empty() { return :measure_again(fresh) }
+  if again(effort.unrepeated(survey, lines)) is some(task) { return task }
+  if again(effort.unrepeated(survey, dispute.foremost)) is some(task) { return task }
+
+  // It may not be down to one reading at all.
+  explanations = ranked.count(suspect => suspect.explains_all)
+  if dispute.is_slight or explanations == 0 {
+    if again(effort.short_of_three(survey, dispute.foremost)) is some(task) { return task }
+  }
 
   // The blunder repeats itself, as when something bends the tape. Only new lines can single it out.
-  if ranked.count(suspect => suspect.explains_all) > 1 {
+  if explanations > 1 {
     return measuring_task(survey, planner, planner.to_single_out(lines))
   }
 
@@ -153,6 +167,6 @@ fn hunting_task(survey: Survey, planner: Planner, ranked: [Suspect]) -> Task {
   )
 }
 
-fn is_worth_repeating(survey: Survey, line: Line) -> Bool {
-  not survey.site.blocked.has(line) and not survey.notebook.is_repeated(line, survey.tolerance)
+fn again(take lines: List<Line>) -> Task? {
+  if lines.is_empty() { none } else { Task.measure_again(lines) }
 }

@@ -38,11 +38,15 @@ pub fn Notebook.current(self) -> List<Length> {
   @readings.filter(reading => reading.standing is :current).map(reading => reading.length)
 }
 
-// Whether a line's last two readings agree, so that a third would tell nothing new.
+// Whether a line's last two readings agree.
 pub fn Notebook.is_repeated(self, line: Line, tolerance: Int) -> Bool {
   readings = @readings.filter(reading => reading.length.line == line)
   [earlier, latest] = readings.last_items(2) else return false
   (earlier.length.mm - latest.length.mm).abs() <= tolerance
+}
+
+pub fn Notebook.reading_count(self, line: Line) -> Int {
+  @readings.count(reading => reading.length.line == line)
 }
 
 pub fn Notebook.strike_count(self, line: Line) -> Int {
