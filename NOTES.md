@@ -51,3 +51,10 @@ The spec is silent on these. Each says what the service does until the owner dec
   a suspect out, or for one to be struck out.
 - A side that misses its check is asked for again, and the lines that fit worst come before any mark.
 - A line isn't asked for again if it's blocked, or has been read six times.
+- A line that's been struck out twice isn't asked for in any way, whoever decided to strike it out.
+  It counts like any other if I enter it again.
+- A suspect is struck out only if it alone explains the disagreement. If none does, the worst-fitting
+  one is struck out once, and never a second time.
+- Before it calls a disagreement `unsettled`, the service asks for its lines in rounds, until a whole
+  round has changed no length. A badly fitting line that has had its six readings is struck out once
+  instead, so that it can be measured afresh.

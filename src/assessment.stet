@@ -13,13 +13,15 @@ import ./suspects { Suspect }
 
 pub type Status = measuring | checking | disagreeing | crossed | ready
 
-// A list of lines has the one that's asked for, and then its alternatives.
+// A list of lines has the one that's asked for, and then its alternatives. But `unsettled` asks
+// for nothing, and lists the lines that are in doubt.
 pub type Task =
   | measure(List<Line>)
   | measure_again(List<Line>)
   | strike_out(Line)
   | add_mark(List<Anchor>)
   | clear_a_line
+  | unsettled(List<Line>)
   | send
 
 // `corners` and `sides` are empty until the shape is fixed.
@@ -69,7 +71,8 @@ pub proof fn only_current_readings_count(a: Survey, b: Survey) {
 
 pub fn assess(survey: Survey) -> Assessment {
   network = network_of(survey)
-  (shapes, planner) = (shape.reconstruct(network), Planner(network, survey.site.blocked))
+  shapes = shape.reconstruct(network)
+  planner = Planner(network, survey.site.blocked, effort.given_up(survey))
   match shapes.verdict {
     :incomplete => Assessment {
       status: :measuring,
@@ -161,10 +164,19 @@ fn hunting_task(survey: Survey, planner: Planner, ranked: [Suspect], dispute: Di
     return measuring_task(survey, planner, planner.to_single_out(lines))
   }
 
-  // Striking a suspect out before didn't help, so the others get their turn.
-  :strike_out(
-    lines.min_by(line => survey.notebook.strike_count(line)) else panic("there's a suspect")
-  )
+  // A reading that doesn't explain everything is struck out only once, to see how the rest fit
+  // without it. Giving up on its line would be a guess.
+  strikes = if explanations == 1 { effort.max_strikes } else { 1 }
+  if survey.notebook.strike_count(lines[0]) < strikes { return :strike_out(lines[0]) }
+
+  last_task(survey, lines, dispute)
+}
+
+// For when nothing else would settle a dispute.
+fn last_task(survey: Survey, suspected: [Line], dispute: Dispute) -> Task {
+  if again(effort.last_round(survey, dispute.all)) is some(task) { return task }
+  if effort.worn_out(survey, dispute.foremost).first() is some(line) { return :strike_out(line) }
+  :unsettled(suspected + dispute.foremost.filter(line => not suspected.has(line)))
 }
 
 fn again(take lines: List<Line>) -> Task? {

@@ -51,6 +51,27 @@ test "an innocent side isn't blamed when a triangle stays open" {
   expect assess(survey).task is :add_mark(_)
 }
 
+test "a line that was struck out twice isn't asked for, but counts if it's entered" {
+  var survey = survey_with(4, measured(skewed() + at([(1200, 600)]), "BC CD DA AC BD AE BE CE DE"))
+  survey.site.add_mark("E")
+  for _ in 0..2 {
+    survey.notebook.record(length("AB", 3260), Moment.epoch())
+    _ = survey.notebook.strike_out(survey.notebook.readings.size - 1)
+  }
+
+  expect assess(survey).task is :add_mark(_)
+
+  // The others are read again before the service gives up, but not this one.
+  survey.notebook.record(length("AB", 3260), Moment.epoch())
+  var installer = Installer { rng: random.new(0), points: skewed() + at([(1200, 600)]), survey }
+  (installer.scatter, installer.struck) = (0, [line("AB"), line("AB")])
+  _ = installer.follow_to_end(30)
+  expect assess(installer.survey).task is :unsettled(lines) and lines[0] == line("AB")
+
+  installer.enter("AB 3200")
+  expect assess(installer.survey).task == :send
+}
+
 // Zero leaves a line unmeasured, and a number that's divisible by 7 blocks it.
 type AnyReading = Int where 0 <= it <= 100_000
 
@@ -321,6 +342,18 @@ test "once the tape reads true and the lines are open, the end is a true outline
   for _ in 0..(installer.points.size * installer.rng.between(2, 5)) { _ = installer.follow() }
 
   (installer.scatter, installer.typo_rate, installer.bent) = (0, 0.0, none)
+  _ = installer.finish()
+  installer.expect_true_outline()
+}
+
+test "lines that never read the same twice get a fresh start" {
+  var installer = Installer(:quadrilateral, each(0..3))
+  installer.scatter = 200
+  for _ in 0..6 {
+    for each_line in site.all_lines(4) { installer.read(each_line) }
+  }
+
+  installer.scatter = 0
   _ = installer.finish()
   installer.expect_true_outline()
 }

@@ -6,8 +6,16 @@ import ./survey { Survey }
 // A line that never reads the same twice isn't asked for again after this many readings.
 const max_readings_of_line = 6
 
+pub const max_strikes = 2
+
+// The lines that are never asked for again, though the installer may still enter them.
+pub fn given_up(survey: Survey) -> List<Line> {
+  site.all_lines(survey.site.point_count())
+    .filter(line => survey.notebook.strike_count(line) >= max_strikes)
+}
+
 fn may_repeat(survey: Survey, line: Line) -> Bool {
-  not survey.site.blocked.has(line) and survey.notebook.reading_count(line) < max_readings_of_line
+  not survey.site.blocked.has(line) and survey.notebook.strike_count(line) < max_strikes and survey.notebook.reading_count(line) < max_readings_of_line
 }
 
 // A blunder seldom repeats itself, so these are the lines whose last two readings don't agree yet.
@@ -20,4 +28,23 @@ pub fn unrepeated(survey: Survey, lines: [Line]) -> List<Line> {
 // Two readings can agree and both be a few millimeters out, or one slip can be made twice.
 pub fn short_of_three(survey: Survey, lines: [Line]) -> List<Line> {
   lines.filter(line => may_repeat(survey, line) and survey.notebook.reading_count(line) < 3)
+}
+
+// The service gives up only once a whole round of readings has changed nothing. These are the lines
+// that the round still lacks, with the least read first.
+pub fn last_round(survey: Survey, lines: [Line]) -> List<Line> {
+  done = survey.notebook.repeated_since_last_change()
+  lines
+    .filter(line => may_repeat(survey, line) and not done.has(line))
+    .sorted_by(line => survey.notebook.reading_count(line))
+}
+
+// Lines that were read too often to take part in that round. Striking one out lets it be measured
+// afresh, which may be done once.
+pub fn worn_out(survey: Survey, lines: [Line]) -> List<Line> {
+  done = survey.notebook.repeated_since_last_change()
+  lines.filter(line => {
+    is_worn = survey.notebook.reading_count(line) >= max_readings_of_line and not done.has(line)
+    is_worn and survey.notebook.strike_count(line) == 0 and not survey.site.blocked.has(line)
+  })
 }

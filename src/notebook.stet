@@ -45,6 +45,26 @@ pub fn Notebook.is_repeated(self, line: Line, tolerance: Int) -> Bool {
   (earlier.length.mm - latest.length.mm).abs() <= tolerance
 }
 
+// The lines that have been read again, with just the same length, since the last reading that gave
+// a line a new length or brought back one that was struck out.
+pub fn Notebook.repeated_since_last_change(self) -> Set<Line> {
+  var latest = Map<Line, Reading>(), repeated = Set<Line>()
+  for reading in @readings {
+    line = reading.length.line
+    if latest.get(line) is some(before)
+        and before.standing is :replaced
+        and before.length == reading.length {
+      repeated.add(line)
+    } else {
+      repeated = Set()
+    }
+
+    latest[line] = reading
+  }
+
+  repeated
+}
+
 pub fn Notebook.reading_count(self, line: Line) -> Int {
   @readings.count(reading => reading.length.line == line)
 }

@@ -1,5 +1,5 @@
-// Chooses which line to measure next. Each choice is a list of lines that are neither measured nor
-// blocked, with the most useful first and its alternatives after it.
+// Chooses which line to measure next. Each choice is a list of lines that aren't measured, blocked or
+// given up, with the most useful first and its alternatives after it.
 import ./fit { Fit }
 import ./inspection { Doubt, Inspection }
 import ./network { Network }
@@ -22,8 +22,8 @@ fn lines_or_mark(take lines: List<Line>, anchors: [Point]) -> Choice {
 // while the shape isn't known.
 pub type Planner { network: Network, blocked: List<Line>, open: List<Line>, paths: List<List<F64>> }
 
-pub fn Planner.new(network: Network, blocked: [Line]) -> Planner {
-  closed = Set.of(blocked + network.lengths.map(length => length.line))
+pub fn Planner.new(network: Network, blocked: [Line], given_up: [Line] = []) -> Planner {
+  closed = Set.of(blocked + given_up + network.lengths.map(length => length.line))
   open = site.all_lines(network.point_count).filter(line => not closed.has(line))
   Planner { network, blocked: copy blocked, open, paths: network.shortest_paths() }
 }

@@ -11,7 +11,9 @@ import ./suspects { Suspect }
 // The most alternatives and suspects that are worth reading on a balcony.
 const max_shown = 5
 
-pub type Action = measure | measure_again | strike_out | add_mark | clear_a_line | send
+const remedies = "You can enter a length again, strike out one that the tape can't follow, unblock a line or change the tolerance."
+
+pub type Action = measure | measure_again | strike_out | add_mark | clear_a_line | unsettled | send
 
 pub data AnchorView { point: Text, about_mm: Int? }
 
@@ -86,6 +88,10 @@ fn next(survey: Survey, task: Task, status: Status) -> NextView {
       action: :clear_a_line,
       say: "No open line would help, and there's no room for another mark. Clear a blocked line, or start a new survey.",
     }
+    :unsettled(lines) => NextView {
+      action: :unsettled,
+      say: "{why}The survey can't be finished as it stands. These lines are in doubt: {lines.map(it => named(site, it)).join(", ")}. {remedies}",
+    }
     :send => NextView { action: :send, say: "Every side is confirmed." }
   }
 }
@@ -96,7 +102,9 @@ fn ask_for(site: Site, action: Action, lines: [Line], take say: Text) -> NextVie
   NextView { action, say, from: Text(from), to: Text(to), alternatives }
 }
 
-fn spoken(site: Site, line: Line) -> Text { "from {site.name(line.from)} to {site.name(line.to)}" }
+fn named(site: Site, line: Line) -> Text { "{site.name(line.from)} to {site.name(line.to)}" }
+
+fn spoken(site: Site, line: Line) -> Text { "from {named(site, line)}" }
 
 fn spoken_anchor(site: Site, anchor: Anchor) -> Text {
   name = site.name(anchor.point)
