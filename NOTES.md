@@ -55,6 +55,9 @@ The spec is silent on these. Each says what the service does until the owner dec
   It counts like any other if I enter it again.
 - A suspect is struck out only if it alone explains the disagreement. If none does, the worst-fitting
   one is struck out once, and never a second time.
+- One disagreement gets three marks at most. No mark is asked for from a point whose lines to the last
+  four such marks were blocked. If the readings agree and no line was given up, that ends in
+  `clear_a_line`, and otherwise in `unsettled`.
 - Before it calls a disagreement `unsettled`, the service asks for its lines in rounds, until a whole
   round has changed no length. A badly fitting line that has had its six readings is struck out once
   instead, so that it can be measured afresh.

@@ -7,7 +7,7 @@ import ./network { Network }
 import ./outline { Corner, Outline, Side }
 import ./planner { Anchor, Choice, Planner }
 import ./shape { Shapes }
-import ./site { Direction, Line, max_marks }
+import ./site { Direction, Line }
 import ./survey { Survey }
 import ./suspects { Suspect }
 
@@ -134,18 +134,34 @@ fn checking_task(survey: Survey, planner: Planner, shapes: Shapes, checks: Inspe
   dispute = Dispute(shapes, survey.tolerance)
   again(effort.unrepeated(survey, dispute.foremost))
     else again(effort.short_of_three(survey, dispute.foremost))
-    else measuring_task(survey, planner, choice)
+    else settling_task(survey, planner, choice, missed)
+    else last_task(survey, missed, dispute)
 }
 
-// The sides come before any diagonal.
 fn measuring_task(survey: Survey, planner: Planner, choice: Choice) -> Task {
+  if new_lines(survey, planner, choice) is some(task) { return task }
+
+  // The lines that were given up may be the very ones that it lacks.
+  given_up = effort.given_up(survey)
+  if given_up.is_empty() { :clear_a_line } else { :unsettled(given_up) }
+}
+
+// The sides come before any diagonal. Returns none if it takes a mark that isn't worth asking for.
+fn new_lines(survey: Survey, planner: Planner, choice: Choice) -> Task? {
   sides = planner.open_sides()
-  if not sides.is_empty() { return :measure(sides) }
+  if not sides.is_empty() { return Task.measure(sides) }
   match choice {
-    :lines(lines) => :measure(lines)
-    :mark(anchors) if survey.site.marks.size < max_marks => :add_mark(anchors)
-    :mark(_) => :clear_a_line
+    :lines(lines) => Task.measure(lines)
+    :mark(anchors) if effort.may_chalk(survey, anchors.map(it => it.point)) =>
+      Task.add_mark(anchors)
+    :mark(_) => none
   }
+}
+
+// New lines that are meant to settle a doubt about these, unless marks have already failed to.
+fn settling_task(survey: Survey, planner: Planner, choice: Choice, suspected: [Line]) -> Task? {
+  if choice is :mark(_) and effort.has_had_its_marks(survey, suspected) { return none }
+  new_lines(survey, planner, choice)
 }
 
 fn hunting_task(survey: Survey, planner: Planner, ranked: [Suspect], dispute: Dispute) -> Task {
@@ -161,7 +177,8 @@ fn hunting_task(survey: Survey, planner: Planner, ranked: [Suspect], dispute: Di
 
   // The blunder repeats itself, as when something bends the tape. Only new lines can single it out.
   if explanations > 1 {
-    return measuring_task(survey, planner, planner.to_single_out(lines))
+    return settling_task(survey, planner, planner.to_single_out(lines), lines)
+      else last_task(survey, lines, dispute)
   }
 
   // A reading that doesn't explain everything is struck out only once, to see how the rest fit

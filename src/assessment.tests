@@ -358,6 +358,16 @@ test "lines that never read the same twice get a fresh start" {
   installer.expect_true_outline()
 }
 
+test "when no mark can be reached, the installer is told so, and can go on by clearing a line" {
+  var installer = Installer(:narrow, 0)
+  installer.blocks_marks = true
+  _ = installer.follow_to_end(30)
+  expect assess(installer.survey).task == :clear_a_line and installer.survey.site.marks.size == 4
+
+  (installer.blocks_marks, installer.chalked, installer.survey.site.blocked) = (false, [], [])
+  _ = installer.finish()
+}
+
 // An installer with a true tape, who has already entered readings such as "AB 1671, BC 3349".
 fn Installer.resuming(corners: [(Int, Int)], entered: Str, seed: Int) -> Installer {
   survey = blank_survey(corners.size)

@@ -3,7 +3,7 @@ import json { Json }
 import ./assessment { Assessment, Status, Task }
 import ./outline { Corner, Degrees, Side }
 import ./planner { Anchor }
-import ./site { Ends, Line, Site }
+import ./site { Ends, Line, Site, max_marks }
 import ./slips { Slip }
 import ./survey { Survey }
 import ./suspects { Suspect }
@@ -83,6 +83,10 @@ fn next(survey: Survey, task: Task, status: Status) -> NextView {
       action: :add_mark,
       say: "Chalk a mark on the floor, with a clear line to {anchors.map(it => spoken_anchor(site, it)).join(", ")}.",
       anchors: anchors.map(it => AnchorView { point: site.name(it.point), about_mm: it.about_mm }),
+    }
+    :clear_a_line if site.marks.size < max_marks => NextView {
+      action: :clear_a_line,
+      say: "The survey can't be finished as it stands. No open line would help, and the lines to the last few marks were blocked. Clear a blocked line, or start a new survey.",
     }
     :clear_a_line => NextView {
       action: :clear_a_line,
