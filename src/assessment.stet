@@ -177,7 +177,7 @@ fn hunting_task(survey: Survey, planner: Planner, ranked: [Suspect], dispute: Di
 
   // The blunder repeats itself, as when something bends the tape. Only new lines can single it out.
   if explanations > 1 {
-    return settling_task(survey, planner, planner.to_single_out(lines), lines)
+    return settling_task(survey, planner, planner.to_single_out(ranked), lines)
       else last_task(survey, lines, dispute)
   }
 

@@ -454,3 +454,10 @@ test "an L doesn't fill one arm with marks" {
   installer.enter("BD blocked")
   installer.expect_ready_soon()
 }
+
+test "a mark goes where it tells the suspects apart, so that three are enough" {
+  var installer = Installer.troubled(each(:triangle, :narrow, :bay), :bent_line, each(0..10))
+  (installer.scatter, installer.roam) = (0, 3000)
+  _ = installer.finish()
+  installer.expect_true_outline()
+}

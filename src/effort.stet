@@ -15,7 +15,9 @@ pub fn given_up(survey: Survey) -> List<Line> {
 }
 
 fn may_repeat(survey: Survey, line: Line) -> Bool {
-  not survey.site.blocked.has(line) and survey.notebook.strike_count(line) < max_strikes and survey.notebook.reading_count(line) < max_readings_of_line
+  not survey.site.blocked.has(line)
+    and survey.notebook.strike_count(line) < max_strikes
+    and survey.notebook.reading_count(line) < max_readings_of_line
 }
 
 // A blunder seldom repeats itself, so these are the lines whose last two readings don't agree yet.
@@ -68,7 +70,9 @@ pub fn may_chalk(survey: Survey, anchors: [Point]) -> Bool {
 // A mark that's tied to the shape, but was never tried from all these points, was chalked for some
 // other purpose. So its blocked lines say nothing about a new one.
 fn serves_elsewhere(survey: Survey, mark: Point, anchors: [Point]) -> Bool {
-  ties = survey.notebook.current().map(length => length.line).filter(line => line.from == mark or line.to == mark)
+  ties = survey.notebook.current()
+    .map(length => length.line)
+    .filter(line => line.from == mark or line.to == mark)
   wanted = anchors.filter(anchor => anchor != mark).map(anchor => Line.between(anchor, mark))
   ties.size >= 3 and wanted.any(line => not ties.has(line) and not survey.site.blocked.has(line))
 }

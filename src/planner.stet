@@ -1,11 +1,12 @@
-// Chooses which line to measure next. Each choice is a list of lines that aren't measured, blocked or
-// given up, with the most useful first and its alternatives after it.
+// Chooses which line to measure next. Each choice is a list of lines that aren't measured, blocked
+// or given up, with the most useful first and its alternatives after it.
 import ./fit { Fit }
 import ./inspection { Doubt, Inspection }
 import ./network { Network }
 import ./polygon
 import ./shape { Shapes }
 import ./site { Line, Point }
+import ./suspects { Suspect }
 import ./marks { Tripod }
 
 // A point that the tape should reach from a new mark, and about how far away, if that matters.
@@ -195,10 +196,23 @@ fn Planner.by_mark(self, shapes: Shapes, near: Line, worth: fn(Tripod) -> F64) -
 // To the nearest 50 mm, so that nobody takes it for a length to enter.
 fn roughly(mm: F64) -> Int { 50 * inspection.extent(mm / 50.0) }
 
-// Lines that reach the ends of the suspects by other ways. There has to be a suspect.
-pub fn Planner.to_single_out(self, suspects: [Line]) -> Choice {
-  near = suspects[0]
-  ends = suspects.flat_map(line => [line.from, line.to])
+// Each suspect, if it's the blunder, leaves a different shape, so those are rivals to tell apart.
+// There has to be a suspect.
+pub fn Planner.to_single_out(self, ranked: [Suspect]) -> Choice {
+  rivals = ranked.filter_map(suspect => suspect.shape)
+  if rivals.size < 2 or not rivals.all(rival => rival.is_complete()) {
+    return @to_surround(ranked.map(suspect => suspect.length.line))
+  }
+
+  placed = rivals[0].placed.filter(point => rivals.all(rival => rival.placed.has(point)))
+  lengths = rivals[0].lengths.filter(length => rivals.all(rival => rival.covers(length.line)))
+  @to_decide(Shapes { ..rivals[0], placed, lengths, fits: rivals.map(rival => rival.best()) })
+}
+
+// Lines that reach the ends of these by other ways, for when there's no whole shape to go by.
+fn Planner.to_surround(self, suspected: [Line]) -> Choice {
+  near = suspected[0]
+  ends = suspected.flat_map(line => [line.from, line.to])
   lines = @open.filter(
     line => ends.has(line.from) and (ends.has(line.to) or line.to >= @network.corner_count)
   )

@@ -13,12 +13,13 @@ import ./shape { Shapes }
 import ./slips { Slip }
 
 // `explains_all` says that all the other readings agree without this one. `expected_mm` is what
-// those around it give, if they can say.
+// those around it give, if they can say, and `shape` is the one that they then make.
 pub data Suspect {
   length: Length,
   explains_all: Bool = false,
   expected_mm: Extent? = none,
   slip: Slip? = none,
+  shape: Shapes? = none,
 }
 
 // `weight` is the logarithm of a likelihood.
@@ -66,8 +67,9 @@ fn explanations(network: Network, clash: Shapes, tried: [Row]) -> List<Suspect> 
 }
 
 fn best_theory(rest: Shapes, length: Length, tolerance: F64) -> Theory {
-  theories = rest.fits.map(fit => theory(fit, rest.lengths, length, tolerance))
-  theories.max_by(it => it.weight) else panic("a reconstruction has a fit")
+  theories = rest.fits.map(fit => (fit, theory(fit, rest.lengths, length, tolerance)))
+  (fit, best) = theories.max_by(((_, it)) => it.weight) else panic("a reconstruction has a fit")
+  Theory { ..best, suspect: Suspect { ..best.suspect, shape: Shapes { ..rest, fits: [fit] } } }
 }
 
 // Weighs the theory that `length` is the blunder, and that `fit` is the true shape.
