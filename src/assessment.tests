@@ -72,6 +72,20 @@ test "a line that was struck out twice isn't asked for, but counts if it's enter
   expect assess(installer.survey).task == :send
 }
 
+test "a survey that's full isn't asked for a reading that it would refuse" {
+  (spare, names) = (each(0, 1), each("AB BC", "AB BC CD DA AC", "AB BC CD DA AC BD"))
+  lengths = measured(skewed(), names)
+  filler = List.filled(notebook.max_readings - spare - lengths.size, lengths[0])
+  task = assess(survey_with(4, filler + lengths)).task
+  if lengths.size == 6 {
+    expect task == :send
+  } else if spare == 1 {
+    expect task is :measure(_)
+  } else {
+    expect task == :unsettled(site.sides(4))
+  }
+}
+
 // Zero leaves a line unmeasured, and a number that's divisible by 7 blocks it.
 type AnyReading = Int where 0 <= it <= 100_000
 
