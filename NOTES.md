@@ -61,3 +61,4 @@ The spec is silent on these. Each says what the service does until the owner dec
 - Before it calls a disagreement `unsettled`, the service asks for its lines in rounds, until a whole
   round has changed no length. A badly fitting line that has had its six readings is struck out once
   instead, so that it can be measured afresh.
+- A survey that's full is `unsettled` if it needs another reading.

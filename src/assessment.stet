@@ -70,6 +70,19 @@ pub proof fn only_current_readings_count(a: Survey, b: Survey) {
 }
 
 pub fn assess(survey: Survey) -> Assessment {
+  found = assess_with_room(survey)
+  needs_room = found.task is :measure(_) | :measure_again(_) | :add_mark(_)
+  if not (needs_room and survey.notebook.is_full()) { return found }
+
+  suspected = found.suspects.map(suspect => suspect.length.line)
+  Assessment {
+    ..found,
+    task: :unsettled(if suspected.is_empty() { survey.site.sides() } else { suspected }),
+  }
+}
+
+// As if the survey could hold any number of readings.
+fn assess_with_room(survey: Survey) -> Assessment {
   network = network_of(survey)
   shapes = shape.reconstruct(network)
   planner = Planner(network, survey.site.blocked, effort.given_up(survey))

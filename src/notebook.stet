@@ -25,6 +25,8 @@ pub Notebook is store.Row
 
 pub fn Notebook.new() -> Notebook { Notebook {} }
 
+pub fn Notebook.is_full(self) -> Bool { @readings.size >= max_readings }
+
 // The lengths that shape the outline.
 pub fn Notebook.current(self) -> List<Length> {
   claim every length in result {

@@ -11,8 +11,6 @@ import ./suspects { Suspect }
 // The most alternatives and suspects that are worth reading on a balcony.
 const max_shown = 5
 
-const remedies = "You can enter a length again, strike out one that the tape can't follow, unblock a line or change the tolerance."
-
 pub type Action = measure | measure_again | strike_out | add_mark | clear_a_line | unsettled | send
 
 pub data AnchorView { point: Text, about_mm: Int? }
@@ -94,9 +92,17 @@ fn next(survey: Survey, task: Task, status: Status) -> NextView {
     }
     :unsettled(lines) => NextView {
       action: :unsettled,
-      say: "{why}The survey can't be finished as it stands. These lines are in doubt: {lines.map(it => named(site, it)).join(", ")}. {remedies}",
+      say: "{why}The survey can't be finished as it stands. These lines are in doubt: {lines.map(it => named(site, it)).join(", ")}. {remedies(survey)}",
     }
     :send => NextView { action: :send, say: "Every side is confirmed." }
+  }
+}
+
+fn remedies(survey: Survey) -> Str {
+  if survey.notebook.is_full() {
+    "There's no room for another reading, so strike one out, change the tolerance or start a new survey."
+  } else {
+    "You can enter a length again, strike out one that the tape can't follow, unblock a line or change the tolerance."
   }
 }
 

@@ -127,7 +127,7 @@ fn add_reading(caller: SignedIn<Text>, request: Request, id: Str, new: NewReadin
   change_survey(caller, request, id, (survey, now) => {
     line = find_line(survey.site, Ends { from: new.from, to: new.to })
     index = survey.notebook.readings.size
-    if index >= max_readings {
+    if survey.notebook.is_full() {
       fail error.conflict("a survey holds at most {max_readings} readings", code: "too_many")
     }
 
