@@ -69,7 +69,20 @@ pub proof fn only_current_readings_count(a: Survey, b: Survey) {
   claim confirmed_outline(a) == confirmed_outline(b)
 }
 
+// Whether a task keeps to the limits on going back to a line. Doing it raises one of these counts.
+spec fn is_within_limits(survey: Survey, task: Task) -> Bool {
+  match task {
+    :strike_out(line) => survey.notebook.strike_count(line) < 2
+    :measure_again(lines) => lines.all(
+      line => survey.notebook.strike_count(line) < 2 and survey.notebook.reading_count(line) < 6
+    )
+    else => true
+  }
+}
+
 pub fn assess(survey: Survey) -> Assessment {
+  claim is_within_limits(survey, result.task)
+
   found = assess_with_room(survey)
   needs_room = found.task is :measure(_) | :measure_again(_) | :add_mark(_)
   if not (needs_room and survey.notebook.is_full()) { return found }
@@ -83,6 +96,8 @@ pub fn assess(survey: Survey) -> Assessment {
 
 // As if the survey could hold any number of readings.
 fn assess_with_room(survey: Survey) -> Assessment {
+  claim is_within_limits(survey, result.task)
+
   network = network_of(survey)
   shapes = shape.reconstruct(network)
   planner = Planner(network, survey.site.blocked, effort.given_up(survey))
@@ -112,6 +127,8 @@ fn assess_fixed(
   shapes: Shapes,
   checks: Inspection,
 ) -> Assessment {
+  claim is_within_limits(survey, result.task)
+
   if checks.outline(survey.site.direction, survey.tolerance) is some(outline) {
     return Assessment {
       status: :ready,
@@ -130,6 +147,8 @@ fn assess_fixed(
 }
 
 fn checking_task(survey: Survey, planner: Planner, shapes: Shapes, checks: Inspection) -> Task {
+  claim is_within_limits(survey, result)
+
   var missed = List<Line>()
   for i, line in survey.site.sides() {
     side = checks.sides[i]
@@ -152,6 +171,8 @@ fn checking_task(survey: Survey, planner: Planner, shapes: Shapes, checks: Inspe
 }
 
 fn measuring_task(survey: Survey, planner: Planner, choice: Choice) -> Task {
+  claim is_within_limits(survey, result)
+
   if new_lines(survey, planner, choice) is some(task) { return task }
 
   // The lines that were given up may be the very ones that it lacks.
@@ -161,6 +182,8 @@ fn measuring_task(survey: Survey, planner: Planner, choice: Choice) -> Task {
 
 // The sides come before any diagonal. Returns none if it takes a mark that isn't worth asking for.
 fn new_lines(survey: Survey, planner: Planner, choice: Choice) -> Task? {
+  claim if result is some(task) { is_within_limits(survey, task) }
+
   sides = planner.open_sides()
   if not sides.is_empty() { return Task.measure(sides) }
   match choice {
@@ -173,11 +196,15 @@ fn new_lines(survey: Survey, planner: Planner, choice: Choice) -> Task? {
 
 // New lines that are meant to settle a doubt about these, unless marks have already failed to.
 fn settling_task(survey: Survey, planner: Planner, choice: Choice, suspected: [Line]) -> Task? {
+  claim if result is some(task) { is_within_limits(survey, task) }
+
   if choice is :mark(_) and effort.has_had_its_marks(survey, suspected) { return none }
   new_lines(survey, planner, choice)
 }
 
 fn hunting_task(survey: Survey, planner: Planner, ranked: [Suspect], dispute: Dispute) -> Task {
+  claim is_within_limits(survey, result)
+
   lines = ranked.map(suspect => suspect.length.line)
   if again(effort.unrepeated(survey, lines)) is some(task) { return task }
   if again(effort.unrepeated(survey, dispute.foremost)) is some(task) { return task }
@@ -204,6 +231,8 @@ fn hunting_task(survey: Survey, planner: Planner, ranked: [Suspect], dispute: Di
 
 // For when nothing else would settle a dispute.
 fn last_task(survey: Survey, suspected: [Line], dispute: Dispute) -> Task {
+  claim is_within_limits(survey, result)
+
   if again(effort.last_round(survey, dispute.all)) is some(task) { return task }
   if effort.worn_out(survey, dispute.foremost).first() is some(line) { return :strike_out(line) }
   :unsettled(suspected + dispute.foremost.filter(line => not suspected.has(line)))

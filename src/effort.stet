@@ -22,6 +22,8 @@ fn may_repeat(survey: Survey, line: Line) -> Bool {
 
 // A blunder seldom repeats itself, so these are the lines whose last two readings don't agree yet.
 pub fn unrepeated(survey: Survey, lines: [Line]) -> List<Line> {
+  claim every line in result { may_repeat(survey, line) }
+
   lines.filter(
     line => may_repeat(survey, line) and not survey.notebook.is_repeated(line, survey.tolerance)
   )
@@ -29,12 +31,16 @@ pub fn unrepeated(survey: Survey, lines: [Line]) -> List<Line> {
 
 // Two readings can agree and both be a few millimeters out, or one slip can be made twice.
 pub fn short_of_three(survey: Survey, lines: [Line]) -> List<Line> {
+  claim every line in result { may_repeat(survey, line) }
+
   lines.filter(line => may_repeat(survey, line) and survey.notebook.reading_count(line) < 3)
 }
 
 // The service gives up only once a whole round of readings has changed nothing. These are the lines
 // that the round still lacks, with the least read first.
 pub fn last_round(survey: Survey, lines: [Line]) -> List<Line> {
+  claim every line in result { may_repeat(survey, line) }
+
   done = survey.notebook.repeated_since_last_change()
   lines
     .filter(line => may_repeat(survey, line) and not done.has(line))
@@ -44,6 +50,8 @@ pub fn last_round(survey: Survey, lines: [Line]) -> List<Line> {
 // Lines that were read too often to take part in that round. Striking one out lets it be measured
 // afresh, which may be done once.
 pub fn worn_out(survey: Survey, lines: [Line]) -> List<Line> {
+  claim every line in result { survey.notebook.strike_count(line) == 0 }
+
   done = survey.notebook.repeated_since_last_change()
   lines.filter(line => {
     is_worn = survey.notebook.reading_count(line) >= max_readings_of_line and not done.has(line)
