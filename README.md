@@ -107,5 +107,21 @@ Only tested:
   code was given, and that a sent survey is locked.
 - Crashes, retries, requests at the same time, and the largest survey.
 
-The checks are built to expose any one wrong reading. Several wrong readings that happen to agree with
-one another, as from a tape that stretches, can still pass.
+## How large a mistake can pass
+
+One wrong reading can pass if it's small: **a side can be about 20 mm out and still be confirmed,** at
+the default tolerance and with 2 mm of ordinary scatter in the tape. A side's check comes from the
+other readings, and may magnify their scatter up to 8 times. So the limit is about the tolerance plus
+8 times the scatter, and more on an unlucky day. It depends on:
+- The tolerance, and how well the other lines were read. With those exact, it's under 10 mm.
+- The shape. A short side that's checked only by long lines, as at the end of a narrow balcony, is the
+  worst. More spare lines, and marks near that side, bring the limit down.
+
+For example, A-B 1247, B-C 2648, C-D 1229, A-D 2629, A-C 2909 and B-D 2918 are `ready`, even if C-D is
+truly 1210 and the rest are within 3 mm. In 160 simulated surveys with readings up to 3 mm out, the
+largest error that could hide in a side was typically 8 mm, over 24 mm in one survey in twenty, and
+38 mm at worst. A diagonal or a line to a mark can be further out if little rests on it, but there it
+left no side more than 5 mm out.
+
+Several wrong readings that happen to agree with one another, as from a tape that stretches, can pass
+at any size.

@@ -475,3 +475,23 @@ test "a mark goes where it tells the suspects apart, so that three are enough" {
   _ = installer.finish()
   installer.expect_true_outline()
 }
+
+test "six readings that can't show a side to be 19 mm out are ready" {
+  var installer = Installer(:quadrilateral, 0)
+  installer.enter("AB 1247, BC 2648, CD 1229, AD 2629, AC 2909, BD 2918")
+  expect assess(installer.survey).status == :ready
+}
+
+test "where the other readings are exact, a side that's 10 mm out never passes" {
+  var installer = Installer(each(Plan.all), 0)
+  installer.scatter = 0
+  _ = installer.finish()
+  for side in installer.survey.site.sides() {
+    for error in [-10, 10] {
+      var survey = copy installer.survey
+      mm = true_mm(installer.points, side) + error
+      survey.notebook.record(Length { line: side, mm }, Moment.epoch())
+      expect confirmed_outline(survey) is none
+    }
+  }
+}
