@@ -1,20 +1,20 @@
 # Notes
 
 ## Open questions
-The spec is silent on these. Each says what the service does until the owner decides otherwise.
+The spec and its tickets are silent on these. Each says what the service does until the owner decides otherwise.
 
-- **Is measuring a side twice an independent check?** No: a tape hooked on the wrong spot gives the
-  same wrong length twice. A side's check is the length that the *other* lines give for it. So a
-  triangular or very narrow balcony needs a chalk mark on the floor, which the service asks for.
-- **What is the tolerance?** 5 mm, unless the survey sets another from 1 to 25. A workshop says what
-  the loosest is that it accepts.
-- **Where does the railing stand?** Its center line is the measured outline. The installer measures
-  between the spots where the corner posts will stand, with no inset from the slab's edge.
+- **Which wins, when a true tape can't help without asking for a line that's been given up?** The limit
+  on asking. If I enter a wrong length for a line that's been struck out twice, or my tape only reads
+  true after the service has used up what it may ask, the survey ends `unsettled` and names the lines.
+- **Do my own strikes count toward the two?** Yes, since a survey doesn't record who wanted one. A typo
+  that I replace by entering the line again counts for nothing.
+- **Must a true tape get to `ready` at a tolerance of 1 mm?** It nearly always does. But rounding to
+  whole millimeters can itself be a disagreement there, and the survey then ends `unsettled`.
 
 ## Rules that must always hold
 1. Nothing reaches the workshop until every side is confirmed by an independent check within
    tolerance.
-2. A reading that I replace stays visible, and no longer affects the shape.
+2. A reading that I replace or strike out stays visible, and no longer affects the shape.
 3. A panel's bars and gaps add up to its length in whole millimeters, and a side's posts and panels
    add up to the side.
 4. No gap and no post spacing is wider than the workshop allows.
@@ -23,8 +23,15 @@ The spec is silent on these. Each says what the service does until the owner dec
 6. An order doesn't change once the workshop has it. I can only withdraw it, and the workshop sees
    that.
 7. Only I see my surveys, and only the workshop that I chose sees the order.
+8. If I do what the service asks, I'm never sent round in a circle: the survey becomes ready, or I'm
+   told plainly that it can't be finished as it stands.
 
 ## Other rules
+- Measuring a side twice is no independent check. A side's check is the length that the *other* lines
+  give for it, so a triangular or very narrow balcony needs a chalk mark on the floor.
+- The tolerance is 5 mm, unless the survey sets another from 1 to 25. A workshop says what the loosest
+  is that it accepts.
+- The railing's center line is the measured outline, with no inset from the slab's edge.
 - Names of points are compared without regard to case, or to spaces at either end.
 - A line has one current reading, from whichever end it was measured. Striking that out doesn't bring
   back the one that it replaced.
@@ -51,10 +58,10 @@ The spec is silent on these. Each says what the service does until the owner dec
   a suspect out, or for one to be struck out.
 - A side that misses its check is asked for again, and the lines that fit worst come before any mark.
 - A line isn't asked for again if it's blocked, or has been read six times.
-- A line that's been struck out twice isn't asked for in any way, whoever decided to strike it out.
-  It counts like any other if I enter it again.
-- A suspect is struck out only if it alone explains the disagreement. If none does, the worst-fitting
-  one is struck out once, and never a second time.
+- A line that's been struck out twice isn't asked for in any way. It counts like any other if I enter
+  it again.
+- A line is struck out a second time only if it alone explains the disagreement. If no reading does,
+  the worst-fitting one is struck out once.
 - One disagreement gets three marks at most. No mark is asked for from a point whose lines to the last
   four such marks were blocked. If the readings agree and no line was given up, that ends in
   `clear_a_line`, and otherwise in `unsettled`.

@@ -73,7 +73,13 @@ and take `?limit=` and `?from=`, which is the `next` of the page before.
 
 A survey's `status` is `measuring`, `checking`, `disagreeing`, `crossed` (the outline crosses itself)
 or `ready`. `next.action` is `measure` or `measure_again`, with `alternatives`; `add_mark`, with
-`anchors` that say where; `strike_out`; `clear_a_line`; or `send`.
+`anchors` that say where; or `strike_out`. Following those requests always ends in one of these:
+- `send`: the survey is ready.
+- `unsettled`: the readings can't settle a doubt, and `say` names the lines and what can be done.
+- `clear_a_line`: the readings agree, but too many lines are blocked to finish.
+
+After either of the last two, sending is refused as `not_confirmed`. The installer can still enter,
+strike out and unblock lines, or change the tolerance, and the survey goes on from there.
 
 In an order, `posts_mm` has each post's center from the start of its side, so a corner post is in
 both of its sides. A panel is the clear space between two posts, and has two rails.
@@ -90,6 +96,9 @@ Proved, for every call that returns:
   Working out the checks is only tested.
 - A new reading marks its line's earlier one as replaced, and erases nothing. A survey's confirmed
   outline depends on its current readings, and on no others.
+- The service never asks for a line to be struck out, or for its reading to be repeated, once it has
+  been struck out twice. Nor does it ask for a repeat of a line that has six readings. That such a line
+  isn't asked for as a new one is only tested.
 - In the order that a workshop is shown, each panel's bars and gaps add up to its length, and every
   gap is from 1 mm to the workshop's limit.
 - A side's layout runs exactly from its first post to its last, with the fewest posts that keep within
@@ -103,6 +112,9 @@ Only tested:
 - All of the geometry: finding the shape and its rivals, the checks, the angles, the choice of the next
   line and the ranking of suspects. A simulated installer follows the service's requests on nine kinds
   of balcony, with obstacles and typos, and the result is compared with the true shape.
+- That the requests come to an end, and that the end is `ready` if the tape reads true from some point
+  on and the lines are open. The simulated installer tries that with typos, a bent line, blocked marks
+  and a tape that never reads the same twice. NOTES.md has the exceptions.
 - The totals in the cutting list, that an order is made from its own survey for the workshop whose
   code was given, and that a sent survey is locked.
 - Crashes, retries, requests at the same time, and the largest survey.
