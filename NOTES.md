@@ -61,11 +61,12 @@ The spec and its tickets are silent on these. Each says what the service does un
 - A line that's been struck out twice isn't asked for in any way. It counts like any other if I enter
   it again.
 - A line is struck out a second time only if it alone explains the disagreement. If no reading does,
-  the worst-fitting one is struck out once.
+  the worst-fitting one is struck out once. Nothing is struck out while the lengths agree on an outline
+  that crosses itself.
 - One disagreement gets three marks at most. No mark is asked for from a point whose lines to the last
   four such marks were blocked. If the readings agree and no line was given up, that ends in
   `clear_a_line`, and otherwise in `unsettled`.
 - Before it calls a disagreement `unsettled`, the service asks for its lines in rounds, until a whole
-  round has changed no length. A badly fitting line that has had its six readings is struck out once
-  instead, so that it can be measured afresh.
+  round has changed no length by more than the tolerance, or at all if the disagreement is slight. A
+  badly fitting line that has had its six readings is struck out once instead, to be measured afresh.
 - A survey that's full is `unsettled` if it needs another reading.

@@ -221,6 +221,10 @@ fn hunting_task(survey: Survey, planner: Planner, ranked: [Suspect], dispute: Di
       else last_task(survey, lines, dispute)
   }
 
+  // If the corners are out of order, every reading is right. Striking some out could leave only
+  // those that also fit the outline with a part folded over, and that would then be confirmed.
+  if dispute.is_crossed { return last_task(survey, lines, dispute) }
+
   // A reading that doesn't explain everything is struck out only once, to see how the rest fit
   // without it. Giving up on its line would be a guess.
   strikes = if explanations == 1 { effort.max_strikes } else { 1 }
@@ -233,8 +237,11 @@ fn hunting_task(survey: Survey, planner: Planner, ranked: [Suspect], dispute: Di
 fn last_task(survey: Survey, suspected: [Line], dispute: Dispute) -> Task {
   claim is_within_limits(survey, result)
 
-  if again(effort.last_round(survey, dispute.all)) is some(task) { return task }
-  if effort.worn_out(survey, dispute.foremost).first() is some(line) { return :strike_out(line) }
+  if again(effort.last_round(survey, dispute)) is some(task) { return task }
+  if not dispute.is_crossed and effort.worn_out(survey, dispute).first() is some(line) {
+    return :strike_out(line)
+  }
+
   :unsettled(suspected + dispute.foremost.filter(line => not suspected.has(line)))
 }
 

@@ -382,6 +382,23 @@ test "when no mark can be reached, the installer is told so, and can go on by cl
   _ = installer.finish()
 }
 
+test "corners that were named out of order come to an end, and never to an order" {
+  var installer = Installer(:quadrilateral, each(0..3))
+  installer.points.swap(2, 3)
+  installer.scatter = each(1, 3)
+  for _ in 0..100 {
+    if assess(installer.survey).task is :measure(lines) {
+      // The floor isn't what the corners' order says, so nothing's off it.
+      installer.read(lines[0])
+    } else if not installer.follow() {
+      break
+    }
+  }
+
+  ending = assess(installer.survey)
+  expect ending.status == :crossed and ending.task is :unsettled(_)
+}
+
 // An installer with a true tape, who has already entered readings such as "AB 1671, BC 3349".
 fn Installer.resuming(corners: [(Int, Int)], entered: Str, seed: Int) -> Installer {
   survey = blank_survey(corners.size)

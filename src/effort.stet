@@ -1,5 +1,6 @@
 // How much the service may ask of the installer. A request that's followed adds a reading, a block
 // or a mark, or strikes a reading out. Each of those has a limit here, so the requests have to end.
+import ./dispute { Dispute }
 import ./site { Line, Point, max_marks }
 import ./survey { Survey }
 
@@ -36,24 +37,31 @@ pub fn short_of_three(survey: Survey, lines: [Line]) -> List<Line> {
   lines.filter(line => may_repeat(survey, line) and survey.notebook.reading_count(line) < 3)
 }
 
+// A few millimeters count as a change only where they could settle the dispute.
+fn done_this_round(survey: Survey, dispute: Dispute) -> Set<Line> {
+  survey.notebook.repeated_since_last_change(
+    within: if dispute.is_slight { 0 } else { survey.tolerance }
+  )
+}
+
 // The service gives up only once a whole round of readings has changed nothing. These are the lines
 // that the round still lacks, with the least read first.
-pub fn last_round(survey: Survey, lines: [Line]) -> List<Line> {
+pub fn last_round(survey: Survey, dispute: Dispute) -> List<Line> {
   claim every line in result { may_repeat(survey, line) }
 
-  done = survey.notebook.repeated_since_last_change()
-  lines
+  done = done_this_round(survey, dispute)
+  dispute.all
     .filter(line => may_repeat(survey, line) and not done.has(line))
     .sorted_by(line => survey.notebook.reading_count(line))
 }
 
 // Lines that were read too often to take part in that round. Striking one out lets it be measured
 // afresh, which may be done once.
-pub fn worn_out(survey: Survey, lines: [Line]) -> List<Line> {
+pub fn worn_out(survey: Survey, dispute: Dispute) -> List<Line> {
   claim every line in result { survey.notebook.strike_count(line) == 0 }
 
-  done = survey.notebook.repeated_since_last_change()
-  lines.filter(line => {
+  done = done_this_round(survey, dispute)
+  dispute.foremost.filter(line => {
     is_worn = survey.notebook.reading_count(line) >= max_readings_of_line and not done.has(line)
     is_worn and survey.notebook.strike_count(line) == 0 and not survey.site.blocked.has(line)
   })

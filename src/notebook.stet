@@ -47,15 +47,15 @@ pub fn Notebook.is_repeated(self, line: Line, tolerance: Int) -> Bool {
   (earlier.length.mm - latest.length.mm).abs() <= tolerance
 }
 
-// The lines that have been read again, with just the same length, since the last reading that gave
-// a line a new length or brought back one that was struck out.
-pub fn Notebook.repeated_since_last_change(self) -> Set<Line> {
+// The lines that have been read again since the last change. A reading is a change if it's its
+// line's first, follows one that was struck out, or is more than `within` from the one before.
+pub fn Notebook.repeated_since_last_change(self, within: Int) -> Set<Line> {
   var latest = Map<Line, Reading>(), repeated = Set<Line>()
   for reading in @readings {
     line = reading.length.line
     if latest.get(line) is some(before)
         and before.standing is :replaced
-        and before.length == reading.length {
+        and (before.length.mm - reading.length.mm).abs() <= within {
       repeated.add(line)
     } else {
       repeated = Set()

@@ -27,10 +27,11 @@ test "a round of repeats starts over when any line's length changes" {
   (a, b) = (Line.between(0, 1), Line.between(1, 2))
   var notebook = Notebook()
   for line in [a, b, a] { notebook.record(Length { line, mm: 900 }, Moment.epoch()) }
-  expect notebook.repeated_since_last_change() == Set.of([a])
+  expect notebook.repeated_since_last_change(within: 1) == Set.of([a])
 
-  (is_struck, mm) = (each(false, true), each(900, 901))
+  (is_struck, mm) = (each(false, true), each(900, 901, 902))
   if is_struck { _ = notebook.strike_out(1) }
   notebook.record(Length { line: b, mm }, Moment.epoch())
-  expect notebook.repeated_since_last_change().size == if is_struck or mm != 900 { 0 } else { 2 }
+  expect notebook.repeated_since_last_change(within: 1).size
+    == if is_struck or mm == 902 { 0 } else { 2 }
 }
