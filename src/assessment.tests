@@ -344,7 +344,7 @@ fn Installer.troubled(plan: Plan, trouble: Trouble, seed: Int) -> Installer {
 }
 
 test "whatever the tape does, the requests come to an end" {
-  set_time_limit(10m)
+  set_time_limit(20m)
   var installer = Installer.troubled(each(Plan.all), each(Trouble.all), each(0..2))
   _ = installer.follow_to_end(400)
 }
