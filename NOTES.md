@@ -43,7 +43,8 @@ The spec and its tickets are silent on these. Each says what the service does un
 - The workshop gets each side's length as fitted to all the readings, so it may differ from the tape's.
 - Blocking a line keeps its reading, if it has one. Measuring a line clears its block.
 - If one reading that's mistyped, or up to 300 mm out, could be hiding an outline with a part folded
-  over, the service asks for another line.
+  over, the service asks for another line. So it does if the readings also fit an outline that crosses
+  itself, as the true one does when its corners are named out of order.
 - A post at a corner is centered on it, and one at a wall stands against the wall. Each takes half its
   width from the panel beside it at any angle, so cutting the miters is left to the workshop.
 - A side gets the fewest posts, and a panel the fewest bars, that the limits allow. Spare millimeters

@@ -148,7 +148,8 @@ fn corners_of(plan: Plan) -> List<Position> {
 
 // `points` are where the corners and marks really are. A reading is off by up to `scatter`. `bent`
 // is a line that always reads too long, and `blocks_bent` is whether striking it out shows why.
-// `roam` is about how far off a mark is chalked when the request doesn't say.
+// `roam` is about how far off a mark is chalked when the request doesn't say. `swapped` is a
+// corner that traded names with the next one.
 type Installer {
   rng: Rng,
   points: List<Position>,
@@ -160,6 +161,7 @@ type Installer {
   blocks_bent: Bool = true,
   roam: Int = 700,
   blocks_marks: Bool = false,
+  swapped: site.Point? = none,
   struck: List<Line> = [],
   chalked: List<Set<site.Point>> = [],  // each mark's anchors
 }
@@ -170,7 +172,16 @@ fn Installer.new(plan: Plan, seed: Int) -> Installer {
   Installer { rng, survey: blank_survey(points.size), points }
 }
 
-fn Installer.floor(self) -> List<Position> { copy @points[..@survey.site.corners.size] }
+fn Installer.swap_names(edit self, corner: site.Point) {
+  @points.swap(corner, (corner + 1) % @survey.site.corners.size)
+  @swapped = corner
+}
+
+fn Installer.floor(self) -> List<Position> {
+  var floor = copy @points[..@survey.site.corners.size]
+  if @swapped is some(corner) { floor.swap(corner, (corner + 1) % floor.size) }
+  floor
+}
 
 fn Installer.is_clear(self, from: Position, to: Position) -> Bool {
   for step in 1..50 {
@@ -397,6 +408,40 @@ test "corners that were named out of order come to an end, and never to an order
 
   ending = assess(installer.survey)
   expect ending.status == :crossed and ending.task is :unsettled(_)
+}
+
+// If the survey can be sent, then every two of its corners are about as far apart as they truly
+// are.
+fn Installer.expect_no_false_outline(self) {
+  outline = confirmed_outline(@survey) else return
+  found = at(outline.corners.map(corner => (corner.x_mm, corner.y_mm)))
+  for each_line in site.all_lines(found.size) {
+    expect (true_mm(found, each_line) - true_mm(@points, each_line)).abs() <= 25
+  }
+}
+
+test "on any balcony, two corners that trade names never give an outline with a part folded over" {
+  set_time_limit(10m)
+  var installer = Installer(each(Plan.all), each(0..2))
+  installer.swap_names(installer.rng.below(installer.points.size))
+  installer.scatter = 3
+  _ = installer.follow_to_end(400)
+  installer.expect_no_false_outline()
+}
+
+test "readings that also fit a crossed outline aren't ready, since names may be out of order" {
+  // F and G traded names. Folding E, F and the mark J over the line from D to G uncrosses it.
+  var installer = Installer(:column, 0)
+  for mark in ["I", "J", "K"] { installer.survey.site.add_mark(mark) }
+  installer.enter("AB 1343, BC 228, CD 422, DE 259, EF 2671, FG 1897, GH 4076, AH 1893, AC 1331")
+  installer.enter("CH 2071, DH 2383, DG 1897, EG 1889, BH 2273, DF 2487, DI 802, AI 1799, GI 2351")
+  installer.enter("CI 756, HI 1726, GJ 262, FJ 1712, EJ 1723, BK 1296, HK 1843, IK 1731")
+  expect confirmed_outline(installer.survey) is none
+  expect assess(installer.survey).task is :measure(lines) and lines.has(line("FH"))
+
+  (entry, status) = each(("FH 3592", Status.crossed), ("FH 4837", Status.ready))
+  installer.enter(entry)
+  expect assess(installer.survey).status == status
 }
 
 // An installer with a true tape, who has already entered readings such as "AB 1671, BC 3349".

@@ -14,10 +14,17 @@ const max_tried = 48
 // Any error up to this many millimeters is taken to be an easy one to make.
 const easy_error = 300.0
 
-// Returns another outline that fits every reading but one, where that one is an easy mistake away
-// from fitting too. `fitted` has just the lengths that `shapes` used.
+// Returns another outline that one mistake could be hiding: one that fits every reading but crosses
+// itself, or one that fits all but a reading that's an easy mistake away from fitting too. `fitted`
+// has just the lengths that `shapes` used.
 pub fn find_rival(shapes: Shapes, fitted: Network) -> Fit? {
   best = shapes.best()
+
+  // No balcony crosses itself, but the true outline does if its corners were named out of order.
+  for fit in shapes.crossed {
+    if shapes.outline_gap(fit, best) > fitted.tolerance { return fit }
+  }
+
   rows = Precision(best, shapes.lengths).rows.sorted_by(row => row.redundancy)
   for row in rows.first_items(max_tried) {
     rest = shape.search(fitted.without(row.length.line))

@@ -27,8 +27,8 @@ const longest_arm = 2_000.0
 // that reading it has `variance`, which is over `goal`. `side` is where it is.
 pub data Doubt { quantity: Quantity, row: Size, variance: F64, goal: F64, side: Line }
 
-// `doubts` has the worst first. Once there are none, `rival` is any outline that a single wrong
-// reading could be hiding.
+// `doubts` has the worst first. Once there are none, `rival` is any outline that a single mistake
+// could be hiding.
 pub data Inspection { precision: Precision, sides: List<Side>, doubts: List<Doubt>, rival: Fit? }
 
 pub fn inspect(shapes: Shapes, network: Network, tolerance: Int) -> Inspection {

@@ -17,13 +17,15 @@ pub type Verdict =
   | fixed
 
 // `fits` has the likeliest shape first, and then its rivals. They cover the points in `placed`, and
-// were fitted to `lengths`, which are those between such points.
+// were fitted to `lengths`, which are those between such points. `crossed` has the outlines that
+// fit as well, but cross themselves.
 pub data Shapes {
   verdict: Verdict,
   corner_count: Size,
   placed: List<Point>,
   lengths: List<Length>,
   fits: List<Fit>,
+  crossed: List<Fit> = [],
 }
 
 pub fn Shapes.best(self) -> Fit { @fits[0] }
@@ -142,6 +144,8 @@ fn judged(take shapes: Shapes, tolerance: F64) -> Shapes {
   if is_complete {
     simple = shapes.fits.filter(fit => not polygon.crosses_itself(fit.positions[..corner_count]))
     if simple.is_empty() { return Shapes { ..shapes, verdict: :crossed } }
+    shapes.crossed =
+      shapes.fits.filter(fit => polygon.crosses_itself(fit.positions[..corner_count]))
     shapes.fits = simple
   }
 
@@ -150,7 +154,9 @@ fn judged(take shapes: Shapes, tolerance: F64) -> Shapes {
     return Shapes { ..shapes, verdict: :conflict }
   }
 
-  shapes.fits.retain(fit => fit.cost <= best.cost + tolerance * tolerance)
+  max_cost = best.cost + tolerance * tolerance
+  shapes.fits.retain(fit => fit.cost <= max_cost)
+  shapes.crossed.retain(fit => fit.cost <= max_cost)
   if not is_complete { return shapes }
 
   if shapes.fits.all(fit => shapes.outline_gap(fit, best) <= tolerance) {
