@@ -61,9 +61,13 @@ The spec and its tickets are silent on these. Each says what the service does un
 - A line isn't asked for again if it's blocked, or has been read six times.
 - A line that's been struck out twice isn't asked for in any way. It counts like any other if I enter
   it again.
-- A line is struck out a second time only if it alone explains the disagreement. If no reading does,
-  the worst-fitting one is struck out once. Nothing is struck out while the lengths agree on an outline
-  that crosses itself.
+- If two readings could explain a disagreement between them, and either would be over 6 times the
+  tolerance out, the service asks for new lines or marks until every explanation has one line in
+  common. Only then is that line struck out. That isn't waited for if the likeliest suspect has had six
+  readings, and its last two differ by over twice the tolerance.
+- A line is struck out a second time only if it alone explains the disagreement, or is in every pair
+  that does. If no reading or pair does, the worst-fitting one is struck out once. Nothing is struck out
+  while the lengths agree on an outline that crosses itself.
 - One disagreement gets three marks at most. No mark is asked for from a point whose lines to the last
   four such marks were blocked. If the readings agree and no line was given up, that ends in
   `clear_a_line`, and otherwise in `unsettled`.

@@ -5,6 +5,7 @@ import ./effort
 import ./inspection { Inspection }
 import ./network { Network }
 import ./outline { Corner, Outline, Side }
+import ./pairs { Pair }
 import ./planner { Anchor, Choice, Planner }
 import ./shape { Shapes }
 import ./site { Direction, Line }
@@ -113,7 +114,7 @@ fn assess_with_room(survey: Survey) -> Assessment {
     :conflict | :crossed => {
       ranked = suspects.rank(network, shapes)
       status = if shapes.verdict is :crossed { Status.crossed } else { Status.disagreeing }
-      task = hunting_task(survey, planner, ranked, Dispute(shapes, survey.tolerance))
+      task = hunting_task(survey, planner, shapes, ranked)
       Assessment { status, task, suspects: ranked }
     }
     :fixed =>
@@ -202,9 +203,10 @@ fn settling_task(survey: Survey, planner: Planner, choice: Choice, suspected: [L
   new_lines(survey, planner, choice)
 }
 
-fn hunting_task(survey: Survey, planner: Planner, ranked: [Suspect], dispute: Dispute) -> Task {
+fn hunting_task(survey: Survey, planner: Planner, clash: Shapes, ranked: [Suspect]) -> Task {
   claim is_within_limits(survey, result)
 
+  dispute = Dispute(clash, survey.tolerance)
   lines = ranked.map(suspect => suspect.length.line)
   if again(effort.unrepeated(survey, lines)) is some(task) { return task }
   if again(effort.unrepeated(survey, dispute.foremost)) is some(task) { return task }
@@ -225,12 +227,48 @@ fn hunting_task(survey: Survey, planner: Planner, ranked: [Suspect], dispute: Di
   // those that also fit the outline with a part folded over, and that would then be confirmed.
   if dispute.is_crossed { return last_task(survey, lines, dispute) }
 
+  // If two lines read wrong, striking out the right ones around them would get those two confirmed.
+  // But a suspect that disagrees with itself isn't a right one.
+  single = ranked.first_where(suspect => suspect.explains_all)
+  found: List<Pair> = if effort.is_erratic(survey, lines[0]) {
+    []
+  } else {
+    pairs.find(network_of(survey), clash, single?.length.line)
+  }
+
+  if not found.is_empty() {
+    return pairs_task(survey, planner, lines, single, found)
+      else last_task(survey, pairs.along_with(found, lines), dispute)
+  }
+
   // A reading that doesn't explain everything is struck out only once, to see how the rest fit
   // without it. Giving up on its line would be a guess.
   strikes = if explanations == 1 { effort.max_strikes } else { 1 }
   if survey.notebook.strike_count(lines[0]) < strikes { return :strike_out(lines[0]) }
 
   last_task(survey, lines, dispute)
+}
+
+// A line is struck out only if every explanation needs that. Until then, it takes new lines.
+fn pairs_task(
+  survey: Survey,
+  planner: Planner,
+  suspected: [Line],
+  single: Suspect?,
+  found: [Pair],
+) -> Task? {
+  claim if result is some(task) { is_within_limits(survey, task) }
+
+  wrong = pairs.in_all(found)
+  if single is not none or wrong.is_empty() {
+    choice = planner.to_rule_out(single, found, pairs.along_with(found, suspected))
+    return settling_task(survey, planner, choice, suspected)
+  }
+
+  if again(effort.unrepeated(survey, wrong)) is some(task) { return task }
+  Task.strike_out(
+    try wrong.first_where(line => survey.notebook.strike_count(line) < effort.max_strikes)
+  )
 }
 
 // For when nothing else would settle a dispute.

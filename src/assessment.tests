@@ -147,7 +147,7 @@ fn corners_of(plan: Plan) -> List<Position> {
 }
 
 // `points` are where the corners and marks really are. A reading is off by up to `scatter`. `bent`
-// is a line that always reads too long, and `blocks_bent` is whether striking it out shows why.
+// has lines that always read too long, and `blocks_bent` is whether striking one out shows why.
 // `roam` is about how far off a mark is chalked when the request doesn't say. `swapped` is a
 // corner that traded names with the next one.
 type Installer {
@@ -157,7 +157,7 @@ type Installer {
   obstacle_rate: F64 = 0.0,
   typo_rate: F64 = 0.0,
   scatter: Int = 1,
-  bent: Line? = none,
+  bent: List<Line> = [],
   blocks_bent: Bool = true,
   roam: Int = 700,
   blocks_marks: Bool = false,
@@ -193,7 +193,7 @@ fn Installer.is_clear(self, from: Position, to: Position) -> Bool {
 
 fn Installer.read(edit self, asked: Line) {
   var mm = true_mm(@points, asked) + (@rng.between(0, 2 * @scatter) - @scatter)
-  if @bent == asked { mm += 60 }
+  if @bent.has(asked) { mm += 60 }
   if @rng.chance(@typo_rate) {
     mm = @rng.choice([mm / 10, mm + 1000, mm + 90, mm - 27, mm * 3]) else panic("it has five")
   }
@@ -241,7 +241,7 @@ fn Installer.strike_out(edit self, suspect: Line) {
   latest = @survey.notebook.readings.find_last_where(it => it.length.line == suspect)
   expect @survey.notebook.strike_out(latest else panic("it was measured"))
   @struck.push(suspect)
-  if @blocks_bent and @bent == suspect { @survey.site.set_blocked(suspect, true) }
+  if @blocks_bent and @bent.has(suspect) { @survey.site.set_blocked(suspect, true) }
 }
 
 // No request may send the installer round in a circle, whatever he has entered.
@@ -330,10 +330,10 @@ test "every kind of balcony comes out true, despite obstacles and typos" {
 
 test "a line that reads wrong every time is singled out and struck" {
   var installer = Installer(:quadrilateral, each(0..3))
-  installer.bent = line(each("AB", "BC", "AC"))
+  installer.bent = [line(each("AB", "BC", "AC"))]
   _ = installer.finish()
   installer.expect_true_outline()
-  expect installer.survey.notebook.current().all(it => installer.bent != it.line)
+  expect installer.survey.notebook.current().all(it => not installer.bent.has(it.line))
 }
 
 type Trouble = typos | bent_line | bent_line_and_no_marks | wild_tape
@@ -346,8 +346,8 @@ fn Installer.troubled(plan: Plan, trouble: Trouble, seed: Int) -> Installer {
   some_line = Line.between(from, (from + installer.rng.between(1, 2)) % corner_count)
   match trouble {
     :typos => installer.typo_rate = 0.08
-    :bent_line => installer.bent = some_line
-    :bent_line_and_no_marks => (installer.bent, installer.blocks_marks) = (some_line, true)
+    :bent_line => installer.bent = [some_line]
+    :bent_line_and_no_marks => (installer.bent, installer.blocks_marks) = ([some_line], true)
     :wild_tape => installer.scatter = 200
   }
 
@@ -366,7 +366,7 @@ test "once the tape reads true and the lines are open, the end is a true outline
     Installer.troubled(each(Plan.all), each(:typos, :bent_line, :wild_tape), each(2..4))
   for _ in 0..(installer.points.size * installer.rng.between(2, 5)) { _ = installer.follow() }
 
-  (installer.scatter, installer.typo_rate, installer.bent) = (0, 0.0, none)
+  (installer.scatter, installer.typo_rate, installer.bent) = (0, 0.0, [])
   _ = installer.finish()
   installer.expect_true_outline()
 }
@@ -444,6 +444,57 @@ test "readings that also fit a crossed outline aren't ready, since names may be 
   expect assess(installer.survey).status == status
 }
 
+// Two long lines are likeliest to agree with each other where they start from one corner.
+fn Installer.with_two_bent_lines(plan: Plan, scatter: Int, seed: Int) -> Installer {
+  var installer = Installer(plan, seed)
+  (installer.scatter, installer.blocks_bent, installer.roam) = (scatter, false, 1500)
+  count = installer.points.size
+  from = installer.rng.below(count)
+  while installer.bent.size < 2 {
+    step = installer.rng.choice([1, 2, count - 1, count - 2]) else panic("it has four")
+    _ = installer.bent.push_unique(Line.between(from, (from + step) % count))
+  }
+
+  installer
+}
+
+// In each of these, right lines were once struck out until a side that was 60 mm out was confirmed.
+const misled: List<(Plan, Int, Int)> = [
+  (:column, 0, 7),
+  (:bay, 3, 66),
+  (:straight_corner, 3, 67),
+  (:narrow, 1, 119),
+  (:straight_corner, 2, 130),
+  (:bay, 3, 174),
+  (:bay, 3, 210),
+  (:narrow, 3, 245),
+  (:bay, 0, 255),
+]
+
+test "right readings aren't struck out to make two long lines agree" {
+  set_time_limit(10m)
+  (plan, scatter, seed) = each(misled)
+  var installer = Installer.with_two_bent_lines(plan, scatter, seed)
+  _ = installer.follow_to_end(400)
+  installer.expect_no_false_outline()
+}
+
+test "on any balcony, two lines that always read long come to an end, and to no false outline" {
+  set_time_limit(10m)
+  var installer = Installer.with_two_bent_lines(each(Plan.all), scatter: 1, seed: each(0..2))
+  _ = installer.follow_to_end(400)
+  installer.expect_no_false_outline()
+  expect installer.struck.all(it => installer.bent.has(it))
+}
+
+test "two lines that always read long are both left out" {
+  set_time_limit(5m)
+  var installer = Installer.with_two_bent_lines(:bay, scatter: 1, seed: each(2..6))
+  _ = installer.finish()
+  installer.expect_true_outline()
+  expect installer.survey.notebook.current().all(it => not installer.bent.has(it.line))
+}
+
 // An installer with a true tape, who has already entered readings such as "AB 1671, BC 3349".
 fn Installer.resuming(corners: [(Int, Int)], entered: Str, seed: Int) -> Installer {
   survey = blank_survey(corners.size)
@@ -500,7 +551,7 @@ test "a bent tape that nobody notices is left out, and its readings stay listed"
   var installer =
     Installer.resuming([(0, 0), (3200, 0), (3130, -1480), (40, -1530)], "", each(0..5))
   bent = line(each("AC", "AB"))
-  (installer.bent, installer.blocks_bent) = (bent, false)
+  (installer.bent, installer.blocks_bent) = ([bent], false)
   installer.expect_ready_soon()
 
   listed = installer.survey.notebook.readings.filter(it => it.length.line == bent)

@@ -30,6 +30,12 @@ pub fn unrepeated(survey: Survey, lines: [Line]) -> List<Line> {
   )
 }
 
+// Whether a line has had all its readings, and the last two still differ by more than scatter.
+pub fn is_erratic(survey: Survey, line: Line) -> Bool {
+  survey.notebook.reading_count(line) >= max_readings_of_line
+    and not survey.notebook.is_repeated(line, 2 * survey.tolerance)
+}
+
 // Two readings can agree and both be a few millimeters out, or one slip can be made twice.
 pub fn short_of_three(survey: Survey, lines: [Line]) -> List<Line> {
   claim every line in result { may_repeat(survey, line) }

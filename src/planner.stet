@@ -3,6 +3,7 @@
 import ./fit { Fit }
 import ./inspection { Doubt, Inspection }
 import ./network { Network }
+import ./pairs { Pair }
 import ./polygon
 import ./shape { Shapes }
 import ./site { Line, Point }
@@ -199,9 +200,23 @@ fn roughly(mm: F64) -> Int { 50 * inspection.extent(mm / 50.0) }
 // Each suspect, if it's the blunder, leaves a different shape, so those are rivals to tell apart.
 // There has to be a suspect.
 pub fn Planner.to_single_out(self, ranked: [Suspect]) -> Choice {
-  rivals = ranked.filter_map(suspect => suspect.shape)
+  @to_tell_apart(
+    ranked.filter_map(suspect => suspect.shape),
+    ranked.map(suspect => suspect.length.line),
+  )
+}
+
+// The same for pairs, and for the one suspect that explains as much alone, if there is one.
+pub fn Planner.to_rule_out(self, single: Suspect?, found: [Pair], suspected: [Line]) -> Choice {
+  var rivals = found.map(pair => pair.rest)
+  if single is some(suspect) and suspect.shape is some(shapes) { rivals.insert(0, shapes) }
+  rivals.retain(rival => rival.is_complete())
+  if rivals.is_empty() { @to_complete() } else { @to_tell_apart(rivals, suspected) }
+}
+
+fn Planner.to_tell_apart(self, rivals: [Shapes], suspected: [Line]) -> Choice {
   if rivals.size < 2 or not rivals.all(rival => rival.is_complete()) {
-    return @to_surround(ranked.map(suspect => suspect.length.line))
+    return @to_surround(suspected)
   }
 
   placed = rivals[0].placed.filter(point => rivals.all(rival => rival.placed.has(point)))

@@ -34,6 +34,8 @@ pub fn Shapes.is_complete(self) -> Bool {
   @placed.count(point => point < @corner_count) == @corner_count
 }
 
+pub fn Shapes.is_disputed(self) -> Bool { @verdict is :conflict | :crossed }
+
 pub fn Shapes.covers(self, line: Line) -> Bool { @placed.has(line.from) and @placed.has(line.to) }
 
 // With more shapes than this, the search stops and calls the lengths ambiguous. It never drops a

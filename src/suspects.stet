@@ -52,7 +52,7 @@ fn explanations(network: Network, clash: Shapes, tried: [Row]) -> List<Suspect> 
   var theories = List<Theory>()
   for row in tried {
     rest = shape.reconstruct(network.without(row.length.line))
-    if rest.verdict is :conflict | :crossed { continue }
+    if rest.is_disputed() { continue }
 
     if clash.placed.all(point => rest.placed.has(point)) {
       theories.push(best_theory(rest, row.length, network.tolerance))

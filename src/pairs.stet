@@ -1,0 +1,81 @@
+// Two wrong readings can agree with each other, and make a right one look like the blunder. So
+// before one is struck out, this looks for pairs that would explain the disagreement too.
+import ./network { Network }
+import ./precision { Precision }
+import ./shape { Shapes }
+import ./site { Line }
+
+// Two lines without which all the others agree, and the shapes that those then make.
+pub data Pair { lines: [Line; 2], rest: Shapes }
+
+// Each try rebuilds the whole shape, so only this many of the worst-fitting readings are tried as
+// the first of a pair, and as the second for each of those.
+const max_firsts = 24
+const max_seconds = 4
+
+// `single` is the line that explains the disagreement alone, if one does. It's in no pair, and a
+// pair has to leave about as good a fit as it does.
+pub fn find(network: Network, clash: Shapes, single: Line?) -> List<Pair> {
+  max_cost = match single {
+    some(line) =>
+      shape.reconstruct(network.without(line)).best().cost + network.tolerance.powi(2) / 2.0
+    none => F64.infinity()
+  }
+
+  var pairs = List<Pair>()
+  for first in misfits(clash, single, least_share: 0.0).first_items(max_firsts) {
+    others = network.without(first)
+    remaining = shape.reconstruct(others)
+    if not remaining.is_disputed() { continue }
+
+    for second in misfits(remaining, single, least_share: 0.5).first_items(max_seconds) {
+      if pairs.any(pair => pair.lines == [second, first]) { continue }
+
+      // The rest are judged leniently, so that their ordinary scatter can't hide the true pair.
+      lenient = Network { ..others.without(second), tolerance: 2.0 * network.tolerance }
+      rest = shape.reconstruct(lenient)
+      if rest.is_disputed() or rest.fits.all(fit => fit.cost > max_cost) { continue }
+
+      pair = Pair { lines: [first, second], rest }
+      if not pair.is_harmless(network) { pairs.push(pair) }
+    }
+  }
+
+  pairs
+}
+
+// The lines that account for at least this share of the misfit, the worst first.
+fn misfits(clash: Shapes, skipped: Line?, least_share: F64) -> List<Line> {
+  precision = Precision(clash.best(), clash.lengths)
+  precision.rows
+    .filter(row => precision.surprise(row).powi(2) >= least_share * precision.fit.cost)
+    .sorted_by(row => -precision.surprise(row))
+    .map(row => row.length.line)
+    .filter(line => skipped != line)
+}
+
+// Scatter alone can always be put down to some pair. An error of up to this many tolerances is one
+// that could pass in a single reading, so it isn't worth new lines.
+const harmless_error = 6.0
+
+fn Pair.is_harmless(self, network: Network) -> Bool {
+  limit = harmless_error * network.tolerance
+  network.lengths.filter(length => @lines.has(length.line)).all(length => {
+    @rest.covers(length.line) and @rest.fits.any(fit => fit.residual(length).abs() <= limit)
+  })
+}
+
+// The lines that are wrong whichever of these pairs is to blame.
+pub fn in_all(pairs: [Pair]) -> List<Line> {
+  first = pairs.first() else return []
+  first.lines.filter(line => pairs.all(pair => pair.lines.has(line)))
+}
+
+// These lines, and then the others that are in some pair.
+pub fn along_with(pairs: [Pair], take lines: List<Line>) -> List<Line> {
+  for pair in pairs {
+    for line in pair.lines { _ = lines.push_unique(line) }
+  }
+
+  lines
+}

@@ -1,0 +1,20 @@
+import ./samples { at, line, measured, network }
+
+// A to B and A to C read 60 mm long, which looks just as if A were that much further from them.
+fn pairs_among(names: Str, single: Line?) -> List<Pair> {
+  points = at([(0, 0), (4000, 0), (4000, 1500), (0, 1500), (1200, 900), (700, 200), (2000, 400)])
+  var lengths = measured(points, "AB AC BC CD DA BD BE CE DE BF CF DF EF BG CG DG EG FG {names}")
+  for edit length in lengths[..2] { length.mm += 60 }
+  whole = network(4, lengths, mark_count: 3)
+  find(whole, shape.reconstruct(whole), single)
+}
+
+test "two long lines are found, where one right reading would explain the disagreement" {
+  found = pairs_among("AG", single: line("AG"))
+  expect found.any(pair => Set.of(pair.lines) == Set.of([line("AB"), line("AC")]))
+}
+
+test "nothing is sure to be wrong until the right readings outnumber the long ones" {
+  expect in_all(pairs_among("AG AF", single: none)).is_empty()
+  expect Set.of(in_all(pairs_among("AG AF AE", single: none))) == Set.of([line("AB"), line("AC")])
+}
