@@ -75,8 +75,19 @@ pub fn Notebook.strike_count(self, line: Line) -> Int {
   @readings.count(reading => reading.length.line == line and reading.standing is :struck_out)
 }
 
+// Whether every earlier reading is still in its place. A current one may have been replaced or
+// struck out since, but that's never undone.
+pub fn Notebook.keeps(self, earlier: Notebook) -> Bool {
+  earlier.readings.size <= @readings.size and every i, was in earlier.readings {
+    @readings[i].length == was.length
+      and @readings[i].at == was.at
+      and (was.standing is :current or @readings[i].standing == was.standing)
+  }
+}
+
 // Adds a reading, which replaces any that its line already has.
 pub fn Notebook.record(edit self, length: Length, at: Moment) {
+  claim @keeps(old self)
   claim @readings.size == (old @readings).size + 1
   claim @readings.last() == Reading { length, at, standing: :current }
   claim every i, before in old @readings {

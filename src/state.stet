@@ -2,6 +2,7 @@
 import server/private_rows { Private }
 import server/saved_state { Tx }
 import server/store
+import ./access { Viewer }
 import ./order { Order }
 import ./survey { Survey }
 import ./workshop { Workshop }
@@ -62,6 +63,21 @@ pub State is saved_state.Stored {
     kept_true_owner = tx.keeps_rule("a survey belongs to the member who made it", true_owner)
     proved require kept_true_owner
 
+    writer = access.writer_for(tx)
+    none_erased = all_survey_edits(before, after, writer, (was, now) => now.keeps_readings_of(was))
+    kept_none_erased =
+      tx.keeps_rule("a survey's readings are never erased or rewritten", none_erased)
+    proved require kept_none_erased
+
+    locked = all_survey_edits(
+      before,
+      after,
+      writer,
+      (was, now) => was.sent is none or now == Survey { ..was, sent: none },
+    )
+    kept_locked = tx.keeps_rule("a sent survey can't change until it's withdrawn", locked)
+    proved require kept_locked
+
     own_workshop = workshops.all_changes(before.workshops, (owner, _, _) => owner == tx.user_id)
     kept_own_workshop = tx.keeps_rule("a member can change only their own workshop", own_workshop)
     proved require kept_own_workshop
@@ -91,6 +107,21 @@ pub State is saved_state.Stored {
       message: "You have too many surveys.",
     )
   }
+}
+
+// Tests each survey that was edited, as it was and as it is. One that the writer can't read fails.
+fn all_survey_edits(
+  before: State,
+  after: State,
+  writer: Viewer,
+  is_fair: pure fn(Survey, Survey) -> Bool,
+) -> Bool {
+  after.surveys.all_changes(before.surveys, (_, old_row, new_row) => {
+    (some(old_survey), some(new_survey)) = (old_row, new_row) else return true
+    was = access.read_survey(writer, old_survey) else return false
+    now = access.read_survey(writer, new_survey) else return false
+    is_fair(was, now)
+  })
 }
 
 fn may_change_order(member: Str, workshop: Str, was: Delivery?, now: Delivery?) -> Bool {

@@ -1,8 +1,9 @@
 // These tests break each rule in `State.rules` on purpose. The routes never do, so nothing else
 // would notice if a rule were weakened or removed.
-import ./samples { forge, order_for }
+import ./samples { forge, length, order_for }
 import ./site { Site }
 import ./outline
+import ./survey { Sent }
 
 fn porch() -> Survey {
   Survey {
@@ -27,6 +28,10 @@ fn is_allowed(user_id: Str, make_edit: fn(edit State)) -> Bool {
   var before = State {}
   add_survey(edit before, "ann", 0)
   before.orders.put(("bo", "0"), delivery("ann", "bo"))
+  is_allowed_after(before, user_id, make_edit)
+}
+
+fn is_allowed_after(before: State, user_id: Str, make_edit: fn(edit State)) -> Bool {
   var after = copy before, tx = saved_state.fake_tx(user_id, Moment.epoch())
   make_edit(edit after)
   saved_state.run_rules(before, after, edit tx)
@@ -41,6 +46,55 @@ test "a member can change only their own surveys" {
 
 test "a survey belongs to the member who made it" {
   expect not is_allowed("bo", state => state.surveys.insert(("bo", "1"), Private("ann", porch())))
+}
+
+fn State.put_survey(edit self, survey: Survey) {
+  @surveys.put(("ann", "0"), Private("ann", survey))
+}
+
+fn may_become(was: Survey, now: Survey) -> Bool {
+  var before = State {}
+  before.put_survey(was)
+  is_allowed_after(before, "ann", state => state.put_survey(now))
+}
+
+fn porch_with(lengths: [Int], at: Moment = Moment.epoch()) -> Survey {
+  var survey = porch()
+  survey.site.marks.push("D")
+  for mm in lengths { survey.notebook.record(length("AD", mm), at) }
+  survey
+}
+
+test "a reading can be replaced, but not erased or rewritten" {
+  was = porch_with([900, 910])
+  expect may_become(was, porch_with([900, 910, 920]))
+  expect not may_become(was, porch_with([900]))
+  expect not may_become(was, porch_with([901, 910]))
+  expect not may_become(was, porch_with([900, 911]))
+  expect not may_become(was, porch_with([900, 910], Moment.epoch() + 1s))
+}
+
+test "a reading can be struck out, but not brought back" {
+  var struck = porch_with([900])
+  _ = struck.notebook.strike_out(0)
+  expect may_become(porch_with([900]), struck) and not may_become(struck, porch_with([900]))
+}
+
+test "a mark can be added, but a reading's points can't be renamed" {
+  was = porch_with([900])
+  expect may_become(was, Survey { ..was, site: Site { ..was.site, marks: ["D", "E"] } })
+  expect not may_become(was, Survey { ..was, site: Site { ..was.site, marks: ["E", "D"] } })
+  expect not may_become(was, Survey { ..was, site: Site { ..was.site, corners: ["B", "A", "C"] } })
+}
+
+test "a sent survey can only be withdrawn" {
+  (open, sent) = (porch_with([900]), Sent { workshop: "bo", order: "0" })
+  locked = Survey { ..open, sent }
+  expect may_become(locked, open)
+  expect not may_become(locked, Survey { ..porch_with([900, 910]), sent })
+  expect not may_become(locked, Survey { ..locked, tolerance: 6 })
+  expect not may_become(locked, Survey { ..open, tolerance: 6 })
+  expect not may_become(locked, Survey { ..open, sent: Sent { ..sent, workshop: "cy" } })
 }
 
 test "a member can change only their own workshop" {

@@ -17,3 +17,10 @@ pub data Survey {
   notebook: Notebook = Notebook(),
   sent: Sent? = none,
 }
+
+// A reading names its points by their numbers, so renaming a point would rewrite it too.
+pub fn Survey.keeps_readings_of(self, earlier: Survey) -> Bool {
+  @site.corners == earlier.site.corners
+    and @site.marks.first_items(earlier.site.marks.size) == earlier.site.marks
+    and @notebook.keeps(earlier.notebook)
+}
