@@ -56,6 +56,14 @@ pub fn confirmed_outline(survey: Survey) -> Outline? {
   outline_of(network_of(survey), survey.site.direction, survey.tolerance)
 }
 
+// A survey, and its outline if it's confirmed. No other survey's outline can be put with it.
+pub type Checked { pub readonly survey: Survey, pub readonly outline: Outline? }
+  claim @outline == confirmed_outline(@survey)
+
+pub fn Checked.new(survey: Survey) -> Checked {
+  Checked { survey, outline: confirmed_outline(survey) }
+}
+
 fn outline_of(network: Network, direction: Direction, tolerance: Int) -> Outline? {
   shapes = shape.reconstruct(network)
   if shapes.verdict is not :fixed { return none }

@@ -2,7 +2,7 @@
 import server/store
 import ./outline { Outline }
 import ./railing { Limits, Run, is_laid_out, setback }
-import ./site { Corners, Direction }
+import ./site { Corners, Direction, Line }
 import ./survey { Survey, Title }
 import ./workshop { Workshop }
 
@@ -22,6 +22,18 @@ pub Order is store.Row
 
 pub type OrderError = tolerance_too_loose | does_not_fit(Size)
 
+// The order has this survey's name, corners and walls, and is made to this workshop's limits.
+pub spec fn Order.is_for(self, survey: Survey, workshop: Workshop) -> Bool {
+  @name == survey.name
+    and @corners == survey.site.corners
+    and @direction == survey.site.direction
+    and (every side, is_wall in @is_wall {
+      is_wall == survey.site.walls.has(Line.between(side, (side + 1) % @corners.size))
+    })
+    and @limits == workshop.limits
+    and @outline.tolerance <= workshop.max_tolerance
+}
+
 pub fn Order.new(
   survey: Survey,
   installer_name: Str,
@@ -31,6 +43,10 @@ pub fn Order.new(
   require outline.sides.size == survey.site.corners.size
   claim if succeeds {
     result.outline.tolerance <= workshop.max_tolerance and result.limits == workshop.limits
+  }
+
+  claim if succeeds {
+    result.is_for(survey, workshop) and result.outline == old outline
   }
 
   if outline.tolerance > workshop.max_tolerance { fail OrderError.tolerance_too_loose }

@@ -5,12 +5,13 @@ import server/http { Created, Reply, Request, Response, SignedIn }
 import server/private_rows { Private }
 import server/verbs { Verbs }
 import ./access
-import ./assessment
+import ./assessment { Checked }
 import ./order { Order, OrderError }
 import ./order_view { OrderStatus, OrderView }
 import ./paging { Page }
-import ./state { database, Delivery }
+import ./state { database, Delivery, State }
 import ./survey { Sent }
+import ./workshop { Workshop }
 
 pub fn add_routes(edit router: http.Router<Text>) {
   router.write("POST /surveys/:id/send", send)
@@ -38,21 +39,19 @@ data Receipt is Json { order: Text, workshop_name: Text }
 // The geometry is too slow for a change, so it's done first, and the change makes sure that the
 // survey is still the one that was checked.
 fn send(caller: SignedIn<Text>, request: Request, id: Str, address: Address) -> Response {
-  checked = access.survey(database.state(), access.viewer_for(caller), id)
-  confirmed = request.compute(() => assessment.confirmed_outline(checked))
+  claim before make_order(_, _, _, code) { code == address.workshop }
+
+  unsent = access.survey(database.state(), access.viewer_for(caller), id)
+  checked = request.compute(() => Checked(unsent))
   database.write(request, caller, (state, tx) => {
     viewer = access.writer_for(tx)
     var survey = access.open_survey(state, viewer, id)
-    if survey != checked {
+    if survey != checked.survey {
       fail error.conflict("the survey has just changed, so try again", code: "changed")
     }
 
-    outline =
-      confirmed else fail error.conflict("the survey isn't confirmed yet", code: "not_confirmed")
-    (owner, workshop) = state.workshops.find(it => it.code, address.workshop)
-      else fail error.bad_request("no workshop has that code", code: "unknown_workshop")
     installer = tx.members.get(tx.user_id) else panic("a change is made for a member")
-    order = Order(survey, installer.name, outline, workshop) catch e { fail order_refusal(e) }
+    (owner, workshop, order) = make_order(state, checked, installer.name, address.workshop)
     order_id = tx.new_id()
     state.orders.insert((owner, order_id), Delivery {
       installer: tx.user_id,
@@ -64,6 +63,29 @@ fn send(caller: SignedIn<Text>, request: Request, id: Str, address: Address) -> 
     state.surveys.put(viewer.key(id), Private(tx.user_id, survey))
     Created(Receipt { order: order_id, workshop_name: workshop.name }).respond()
   })
+}
+
+// Returns the member whose workshop has this code, that workshop, and the order for it.
+fn make_order(
+  state: State,
+  checked: Checked,
+  installer_name: Str,
+  code: Str,
+) -> (Text, Workshop, Order) {
+  claim if succeeds {
+    (owner, workshop, order) = result
+    workshop.code == code
+      and state.workshops.row(owner) == workshop
+      and order.is_for(checked.survey, workshop)
+      and checked.outline == order.outline
+  }
+
+  outline = checked.outline
+    else fail error.conflict("the survey isn't confirmed yet", code: "not_confirmed")
+  (owner, workshop) = state.workshops.find(it => it.code, code)
+    else fail error.bad_request("no workshop has that code", code: "unknown_workshop")
+  order = Order(checked.survey, installer_name, outline, workshop) catch e { fail order_refusal(e) }
+  (owner, workshop, order)
 }
 
 // The workshop may have deleted the order already, and the survey reopens all the same.

@@ -4,7 +4,7 @@ import server/saved_state { Tx }
 import server/store
 import ./access { Viewer }
 import ./order { Order }
-import ./survey { Survey }
+import ./survey { Sent, Survey }
 import ./workshop { Workshop }
 
 const max_surveys = 2_000
@@ -92,6 +92,23 @@ pub State is saved_state.Stored {
     )
     proved require kept_left_as_sent
 
+    from_survey = orders.all_changes(before.orders, ((workshop, order), was, _) => {
+      was is not none or sends_a_survey(before, after, writer, Sent { workshop, order })
+    })
+
+    kept_from_survey =
+      tx.keeps_rule("a new order locks one of its installer's surveys", from_survey)
+    proved require kept_from_survey
+
+    told = all_survey_edits(before, after, writer, (was, now) => {
+      sent = was.sent else return true
+      delivery = orders.get((sent.workshop, sent.order)) else return true
+      now.sent is not none or delivery.withdrawn_at is not none
+    })
+
+    kept_told = tx.keeps_rule("a survey reopens only if its order is withdrawn or gone", told)
+    proved require kept_told
+
     tx.guard_rule(
       "a workshop's orders are within the quota",
       orders.all_changes(
@@ -122,6 +139,16 @@ fn all_survey_edits(
     now = access.read_survey(writer, new_survey) else return false
     is_fair(was, now)
   })
+}
+
+// Whether some open survey has been locked as this order, and is otherwise just as it was.
+fn sends_a_survey(before: State, after: State, writer: Viewer, sent: Sent) -> Bool {
+  not all_survey_edits(
+    before,
+    after,
+    writer,
+    (was, now) => was.sent is not none or now != Survey { ..was, sent },
+  )
 }
 
 fn may_change_order(member: Str, workshop: Str, was: Delivery?, now: Delivery?) -> Bool {

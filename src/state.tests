@@ -102,10 +102,38 @@ test "a member can change only their own workshop" {
   expect not is_allowed("ann", state => state.workshops.put("bo", forge))
 }
 
+fn State.send(edit self, sent: Delivery, survey: Survey) {
+  @orders.put(("bo", "1"), sent)
+  @put_survey(Survey { ..survey, sent: Sent { workshop: "bo", order: "1" } })
+}
+
+test "a new order locks the survey that it came from, just as that was" {
+  sent = delivery("ann", "bo")
+  expect not is_allowed("ann", state => state.orders.put(("bo", "1"), sent))
+  expect not is_allowed("ann", state => state.send(sent, Survey { ..porch(), tolerance: 6 }))
+  expect not is_allowed("ann", state => {
+    state.send(sent, porch())
+    state.orders.put(("bo", "2"), sent)
+  })
+}
+
+test "a survey reopens only if its order is withdrawn or gone" {
+  var before = State {}
+  before.send(delivery("ann", "bo"), porch())
+  is_withdrawn = each(true, false)
+  expect is_withdrawn == is_allowed_after(before, "ann", state => {
+    state.put_survey(porch())
+    if is_withdrawn {
+      _ = state.orders.update(("bo", "1"), it => it.withdrawn_at = Moment.epoch())
+    }
+  })
+}
+
 test "an order is sent in its installer's name, and only its workshop can remove it" {
-  expect is_allowed("ann", state => state.orders.put(("bo", "1"), delivery("ann", "bo")))
+  expect is_allowed("ann", state => state.send(delivery("ann", "bo"), porch()))
+  expect not is_allowed("ann", state => state.send(delivery("cy", "bo"), porch()))
+  expect not is_allowed("ann", state => state.send(delivery("ann", "cy"), porch()))
   expect not is_allowed("cy", state => state.orders.put(("bo", "1"), delivery("ann", "bo")))
-  expect not is_allowed("ann", state => state.orders.put(("bo", "1"), delivery("ann", "cy")))
   expect is_allowed("bo", state => state.orders.remove(("bo", "0")))
   expect not is_allowed("ann", state => state.orders.remove(("bo", "0")))
 }
@@ -124,8 +152,10 @@ test "only its installer can withdraw an order" {
 
 test "a workshop has at most 20,000 orders" {
   (sent, count) = (delivery("ann", "bo"), each(20_000, 20_001))
-  expect is_allowed("ann", state => for i in 1..count { state.orders.put(("bo", "{i}"), sent) })
-    == (count == 20_000)
+  var before = State {}
+  before.put_survey(porch())
+  for i in 1..count { before.orders.put(("bo", "earlier {i}"), sent) }
+  expect is_allowed_after(before, "ann", state => state.send(sent, porch())) == (count == 20_000)
 }
 
 test "a member has at most 2,000 surveys" {
