@@ -69,6 +69,9 @@ pub fn Order.new(
 }
 
 pub fn Order.railed_sides(self) -> List<Size> {
+  claim every side in result { side < @is_wall.size and not @is_wall[side] }
+  claim every side, is_wall in @is_wall { is_wall or result.has(side) }
+
   List.filled_by(@is_wall.size, side => Size(side)).filter(side => not @is_wall[side])
 }
 
@@ -84,6 +87,17 @@ fn Order.ends_at_wall(self, side: Size) -> Bool {
   @is_wall[if side == @is_wall.size - 1 { 0 } else { side + 1 }]
 }
 
+// An end post is centered on its corner, or is half its width in from a wall.
+pub spec fn Order.is_filled_by(self, side: Size, run: Run) -> Bool {
+  count = @is_wall.size
+  if side >= count { return false }
+
+  half_post = (@limits.post_width_mm + 1) / 2
+  start = if @is_wall[(side + count - 1) % count] { half_post } else { 0 }
+  end = if @is_wall[(side + 1) % count] { half_post } else { 0 }
+  is_laid_out(run, start, @outline.sides[side].length_mm - end, @limits)
+}
+
 // The railing along one side. `Order.new` has seen to it that each railed side has one.
 pub fn Order.run(self, side: Size) -> Run? {
   require side < @is_wall.size
@@ -92,6 +106,8 @@ pub fn Order.run(self, side: Size) -> Run? {
     last = @outline.sides[side].length_mm - setback(@ends_at_wall(side), @limits)
     is_laid_out(run, first, last, @limits)
   }
+
+  claim if result is some(run) { @is_filled_by(side, run) }
 
   last = @outline.sides[side].length_mm - setback(@ends_at_wall(side), @limits)
   railing.lay_out(setback(@starts_at_wall(side), @limits), last, @limits)

@@ -2,7 +2,7 @@
 import json { Json }
 import ./order { Cut, Order }
 import ./progress_view { CornerView, SideView }
-import ./railing { Limits, Panel, is_sound }
+import ./railing { Limits, Panel, Run, is_laid_out, is_sound }
 import ./site { Direction }
 import ./state { Delivery }
 
@@ -36,9 +36,35 @@ pub data OrderView is Json {
   cutting_list: List<Cut>,
 }
 
+// The railing names its side, and its posts and panels fill that side from end to end.
+spec fn is_railing_of(railing: RailingView, order: Order, side: Size) -> Bool {
+  side < order.corners.size
+    and railing.from == order.corners[side]
+    and railing.to == order.corners[(side + 1) % order.corners.size]
+    and railing.length_mm == order.outline.sides[side].length_mm
+    and order.is_filled_by(side, Run { posts_mm: railing.posts_mm, panels: railing.panels })
+}
+
 pub fn of(id: Str, delivery: Delivery, order: Order) -> OrderView {
   claim every railing in result.railings {
     every panel in railing.panels { is_sound(panel, result.limits) }
+  }
+
+  claim result.limits == order.limits and result.cutting_list == order.cutting_list()
+  claim result.railings.size == order.railed_sides().size
+  claim every i, side in order.railed_sides() { is_railing_of(result.railings[i], order, side) }
+  claim (result.status is :withdrawn) == (delivery.withdrawn_at is not none)
+
+  // The corners and sides are the confirmed outline's.
+  claim result.corners.size == order.corners.size and result.sides.size == order.corners.size
+  claim every i, corner in order.outline.corners {
+    shown = result.corners[i]
+    shown.name == order.corners[i]
+      and (shown.x_mm, shown.y_mm, shown.angle) == (corner.x_mm, corner.y_mm, corner.angle)
+  }
+
+  claim every i, side in order.outline.sides {
+    result.sides[i].length_mm == side.length_mm and result.sides[i].confirmed
   }
 
   outline = order.outline
@@ -62,6 +88,7 @@ pub fn of(id: Str, delivery: Delivery, order: Order) -> OrderView {
 fn railing_along(order: Order, side: Size) -> RailingView {
   require side < order.corners.size
   claim every panel in result.panels { is_sound(panel, order.limits) }
+  claim is_railing_of(result, order, side)
 
   run = order.run(side) else panic("an order's sides all fit")
   RailingView {
