@@ -1,7 +1,7 @@
 // What a workshop is sent: a confirmed outline, and the limits that the workshop had at the time.
 import server/store
 import ./outline { Outline }
-import ./railing { Limits, Run, is_laid_out, setback }
+import ./railing { Limits, Panel, Run, is_laid_out, setback }
 import ./site { Corners, Direction, Line }
 import ./survey { Survey, Title }
 import ./workshop { Workshop }
@@ -116,26 +116,74 @@ pub fn Order.run(self, side: Size) -> Run? {
 pub type Part = post | rail | bar
 pub data Cut { part: Part, length_mm: Int, count: Int }
 
-// Each panel has a top and a bottom rail. Two sides that meet share their corner post.
+// Every panel, side after side.
+fn Order.panels(self) -> List<Panel> {
+  @railed_sides().flat_map(side => (@run(side) else panic("an order's sides all fit")).panels)
+}
+
+spec fn pieces(cuts: [Cut], part: Part, length_mm: Int) -> Int {
+  cuts.sum(cut => if cut.part == part and cut.length_mm == length_mm { cut.count } else { 0 })
+}
+
+// Each panel has a top and a bottom rail, and ends at a post. It starts at the last panel's, unless
+// it starts at a wall.
 pub fn Order.cutting_list(self) -> List<Cut> {
-  var posts = 0, bars = 0, rails = Map<Int, Int>()
-  for side in @railed_sides() {
-    run = @run(side) else panic("an order's sides all fit")
-    posts += run.panels.size + if @starts_at_wall(side) { 1 } else { 0 }
-    for panel in run.panels {
-      bars += panel.bars
-      rails.get_or_insert(panel.length_mm, 0) += 2
-    }
+  claim every mm: Int {
+    pieces(result, :rail, mm) == 2 * @panels().count(panel => panel.length_mm == mm)
   }
 
+  claim every mm: Int {
+    pieces(result, :bar, mm)
+      == if mm == @limits.bar_length_mm { @panels().sum(panel => panel.bars) } else { 0 }
+  }
+
+  claim every mm: Int {
+    needed = @panels().size + @railed_sides().count(side => @starts_at_wall(side))
+    pieces(result, :post, mm) == if mm == @limits.post_length_mm { needed } else { 0 }
+  }
+
+  panels = @panels()
+  posts = panels.size + @railed_sides().count(side => @starts_at_wall(side))
   var cuts: List<Cut> = [Cut { part: :post, length_mm: @limits.post_length_mm, count: posts }]
-  for length_mm in rails.keys().sorted().reversed() {
-    cuts.push(Cut { part: :rail, length_mm, count: rails[length_mm] })
-  }
+  cuts.append(rails(panels))
 
-  if bars > 0 {
+  bars = panels.sum(panel => panel.bars)
+  if bars != 0 {
     cuts.push(Cut { part: :bar, length_mm: @limits.bar_length_mm, count: bars })
   }
 
+  cuts
+}
+
+// The longest come first. A side's panels have two lengths at most, so there are few to count.
+fn rails(panels: [Panel]) -> List<Cut> {
+  claim every mm: Int {
+    pieces(result, :rail, mm) == 2 * panels.count(panel => panel.length_mm == mm)
+  }
+
+  claim every mm: Int {
+    pieces(result, :post, mm) == 0 and pieces(result, :bar, mm) == 0
+  }
+
+  var cuts = List<Cut>(), done = Set<Int>()
+  for i, each_panel in panels {
+    invariant every j in 0..i { done.has(panels[j].length_mm) }
+    invariant every mm: Int { pieces(cuts, :post, mm) == 0 and pieces(cuts, :bar, mm) == 0 }
+    invariant every mm: Int {
+      pieces(cuts, :rail, mm)
+        == if done.has(mm) { 2 * panels.count(panel => panel.length_mm == mm) } else { 0 }
+    }
+
+    length_mm = each_panel.length_mm
+    if done.has(length_mm) { continue }
+    done.add(length_mm)
+    cuts.push(Cut {
+      part: :rail,
+      length_mm,
+      count: 2 * panels.count(panel => panel.length_mm == length_mm),
+    })
+  }
+
+  cuts.sort_by(cut => -cut.length_mm)
   cuts
 }

@@ -1,0 +1,37 @@
+import server/private_rows { Private }
+import ./order { Part }
+import ./outline
+import ./samples { order_for, usual }
+
+type SideLength = Int where 100 <= it <= 6_000
+
+test "the cutting list has just the pieces that the railings show" (
+  sides: [(SideLength, Bool); 5],
+) {
+  var walls = ""
+  for i, name in ["AB", "BC", "CD", "DE", "EA"] {
+    if sides[i].1 { walls.add("{name} ") }
+  }
+
+  order = order_for(sides.map(((mm, _)) => outline.Extent(mm)), walls)
+  delivery = Delivery { installer: "ann", sent_at: Moment.epoch(), order: Private("bo", order) }
+  shown = of("id", delivery, order)
+  expect shown.railings.size == sides.count(((_, is_wall)) => not is_wall)
+
+  // A post is named for where it stands, so one that two sides share is counted once.
+  var posts = Set<Text>(), needed = Map<(Part, Int), Int>()
+  for railing in shown.railings {
+    for mm in railing.posts_mm {
+      posts.add(if mm == railing.length_mm { "{railing.to} 0" } else { "{railing.from} {mm}" })
+    }
+
+    for panel in railing.panels {
+      needed.get_or_insert((:rail, panel.length_mm), 0) += 2
+      for _ in panel.gaps_mm[1..] { needed.increment((:bar, usual.bar_length_mm)) }
+    }
+  }
+
+  needed[(:post, usual.post_length_mm)] = posts.size
+  expect shown.cutting_list.size == needed.size
+  for cut in shown.cutting_list { expect needed.get((cut.part, cut.length_mm)) == cut.count }
+}
