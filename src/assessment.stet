@@ -38,6 +38,7 @@ pub data Assessment {
 fn network_of(survey: Survey) -> Network {
   claim result.lengths == survey.notebook.current()
   claim result.corner_count == survey.site.corners.size
+  claim result.point_count == survey.site.point_count()
 
   Network {
     corner_count: survey.site.corners.size,
@@ -78,12 +79,34 @@ pub proof fn only_current_readings_count(a: Survey, b: Survey) {
   claim confirmed_outline(a) == confirmed_outline(b)
 }
 
+// A line that has no current reading, and is neither blocked nor given up.
+spec fn is_new(survey: Survey, line: Line) -> Bool {
+  survey.notebook.strike_count(line) < 2
+    and not survey.site.blocked.has(line)
+    and every reading in survey.notebook.readings {
+      reading.standing is not :current or reading.length.line != line
+    }
+}
+
+spec fn plans_for(planner: Planner, survey: Survey) -> Bool {
+  every line in planner.open { is_new(survey, line) }
+}
+
+fn planner_for(survey: Survey) -> Planner {
+  claim plans_for(result, survey)
+
+  Planner(network_of(survey), survey.site.blocked, effort.given_up(survey))
+}
+
 // Whether a task keeps to the limits on going back to a line. Doing it raises one of these counts.
 spec fn is_within_limits(survey: Survey, task: Task) -> Bool {
   match task {
     :strike_out(line) => survey.notebook.strike_count(line) < 2
+    :measure(lines) => every line in lines { is_new(survey, line) }
     :measure_again(lines) => lines.all(
-      line => survey.notebook.strike_count(line) < 2 and survey.notebook.reading_count(line) < 6
+      line => not survey.site.blocked.has(line)
+        and survey.notebook.strike_count(line) < 2
+        and survey.notebook.reading_count(line) < 6
     )
     else => true
   }
@@ -109,7 +132,7 @@ fn assess_with_room(survey: Survey) -> Assessment {
 
   network = network_of(survey)
   shapes = shape.reconstruct(network)
-  planner = Planner(network, survey.site.blocked, effort.given_up(survey))
+  planner = planner_for(survey)
   match shapes.verdict {
     :incomplete => Assessment {
       status: :measuring,
@@ -136,6 +159,7 @@ fn assess_fixed(
   shapes: Shapes,
   checks: Inspection,
 ) -> Assessment {
+  proved require plans_for(planner, survey)
   claim is_within_limits(survey, result.task)
 
   if checks.outline(survey.site.direction, survey.tolerance) is some(outline) {
@@ -156,6 +180,7 @@ fn assess_fixed(
 }
 
 fn checking_task(survey: Survey, planner: Planner, shapes: Shapes, checks: Inspection) -> Task {
+  proved require plans_for(planner, survey)
   claim is_within_limits(survey, result)
 
   var missed = List<Line>()
@@ -180,6 +205,7 @@ fn checking_task(survey: Survey, planner: Planner, shapes: Shapes, checks: Inspe
 }
 
 fn measuring_task(survey: Survey, planner: Planner, choice: Choice) -> Task {
+  proved require plans_for(planner, survey) and planner.allows(choice)
   claim is_within_limits(survey, result)
 
   if new_lines(survey, planner, choice) is some(task) { return task }
@@ -191,6 +217,7 @@ fn measuring_task(survey: Survey, planner: Planner, choice: Choice) -> Task {
 
 // The sides come before any diagonal. Returns none if it takes a mark that isn't worth asking for.
 fn new_lines(survey: Survey, planner: Planner, choice: Choice) -> Task? {
+  proved require plans_for(planner, survey) and planner.allows(choice)
   claim if result is some(task) { is_within_limits(survey, task) }
 
   sides = planner.open_sides()
@@ -205,6 +232,7 @@ fn new_lines(survey: Survey, planner: Planner, choice: Choice) -> Task? {
 
 // New lines that are meant to settle a doubt about these, unless marks have already failed to.
 fn settling_task(survey: Survey, planner: Planner, choice: Choice, suspected: [Line]) -> Task? {
+  proved require plans_for(planner, survey) and planner.allows(choice)
   claim if result is some(task) { is_within_limits(survey, task) }
 
   if choice is :mark(_) and effort.has_had_its_marks(survey, suspected) { return none }
@@ -212,6 +240,7 @@ fn settling_task(survey: Survey, planner: Planner, choice: Choice, suspected: [L
 }
 
 fn hunting_task(survey: Survey, planner: Planner, clash: Shapes, ranked: [Suspect]) -> Task {
+  proved require plans_for(planner, survey)
   claim is_within_limits(survey, result)
 
   dispute = Dispute(clash, survey.tolerance)
@@ -265,6 +294,7 @@ fn pairs_task(
   single: Suspect?,
   found: [Pair],
 ) -> Task? {
+  proved require plans_for(planner, survey)
   claim if result is some(task) { is_within_limits(survey, task) }
 
   wrong = pairs.in_all(found)

@@ -11,6 +11,10 @@ pub const max_strikes = 2
 
 // The lines that are never asked for again, though the installer may still enter them.
 pub fn given_up(survey: Survey) -> List<Line> {
+  claim every line in site.all_lines(survey.site.point_count()) {
+    result.has(line) or survey.notebook.strike_count(line) < 2
+  }
+
   site.all_lines(survey.site.point_count())
     .filter(line => survey.notebook.strike_count(line) >= max_strikes)
 }

@@ -22,22 +22,45 @@ fn lines_or_mark(take lines: List<Line>, anchors: [Point]) -> Choice {
 
 // `paths[a][b]` is the shortest way from a to b along measured lines. It stands in for a distance
 // while the shape isn't known.
-pub type Planner { network: Network, blocked: List<Line>, open: List<Line>, paths: List<List<F64>> }
+pub type Planner {
+  network: Network,
+  blocked: List<Line>,
+  pub readonly open: List<Line>,
+  paths: List<List<F64>>,
+}
 
 pub fn Planner.new(network: Network, blocked: [Line], given_up: [Line] = []) -> Planner {
+  claim every line in result.open {
+    not blocked.has(line) and not given_up.has(line) and not network.has(line)
+  }
+
+  claim every line in result.open { site.all_lines(network.point_count).has(line) }
+
   closed = Set.of(blocked + given_up + network.lengths.map(length => length.line))
   open = site.all_lines(network.point_count).filter(line => not closed.has(line))
   Planner { network, blocked: copy blocked, open, paths: network.shortest_paths() }
 }
 
+pub spec fn Planner.allows(self, choice: Choice) -> Bool {
+  if choice is :lines(lines) {
+    every line in lines { @open.has(line) }
+  } else {
+    true
+  }
+}
+
 fn Planner.path(self, line: Line) -> F64 { @paths[line.from][line.to] }
 
 pub fn Planner.open_sides(self) -> List<Line> {
+  claim every line in result { @open.has(line) }
+
   site.sides(@network.corner_count).filter(side => @open.has(side))
 }
 
 // The open lines from a point to any of these others.
 fn Planner.ties(self, point: Point, others: [Point]) -> List<Line> {
+  claim every line in result { @open.has(line) }
+
   others
     .filter(other => other != point)
     .map(other => Line.between(point, other))
@@ -50,6 +73,8 @@ fn Planner.tie_count(self, point: Point, others: [Point]) -> Int {
 
 // Lines that tie another point to those that are placed. Short ones are the least often blocked.
 pub fn Planner.to_complete(self) -> Choice {
+  claim @allows(result)
+
   placed = @network.placing_order()
   frontier =
     site.sides(@network.corner_count).filter(side => placed.has(side.from) != placed.has(side.to))
@@ -57,6 +82,8 @@ pub fn Planner.to_complete(self) -> Choice {
   last = if placed.has(bridge.from) { bridge.from } else { bridge.to }
   var ranked = List<((Int, Bool, F64), Line)>()
   for point in 0..@network.point_count {
+    invariant every entry in ranked { @open.has(entry.1) }
+
     if placed.has(point) { continue }
 
     (needed, ties) = (2 - @tie_count(point, placed), @ties(point, placed))
@@ -64,6 +91,8 @@ pub fn Planner.to_complete(self) -> Choice {
 
     is_mark = point >= @network.corner_count
     for line in ties {
+      invariant every entry in ranked { @open.has(entry.1) }
+
       reach = if is_mark { @paths[last][line.other_end(point)] } else { @path(line) }
       ranked.push(((needed, is_mark, reach), line))
     }
@@ -73,11 +102,14 @@ pub fn Planner.to_complete(self) -> Choice {
   behind = placed.filter(point => point != last).min_by(point => @paths[last][point])
     else panic("a line has two ends")
   lines = ranked.sorted_by(((rank, _)) => rank).map(((_, line)) => line)
+  prove every line in lines { @open.has(line) }
   lines_or_mark(lines, [last, behind, bridge.other_end(last)])
 }
 
 // For when no line from a corner has been measured.
 fn Planner.to_start(self) -> Choice {
+  claim @allows(result)
+
   lines_or_mark(@open.filter(line => line.from < @network.corner_count), [0, 1])
 }
 
@@ -97,6 +129,8 @@ fn Planner.new_mark(self, placed: [Point]) -> Point? {
 
 // Lines whose length tells rival shapes apart.
 pub fn Planner.to_decide(self, rivals: Shapes) -> Choice {
+  claim @allows(result)
+
   shapes = Shapes { ..rivals, fits: rivals.fits.sorted_by(fit => @oddities(rivals, fit)) }
   gap = 4.0 * @network.tolerance
   telling = @open.filter(line => shapes.covers(line) and spread(shapes, line) > gap)
@@ -150,6 +184,8 @@ const least_gain = 0.2
 
 // Spare lines, ranked by how much they'd firm up the sides and angles that are in doubt.
 pub fn Planner.to_check(self, shapes: Shapes, inspection: Inspection) -> Choice {
+  claim @allows(result)
+
   if inspection.rival is some(rival) {
     return @to_decide(Shapes { ..shapes, fits: [shapes.best(), rival] })
   }
@@ -168,6 +204,8 @@ pub fn Planner.to_check(self, shapes: Shapes, inspection: Inspection) -> Choice 
 // Asks for a mark where it's worth the most, or for the lines of the one that was just chalked. If
 // no spot can be worked out, the mark goes anywhere that both ends of `near` can be reached from.
 fn Planner.by_mark(self, shapes: Shapes, near: Line, worth: fn(Tripod) -> F64) -> Choice {
+  claim @allows(result)
+
   best = marks.best_tripod(shapes, worth)
   mark = @new_mark(shapes.placed) else {
     tripod = best else return lines_or_mark([], [near.from, near.to])
@@ -200,6 +238,8 @@ fn roughly(mm: F64) -> Int { 50 * inspection.extent(mm / 50.0) }
 // Each suspect, if it's the blunder, leaves a different shape, so those are rivals to tell apart.
 // There has to be a suspect.
 pub fn Planner.to_single_out(self, ranked: [Suspect]) -> Choice {
+  claim @allows(result)
+
   @to_tell_apart(
     ranked.filter_map(suspect => suspect.shape),
     ranked.map(suspect => suspect.length.line),
@@ -208,6 +248,8 @@ pub fn Planner.to_single_out(self, ranked: [Suspect]) -> Choice {
 
 // The same for pairs, and for the one suspect that explains as much alone, if there is one.
 pub fn Planner.to_rule_out(self, single: Suspect?, found: [Pair], suspected: [Line]) -> Choice {
+  claim @allows(result)
+
   var rivals = found.map(pair => pair.rest)
   if single is some(suspect) and suspect.shape is some(shapes) { rivals.insert(0, shapes) }
   rivals.retain(rival => rival.is_complete())
@@ -215,6 +257,8 @@ pub fn Planner.to_rule_out(self, single: Suspect?, found: [Pair], suspected: [Li
 }
 
 fn Planner.to_tell_apart(self, rivals: [Shapes], suspected: [Line]) -> Choice {
+  claim @allows(result)
+
   if rivals.size < 2 or not rivals.all(rival => rival.is_complete()) {
     return @to_surround(suspected)
   }
@@ -226,6 +270,8 @@ fn Planner.to_tell_apart(self, rivals: [Shapes], suspected: [Line]) -> Choice {
 
 // Lines that reach the ends of these by other ways, for when there's no whole shape to go by.
 fn Planner.to_surround(self, suspected: [Line]) -> Choice {
+  claim @allows(result)
+
   near = suspected[0]
   ends = suspected.flat_map(line => [line.from, line.to])
   lines = @open.filter(
