@@ -66,6 +66,14 @@ pub fn Checked.new(survey: Survey) -> Checked {
 }
 
 fn outline_of(network: Network, direction: Direction, tolerance: Int) -> Outline? {
+  // No side is confirmed by its own reading.
+  claim if result is some(outline) {
+    found = shape.reconstruct(network)
+    every i, line in site.sides(network.corner_count) {
+      inspection.is_independent(outline.sides[i], line, found.best(), found.lengths)
+    }
+  }
+
   shapes = shape.reconstruct(network)
   if shapes.verdict is not :fixed { return none }
   inspection.inspect(shapes, network, tolerance).outline(direction, tolerance)

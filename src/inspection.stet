@@ -2,6 +2,7 @@
 import ./fit { Fit, Gradient, Position }
 import ./folds
 import ./network { Network }
+import ./notebook { Length }
 import ./outline { Corner, Degrees, Extent, Outline, Side }
 import ./polygon
 import ./precision { Precision, Quantity }
@@ -31,16 +32,33 @@ pub data Doubt { quantity: Quantity, row: Size, variance: F64, goal: F64, side: 
 // could be hiding.
 pub data Inspection { precision: Precision, sides: List<Side>, doubts: List<Doubt>, rival: Fit? }
 
+// If the side has a reading among these lengths, then that's the one that it's held to, and its
+// check comes from refitting all the others.
+pub spec fn is_independent(side: Side, line: Line, fit: Fit, lengths: List<Length>) -> Bool {
+  opaque
+  own = side.measured_mm else return every length in lengths { length.line != line }
+  (any length in lengths { length.line == line and length.mm == own })
+    and (side.check_mm is none or side.check_mm == length_without(line, line, fit, lengths))
+}
+
 pub fn inspect(shapes: Shapes, network: Network, tolerance: Int) -> Inspection {
   claim result.sides.size == network.corner_count
+  claim every i, line in site.sides(network.corner_count) {
+    is_independent(result.sides[i], line, shapes.best(), shapes.lengths)
+  }
 
   precision = Precision(shapes.best(), shapes.lengths)
   fitted = Network { ..network, lengths: shapes.lengths }
   lines = site.sides(network.corner_count)
   var sides = List<Side>(), doubts = List<Doubt>()
   for i, line in lines {
+    invariant sides.size == i
+    invariant every j in 0..i {
+      is_independent(sides[j], lines[j], precision.fit, shapes.lengths)
+    }
+
     quantity = precision.quantity(precision.fit.stretch(line))
-    side = checked_side(precision, fitted, line, quantity)
+    side = checked_side(precision, shapes.lengths, line, quantity)
     is_missed = side.check_mm is not none and not side.is_confirmed(tolerance)
     goal = if is_missed { sharp_variance } else { variance_limit(side.measured_mm is not none) }
     sides.push(side)
@@ -81,7 +99,15 @@ fn variance_limit(is_measured: Bool) -> F64 {
   if is_measured { firm_variance } else { derived_variance }
 }
 
-fn checked_side(precision: Precision, network: Network, line: Line, quantity: Quantity) -> Side {
+fn checked_side(
+  precision: Precision,
+  lengths: List<Length>,
+  line: Line,
+  quantity: Quantity,
+) -> Side {
+  proved require precision.is_of(lengths)
+  claim is_independent(result, line, precision.fit, lengths)
+
   own = precision.rows.first_where(row => row.length.line == line)
   left_out = own
     else precision.rows.max_by(row => row.shift_without(quantity).abs())
@@ -93,19 +119,20 @@ fn checked_side(precision: Precision, network: Network, line: Line, quantity: Qu
     length_mm: extent(precision.fit.distance(line)),
     measured_mm: own.map(row => Extent(row.length.mm)),
     check_mm: if is_firm {
-      extent(refit_without(precision.fit, network, left_out.length.line).distance(line))
+      length_without(line, left_out.length.line, precision.fit, lengths)
     } else {
       none
     },
   }
 }
 
-fn refit_without(fit: Fit, network: Network, left_out: Line) -> Fit {
+// How long a line comes out when `fit` is refined to all of `readings` but one.
+fn length_without(line: Line, left_out: Line, fit: Fit, readings: List<Length>) -> Extent? {
   claim before Fit.refined(_, lengths) {
     every length in lengths { length.line != left_out }
   }
 
-  fit.refined(network.without(left_out).lengths)
+  extent(fit.refined(readings.filter(length => length.line != left_out)).distance(line))
 }
 
 fn doubts_about(precision: Precision, quantity: Quantity, goal: F64, side: Line) -> List<Doubt> {

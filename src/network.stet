@@ -45,8 +45,19 @@ pub fn Network.shortest_paths(self) -> List<List<F64>> {
 
 // Two lengths only locate a mark. It takes a third before the mark says anything about the outline.
 pub fn Network.without_idle_marks(self) -> Network {
+  claim result.corner_count == @corner_count
+  claim every length in result.lengths { @lengths.has(length) }
+  claim every length in @lengths {
+    length.line.to >= @corner_count or result.lengths.has(length)
+  }
+
   var network = copy self
   loop {
+    invariant every length in network.lengths { @lengths.has(length) }
+    invariant every length in @lengths {
+      length.line.to >= @corner_count or network.lengths.has(length)
+    }
+
     neighbors = network.neighbors()
     is_idle =
       List.filled_by(@point_count, point => point >= @corner_count and neighbors[point].size < 3)

@@ -16,7 +16,13 @@ pub type Precision { pub readonly fit: Fit, pub readonly rows: List<Row>, factor
 // The damping keeps a redundancy above this, and so does `max` when rounding wouldn't.
 const least_redundancy = 1e-12
 
+pub spec fn Precision.is_of(self, lengths: [Length]) -> Bool {
+  @rows.size == lengths.size and every i, length in lengths { @rows[i].length == length }
+}
+
 pub fn Precision.new(fit: Fit, lengths: [Length]) -> Precision {
+  claim result.is_of(lengths) and identical(result.fit, fit)
+
   factor = Factor(fit.normal_matrix(lengths, least_damping))
   rows = lengths.map(length => {
     quantity = factor.half_solve(fit.coordinates(fit.stretch(length.line)))

@@ -31,7 +31,7 @@ pub data Shapes {
 pub fn Shapes.best(self) -> Fit { @fits[0] }
 
 pub fn Shapes.is_complete(self) -> Bool {
-  @placed.count(point => point < @corner_count) == @corner_count
+  every corner in 0..@corner_count { @placed.has(corner) }
 }
 
 pub fn Shapes.is_disputed(self) -> Bool { @verdict is :conflict | :crossed }
@@ -43,9 +43,26 @@ pub fn Shapes.covers(self, line: Line) -> Bool { @placed.has(line.from) and @pla
 const max_shapes = 64
 
 // Idle marks are left out, since each would double the number of shapes.
-pub fn reconstruct(network: Network) -> Shapes { search(network.without_idle_marks()) }
+pub fn reconstruct(network: Network) -> Shapes {
+  // It makes up no length, and a fixed shape leaves out none between two corners.
+  claim every length in result.lengths { network.lengths.has(length) }
+  claim every length in network.lengths {
+    if result.verdict is :fixed and length.line.to < network.corner_count {
+      result.lengths.has(length)
+    }
+  }
+
+  search(network.without_idle_marks())
+}
 
 pub fn search(network: Network) -> Shapes {
+  claim every length in result.lengths { network.lengths.has(length) }
+  claim every length in network.lengths {
+    if result.verdict is :fixed and length.line.to < network.corner_count {
+      result.lengths.has(length)
+    }
+  }
+
   (neighbors, tolerance) = (network.neighbors(), network.tolerance)
   start = Fit(List.filled(network.point_count, vec2(0.0, 0.0)), [])
   var shapes = Shapes {
@@ -57,6 +74,12 @@ pub fn search(network: Network) -> Shapes {
   }
 
   for point in network.placing_order() {
+    invariant shapes.verdict is :incomplete and shapes.corner_count == network.corner_count
+    invariant every length in shapes.lengths { network.lengths.has(length) }
+    invariant every length in network.lengths {
+      if shapes.covers(length.line) { shapes.lengths.has(length) }
+    }
+
     ties = neighbors[point].filter(((other, _)) => shapes.placed.has(other))
     shapes.placed.push(point)
     shapes.lengths = network.lengths.filter(length => shapes.covers(length.line))
@@ -142,6 +165,9 @@ fn is_alike(a: [Position], b: [Position], tolerance: F64) -> Bool {
 
 // Gives the verdict once every point that can be placed has been.
 fn judged(take shapes: Shapes, tolerance: F64) -> Shapes {
+  claim result.lengths == (old shapes).lengths
+  claim if result.verdict is :fixed { (old shapes).verdict is :fixed or (old shapes).is_complete() }
+
   (corner_count, is_complete) = (shapes.corner_count, shapes.is_complete())
   if is_complete {
     simple = shapes.fits.filter(fit => not polygon.crosses_itself(fit.positions[..corner_count]))
