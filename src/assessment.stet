@@ -54,6 +54,8 @@ pub fn confirmed_outline(survey: Survey) -> Outline? {
     outline.sides.size == survey.site.corners.size and outline.tolerance == survey.tolerance
   }
 
+  claim if result is some(outline) { outline.holds_together(survey.site.direction) }
+
   outline_of(network_of(survey), survey.site.direction, survey.tolerance)
 }
 
@@ -66,6 +68,8 @@ pub fn Checked.new(survey: Survey) -> Checked {
 }
 
 fn outline_of(network: Network, direction: Direction, tolerance: Int) -> Outline? {
+  claim if result is some(outline) { outline.holds_together(direction) }
+
   // No side is confirmed by its own reading.
   claim if result is some(outline) {
     found = shape.reconstruct(network)

@@ -103,6 +103,19 @@ test "any numbers at all get an answer" (numbers: [AnyReading; 15], corner_count
   expect (assess(survey).status == :ready) == (confirmed_outline(survey) is not none)
 }
 
+test "an outline holds together at any size, and whichever way it was named" {
+  scale = each(0.0005, 0.002, 0.02, 1.0, 15.0)
+  points = each(skewed(), l_shaped()).map(point => point.scale(scale))
+  lengths =
+    site.all_lines(points.size).map(it => Length { line: it, mm: max(true_mm(points, it), 1) })
+  var survey = survey_with(points.size, lengths)
+  survey.site.direction = each(Direction.all)
+  match confirmed_outline(survey) {
+    some(outline) => expect outline.holds_together(survey.site.direction)
+    none => expect scale < 1.0
+  }
+}
+
 type Plan =
   | triangle
   | quadrilateral

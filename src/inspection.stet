@@ -159,9 +159,14 @@ fn swing(corners: [Position], i: Size) -> Gradient {
 // reading.
 pub fn Inspection.outline(self, direction: Direction, tolerance: Int) -> Outline? {
   claim if result is some(outline) { outline.sides == @sides and outline.tolerance == tolerance }
+  claim if result is some(outline) { outline.holds_together(direction) }
 
   if not @doubts.is_empty() or @rival is not none { return none }
-  Outline.if_confirmed(corners(@precision.fit, @sides.size, direction), @sides, tolerance)
+
+  made =
+    try Outline.if_confirmed(corners(@precision.fit, @sides.size, direction), @sides, tolerance)
+  if not made.holds_together(direction) { panic("the sides, corners and angles come from one fit") }
+  made
 }
 
 pub fn corners(fit: Fit, corner_count: Size, direction: Direction) -> List<Corner> {

@@ -1,5 +1,8 @@
 // An outline whose every side is confirmed. It's the only kind that an order can hold.
+import vectors { vec2 }
 import server/store
+import ./fit { Position }
+import ./site { Direction }
 
 pub type Degrees = Decimal(2)
 
@@ -50,6 +53,36 @@ pub fn Outline.if_confirmed(
 
   if not sides.all(side => side.is_confirmed(tolerance)) { return none }
   Outline { corners, sides, tolerance }
+}
+
+// Rounding a side's ends and its length to whole millimeters can part them by just under this.
+const rounding_mm = 2.0
+
+// Whether the corners are as far apart as the sides are long, and turn by their angles, the way
+// that they were named.
+pub fn Outline.holds_together(self, direction: Direction) -> Bool {
+  count = @corners.size
+  every i, corner in @corners {
+    (previous, next) = (@corners[(i + count - 1) % count], @corners[(i + 1) % count])
+    (corner.way_to(next).length() - F64(@sides[i].length_mm)).abs() <= rounding_mm
+      and corner.joins(previous.way_to(corner), corner.way_to(next), direction)
+  }
+}
+
+fn Corner.way_to(self, other: Corner) -> Position {
+  vec2(F64(other.x_mm) - F64(@x_mm), F64(other.y_mm) - F64(@y_mm))
+}
+
+// Whether turning the arriving side through this corner points it along the leaving one.
+fn Corner.joins(self, arriving: Position, leaving: Position, direction: Direction) -> Bool {
+  turn = (180.0 - F64(@angle.units) / 100.0).to_radians()
+  left = if direction is :counterclockwise { turn } else { -turn }
+  turned = arriving.scale(left.cos()) + arriving.perpendicular().scale(left.sin())
+
+  // Rounding its ends swings a side by more the shorter it is, and the angle is rounded too.
+  (a, b) = (arriving.length(), leaving.length())
+  slack = 2.0 * rounding_mm * (a + b) + (0.01).to_radians() * a * b
+  (turned.scale(b) - leaving.scale(a)).length() <= slack
 }
 
 expect Side { length_mm: 1001, measured_mm: 1000, check_mm: 1005 }.is_confirmed(5)
