@@ -10,6 +10,11 @@ The spec and its tickets are silent on these. Each says what the service does un
   that I replace by entering the line again counts for nothing.
 - **Must a true tape get to `ready` at a tolerance of 1 mm?** It nearly always does. But rounding to
   whole millimeters can itself be a disagreement there, and the survey then ends `unsettled`.
+- **Should any error at all in a side be suspected of hiding a fold?** Only a typo or an error of up to
+  300 mm is. In one simulated survey, a side that was entered at three times its length matched a folded
+  corner, and was confirmed. Ruling that out would take about 4% more requests, and more chalk marks.
+- **Should a four-sided balcony need a second spare length?** It needs one, so a side and a diagonal that
+  both read long can agree, and be confirmed. A second would always take a chalk mark.
 
 ## Rules that must always hold
 1. Nothing reaches the workshop until every side is confirmed by an independent check within

@@ -93,30 +93,46 @@ nonsense of that size can take over 20.
 Proved, for every call that returns:
 - An order can only hold an outline in which every side has a check, and both its reading and its
   fitted length are within tolerance of that check. The tolerance is one that the workshop accepts.
-  Working out the checks is only tested.
-- A new reading marks its line's earlier one as replaced, and erases nothing. A survey's confirmed
-  outline depends on its current readings, and on no others.
-- The service never asks for a line to be struck out, or for its reading to be repeated, once it has
-  been struck out twice. Nor does it ask for a repeat of a line that has six readings. That such a line
-  isn't asked for as a new one is only tested.
-- In the order that a workshop is shown, each panel's bars and gaps add up to its length, and every
-  gap is from 1 mm to the workshop's limit.
-- A side's layout runs exactly from its first post to its last, with the fewest posts that keep within
-  the workshop's spacing. It always succeeds if the side has room for two posts and a gap, and bars
-  are narrower than the widest gap.
+- A measured side's check comes from refitting the shape without that side's reading. The refit starts
+  from the shape that all the readings gave, and its arithmetic is only tested.
+- The order that's made for a survey has that survey's confirmed outline, corners and walls, and the
+  limits of the workshop whose code was given. That the route then files it with that workshop, and
+  locks that same survey, is only tested.
+- On any route, a new order locks one of its installer's surveys. A locked survey can be deleted but not
+  changed, and reopens only if its order is withdrawn or deleted.
+- No route erases or rewrites a reading, renames its points or brings it back, short of deleting the
+  whole survey. A new reading marks its line's earlier one as replaced. A survey's confirmed outline
+  depends on its current readings, and on no others.
+- The service never asks in any way for a line that has been struck out twice. Nor does it ask for a
+  reading of a blocked line, or for a repeat of one that has six readings. Putting the request into
+  words is only tested.
+- The order that a workshop is shown has its outline's corners, angles and side lengths, and says if it
+  was withdrawn. Each side but a wall has a railing, whose posts and panels fill it exactly, with no
+  spacing over the workshop's limit. Each panel's bars and gaps add up to its length, and every gap is
+  from 1 mm to the limit. Writing that as JSON is only tested.
+- The cutting list has two rails of each panel's length, all the panels' bars, a post for each panel
+  and for each start at a wall, and no other pieces. That this is one post for each position that's
+  shown is only tested.
+- A side's layout has the fewest posts that keep within the workshop's spacing. It always succeeds if
+  the side has room for two posts and a gap, and bars are narrower than the widest gap.
 - No route alters an order, except that its installer can withdraw it and its workshop can delete it.
   Nobody changes another member's survey or workshop.
 - A stored survey or order is read only for its owner. That trusts sign-in and the store.
 
+Checked at run time:
+- Whenever an outline is confirmed, that its corners are as far apart as its sides are long, to 2 mm,
+  and turn by its angles in the survey's direction. It's proved that none is confirmed without that.
+- The limits on a member's surveys and a workshop's orders.
+
 Only tested:
 - All of the geometry: finding the shape and its rivals, the checks, the angles, the choice of the next
   line and the ranking of suspects. A simulated installer follows the service's requests on nine kinds
-  of balcony, with obstacles and typos, and the result is compared with the true shape.
+  of balcony, with obstacles, typos, one or two lines that always read long and two corners that
+  traded names, and the result is compared with the true shape.
 - That the requests come to an end, and that the end is `ready` if the tape reads true from some point
   on and the lines are open. The simulated installer tries that with typos, a bent line, blocked marks
   and a tape that never reads the same twice. NOTES.md has the exceptions.
-- The totals in the cutting list, that an order is made from its own survey for the workshop whose
-  code was given, and that a sent survey is locked.
+- That no count or refusal gives away someone else's survey.
 - Crashes, retries, requests at the same time, and the largest survey.
 
 ## How large a mistake can pass
@@ -136,4 +152,9 @@ largest error that could hide in a side was typically 8 mm, over 24 mm in one su
 left no side more than 5 mm out.
 
 Several wrong readings that happen to agree with one another, as from a tape that stretches, can pass
-at any size.
+at any size. Two lines that always read 60 mm long did so in 8 of 432 simulated surveys. Each was
+four-sided, with only one spare length, and nothing had been struck out.
+
+So can one reading that's over 300 mm out and no slip of the finger, if it happens to match the outline
+with a corner folded over. That happened in 1 of 432 simulated surveys with obstacles and many blunders.
+Corners that are named out of order are noticed only if the outline then crosses itself.
