@@ -12,6 +12,7 @@ import server/private_rows
 import server/saved_state
 import ./access
 import ./accounts
+import ./order
 import ./order_routes
 import ./state { database }
 import ./survey_routes
@@ -20,6 +21,9 @@ import ./workshop_routes
 // A private row can only be read for its owner, once they've signed in or in a change that's made
 // for them. That takes this claim and those in access.stet.
 claim never uses private_rows.read_as except [access.viewer_for, access.writer_for]
+
+// So that no other route can make an order from one survey's outline and another's corners.
+claim never uses order.Order.new except [order_routes.file_order]
 
 fn add_routes(edit router: http.Router<Text>) {
   accounts.add_routes(edit router)

@@ -3,6 +3,7 @@ import error
 import json { Json }
 import server/http { Created, Reply, Request, Response, SignedIn }
 import server/private_rows { Private }
+import server/saved_state { Tx }
 import server/verbs { Verbs }
 import ./access
 import ./assessment { Checked }
@@ -10,7 +11,7 @@ import ./order { Order, OrderError }
 import ./order_view { OrderStatus, OrderView }
 import ./paging { Page }
 import ./state { database, Delivery, State }
-import ./survey { Sent }
+import ./survey { Sent, Survey }
 import ./workshop { Workshop }
 
 pub fn add_routes(edit router: http.Router<Text>) {
@@ -39,30 +40,71 @@ data Receipt is Json { order: Text, workshop_name: Text }
 // The geometry is too slow for a change, so it's done first, and the change makes sure that the
 // survey is still the one that was checked.
 fn send(caller: SignedIn<Text>, request: Request, id: Str, address: Address) -> Response {
-  claim before make_order(_, _, _, code) { code == address.workshop }
+  claim before file_order(_, _, survey_id, _, code, _) {
+    survey_id == id and code == address.workshop
+  }
 
   unsent = access.survey(database.state(), access.viewer_for(caller), id)
   checked = request.compute(() => Checked(unsent))
   database.write(request, caller, (state, tx) => {
-    viewer = access.writer_for(tx)
-    var survey = access.open_survey(state, viewer, id)
-    if survey != checked.survey {
-      fail error.conflict("the survey has just changed, so try again", code: "changed")
-    }
-
-    installer = tx.members.get(tx.user_id) else panic("a change is made for a member")
-    (owner, workshop, order) = make_order(state, checked, installer.name, address.workshop)
     order_id = tx.new_id()
-    state.orders.insert((owner, order_id), Delivery {
-      installer: tx.user_id,
-      sent_at: tx.now,
-      order: Private(owner, order),
-    })
-
-    survey.sent = Sent { workshop: owner, order: order_id }
-    state.surveys.put(viewer.key(id), Private(tx.user_id, survey))
-    Created(Receipt { order: order_id, workshop_name: workshop.name }).respond()
+    (sent, workshop) = file_order(edit state, tx, id, checked, address.workshop, order_id)
+    Created(Receipt { order: sent.order, workshop_name: workshop.name }).respond()
   })
+}
+
+// Gives the workshop that has this code an order for one of the member's surveys, and locks that
+// survey. Returns the order's key, and the workshop.
+fn file_order(
+  edit state: State,
+  tx: Tx,
+  id: Str,
+  checked: Checked,
+  code: Str,
+  order_id: Str,
+) -> (Sent, Workshop) {
+  // The survey that was checked is the one that's stored, and it alone is locked as this order.
+  claim if succeeds {
+    (member, survey, sent) = (tx.user_id, checked.survey, result.0)
+    survey.sent is none
+      and (old state).surveys.row((member, id)) == Private(member, survey)
+      and state.surveys.row((member, id)) == Private(member, Survey { ..survey, sent })
+      and state.surveys.differs_only_at((old state).surveys, (member, id))
+  }
+
+  // There's one new order, which is that survey's, and the workshop that has the code gets it.
+  claim if succeeds {
+    (sent, workshop) = result
+    key = (sent.workshop, sent.order)
+    workshop.code == code
+      and state.workshops.row(sent.workshop) == workshop
+      and (old state).orders.row(key) is none
+      and state.orders.differs_only_at((old state).orders, key)
+      and state.orders.row(key) is some(delivery)
+      and delivery.installer == tx.user_id
+      and delivery.withdrawn_at is none
+      and delivery.order.read(private_rows.read_as(sent.workshop)) is some(order)
+      and order.is_for(checked.survey, workshop)
+      and checked.outline == order.outline
+  }
+
+  viewer = access.writer_for(tx)
+  survey = access.open_survey(state, viewer, id)
+  if survey != checked.survey {
+    fail error.conflict("the survey has just changed, so try again", code: "changed")
+  }
+
+  installer = tx.members.get(tx.user_id) else panic("a change is made for a member")
+  (owner, workshop, order) = make_order(state, checked, installer.name, code)
+  sent = Sent { workshop: owner, order: order_id }
+  state.orders.insert((owner, sent.order), Delivery {
+    installer: tx.user_id,
+    sent_at: tx.now,
+    order: Private(owner, order),
+  })
+
+  state.surveys.put(viewer.key(id), Private(tx.user_id, Survey { ..survey, sent }))
+  (sent, workshop)
 }
 
 // Returns the member whose workshop has this code, that workshop, and the order for it.
