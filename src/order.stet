@@ -71,6 +71,7 @@ pub fn Order.new(
 pub fn Order.railed_sides(self) -> List<Size> {
   claim every side in result { side < @is_wall.size and not @is_wall[side] }
   claim every side, is_wall in @is_wall { is_wall or result.has(side) }
+  claim every i in 1..result.size { result[i - 1] < result[i] }
 
   List.filled_by(@is_wall.size, side => Size(side)).filter(side => not @is_wall[side])
 }
@@ -117,7 +118,7 @@ pub type Part = post | rail | bar
 pub data Cut { part: Part, length_mm: Int, count: Int }
 
 // Every panel, side after side.
-fn Order.panels(self) -> List<Panel> {
+pub fn Order.panels(self) -> List<Panel> {
   @railed_sides().flat_map(side => (@run(side) else panic("an order's sides all fit")).panels)
 }
 

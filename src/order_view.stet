@@ -55,7 +55,11 @@ pub fn of(id: Str, delivery: Delivery, order: Order) -> OrderView {
   claim every i, side in order.railed_sides() { is_railing_of(result.railings[i], order, side) }
   claim (result.status is :withdrawn) == (delivery.withdrawn_at is not none)
 
+  // The panels that the cutting list counts are the ones that are shown.
+  claim result.railings.flat_map(railing => railing.panels) == order.panels()
+
   // The corners and sides are the confirmed outline's.
+  claim result.direction == order.direction and result.tolerance_mm == order.outline.tolerance
   claim result.corners.size == order.corners.size and result.sides.size == order.corners.size
   claim every i, corner in order.outline.corners {
     shown = result.corners[i]
@@ -66,6 +70,14 @@ pub fn of(id: Str, delivery: Delivery, order: Order) -> OrderView {
   claim every i, side in order.outline.sides {
     result.sides[i].length_mm == side.length_mm and result.sides[i].confirmed
   }
+
+  railings = order.railed_sides().map(side => railing_along(order, side))
+  proof flat_map_same(
+    railings,
+    railing => railing.panels,
+    order.railed_sides(),
+    side => order.run(side)?.panels else [],
+  )
 
   outline = order.outline
   OrderView {
@@ -80,7 +92,7 @@ pub fn of(id: Str, delivery: Delivery, order: Order) -> OrderView {
     limits: order.limits,
     corners: progress_view.corners(order.corners, outline.corners),
     sides: progress_view.sides(order.corners, outline.sides, outline.tolerance),
-    railings: order.railed_sides().map(side => railing_along(order, side)),
+    railings,
     cutting_list: order.cutting_list(),
   }
 }
@@ -89,6 +101,7 @@ fn railing_along(order: Order, side: Size) -> RailingView {
   require side < order.corners.size
   claim every panel in result.panels { is_sound(panel, order.limits) }
   claim is_railing_of(result, order, side)
+  claim order.run(side) is some(run) and result.panels == run.panels
 
   run = order.run(side) else panic("an order's sides all fit")
   RailingView {
