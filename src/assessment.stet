@@ -56,6 +56,23 @@ pub fn confirmed_outline(survey: Survey) -> Outline? {
 
   claim if result is some(outline) { outline.holds_together(survey.site.direction) }
 
+  // A side that has a current reading is held to that one.
+  claim if result is some(outline) {
+    every i, line in survey.site.sides() {
+      every length in survey.notebook.current() {
+        if length.line == line { outline.sides[i].measured_mm == length.mm }
+      }
+    }
+  }
+
+  // No side is confirmed by its own reading.
+  claim if result is some(outline) {
+    found = shape.reconstruct(network_of(survey))
+    every i, line in survey.site.sides() {
+      inspection.is_independent(outline.sides[i], line, found.best(), found.lengths)
+    }
+  }
+
   outline_of(network_of(survey), survey.site.direction, survey.tolerance)
 }
 
@@ -69,8 +86,6 @@ pub fn Checked.new(survey: Survey) -> Checked {
 
 fn outline_of(network: Network, direction: Direction, tolerance: Int) -> Outline? {
   claim if result is some(outline) { outline.holds_together(direction) }
-
-  // No side is confirmed by its own reading.
   claim if result is some(outline) {
     found = shape.reconstruct(network)
     every i, line in site.sides(network.corner_count) {

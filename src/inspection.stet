@@ -33,10 +33,15 @@ pub data Doubt { quantity: Quantity, row: Size, variance: F64, goal: F64, side: 
 pub data Inspection { precision: Precision, sides: List<Side>, doubts: List<Doubt>, rival: Fit? }
 
 // If the side has a reading among these lengths, then that's the one that it's held to, and its
-// check comes from refitting all the others.
+// check comes from refitting all the others. If it has none, its check leaves out some other one.
 pub spec fn is_independent(side: Side, line: Line, fit: Fit, lengths: List<Length>) -> Bool {
   opaque
-  own = side.measured_mm else return every length in lengths { length.line != line }
+  own = side.measured_mm
+    else return (every length in lengths { length.line != line })
+      and (side.check_mm is none or any length in lengths {
+        side.check_mm == length_without(line, length.line, fit, lengths)
+      })
+
   (any length in lengths { length.line == line and length.mm == own })
     and (side.check_mm is none or side.check_mm == length_without(line, line, fit, lengths))
 }
@@ -129,8 +134,12 @@ fn checked_side(
 // How long a line comes out when `fit` is refined to all of `readings` but one.
 fn length_without(line: Line, left_out: Line, fit: Fit, readings: List<Length>) -> Extent? {
   claim before Fit.refined(_, lengths) {
-    every length in lengths { length.line != left_out }
+    (every length in lengths { length.line != left_out })
+      and every length in readings { length.line == left_out or lengths.has(length) }
   }
+
+  // `fit` itself has seen that reading, so the answer has to come from the refit.
+  claim any Fit.refined(_, _) returned refit { result == extent(refit.distance(line)) }
 
   extent(fit.refined(readings.filter(length => length.line != left_out)).distance(line))
 }

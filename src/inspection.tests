@@ -1,5 +1,5 @@
 import ./notebook { Length }
-import ./samples { at, l_shaped, length, measured, network, skewed }
+import ./samples { at, l_shaped, length, line, measured, network, skewed }
 
 fn inspected(corner_count: Size, lengths: List<Length>, mark_count: Size = 0) -> Inspection {
   whole = network(corner_count, lengths, mark_count)
@@ -39,6 +39,16 @@ test "a side that can't be measured needs two ways of working it out" {
   inspection = inspected(4, lengths, mark_count: 2)
   expect is_ready(inspection) and inspection.sides[1].measured_mm is none
   expect (inspection.sides[1].length_mm - 1482).abs() <= 1
+}
+
+test "a side that can't be measured is checked without the reading that moves it most" {
+  points = skewed() + at([(2500, 750), (2900, 1200)])
+  var lengths = measured(points, "AB CD DA AC BD AE BE CE DE AF BF CF DF EF")
+  lengths[each(0..14)].mm += 3
+  fit = Fit(points, lengths).refined(lengths)
+  refits = lengths.map(out => fit.refined(lengths.filter(it => it != out)).distance(line("BC")))
+  furthest = refits.max_by(mm => (mm - fit.distance(line("BC"))).abs()) else panic("it has 14")
+  expect inspected(4, lengths, mark_count: 2).sides[1].check_mm == extent(furthest)
 }
 
 test "a mark that's almost on a diagonal is no second way" {
