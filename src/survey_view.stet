@@ -18,6 +18,15 @@ pub data SurveyView is Json {
 }
 
 pub fn of(id: Str, survey: Survey) -> SurveyView {
+  // Every reading is listed, whether or not it still counts.
+  claim result.readings.size == survey.notebook.readings.size
+  claim every i, entry in survey.notebook.readings {
+    shown = result.readings[i]
+    (shown.number, shown.mm, shown.status) == (i + 1, entry.length.mm, entry.standing)
+      and shown.from == survey.site.name(entry.length.line.from)
+      and shown.to == survey.site.name(entry.length.line.to)
+  }
+
   site = survey.site
   SurveyView {
     id,
