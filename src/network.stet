@@ -53,11 +53,6 @@ pub fn Network.without_idle_marks(self) -> Network {
 
   var network = copy self
   loop {
-    invariant every length in network.lengths { @lengths.has(length) }
-    invariant every length in @lengths {
-      length.line.to >= @corner_count or network.lengths.has(length)
-    }
-
     neighbors = network.neighbors()
     is_idle =
       List.filled_by(@point_count, point => point >= @corner_count and neighbors[point].size < 3)

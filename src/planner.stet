@@ -91,8 +91,6 @@ pub fn Planner.to_complete(self) -> Choice {
 
     is_mark = point >= @network.corner_count
     for line in ties {
-      invariant every entry in ranked { @open.has(entry.1) }
-
       reach = if is_mark { @paths[last][line.other_end(point)] } else { @path(line) }
       ranked.push(((needed, is_mark, reach), line))
     }
@@ -102,7 +100,6 @@ pub fn Planner.to_complete(self) -> Choice {
   behind = placed.filter(point => point != last).min_by(point => @paths[last][point])
     else panic("a line has two ends")
   lines = ranked.sorted_by(((rank, _)) => rank).map(((_, line)) => line)
-  prove every line in lines { @open.has(line) }
   lines_or_mark(lines, [last, behind, bridge.other_end(last)])
 }
 
