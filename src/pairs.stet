@@ -9,9 +9,9 @@ import ./site { Line }
 pub data Pair { lines: [Line; 2], rest: Shapes }
 
 // Each try rebuilds the whole shape, so only this many of the worst-fitting readings are tried as
-// the first of a pair, and as the second for each of those.
-const max_firsts = 24
-const max_seconds = 4
+// the first of a pair, and as the second for each of those. It can't be just a few, since all the
+// readings that share one spare length fit equally badly.
+const max_tried = 24
 
 // `single` is the line that explains the disagreement alone, if one does. It's in no pair, and a
 // pair has to leave about as good a fit as it does.
@@ -23,12 +23,12 @@ pub fn find(network: Network, clash: Shapes, single: Line?) -> List<Pair> {
   }
 
   var pairs = List<Pair>()
-  for first in misfits(clash, single, least_share: 0.0).first_items(max_firsts) {
+  for first in misfits(clash, single, least_share: 0.0).first_items(max_tried) {
     others = network.without(first)
     remaining = shape.reconstruct(others)
     if not remaining.is_disputed() { continue }
 
-    for second in misfits(remaining, single, least_share: 0.5).first_items(max_seconds) {
+    for second in misfits(remaining, single, least_share: 0.5).first_items(max_tried) {
       if pairs.any(pair => pair.lines == [second, first]) { continue }
 
       // The rest are judged leniently, so that their ordinary scatter can't hide the true pair.

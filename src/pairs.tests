@@ -1,4 +1,5 @@
-import ./samples { at, line, measured, network }
+import ./notebook { Length }
+import ./samples { at, l_shaped, line, measured, network, true_mm }
 
 // A to B and A to C read 60 mm long, which looks just as if A were that much further from them.
 fn pairs_among(names: Str, single: Line?) -> List<Pair> {
@@ -17,4 +18,17 @@ test "two long lines are found, where one right reading would explain the disagr
 test "nothing is sure to be wrong until the right readings outnumber the long ones" {
   expect in_all(pairs_among("AG AF", single: none)).is_empty()
   expect Set.of(in_all(pairs_among("AG AF AE", single: none))) == Set.of([line("AB"), line("AC")])
+}
+
+test "where every line is measured, any two long ones are found" {
+  lines = site.all_lines(6)
+  second = each(1..lines.size)
+  long = [lines[each(0..second)], lines[second]]
+  lengths = lines.map(it => Length {
+    line: it,
+    mm: true_mm(l_shaped(), it) + if long.has(it) { 60 } else { 0 },
+  })
+
+  whole = network(6, lengths)
+  expect find(whole, shape.reconstruct(whole), none).any(pair => Set.of(pair.lines) == Set.of(long))
 }
