@@ -69,7 +69,8 @@ The spec and its tickets are silent on these. Each says what the service does un
 - If two readings could explain a disagreement between them, and either would be over 6 times the
   tolerance out, the service asks for new lines or marks until every explanation has one line in
   common. Only then is that line struck out. That isn't waited for if the likeliest suspect has had six
-  readings, and its last two differ by over twice the tolerance.
+  readings, and its last two differ by over twice the tolerance. Only the 24 worst-fitting readings are
+  tried for each of the two.
 - A line is struck out a second time only if it alone explains the disagreement, or is in every pair
   that does. If no reading or pair does, the worst-fitting one is struck out once. Nothing is struck out
   while the lengths agree on an outline that crosses itself.

@@ -93,26 +93,28 @@ nonsense of that size can take over 20.
 Proved, for every call that returns:
 - An order can only hold an outline in which every side has a check, and both its reading and its
   fitted length are within tolerance of that check. The tolerance is one that the workshop accepts.
-- A measured side's check comes from refitting the shape without that side's reading. The refit starts
-  from the shape that all the readings gave, and its arithmetic is only tested.
-- The order that's made for a survey has that survey's confirmed outline, corners and walls, and the
-  limits of the workshop whose code was given. That the route then files it with that workshop, and
-  locks that same survey, is only tested.
+- A measured side is held to its current reading, and its check comes from refitting the shape without
+  that reading. The refit starts from the shape that all the readings gave, and its arithmetic is only
+  tested. A side with no reading is checked by a refit that leaves another one out. That this is the one
+  that moves it most is only tested.
+- Sending a survey locks that survey, and files one order with the workshop whose code was given. The
+  order has the stored survey's confirmed outline, corners and walls, and that workshop's limits. No
+  other route makes an order from a survey. That a ready survey's send is accepted is only tested.
 - On any route, a new order locks one of its installer's surveys. A locked survey can be deleted but not
   changed, and reopens only if its order is withdrawn or deleted.
 - No route erases or rewrites a reading, renames its points or brings it back, short of deleting the
-  whole survey. A new reading marks its line's earlier one as replaced. A survey's confirmed outline
-  depends on its current readings, and on no others.
+  whole survey. A new reading marks its line's earlier one as replaced, and the survey that's shown
+  lists them all. A survey's confirmed outline depends on its current readings, and on no others.
 - The service never asks in any way for a line that has been struck out twice. Nor does it ask for a
   reading of a blocked line, or for a repeat of one that has six readings. Putting the request into
   words is only tested.
 - The order that a workshop is shown has its outline's corners, angles and side lengths, and says if it
-  was withdrawn. Each side but a wall has a railing, whose posts and panels fill it exactly, with no
+  was withdrawn. Each side but a wall has one railing, whose posts and panels fill it exactly, with no
   spacing over the workshop's limit. Each panel's bars and gaps add up to its length, and every gap is
-  from 1 mm to the limit. Writing that as JSON is only tested.
-- The cutting list has two rails of each panel's length, all the panels' bars, a post for each panel
-  and for each start at a wall, and no other pieces. That this is one post for each position that's
-  shown is only tested.
+  from 1 mm to the limit. Writing an order or a survey as JSON is only tested.
+- The cutting list has two rails for each panel that's shown, all those panels' bars, a post for each
+  panel and for each start at a wall, and no other pieces. That this is one post for each position
+  that's shown is only tested.
 - A side's layout has the fewest posts that keep within the workshop's spacing. It always succeeds if
   the side has room for two posts and a gap, and bars are narrower than the widest gap.
 - No route alters an order, except that its installer can withdraw it and its workshop can delete it.
@@ -152,8 +154,9 @@ largest error that could hide in a side was typically 8 mm, over 24 mm in one su
 left no side more than 5 mm out.
 
 Several wrong readings that happen to agree with one another, as from a tape that stretches, can pass
-at any size. Two lines that always read 60 mm long did so in 8 of 432 simulated surveys. Each was
-four-sided, with only one spare length, and nothing had been struck out.
+at any size. Two lines that always read 60 mm long did so in 6 of 540 simulated surveys. Each was
+four-sided, and nothing had been struck out. In four others, all U-shaped, two corners were 27 to 33 mm
+from their true distance apart, though no side was more than 7 mm out.
 
 So can one reading that's over 300 mm out and no slip of the finger, if it happens to match the outline
 with a corner folded over. That happened in 1 of 432 simulated surveys with obstacles and many blunders.
