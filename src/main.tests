@@ -352,6 +352,20 @@ test "a withdrawn order stays on the workshop's list, and its survey reopens" {
   })
 }
 
+test "a workshop whose account was deleted gets no order, even before its rows are gone" {
+  with_server(() => {
+    (ann, bo) = (sign_up("ann"), sign_up("bo"))
+    (survey, code) = (finished_survey(ann), open_workshop(bo).text_at("code"))
+    refusal = simulate(only: [], () => {
+      expect bo.delete("/me").status() == 204
+      send(ann, survey, code)
+    })
+
+    expect refusal.status() == 400 and refusal.text_at("error") == "unknown_workshop"
+    expect measure(ann, survey, "A", "B", 3201).status() == 201
+  })
+}
+
 test "of two sends and a wrong reading at once, at most one gets through" {
   with_server(() => {
     ann = sign_up("ann")
