@@ -88,6 +88,9 @@ fn file_order(
       and checked.outline == order.outline
   }
 
+  // Someone is there to read it.
+  claim if succeeds { tx.members.get(result.0.workshop) is not none }
+
   viewer = access.writer_for(tx)
   survey = access.open_survey(state, viewer, id)
   if survey != checked.survey {
