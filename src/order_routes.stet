@@ -2,6 +2,7 @@
 import error
 import json { Json }
 import server/http { Created, Reply, Request, Response, SignedIn }
+import server/members { Members }
 import server/private_rows { Private }
 import server/saved_state { Tx }
 import server/verbs { Verbs }
@@ -31,6 +32,10 @@ fn order_refusal(reason: OrderError) -> error.Error {
       code: "does_not_fit",
     )
   }
+}
+
+fn unknown_workshop() -> error.Error {
+  error.bad_request("no workshop has that code", code: "unknown_workshop")
 }
 
 type Code = Text where it.size <= 100
@@ -98,7 +103,7 @@ fn file_order(
   }
 
   installer = tx.members.get(tx.user_id) else panic("a change is made for a member")
-  (owner, workshop, order) = make_order(state, checked, installer.name, code)
+  (owner, workshop, order) = make_order(state, tx.members, checked, installer.name, code)
   sent = Sent { workshop: owner, order: order_id }
   state.orders.insert((owner, sent.order), Delivery {
     installer: tx.user_id,
@@ -113,6 +118,7 @@ fn file_order(
 // Returns the member whose workshop has this code, that workshop, and the order for it.
 fn make_order(
   state: State,
+  members: Members,
   checked: Checked,
   installer_name: Str,
   code: Str,
@@ -121,14 +127,18 @@ fn make_order(
     (owner, workshop, order) = result
     workshop.code == code
       and state.workshops.row(owner) == workshop
+      and members.get(owner) is not none
       and order.is_for(checked.survey, workshop)
       and checked.outline == order.outline
   }
 
   outline = checked.outline
     else fail error.conflict("the survey isn't confirmed yet", code: "not_confirmed")
-  (owner, workshop) = state.workshops.find(it => it.code, code)
-    else fail error.bad_request("no workshop has that code", code: "unknown_workshop")
+  (owner, workshop) = state.workshops.find(it => it.code, code) else fail unknown_workshop()
+
+  // A deleted account's workshop stays in the table until a later change removes it.
+  if members.get(owner) is none { fail unknown_workshop() }
+
   order = Order(checked.survey, installer_name, outline, workshop) catch e { fail order_refusal(e) }
   (owner, workshop, order)
 }
