@@ -1,9 +1,10 @@
-// Takes the largest survey that the limits allow through the built server, and through a crash.
-// The program's path is in PROGRAM, and its address in URL.
+// Takes the largest survey that the limits allow through the built server, under load and through a
+// crash. The program's path is in PROGRAM, and its address in URL.
 import exec
 import json { Json }
 import math { tau }
 import settings
+import tasks
 import web
 
 data Joined is Json { token: Text }
@@ -46,16 +47,54 @@ fn measure(api: web.Client, id: Str, from: Int, to: Int, error: Int = 0) -> Int 
   api.post_json<Numbered>("/surveys/{id}/readings", body).number
 }
 
-fn main() {
+fn join(name: Str) -> web.Client {
   url = settings.url("URL") else panic("URL isn't set")
-  var api = web.Client { site: web.site(url), timeout: 60s }, server = start()
-  token = api.post_json<Joined>("/join", `{"name":"ann","password":"a long password"}`).token
+  var api = web.Client { site: web.site(url), timeout: 60s }
+  account = json.object().put("name", name).put("password", "a long password").finish()
+  token = api.post_json<Joined>("/join", account).token
   api.auth = web.bearer_from_secret(copy token, url)
-  _ = api.request("/workshop", web.Request { method: "PUT", body: :json(finest) })
+  api
+}
 
+fn start_survey(api: web.Client) -> Text {
   corners = List.filled_by(24, point => "P{point}")
   plan = json.object().put("name", "Roof").put("corners", corners).put("direction", "clockwise")
-  id = api.post_json<Made>("/surveys", plan.finish()).id
+  api.post_json<Made>("/surveys", plan.finish()).id
+}
+
+// While one member keeps 100 requests about the largest survey going, another still gets answers.
+fn expect_no_crowding_out(greedy: web.Client, largest: Str) {
+  api = join("bo")
+  id = start_survey(api)
+  for to in 0..24 {
+    for from in 0..to { _ = measure(api, id, from, to) }
+  }
+
+  _ = tasks.map_index(101, i => {
+    if i < 100 {
+      while not tasks.is_canceled() {
+        _ = greedy.send("/surveys/{largest}/progress", web.Request {})
+        _ = tasks.sleep(200ms)
+      }
+
+      return
+    }
+
+    for _ in 0..10 {
+      _ = tasks.sleep(500ms)
+      if api.get_json<Progress>("/surveys/{id}/progress").status != "ready" { panic("it's ready") }
+    }
+
+    tasks.cancel_siblings()
+  })
+}
+
+fn main() {
+  var server = start()
+  api = join("ann")
+  _ = api.request("/workshop", web.Request { method: "PUT", body: :json(finest) })
+
+  id = start_survey(api)
   for mark in 24..48 {
     _ = api.post("/surveys/{id}/marks", :json(json.object().put("name", "P{mark}").finish()))
   }
@@ -79,6 +118,8 @@ fn main() {
   one_more = web.Request { method: "POST", body: :json(`{"from":"P0","to":"P1","mm":900}`) }
   :response(refusal) = api.send("/surveys/{id}/readings", one_more) else panic("there was no reply")
   if refusal.status != 409 { panic("the quota is ignored") }
+
+  expect_no_crowding_out(api, id)
 
   address = json.object().put("workshop", api.get_json<Workshop>("/workshop").code).finish()
   order_id = api.post_json<Receipt>("/surveys/{id}/send", address).order
