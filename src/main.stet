@@ -16,6 +16,7 @@ import ./order
 import ./order_routes
 import ./state { database }
 import ./survey_routes
+import ./turns
 import ./workshop_routes
 
 // A private row can only be read for its owner, once they've signed in or in a change that's made
@@ -24,6 +25,9 @@ claim never uses private_rows.read_as except [access.viewer_for, access.writer_f
 
 // So that no other route can make an order from one survey's outline and another's corners.
 claim never uses order.Order.new except [order_routes.file_order]
+
+// So that no route lets one member take all the room for long work.
+claim never uses http.Request.compute except [turns.compute]
 
 fn add_routes(edit router: http.Router<Text>) {
   accounts.add_routes(edit router)
