@@ -13,10 +13,11 @@ import ./order_view { OrderStatus, OrderView }
 import ./paging { Page }
 import ./state { database, Delivery, State }
 import ./survey { Sent, Survey }
+import ./turns
 import ./workshop { Workshop }
 
 pub fn add_routes(edit router: http.Router<Text>) {
-  router.write("POST /surveys/:id/send", send)
+  router.with(turns.options, group => group.write("POST /surveys/:id/send", send))
   router.write("POST /surveys/:id/withdraw", withdraw)
   router.read("GET /orders", list)
   router.read("GET /orders/:id", show)
@@ -50,7 +51,7 @@ fn send(caller: SignedIn<Text>, request: Request, id: Str, address: Address) -> 
   }
 
   unsent = access.survey(database.state(), access.viewer_for(caller), id)
-  checked = request.compute(() => Checked(unsent))
+  checked = turns.compute(caller, request, () => Checked(unsent))
   database.write(request, caller, (state, tx) => {
     order_id = tx.new_id()
     (sent, workshop) = file_order(edit state, tx, id, checked, address.workshop, order_id)

@@ -13,12 +13,13 @@ import ./site { Corners, Direction, Ends, Line, PointName, Site, SiteError }
 import ./state { database }
 import ./survey { Survey, Title, Tolerance }
 import ./survey_view
+import ./turns
 
 pub fn add_routes(edit router: http.Router<Text>) {
   router.write("POST /surveys", create)
   router.read("GET /surveys", list)
   router.read("GET /surveys/:id", show)
-  router.read("GET /surveys/:id/progress", show_progress)
+  router.with(turns.options, group => group.read("GET /surveys/:id/progress", show_progress))
   router.write("PUT /surveys/:id/tolerance", set_tolerance)
   router.write("DELETE /surveys/:id", delete)
   router.write("POST /surveys/:id/readings", add_reading)
@@ -84,7 +85,7 @@ fn show(caller: SignedIn<Text>, request: Request, id: Str) -> survey_view.Survey
 
 fn show_progress(caller: SignedIn<Text>, request: Request, id: Str) -> ProgressView {
   survey = access.survey(database.state(), access.viewer_for(caller), id)
-  request.compute(() => progress_view.of(survey, assessment.assess(survey)))
+  turns.compute(caller, request, () => progress_view.of(survey, assessment.assess(survey)))
 }
 
 // Edits one of the caller's surveys in a single change.
