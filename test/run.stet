@@ -43,7 +43,11 @@ fn position(point: Int) -> (F64, F64) {
 fn measure(api: web.Client, id: Str, from: Int, to: Int, error: Int = 0) -> Int {
   ((x0, y0), (x1, y1)) = (position(from), position(to))
   mm = (x1 - x0).hypot(y1 - y0).round().to_int() else panic("it's finite")
-  body = json.object().put("from", "P{from}").put("to", "P{to}").put("mm", mm + error).finish()
+  enter(api, id, from, to, mm + error)
+}
+
+fn enter(api: web.Client, id: Str, from: Int, to: Int, mm: Int) -> Int {
+  body = json.object().put("from", "P{from}").put("to", "P{to}").put("mm", mm).finish()
   api.post_json<Numbered>("/surveys/{id}/readings", body).number
 }
 
@@ -56,8 +60,8 @@ fn join(name: Str) -> web.Client {
   api
 }
 
-fn start_survey(api: web.Client) -> Text {
-  corners = List.filled_by(24, point => "P{point}")
+fn start_survey(api: web.Client, corner_count: Size = 24) -> Text {
+  corners = List.filled_by(corner_count, point => "P{point}")
   plan = json.object().put("name", "Roof").put("corners", corners).put("direction", "clockwise")
   api.post_json<Made>("/surveys", plan.finish()).id
 }
@@ -87,6 +91,30 @@ fn expect_no_crowding_out(greedy: web.Client, largest: Str) {
 
     tasks.cancel_siblings()
   })
+}
+
+// What an installer had entered on a terrace with 21 corners, by doing as he was asked. Two lines
+// always read 60 mm long. Each reading is from-to-mm.
+const terrace = """
+  0-1-1582 1-2-2255 2-3-1610 3-4-2233 4-5-1668 5-6-2371 6-7-1941 7-8-2586 8-9-1417 9-10-1994
+  10-11-1619 11-12-2146 12-13-1986 13-14-2238 14-15-2179 15-16-2419 16-17-1642 17-18-1714
+  18-19-3411 19-20-2775 0-20-2363 0-2-3715 1-3-3394 1-4-5616 3-5-3900 4-6-4038 5-7-3450 6-8-4495
+  3-20-6870 0-3-4526 0-19-5112 4-7-4893 18-20-3791 5-8-5358 5-9-6738 0-18-5066 8-10-3019
+  7-10-5550 9-11-3610 8-11-4552 8-12-6683 1-18-6588 11-13-4055 12-14-4148 10-13-5670 13-15-4387
+  15-18-5466 16-18-3128 14-16-3975 12-14-4149 12-13-1987 13-15-4386 14-16-3975 14-15-2179
+  13-14-2238 10-13-5670 15-16-2419 16-18-3127 8-11-4551 15-18-5465 11-12-2147 8-12-6683
+  14-17-5568 14-17-5567 16-17-1642 17-18-1714 8-13-8491 8-13-8489 1-4-5616
+  """
+
+fn expect_an_answer_in_time(api: web.Client) {
+  id = start_survey(api, corner_count: 21)
+  for reading in terrace.words() {
+    [from, to, mm] = reading.split('-').filter_map(it => it.to_int()) else panic("it has three")
+    _ = enter(api, id, from, to, mm)
+  }
+
+  asked = web.Client { ..api, timeout: 20s }.get_json<Progress>("/surveys/{id}/progress")
+  if asked.next.action != "measure" { panic("it takes a new line to tell which are wrong") }
 }
 
 fn main() {
@@ -119,6 +147,7 @@ fn main() {
   :response(refusal) = api.send("/surveys/{id}/readings", one_more) else panic("there was no reply")
   if refusal.status != 409 { panic("the quota is ignored") }
 
+  expect_an_answer_in_time(api)
   expect_no_crowding_out(api, id)
 
   address = json.object().put("workshop", api.get_json<Workshop>("/workshop").code).finish()
