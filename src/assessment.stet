@@ -5,7 +5,7 @@ import ./effort
 import ./inspection { Inspection }
 import ./network { Network }
 import ./outline { Corner, Outline, Side }
-import ./pairs { Pair }
+import ./pairs { Pairs }
 import ./planner { Anchor, Choice, Planner }
 import ./shape { Shapes }
 import ./site { Direction, Line }
@@ -294,15 +294,15 @@ fn hunting_task(survey: Survey, planner: Planner, clash: Shapes, ranked: [Suspec
   // If two lines read wrong, striking out the right ones around them would get those two confirmed.
   // But a suspect that disagrees with itself isn't a right one.
   single = ranked.first_where(suspect => suspect.explains_all)
-  found: List<Pair> = if effort.is_erratic(survey, lines[0]) {
-    []
+  blamed = if effort.is_erratic(survey, lines[0]) {
+    Pairs {}
   } else {
     pairs.find(network_of(survey), clash, single?.length.line)
   }
 
-  if not found.is_empty() {
-    return pairs_task(survey, planner, lines, single, found)
-      else last_task(survey, pairs.along_with(found, lines), dispute)
+  if blamed.could_be_to_blame() {
+    return pairs_task(survey, planner, lines, single, blamed)
+      else last_task(survey, blamed.along_with(lines), dispute)
   }
 
   // A reading that doesn't explain everything is struck out only once, to see how the rest fit
@@ -319,14 +319,14 @@ fn pairs_task(
   planner: Planner,
   suspected: [Line],
   single: Suspect?,
-  found: [Pair],
+  blamed: Pairs,
 ) -> Task? {
   proved require plans_for(planner, survey)
   claim if result is some(task) { is_within_limits(survey, task) }
 
-  wrong = pairs.in_all(found)
+  wrong = blamed.in_all()
   if single is not none or wrong.is_empty() {
-    choice = planner.to_rule_out(single, found, pairs.along_with(found, suspected))
+    choice = planner.to_rule_out(single, blamed.found, blamed.along_with(suspected))
     return settling_task(survey, planner, choice, suspected)
   }
 

@@ -6,8 +6,10 @@ pub type Factor { rows: List<List<F64>> }
 // `rows` is the matrix's lower triangle, so row i has i + 1 entries.
 pub fn Factor.new(take rows: List<List<F64>>) -> Factor {
   for i in 0..rows.size {
-    for j in 0..i {
-      rows[i][j] = (rows[i][j] - dot(rows[i][..j], rows[j][..j])) / rows[j][j]
+    // The zeros that a row starts with stay zeros, and add nothing to a product.
+    first = rows[i][..i].find_where(entry => entry != 0.0) else i
+    for j in first..i {
+      rows[i][j] = (rows[i][j] - dot(rows[i][first..j], rows[j][first..j])) / rows[j][j]
     }
 
     pivot = rows[i][i] - dot(rows[i][..i], rows[i][..i])
@@ -44,3 +46,4 @@ pub fn dot(a: [F64], b: [F64]) -> F64 {
 }
 
 expect Factor([[4.0], [2.0, 10.0]]).solve([8.0, 22.0]) == [1.0, 2.0]
+expect Factor([[4.0], [2.0, 10.0], [0.0, 3.0, 5.0]]).solve([8.0, 31.0, 21.0]) == [1.0, 2.0, 3.0]

@@ -11,8 +11,8 @@ pub type Position = Vec2<F64>
 pub type Gradient = List<(Point, Position)>
 
 // `positions` has an entry for every point, but those that no length reaches mean nothing. `cost`
-// is the sum of the squared residuals.
-pub data Fit { positions: List<Position>, cost: F64 }
+// is the sum of the squared residuals, and `steps` is how many it took to refine.
+pub data Fit { positions: List<Position>, cost: F64, steps: Int = 0 }
 
 // Lengths can't stop a shape from sliding or turning. This slight pull on every coordinate makes
 // the equations solvable anyway, and gives whatever the lengths don't fix a huge variance.
@@ -47,11 +47,12 @@ fn opposed(line: Line, push: Position) -> Gradient { [(line.from, -push), (line.
 // Returns the best fit that can be reached from this one, by Levenberg and Marquardt's method. It
 // won't fold a point over to the other side of a line, so the start decides which shape it finds.
 pub fn Fit.refined(self, lengths: [Length]) -> Fit {
-  var best = Fit(@positions, lengths), damping = 1e-6
+  var best = Fit(@positions, lengths), damping = 1e-6, steps = 0
   for _ in 0..max_steps {
     if best.cost < negligible_cost or damping > 1e6 { break }
 
     tried = best.stepped(lengths, damping)
+    steps += 1
     gain = best.cost - tried.cost
     if gain.abs() < negligible_cost * (1.0 + best.cost) { break }
 
@@ -63,7 +64,7 @@ pub fn Fit.refined(self, lengths: [Length]) -> Fit {
     }
   }
 
-  best
+  Fit { ..best, steps }
 }
 
 fn Fit.stepped(self, lengths: [Length], damping: F64) -> Fit {

@@ -247,6 +247,8 @@ pub fn Planner.to_single_out(self, ranked: [Suspect]) -> Choice {
 pub fn Planner.to_rule_out(self, single: Suspect?, found: [Pair], suspected: [Line]) -> Choice {
   claim @allows(result)
 
+  if found.is_empty() { return @to_surround(suspected) }
+
   var rivals = found.map(pair => pair.rest)
   if single is some(suspect) and suspect.shape is some(shapes) { rivals.insert(0, shapes) }
   rivals.retain(rival => rival.is_complete())

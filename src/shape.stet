@@ -18,7 +18,8 @@ pub type Verdict =
 
 // `fits` has the likeliest shape first, and then its rivals. They cover the points in `placed`, and
 // were fitted to `lengths`, which are those between such points. `crossed` has the outlines that
-// fit as well, but cross themselves.
+// fit as well, but cross themselves. `work` is roughly in proportion to the time that the search
+// took.
 pub data Shapes {
   verdict: Verdict,
   corner_count: Size,
@@ -26,6 +27,7 @@ pub data Shapes {
   lengths: List<Length>,
   fits: List<Fit>,
   crossed: List<Fit> = [],
+  work: F64 = 0.0,
 }
 
 pub fn Shapes.best(self) -> Fit { @fits[0] }
@@ -85,6 +87,7 @@ pub fn search(network: Network) -> Shapes {
     shapes.lengths = network.lengths.filter(length => shapes.covers(length.line))
 
     tried = shapes.fits.flat_map(fit => extended(fit, point, ties, shapes.lengths))
+    shapes.work += F64(tried.sum(fit => fit.steps)) * F64(network.point_count).powi(3)
     shapes.fits = distinct(tried.sorted_by(fit => fit.cost), shapes.placed, tolerance)
     close = shapes.fits.filter(
       fit => shapes.lengths.all(length => fit.residual(length).abs() <= tolerance)
