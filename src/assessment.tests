@@ -457,6 +457,21 @@ test "readings that also fit a crossed outline aren't ready, since names may be 
   expect assess(installer.survey).status == status
 }
 
+fn with_every_line(corner_count: Size, points: [Position]) -> Survey {
+  lengths = site.all_lines(points.size).map(it => Length { line: it, mm: true_mm(points, it) })
+  var survey = survey_with(corner_count, lengths)
+  for mark in corner_count..points.size { survey.site.add_mark("M{mark}") }
+  survey
+}
+
+test "corners that trade names along a straight front aren't confirmed" {
+  // The front runs from A through C to B, so the outline as named goes back over itself.
+  off_line = each(-2, 0, 2)
+  points = at([(0, 0), (4000, 0), (2000, off_line), (4000, 1600), (0, 1600), (1500, 900)])
+  survey = with_every_line(5, points)
+  expect confirmed_outline(survey) is none and assess(survey).status == :crossed
+}
+
 // Two long lines are likeliest to agree with each other where they start from one corner.
 fn Installer.with_two_bent_lines(plan: Plan, scatter: Int, seed: Int) -> Installer {
   var installer = Installer(plan, seed)
