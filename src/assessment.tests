@@ -458,7 +458,8 @@ test "readings that also fit a crossed outline aren't ready, since names may be 
 }
 
 fn with_every_line(corner_count: Size, points: [Position]) -> Survey {
-  lengths = site.all_lines(points.size).map(it => Length { line: it, mm: true_mm(points, it) })
+  lengths =
+    site.all_lines(points.size).map(it => Length { line: it, mm: max(true_mm(points, it), 1) })
   var survey = survey_with(corner_count, lengths)
   for mark in corner_count..points.size { survey.site.add_mark("M{mark}") }
   survey
@@ -470,6 +471,37 @@ test "corners that trade names along a straight front aren't confirmed" {
   points = at([(0, 0), (4000, 0), (2000, off_line), (4000, 1600), (0, 1600), (1500, 900)])
   survey = with_every_line(5, points)
   expect confirmed_outline(survey) is none and assess(survey).status == :crossed
+}
+
+// Whether going round these pegs visits some spot twice. It's exact, since any two sides between
+// pegs of a small board can only meet at a fraction whose parts are small.
+fn visits_a_spot_twice(pegs: [(Int, Int)]) -> Bool {
+  parts = 840  // which everything up to 8 divides
+  var seen = Set<(Int, Int)>()
+  for i, (x, y) in pegs {
+    (next_x, next_y) = pegs[(i + 1) % pegs.size]
+    for part in 0..parts {
+      spot = (x * parts + (next_x - x) * part, y * parts + (next_y - y) * part)
+      if seen.has(spot) { return true }
+      seen.add(spot)
+    }
+  }
+
+  false
+}
+
+test "an outline is confirmed just when its railing would never meet itself" {
+  var rng = random.new(each(0..300)), pegs = List<(Int, Int)>()
+  count = rng.between(3, 6)
+  while pegs.size < count {
+    peg = (rng.below(3), rng.below(3))
+    if pegs.last() != peg and (pegs.size < count - 1 or pegs[0] != peg) { pegs.push(peg) }
+  }
+
+  // Each corner is a few millimeters from its peg, and the marks are enough to check any side.
+  corners = pegs.map(((x, y)) => (1500 * x + rng.below(4), 1500 * y + rng.below(4)))
+  survey = with_every_line(count, at(corners + [(-700, 400), (3600, -500), (1900, 3800)]))
+  expect (confirmed_outline(survey) is none) == visits_a_spot_twice(pegs)
 }
 
 // Two long lines are likeliest to agree with each other where they start from one corner.
