@@ -7,6 +7,7 @@ fn are_split_by(a: Position, b: Position, from: Position, to: Position) -> Bool 
   (to - from).cross(a - from) * (to - from).cross(b - from) < 0.0
 }
 
+// Touching counts too, since ordinary scatter decides whether such an outline crosses.
 pub fn crosses_itself(corners: [Position]) -> Bool {
   for i, a in corners {
     for j, c in corners[..i] {
@@ -15,7 +16,30 @@ pub fn crosses_itself(corners: [Position]) -> Bool {
     }
   }
 
+  any i in 0..corners.size { touches_another_side(corners, i) }
+}
+
+const touching_mm = 10.0
+
+// Whether a corner is on a side that isn't one of its own two. At a small step in a wall, it's
+// bound to be near the side beyond the step, so that one doesn't count.
+fn touches_another_side(corners: [Position], i: Size) -> Bool {
+  (count, corner) = (corners.size, corners[i])
+  for ahead in 1..(count - 1) {
+    (from, to) = (corners[(i + ahead) % count], next(corners, i + ahead))
+    is_after_step = ahead == 1 and (from - corner).length() <= 2.0 * touching_mm
+    is_before_step = ahead == count - 2 and (to - corner).length() <= 2.0 * touching_mm
+    if is_after_step or is_before_step { continue }
+    if distance_to_side(corner, from, to) <= touching_mm { return true }
+  }
+
   false
+}
+
+fn distance_to_side(spot: Position, from: Position, to: Position) -> F64 {
+  side = to - from
+  along = (spot - from).dot(side) / max(side.length_squared(), 1.0)
+  (spot - from.mix(to, along.clamp(0.0, 1.0))).length()
 }
 
 // Positive if the corners go counterclockwise.

@@ -11,6 +11,18 @@ test "an L has one inward corner, whichever way it's walked" {
 }
 
 expect crosses_itself(at([(0, 0), (10, 0), (0, 10), (10, 10)]))
+
+test "a corner within 10 mm of another side touches it" {
+  gap = each(0, 10, 11)
+  expect crosses_itself(at([(0, 0), (4000, 0), (4000, 900), (2000, gap), (0, 900)])) == (gap <= 10)
+}
+
+test "a step in a wall is no touch, however small" {
+  step = each(-30..=30)
+  wall = [(4000, 1500), (2000, 1500), (2000, 1500 + step), (0, 1500 + step)]
+  expect not crosses_itself(at([(0, 0), (4000, 0)] + wall))
+}
+
 expect contains(l_shaped(), vec2(500.0, 3000.0))
 expect not contains(l_shaped(), vec2(3000.0, 3000.0))
 expect not contains(l_shaped(), vec2(-10.0, 500.0))

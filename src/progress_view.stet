@@ -59,7 +59,7 @@ pub fn of(survey: Survey, assessment: Assessment) -> ProgressView {
 fn next(survey: Survey, task: Task, status: Status) -> NextView {
   site = survey.site
   why = if status is :crossed {
-    "The outline crosses itself, so either a length is wrong or the corners aren't in order. "
+    "The outline crosses or touches itself, so either a length is wrong or the corners aren't in order. "
   } else {
     ""
   }
