@@ -332,6 +332,16 @@ test "only the chosen workshop gets the order, made to the limits that it had th
   })
 }
 
+test "a long side that wide boards can't fill isn't just called too short" {
+  with_server(() => {
+    ann = sign_up("ann")
+    boards = railing.Limits { ..usual, bar_width_mm: 160, max_gap_mm: 10 }
+    refusal = send(ann, finished_survey(ann), open_workshop(ann, limits: boards).text_at("code"))
+    expect refusal.text_at("error") == "does_not_fit"
+    expect refusal.text_at("message").contains("no whole number of bars")
+  })
+}
+
 test "a withdrawn order stays on the workshop's list, and its survey reopens" {
   with_server(() => {
     (ann, bo) = (sign_up("ann"), sign_up("bo"))
