@@ -29,7 +29,7 @@ fn order_refusal(reason: OrderError) -> error.Error {
     :tolerance_too_loose =>
       error.conflict("the workshop asks for a tighter tolerance", code: "tolerance_too_loose")
     :does_not_fit(side) => error.conflict(
-      "side {side + 1} is too short for the workshop's posts and bars",
+      "side {side + 1} is too short for the workshop's posts, or no whole number of bars fills its panels",
       code: "does_not_fit",
     )
   }

@@ -81,7 +81,8 @@ pub spec fn is_laid_out(run: Run, first: Int, last: Int, limits: Limits) -> Bool
     }
 }
 
-// Uses as few posts as the limits allow. Returns none if the side is too short for them.
+// Uses as few posts as the spacing allows, evenly spread. Returns none if the side is too short for
+// them, or `fill` can't fill a panel.
 pub fn lay_out(first: Extent, last: Int, limits: Limits) -> Run? {
   require last <= 100_000_000
   claim if result is some(run) { is_laid_out(run, first, last, limits) }
