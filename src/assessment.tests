@@ -668,3 +668,19 @@ test "where the other readings are exact, a side that's 10 mm out never passes" 
     }
   }
 }
+
+test "a long gallery with one end blocked gets its marks at that end" {
+  var installer = Installer.resuming(
+    [(0, 0), (42_352, 0), (42_352, 1257), (0, 1257)],
+    "AB 42352, BC 1256, CD 42351, AD blocked, AC 42371, BD 42370",
+    each(0..3),
+  )
+  for spot in at([(621, 623), (1735, 385), (41_021, 647)]) {
+    installer.survey.site.add_mark("M{installer.points.size}")
+    installer.points.push(spot)
+  }
+
+  installer.enter("AE 879, DE 888, BE 41735, CE 41737, AF 1776, DF 1941, BF 40619, EF 1140")
+  installer.enter("CF 40628, DG 41024, AG 41026, CG 1463, BG 1479, FG 39288")
+  installer.expect_ready_soon()
+}
