@@ -684,3 +684,15 @@ test "a long gallery with one end blocked gets its marks at that end" {
   installer.enter("CF 40628, DG 41024, AG 41026, CG 1463, BG 1479, FG 39288")
   installer.expect_ready_soon()
 }
+
+test "however long a gallery is, a few marks make up for a blocked side" {
+  set_time_limit(5m)
+  var rng = random.new(each(0..24))
+  (long, deep) = (rng.between(10_000, 90_000), rng.between(600, 2_000))
+  var installer =
+    Installer.resuming([(0, 0), (long, 0), (long, deep), (0, deep)], "", rng.below(99))
+  installer.survey.site.set_blocked(line(each("BC", "DA")), true)
+  _ = installer.finish()
+  installer.expect_true_outline()
+  expect installer.survey.site.marks.size <= 8
+}
