@@ -5,7 +5,7 @@ import ./fit { Fit, Gradient, Position }
 import ./inspection { Inspection }
 import ./polygon
 import ./shape { Shapes }
-import ./site { Point }
+import ./site { Line, Point }
 
 // A spot for a mark, and three points to measure it from.
 pub data Tripod { spot: Position, points: [Point; 3] }
@@ -14,12 +14,26 @@ pub data Tripod { spot: Position, points: [Point; 3] }
 const max_anchors = 7
 const spot_count = 40.0
 
+// On a long floor, the grid can be too coarse to have a useful spot by a short line. So there's a
+// finer one around the line that's in doubt, whose best spot wins if it's worth this many times
+// more.
+const fine_advantage = 3.0
+
 // Returns none if the floor has no free spot from which three points can be seen.
-pub fn best_tripod(shapes: Shapes, worth: fn(Tripod) -> F64) -> Tripod? {
+pub fn best_tripod(shapes: Shapes, near: Line, worth: fn(Tripod) -> F64) -> Tripod? {
   if not shapes.is_complete() { return none }
 
   positions = shapes.best().positions
-  (spots, pitch) = grid(positions[..shapes.corner_count])
+  floor = positions[..shapes.corner_count]
+  coarse = best_on(shapes, grid(floor), worth)
+  fine = best_on(shapes, grid_around(floor, positions[near.from], positions[near.to]), worth)
+    else return coarse
+  if coarse is some(it) and fine_advantage * worth(it) >= worth(fine) { coarse } else { fine }
+}
+
+fn best_on(shapes: Shapes, grid: Grid, worth: fn(Tripod) -> F64) -> Tripod? {
+  Grid { spots, pitch } = grid
+  positions = shapes.best().positions
 
   // A mark that's already there may have an obstacle beside it, so a new one goes elsewhere.
   free = spots.filter(
@@ -67,7 +81,9 @@ pub fn Tripod.misfit(self, truth: Fit, rival: Fit) -> F64 {
 }
 
 // Evenly spaced spots on the floor, and the distance between them.
-fn grid(floor: [Position]) -> (List<Position>, F64) {
+data Grid { spots: List<Position>, pitch: F64 }
+
+fn grid(floor: [Position]) -> Grid {
   var low = floor[0], high = floor[0]
   for corner in floor { (low, high) = (low.min(corner), high.max(corner)) }
 
@@ -82,5 +98,19 @@ fn grid(floor: [Position]) -> (List<Position>, F64) {
     }
   }
 
-  (spots, pitch)
+  Grid { spots, pitch }
+}
+
+// Three rows of three spots on each side of a line, less those that are off the floor.
+fn grid_around(floor: [Position], from: Position, to: Position) -> Grid {
+  step = (to - from).scale(0.25)
+  var spots = List<Position>()
+  for along in [1.0, 2.0, 3.0] {
+    for out in [-2.5, -1.5, -0.5, 0.5, 1.5, 2.5] {
+      spot = from + step.scale(along) + step.perpendicular().scale(out)
+      if polygon.contains(floor, spot) { spots.push(spot) }
+    }
+  }
+
+  Grid { spots, pitch: step.length() }
 }

@@ -203,7 +203,7 @@ pub fn Planner.to_check(self, shapes: Shapes, inspection: Inspection) -> Choice 
 fn Planner.by_mark(self, shapes: Shapes, near: Line, worth: fn(Tripod) -> F64) -> Choice {
   claim @allows(result)
 
-  best = marks.best_tripod(shapes, worth)
+  best = marks.best_tripod(shapes, near, worth)
   mark = @new_mark(shapes.placed) else {
     tripod = best else return lines_or_mark([], [near.from, near.to])
     positions = shapes.best().positions
