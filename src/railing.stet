@@ -17,7 +17,7 @@ pub data Limits is Json {
 } where 2 * post_width_mm < max_post_spacing_mm, "posts must be under half as wide as their spacing"
 
 // What fills the clear space between two posts: a gap, and then a bar and a gap for each bar.
-pub data Panel is Json { length_mm: Int, bars: Int, gaps_mm: List<Int> }
+pub data Panel is Json { length_mm: Int, bars: Size, gaps_mm: List<Int> }
 
 // `posts_mm` has each post's center, measured from the start of the side.
 pub data Run { posts_mm: List<Int>, panels: List<Panel> }
@@ -99,6 +99,15 @@ pub fn lay_out(first: Extent, last: Int, limits: Limits) -> Run? {
   spacings = shares(last - first, (last - first).ceil_div(limits.max_post_spacing_mm))
   var run = Run { posts_mm: [first], panels: [] }
   for i, spacing in spacings {
+    // What's been laid so far is a run of its own, which ends where its spacings do.
+    invariant run.panels.size == i and run.posts_mm.size == i + 1
+    invariant run.posts_mm[0] == first and run.posts_mm[i] == first + spacings[..i].sum()
+    invariant every j, panel in run.panels {
+      is_sound(panel, limits)
+        and panel.length_mm + limits.post_width_mm == spacings[j]
+        and run.posts_mm[j + 1] - run.posts_mm[j] == spacings[j]
+    }
+
     run.panels.push(try fill(try Extent.of(spacing - limits.post_width_mm), limits))
     run.posts_mm.push(run.posts_mm[i] + spacing)
   }
