@@ -71,8 +71,8 @@ and take `?limit=` and `?from=`, which is the `next` of the page before.
 | `GET /orders`, `/orders/:id` | | `corners`, `sides`, `railings` and the `cutting_list` |
 | `DELETE /orders/:id` | | |
 
-A survey's `status` is `measuring`, `checking`, `disagreeing`, `crossed` (the outline crosses itself)
-or `ready`. `next.action` is `measure` or `measure_again`, with `alternatives`; `add_mark`, with
+A survey's `status` is `measuring`, `checking`, `disagreeing`, `crossed` (the outline crosses or touches
+itself) or `ready`. `next.action` is `measure` or `measure_again`, with `alternatives`; `add_mark`, with
 `anchors` that say where; or `strike_out`. Following those requests always ends in one of these:
 - `send`: the survey is ready.
 - `unsettled`: the readings can't settle a doubt, and `say` names the lines and what can be done.
@@ -85,8 +85,9 @@ In an order, `posts_mm` has each post's center from the start of its side, so a 
 both of its sides. A panel is the clear space between two posts, and has two rails.
 
 A survey holds 24 corners, 24 marks and 1,000 readings of up to 100 m. A member can keep 2,000
-surveys, and a workshop 20,000 orders. The largest survey takes about 3 seconds to assess, and
-nonsense of that size can take over 20.
+surveys, and a workshop 20,000 orders. The largest survey takes about 2 seconds to assess, and
+one with over 20 corners and two wrong lines up to about 10. Nonsense can take over 20, so a member
+has only two such requests running at once.
 
 ## What's proved, and what isn't
 
@@ -97,9 +98,10 @@ Proved, for every call that returns:
   that reading. The refit starts from the shape that all the readings gave, and its arithmetic is only
   tested. A side with no reading is checked by a refit that leaves another one out. That this is the one
   that moves it most is only tested.
-- Sending a survey locks that survey, and files one order with the workshop whose code was given. The
-  order has the stored survey's confirmed outline, corners and walls, and that workshop's limits. No
-  other route makes an order from a survey. That a ready survey's send is accepted is only tested.
+- Sending a survey locks that survey, and files one order with the workshop whose code was given, and
+  whose account still exists. The order has the stored survey's confirmed outline, corners and walls,
+  and that workshop's limits. No other route makes an order from a survey. That a ready survey's send is
+  accepted is only tested.
 - On any route, a new order locks one of its installer's surveys. A locked survey can be deleted but not
   changed, and reopens only if its order is withdrawn or deleted.
 - No route erases or rewrites a reading, renames its points or brings it back, short of deleting the
@@ -118,7 +120,8 @@ Proved, for every call that returns:
 - A side's layout has the fewest posts that keep within the workshop's spacing. It always succeeds if
   the side has room for two posts and a gap, and bars are narrower than the widest gap.
 - No route alters an order, except that its installer can withdraw it and its workshop can delete it.
-  Nobody changes another member's survey or workshop.
+  Nobody changes another member's survey or workshop. An order's railings are laid out from its stored
+  outline and limits whenever it's shown, so only tests keep a new version from laying them out anew.
 - A stored survey or order is read only for its owner. That trusts sign-in and the store.
 
 Checked at run time:
@@ -136,6 +139,8 @@ Only tested:
   and a tape that never reads the same twice. NOTES.md has the exceptions.
 - That no count or refusal gives away someone else's survey.
 - Crashes, retries, requests at the same time, and the largest survey.
+- That one member's heavy requests leave room for another's. Several accounts together can still fill
+  the server. That a large survey is answered in time is also tried by slow/large_surveys.stet.
 
 ## How large a mistake can pass
 
@@ -153,11 +158,12 @@ largest error that could hide in a side was typically 8 mm, over 24 mm in one su
 38 mm at worst. A diagonal or a line to a mark can be further out if little rests on it, but there it
 left no side more than 5 mm out.
 
-Several wrong readings that happen to agree with one another, as from a tape that stretches, can pass
-at any size. Two lines that always read 60 mm long did so in 6 of 540 simulated surveys. Each was
-four-sided, and nothing had been struck out. In four others, all U-shaped, two corners were 27 to 33 mm
-from their true distance apart, though no side was more than 7 mm out.
+Several wrong readings that happen to agree with one another, as from a tape that stretches, can pass at
+any size. Two lines that always read 60 mm long did so in 6 of 540 simulated surveys. Each was
+four-sided, and nothing had been struck out, but it can happen at any corner that has just three lines.
+In four others, all U-shaped, two corners were 27 to 33 mm from their true distance apart, though no
+side was more than 7 mm out.
 
 So can one reading that's over 300 mm out and no slip of the finger, if it happens to match the outline
 with a corner folded over. That happened in 1 of 432 simulated surveys with obstacles and many blunders.
-Corners that are named out of order are noticed only if the outline then crosses itself.
+Corners that are named out of order are noticed only if the outline then crosses or touches itself.
