@@ -473,6 +473,15 @@ test "corners that trade names along a straight front aren't confirmed" {
   expect confirmed_outline(survey) is none and assess(survey).status == :crossed
 }
 
+test "a real corner of 12 degrees is confirmed, and one of 8 isn't" {
+  (height, status) = each((1063, Status.ready), (703, Status.crossed))
+  var installer = Installer.resuming([(0, 0), (5000, 0), (5000, height)], "", each(0..3))
+  _ = installer.follow_to_end(100)
+  ending = assess(installer.survey)
+  expect ending.status == status
+  expect if status is :ready { ending.task is :send } else { ending.task is :unsettled(_) }
+}
+
 // Whether going round these pegs visits some spot twice. It's exact, since any two sides between
 // pegs of a small board can only meet at a fraction whose parts are small.
 fn visits_a_spot_twice(pegs: [(Int, Int)]) -> Bool {

@@ -266,6 +266,37 @@ test "nothing reaches the workshop until every side is confirmed" {
   })
 }
 
+// Enters readings such as "AB 4000, AC 2000".
+fn enter(installer: TestClient, survey: Str, entries: Str) {
+  for entry in entries.split(',') {
+    [ends, mm] = entry.words().list() else panic("it has a line and a length")
+    reply = measure(installer, survey, ends[..1], ends[1..], mm.to_int() else panic("it's whole"))
+    expect reply.status() == 201
+  }
+}
+
+test "a needle of a corner is named, and isn't sent" {
+  with_server(() => {
+    ann = sign_up("ann")
+    survey = start_survey(
+      ann,
+      `{"name":"Bow","corners":["A","B","C","D","E"],"direction":"counterclockwise"}`,
+    )
+
+    // B and C traded names, on a front that's bowed by 20 mm.
+    _ = ann.post("{survey}/marks", `{"name":"M"}`)
+    enter(ann, survey, "AB 4000, AC 2000, AD 4308, AE 1600, AM 1749, BC 2000, BD 1600, BE 4308")
+    enter(ann, survey, "BM 2657, CD 2549, CE 2549, CM 1012, DE 4000, DM 2596, EM 1655")
+    shown = progress(ann, survey)
+    expect shown.text_at("status") == "crossed"
+    expect shown.text_at("next.say").contains("too sharp at B (")
+    expect shown.text_at("next.say").contains("the corners may be out of order")
+
+    refusal = send(ann, survey, open_workshop(ann).text_at("code"))
+    expect refusal.status() == 409 and refusal.text_at("error") == "not_confirmed"
+  })
+}
+
 // Does what's asked, except that A to C always reads 60 mm long and every line to a mark is
 // blocked. Returns the first answer that isn't a request.
 fn follow_with_bent_tape(installer: TestClient, survey: Str) -> Reply {
