@@ -56,6 +56,11 @@ pub fn confirmed_outline(survey: Survey) -> Outline? {
 
   claim if result is some(outline) { outline.holds_together(survey.site.direction) }
 
+  // No two railings lie almost on top of each other.
+  claim if result is some(outline) {
+    every corner in outline.corners { 10 <= corner.angle <= 350 }
+  }
+
   // A side that has a current reading is held to that one.
   claim if result is some(outline) {
     every i, line in survey.site.sides() {

@@ -482,6 +482,27 @@ test "a real corner of 12 degrees is confirmed, and one of 8 isn't" {
   expect if status is :ready { ending.task is :send } else { ending.task is :unsettled(_) }
 }
 
+test "a spike or a notch is confirmed just when it's 10 degrees wide, at any tolerance or wall" {
+  var rng = random.new(each(0..4))
+  (degrees, reach) = (F64(each(1..20)) + 0.5, each(3000.0, -3000.0))
+  half_width = reach.abs() * (degrees / 2.0).to_radians().tan()
+  var corners = at([(0, 0), (5000, 0), (5000, 4000)]) + [
+    vec2(2500.0 + half_width, 4000.0),
+    vec2(2500.0, 4000.0 + reach),
+    vec2(2500.0 - half_width, 4000.0),
+    vec2(0.0, 4000.0),
+  ]
+
+  first = rng.below(corners.size)
+  corners = corners[first..] + corners[..first]
+  var survey = with_every_line(7, corners + at([(-700, 400), (5600, 5500), (1900, 1800)]))
+  survey.tolerance = rng.between(3, 25)
+  survey.site.direction = if rng.chance(0.5) { :clockwise } else { :counterclockwise }
+  survey.site.walls = survey.site.sides()[1..].filter(_ => rng.chance(0.7))
+  expect assess(survey).status == if degrees < 10.0 { Status.crossed } else { Status.ready }
+  expect (confirmed_outline(survey) is none) == (degrees < 10.0)
+}
+
 // Whether going round these pegs visits some spot twice. It's exact, since any two sides between
 // pegs of a small board can only meet at a fraction whose parts are small.
 fn visits_a_spot_twice(pegs: [(Int, Int)]) -> Bool {
