@@ -8,7 +8,7 @@ import ./outline { Corner, Outline, Side }
 import ./pairs { Pairs }
 import ./planner { Anchor, Choice, Planner }
 import ./shape { Shapes }
-import ./site { Direction, Line }
+import ./site { Direction, Line, Point }
 import ./survey { Survey }
 import ./suspects { Suspect }
 
@@ -25,13 +25,15 @@ pub type Task =
   | unsettled(List<Line>)
   | send
 
-// `corners` and `sides` are empty until the shape is fixed.
+// `corners` and `sides` are empty until the shape is fixed. `sharp` has the corners that are too
+// sharp, if the status is `crossed`.
 pub data Assessment {
   status: Status,
   task: Task,
   corners: List<Corner> = [],
   sides: List<Side> = [],
   suspects: List<Suspect> = [],
+  sharp: List<Point> = [],
 }
 
 // The only way from a survey to the geometry, so replaced readings never get there.
@@ -91,6 +93,10 @@ pub fn Checked.new(survey: Survey) -> Checked {
 
 fn outline_of(network: Network, direction: Direction, tolerance: Int) -> Outline? {
   claim if result is some(outline) { outline.holds_together(direction) }
+  claim if result is some(outline) {
+    every corner in outline.corners { 10 <= corner.angle <= 350 }
+  }
+
   claim if result is some(outline) {
     found = shape.reconstruct(network)
     every i, line in site.sides(network.corner_count) {
@@ -178,7 +184,8 @@ fn assess_with_room(survey: Survey) -> Assessment {
       ranked = suspects.rank(network, shapes)
       status = if shapes.verdict is :crossed { Status.crossed } else { Status.disagreeing }
       task = hunting_task(survey, planner, shapes, ranked)
-      Assessment { status, task, suspects: ranked }
+      sharp = if status is :crossed { shapes.sharp_corners() } else { [] }
+      Assessment { status, task, suspects: ranked, sharp }
     }
     :fixed =>
       assess_fixed(survey, planner, shapes, inspection.inspect(shapes, network, survey.tolerance))

@@ -4,6 +4,7 @@ import vectors { vec2 }
 import ./fit { Position }
 import ./notebook { Length }
 import ./polygon
+import ./progress_view
 import ./samples { at, curved, is_near, l_shaped, length, line, measured, skewed, true_mm }
 import ./site { Site }
 
@@ -480,6 +481,19 @@ test "a real corner of 12 degrees is confirmed, and one of 8 isn't" {
   ending = assess(installer.survey)
   expect ending.status == status
   expect if status is :ready { ending.task is :send } else { ending.task is :unsettled(_) }
+}
+
+test "a sharp corner is named whatever is asked next, even if its fold crosses itself" {
+  var installer = Installer.resuming([(0, 0), (5000, 0), (5000, 703), (2500, 300)], "", each(0..3))
+  installer.enter("AB 5000, BC 703, CD 2532, AD 2518, BD 2518")
+  installer.enter(each("", "AC 5049"))
+  loop {
+    shown = progress_view.of(installer.survey, assess(installer.survey))
+    expect shown.next.say.contains("too sharp at P0 (") == (shown.status is :crossed)
+    if not installer.follow() { break }
+  }
+
+  expect assess(installer.survey).status == :crossed
 }
 
 test "a spike or a notch is confirmed just when it's 10 degrees wide, at any tolerance or wall" {

@@ -9,7 +9,7 @@ import ./site { Line }
 // `all` has the worst-fitting line first, and `foremost` has those that fit at least half as badly
 // as that one. `is_slight` says that a few millimeters on several lines could be all there is to
 // it.
-// `is_crossed` says that the lengths agree, or nearly, on an outline that crosses itself.
+// `is_crossed` says that the lengths agree, or nearly, on an outline that counts as crossed.
 pub data Dispute { all: List<Line>, foremost: List<Line>, is_slight: Bool, is_crossed: Bool }
 
 pub fn Dispute.new(shapes: Shapes, tolerance: Int) -> Dispute {
@@ -18,8 +18,8 @@ pub fn Dispute.new(shapes: Shapes, tolerance: Int) -> Dispute {
   worst = precision.surprise(rows[0])
   foremost = rows.filter(row => precision.surprise(row) >= worst / 2.0)
   is_close = worst <= F64(tolerance)
-  crosses =
-    shapes.is_complete() and polygon.crosses_itself(shapes.best().positions[..shapes.corner_count])
+  crosses = shapes.is_complete()
+    and polygon.counts_as_crossed(shapes.best().positions[..shapes.corner_count])
   is_crossed = shapes.verdict is :crossed or (is_close and crosses)
   Dispute {
     all: rows.map(row => row.length.line),

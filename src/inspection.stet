@@ -3,7 +3,7 @@ import ./fit { Fit, Gradient, Position }
 import ./folds
 import ./network { Network }
 import ./notebook { Length }
-import ./outline { Corner, Degrees, Extent, Outline, Side }
+import ./outline { Corner, Extent, Outline, Side }
 import ./polygon
 import ./precision { Precision, Quantity }
 import ./shape { Shapes }
@@ -47,7 +47,7 @@ pub spec fn is_independent(side: Side, line: Line, fit: Fit, lengths: List<Lengt
 }
 
 pub fn inspect(shapes: Shapes, network: Network, tolerance: Int) -> Inspection {
-  claim result.sides.size == network.corner_count
+  claim result.sides.size == network.corner_count and identical(result.precision.fit, shapes.best())
   claim every i, line in site.sides(network.corner_count) {
     is_independent(result.sides[i], line, shapes.best(), shapes.lengths)
   }
@@ -169,6 +169,9 @@ fn swing(corners: [Position], i: Size) -> Gradient {
 pub fn Inspection.outline(self, direction: Direction, tolerance: Int) -> Outline? {
   claim if result is some(outline) { outline.sides == @sides and outline.tolerance == tolerance }
   claim if result is some(outline) { outline.holds_together(direction) }
+  claim if result is some(outline) {
+    outline.corners == corners(@precision.fit, @sides.size, direction)
+  }
 
   if not @doubts.is_empty() or @rival is not none { return none }
 
@@ -179,14 +182,18 @@ pub fn Inspection.outline(self, direction: Direction, tolerance: Int) -> Outline
 }
 
 pub fn corners(fit: Fit, corner_count: Size, direction: Direction) -> List<Corner> {
+  claim result.size == corner_count
+  claim every i, corner in result {
+    corner.angle == polygon.shown_angle(fit.positions[..corner_count], i)
+  }
+
   positions = fit.positions[..corner_count]
   axis = fit.direction(Line.between(0, 1))
   is_mirrored = (polygon.signed_area(positions) > 0.0) != (direction is :counterclockwise)
   List.filled_by(corner_count, i => {
     offset = positions[i] - positions[0]
     y = if is_mirrored { -axis.cross(offset) } else { axis.cross(offset) }
-    angle = Degrees.from_float(polygon.interior_angle(positions, i), :half_even)
-      else panic("an angle is finite")
+    angle = polygon.shown_angle(positions, i)
     Corner { x_mm: whole(axis.dot(offset)), y_mm: whole(y), angle }
   })
 }

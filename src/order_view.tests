@@ -1,7 +1,9 @@
 import server/private_rows { Private }
 import ./order { Part }
-import ./outline
-import ./samples { order_for, usual }
+import ./outline { Corner, Outline, Side }
+import ./samples { forge, order_for, usual }
+import ./site { Site }
+import ./survey { Survey }
 
 type SideLength = Int where 100 <= it <= 6_000
 
@@ -34,4 +36,22 @@ test "the cutting list has just the pieces that the railings show" (
   needed[(:post, usual.post_length_mm)] = posts.size
   expect shown.cutting_list.size == needed.size
   for cut in shown.cutting_list { expect needed.get((cut.part, cut.length_mm)) == cut.count }
+}
+
+test "an order that was sent before sharp corners were refused is shown as it was" {
+  corners: List<Corner> = [
+    Corner { x_mm: 0, y_mm: 0, angle: 8 },
+    Corner { x_mm: 5000, y_mm: 0, angle: 90 },
+    Corner { x_mm: 5000, y_mm: 703, angle: 82 },
+  ]
+
+  lengths: List<outline.Extent> = [5000, 703, 5049]
+  sides = lengths.map(mm => Side { length_mm: mm, measured_mm: mm, check_mm: mm })
+  wedge = Outline.if_confirmed(corners, sides, 5) else panic("its checks agree")
+  plan = Site { corners: ["A", "B", "C"], direction: :counterclockwise }
+  order = Order(Survey { name: "Wedge", site: plan, tolerance: 5 }, "ann", wedge, forge)
+  delivery = Delivery { installer: "ann", sent_at: Moment.epoch(), order: Private("bo", order) }
+  shown = of("id", delivery, order)
+  expect shown.corners[0].angle == 8
+  expect shown.railings.map(railing => railing.length_mm) == [5000, 703, 5049]
 }

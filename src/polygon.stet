@@ -1,11 +1,20 @@
 // Plane geometry on an outline, which is its corners' positions in order.
 import ./fit { Position }
+import ./outline { Degrees }
 
 fn next(corners: [Position], i: Size) -> Position { corners[(i + 1) % corners.size] }
 
 fn are_split_by(a: Position, b: Position, from: Position, to: Position) -> Bool {
   (to - from).cross(a - from) * (to - from).cross(b - from) < 0.0
 }
+
+// Whether an outline is one that no railing can follow. Corners that are named out of order can
+// give a needle of a corner as easily as a crossing, so the rest of the service calls both crossed.
+pub fn counts_as_crossed(corners: [Position]) -> Bool {
+  crosses_itself(corners) or any i in 0..corners.size { is_sharp(corners, i) }
+}
+
+pub fn is_sharp(corners: [Position], i: Size) -> Bool { not (10 <= shown_angle(corners, i) <= 350) }
 
 // Touching counts too, since ordinary scatter decides whether such an outline crosses.
 pub fn crosses_itself(corners: [Position]) -> Bool {
@@ -56,6 +65,10 @@ pub fn interior_angle(corners: [Position], i: Size) -> F64 {
   leaving = next(corners, i) - corners[i]
   left_turn = arriving.cross(leaving).atan2(arriving.dot(leaving)).to_degrees()
   if signed_area(corners) > 0.0 { 180.0 - left_turn } else { 180.0 + left_turn }
+}
+
+pub fn shown_angle(corners: [Position], i: Size) -> Degrees {
+  Degrees.from_float(interior_angle(corners, i), :half_even) else panic("an angle is finite")
 }
 
 pub fn contains(corners: [Position], point: Position) -> Bool {

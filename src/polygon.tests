@@ -23,6 +23,15 @@ test "a step in a wall is no touch, however small" {
   expect not crosses_itself(at([(0, 0), (4000, 0)] + wall))
 }
 
+test "a corner is sharp by its angle as that's shown" {
+  (degrees, is_refused) = each((9.994, true), (9.996, false))
+  half_width = 3000.0 * (degrees / 2.0).to_radians().tan()
+  tip = vec2(0.0, each(3000.0, -3000.0))
+  corners = [vec2(half_width, 0.0), tip, vec2(-half_width, 0.0)]
+    + at([(-2000, 0), (-2000, -4000), (2000, -4000), (2000, 0)])
+  expect is_sharp(corners, 1) == is_refused and counts_as_crossed(corners) == is_refused
+}
+
 expect contains(l_shaped(), vec2(500.0, 3000.0))
 expect not contains(l_shaped(), vec2(3000.0, 3000.0))
 expect not contains(l_shaped(), vec2(-10.0, 500.0))

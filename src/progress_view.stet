@@ -49,31 +49,42 @@ pub data ProgressView is Json {
 pub fn of(survey: Survey, assessment: Assessment) -> ProgressView {
   ProgressView {
     status: assessment.status,
-    next: next(survey, assessment.task, assessment.status),
+    next: next(survey, assessment),
     suspects: assessment.suspects.first_items(max_shown).map(it => suspect(survey, it)),
     corners: corners(survey.site.corners, assessment.corners),
     sides: sides(survey.site.corners, assessment.sides, survey.tolerance),
   }
 }
 
-fn next(survey: Survey, task: Task, status: Status) -> NextView {
-  site = survey.site
-  why = if status is :crossed {
-    "The outline crosses or touches itself, so either a length is wrong or the corners aren't in order. "
-  } else {
+fn next(survey: Survey, assessment: Assessment) -> NextView {
+  asked = request(survey, assessment.task)
+  if assessment.status is not :crossed { return asked }
+
+  names = assessment.sharp.map(corner => survey.site.name(corner)).join(", ")
+  or_sharp = if assessment.sharp.is_empty() {
     ""
+  } else {
+    ", or is too sharp at {names} (under 10° or over 350°)"
   }
 
+  NextView {
+    ..asked,
+    say: "The outline crosses or touches itself{or_sharp}. Some length may be wrong, or the corners may be out of order. {asked.say}",
+  }
+}
+
+fn request(survey: Survey, task: Task) -> NextView {
+  site = survey.site
   match task {
     :measure(lines) => ask_for(site, :measure, lines, "Measure {spoken(site, lines[0])}.")
     :measure_again(lines) =>
-      ask_for(site, :measure_again, lines, "{why}Measure {spoken(site, lines[0])} again.")
+      ask_for(site, :measure_again, lines, "Measure {spoken(site, lines[0])} again.")
     :strike_out(line) => NextView {
       ..ask_for(
         site,
         :strike_out,
         [line],
-        "{why}Strike out the reading {spoken(site, line)}, and block that line if the tape can't run straight.",
+        "Strike out the reading {spoken(site, line)}, and block that line if the tape can't run straight.",
       ),
       reading: reading_number(survey, line),
     }
@@ -92,7 +103,7 @@ fn next(survey: Survey, task: Task, status: Status) -> NextView {
     }
     :unsettled(lines) => NextView {
       action: :unsettled,
-      say: "{why}The survey can't be finished as it stands. These lines are in doubt: {lines.map(it => named(site, it)).join(", ")}. {remedies(survey)}",
+      say: "The survey can't be finished as it stands. These lines are in doubt: {lines.map(it => named(site, it)).join(", ")}. {remedies(survey)}",
     }
     :send => NextView { action: :send, say: "Every side is confirmed." }
   }

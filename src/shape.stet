@@ -13,12 +13,13 @@ pub type Verdict =
   | incomplete  // Some corner isn't tied to the rest yet.
   | ambiguous   // More than one outline fits.
   | conflict    // The lengths disagree.
-  | crossed     // The lengths agree, but only on outlines that cross themselves.
+  // The lengths agree, but only on outlines that cross themselves or have a sharp corner.
+  | crossed
   | fixed
 
 // `fits` has the likeliest shape first, and then its rivals. They cover the points in `placed`, and
 // were fitted to `lengths`, which are those between such points. `crossed` has the outlines that
-// fit as well, but cross themselves. `work` is roughly in proportion to the time that the search
+// fit as well, but count as crossed. `work` is roughly in proportion to the time that the search
 // took.
 pub data Shapes {
   verdict: Verdict,
@@ -40,6 +41,14 @@ pub fn Shapes.is_disputed(self) -> Bool { @verdict is :conflict | :crossed }
 
 pub fn Shapes.covers(self, line: Line) -> Bool { @placed.has(line.from) and @placed.has(line.to) }
 
+// None of its outlines has a sharp corner.
+pub spec fn Shapes.is_blunt(self) -> Bool {
+  every fit in @fits {
+    @corner_count <= fit.positions.size
+      and every i in 0..@corner_count { not polygon.is_sharp(fit.positions[..@corner_count], i) }
+  }
+}
+
 // With more shapes than this, the search stops and calls the lengths ambiguous. It never drops a
 // shape for lack of room, since that could be the true one.
 const max_shapes = 64
@@ -54,6 +63,10 @@ pub fn reconstruct(network: Network) -> Shapes {
     }
   }
 
+  claim if result.verdict is :fixed {
+    result.corner_count == network.corner_count and result.is_blunt()
+  }
+
   search(network.without_idle_marks())
 }
 
@@ -63,6 +76,10 @@ pub fn search(network: Network) -> Shapes {
     if result.verdict is :fixed and length.line.to < network.corner_count {
       result.lengths.has(length)
     }
+  }
+
+  claim if result.verdict is :fixed {
+    result.corner_count == network.corner_count and result.is_blunt()
   }
 
   (neighbors, tolerance) = (network.neighbors(), network.tolerance)
@@ -170,13 +187,15 @@ fn is_alike(a: [Position], b: [Position], tolerance: F64) -> Bool {
 fn judged(take shapes: Shapes, tolerance: F64) -> Shapes {
   claim result.lengths == (old shapes).lengths
   claim if result.verdict is :fixed { (old shapes).verdict is :fixed or (old shapes).is_complete() }
+  claim result.corner_count == (old shapes).corner_count
+  claim if result.verdict is :fixed { (old shapes).verdict is :fixed or result.is_blunt() }
 
   (corner_count, is_complete) = (shapes.corner_count, shapes.is_complete())
   if is_complete {
-    simple = shapes.fits.filter(fit => not polygon.crosses_itself(fit.positions[..corner_count]))
+    simple = shapes.fits.filter(fit => not polygon.counts_as_crossed(fit.positions[..corner_count]))
     if simple.is_empty() { return Shapes { ..shapes, verdict: :crossed } }
     shapes.crossed =
-      shapes.fits.filter(fit => polygon.crosses_itself(fit.positions[..corner_count]))
+      shapes.fits.filter(fit => polygon.counts_as_crossed(fit.positions[..corner_count]))
     shapes.fits = simple
   }
 
@@ -197,6 +216,16 @@ fn judged(take shapes: Shapes, tolerance: F64) -> Shapes {
   // A corner that's folded inward takes away floor, and most corners aren't.
   shapes.fits.sort_by(fit => -polygon.signed_area(fit.positions[..corner_count]).abs())
   Shapes { ..shapes, verdict: :ambiguous }
+}
+
+// For a crossed shape. An outline whose only fault is a sharp corner may be the true one, so it's
+// preferred to any that crosses itself.
+pub fn Shapes.sharp_corners(self) -> List<Point> {
+  likeliest = @fits.first_where(fit => not polygon.crosses_itself(fit.positions[..@corner_count]))
+    else @best()
+  List
+    .filled_by(@corner_count, corner => Point(corner))
+    .filter(corner => polygon.is_sharp(likeliest.positions[..@corner_count], corner))
 }
 
 // The most that two fits differ on the distance between two corners.
