@@ -443,6 +443,50 @@ test "on any balcony, two corners that trade names never give an outline with a 
   installer.expect_no_false_outline()
 }
 
+fn Installer.beside_a_step(step: Int, entered: Str, seed: Int) -> Installer {
+  wall = [(4000, 1600), (2000, 1600), (2000, 1600 + step), (0, 1600 + step)]
+  Installer.resuming([(0, 0), (4000, 0)] + wall, entered, seed)
+}
+
+fn doubts_the_order(survey: Survey, assessment: Assessment) -> Bool {
+  progress_view.of(survey, assessment).next.say.contains("the corners may be out of order")
+}
+
+test "names that are traded beside a step are doubted before a fourth mark, and at the end" {
+  (step, swapped, entered) = each(
+    (
+      120,
+      4,
+      "AB 4000, BC 1600, CD 2000, DE 2004, EF 2000, AF 2638, AC 4308, BD 2561, DF 120, AD 2561, CE blocked, BF blocked",
+    ),
+    (60, 5, ""),
+  )
+
+  var installer = Installer.beside_a_step(step, entered, 0)
+  installer.swap_names(swapped)
+  while not doubts_the_order(installer.survey, assess(installer.survey)) {
+    expect installer.follow() and installer.survey.site.marks.size <= 3
+  }
+
+  _ = installer.follow_to_end(400)
+  ending = assess(installer.survey)
+  expect ending.task != :send and doubts_the_order(installer.survey, ending)
+}
+
+test "a small step is confirmed if its names are in order" {
+  var installer = Installer.beside_a_step(each(120, 30), "", each(0..3))
+  _ = installer.finish()
+  installer.expect_true_outline()
+}
+
+test "being told to clear a line comes with a doubt about the order, however many marks there are" {
+  var survey = survey_with(4, measured(skewed(), "AB BC CD DA"))
+  for mark in 0..each(4, site.max_marks) { survey.site.add_mark("M{mark}") }
+  survey.site.blocked = site.all_lines(survey.site.point_count())
+  ending = assess(survey)
+  expect ending.task == :clear_a_line and doubts_the_order(survey, ending)
+}
+
 test "readings that also fit a crossed outline aren't ready, since names may be out of order" {
   // F and G traded names. Folding E, F and the mark J over the line from D to G uncrosses it.
   var installer = Installer(:column, 0)
