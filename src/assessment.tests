@@ -178,6 +178,7 @@ type Installer {
   swapped: site.Point? = none,
   struck: List<Line> = [],
   chalked: List<Set<site.Point>> = [],  // each mark's anchors
+  has_doubted_order: Bool = false,
 }
 
 fn Installer.new(plan: Plan, seed: Int) -> Installer {
@@ -278,11 +279,25 @@ fn Installer.expect_fair(self, assessment: Assessment) {
 
 fn Installer.strikes(self, of: Line) -> Int { @struck.count(it => it == of) }
 
+fn doubts_the_order(survey: Survey, assessment: Assessment) -> Bool {
+  progress_view.of(survey, assessment).next.say.contains("the corners may be out of order")
+}
+
+// Whatever the balcony, he hears that the names may be at fault before he's asked for a fourth
+// mark, and whenever he's told to clear a line.
+fn Installer.listen(edit self, assessment: Assessment) {
+  is_doubted = doubts_the_order(@survey, assessment)
+  if assessment.task is :add_mark(_) { expect @chalked.size < 3 or @has_doubted_order }
+  if assessment.task is :clear_a_line { expect is_doubted }
+  if is_doubted { @has_doubted_order = true }
+}
+
 // Does what's asked next. Returns false if the service has nothing more to ask.
 fn Installer.follow(edit self) -> Bool {
   assessment = assess(@survey)
   expect (assessment.status == :ready) == (confirmed_outline(@survey) is not none)
   @expect_fair(assessment)
+  @listen(assessment)
   match assessment.task {
     :measure(lines) => {
       expect lines.all(it => not network_of(@survey).has(it))
@@ -446,10 +461,6 @@ test "on any balcony, two corners that trade names never give an outline with a 
 fn Installer.beside_a_step(step: Int, entered: Str, seed: Int) -> Installer {
   wall = [(4000, 1600), (2000, 1600), (2000, 1600 + step), (0, 1600 + step)]
   Installer.resuming([(0, 0), (4000, 0)] + wall, entered, seed)
-}
-
-fn doubts_the_order(survey: Survey, assessment: Assessment) -> Bool {
-  progress_view.of(survey, assessment).next.say.contains("the corners may be out of order")
 }
 
 test "names that are traded beside a step are doubted before a fourth mark, and at the end" {
