@@ -490,6 +490,12 @@ test "a small step is confirmed if its names are in order" {
   installer.expect_true_outline()
 }
 
+test "the order isn't doubted over the first two marks, which a narrow balcony needs anyway" {
+  var installer = Installer(:narrow, each(0..3))
+  while installer.chalked.size < 2 { expect installer.follow() }
+  expect not installer.has_doubted_order
+}
+
 test "being told to clear a line comes with a doubt about the order, however many marks there are" {
   var survey = survey_with(4, measured(skewed(), "AB BC CD DA"))
   for mark in 0..each(4, site.max_marks) { survey.site.add_mark("M{mark}") }

@@ -3,7 +3,7 @@ import json { Json }
 import ./assessment { Assessment, Status, Task }
 import ./outline { Corner, Degrees, Side }
 import ./planner { Anchor }
-import ./site { Ends, Line, Site, max_marks }
+import ./site { Ends, Line, Point, Site, max_marks }
 import ./slips { Slip }
 import ./survey { Survey }
 import ./suspects { Suspect }
@@ -56,21 +56,33 @@ pub fn of(survey: Survey, assessment: Assessment) -> ProgressView {
   }
 }
 
+// Traded names can use up mark after mark before the lengths show anything wrong. So once a survey
+// has this many, a request for another doubts the order too.
+const marks_before_doubt = 2
+
 fn next(survey: Survey, assessment: Assessment) -> NextView {
   asked = request(survey, assessment.task)
-  if assessment.status is not :crossed { return asked }
+  is_slow = asked.action is :add_mark and survey.site.marks.size >= marks_before_doubt
+  say = if assessment.status is :crossed {
+    "{why_crossed(survey.site, assessment.sharp)} {asked.say}"
+  } else if is_slow or asked.action is :clear_a_line {
+    "{asked.say} But the corners may be out of order, so check their order first."
+  } else {
+    asked.say
+  }
 
-  names = assessment.sharp.map(corner => survey.site.name(corner)).join(", ")
-  or_sharp = if assessment.sharp.is_empty() {
+  NextView { ..asked, say }
+}
+
+fn why_crossed(site: Site, sharp: [Point]) -> Text {
+  names = sharp.map(corner => site.name(corner)).join(", ")
+  or_sharp = if sharp.is_empty() {
     ""
   } else {
     ", or is too sharp at {names} (under 10° or over 350°)"
   }
 
-  NextView {
-    ..asked,
-    say: "The outline crosses or touches itself{or_sharp}. Some length may be wrong, or the corners may be out of order. {asked.say}",
-  }
+  "The outline crosses or touches itself{or_sharp}. Some length may be wrong, or the corners may be out of order."
 }
 
 fn request(survey: Survey, task: Task) -> NextView {
