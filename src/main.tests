@@ -393,6 +393,44 @@ test "a withdrawn order stays on the workshop's list, and its survey reopens" {
   })
 }
 
+test "a sent survey is deleted only once it's withdrawn, or if its order is to be kept" {
+  with_server(() => {
+    (ann, bo) = (sign_up("ann"), sign_up("bo"))
+    (survey, code) = (finished_survey(ann), open_workshop(bo).text_at("code"))
+    order = "/orders/{send(ann, survey, code).text_at("order")}"
+    as_sent = (ann.get(survey).body, bo.get(order).body)
+    for query in ["", "?keep_order=false"] {
+      refusal = ann.delete("{survey}{query}")
+      expect refusal.status() == 409 and refusal.text_at("error") == "sent"
+      expect refusal.text_at("message").contains("withdraw")
+      expect refusal.text_at("message").contains("DELETE /surveys/:id?keep_order=true")
+    }
+
+    expect ann.delete("{survey}?keep_order=maybe").status() == 400
+    for query in ["", "?keep_order=true"] { expect bo.delete("{survey}{query}").status() == 404 }
+    expect (ann.get(survey).body, bo.get(order).body) == as_sent
+
+    _ = ann.post("{survey}/withdraw", "")
+    expect ann.delete("{survey}{each("", "?keep_order=true")}").status() == 204
+    expect bo.get(order).text_at("status") == "withdrawn"
+
+    finished = finished_survey(ann)
+    kept = "/orders/{send(ann, finished, code).text_at("order")}"
+    expect ann.delete("{finished}?keep_order=true").status() == 204
+    expect ann.get(finished).status() == 404 and bo.get(kept).text_at("status") == "sent"
+  })
+}
+
+test "an account can be deleted while a survey is sent, and its order stands" {
+  with_server(() => {
+    (ann, bo) = (sign_up("ann"), sign_up("bo"))
+    _ = send(ann, finished_survey(ann), open_workshop(bo).text_at("code"))
+    expect ann.delete("/me").status() == 204
+    wait(1m)
+    expect bo.get("/orders").text_at("orders.0.status") == "sent"
+  })
+}
+
 test "a workshop whose account was deleted gets no order, even before its rows are gone" {
   with_server(() => {
     (ann, bo) = (sign_up("ann"), sign_up("bo"))
