@@ -421,6 +421,34 @@ test "a sent survey is deleted only once it's withdrawn, or if its order is to b
   })
 }
 
+type Move = send | withdraw | delete | delete_and_keep
+
+test "whatever is done at once, a live order can be withdrawn unless it was kept on purpose" (
+  rounds: [[Move; 2]; 3],
+) {
+  with_server(() => {
+    (ann, bo) = (sign_up("ann"), sign_up("bo"))
+    (survey, code) = (finished_survey(ann), open_workshop(bo).text_at("code"))
+    replies = simulate(only: [], () => rounds.flat_map(moves => tasks.map_index(2, i => {
+      reply = match moves[i] {
+        :send => send(ann, survey, code)
+        :withdraw => ann.post("{survey}/withdraw", "")
+        :delete => ann.delete(survey)
+        :delete_and_keep => ann.delete("{survey}?keep_order=true")
+      }
+
+      (moves[i], reply.status())
+    })))
+
+    _ = ann.post("{survey}/withdraw", "")
+    orders = bo.get("/orders")
+    for i in 0..orders.int_at("orders.size") {
+      expect orders.text_at("orders.{i}.status") == "withdrawn"
+        or replies.has((:delete_and_keep, 204))
+    }
+  })
+}
+
 test "an account can be deleted while a survey is sent, and its order stands" {
   with_server(() => {
     (ann, bo) = (sign_up("ann"), sign_up("bo"))
