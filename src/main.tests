@@ -358,7 +358,7 @@ test "only the chosen workshop gets the order, made to the limits that it had th
 
     _ = open_workshop(bo, limits: railing.Limits { ..usual, max_gap_mm: 80 })
     expect measure(ann, survey, "A", "B", 3201).text_at("error") == "sent"
-    expect ann.delete(survey).status() == 204
+    expect ann.delete("{survey}?keep_order=true").status() == 204
     expect bo.get(path).body == order.body
   })
 }

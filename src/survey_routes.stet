@@ -113,10 +113,19 @@ fn set_tolerance(caller: SignedIn<Text>, request: Request, id: Str, new: NewTole
   })
 }
 
-fn delete(caller: SignedIn<Text>, request: Request, id: Str) -> Response {
+data Deletion is http.Query { keep_order: Bool = false }
+
+// An order is withdrawn through its survey, so it can't be once that's gone.
+fn delete(caller: SignedIn<Text>, request: Request, id: Str, wanted: Deletion) -> Response {
   database.write(request, caller, (state, tx) => {
     viewer = access.writer_for(tx)
-    _ = access.survey(state, viewer, id)
+    if access.survey(state, viewer, id).sent is not none and not wanted.keep_order {
+      fail error.conflict(
+        "the survey is with a workshop, so withdraw it first, or use DELETE /surveys/:id?keep_order=true to leave its order standing",
+        code: "sent",
+      )
+    }
+
     state.surveys.remove(viewer.key(id))
     http.empty(204)
   })
