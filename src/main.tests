@@ -473,6 +473,36 @@ test "a workshop whose account was deleted gets no order, even before its rows a
   })
 }
 
+test "a workshop's new code replaces the old one, and its orders stay" {
+  with_server(() => {
+    (ann, bo) = (sign_up("ann"), sign_up("bo"))
+    (first, second, opened) = (finished_survey(ann), finished_survey(ann), open_workshop(bo))
+    leaked = opened.text_at("code")
+    order = "/orders/{send(ann, first, leaked).text_at("order")}"
+    as_sent = bo.get(order).body
+
+    renewed = bo.post("/workshop/code", "")
+    expect renewed.status() == 200 and renewed.body == bo.get("/workshop").body
+    code = renewed.text_at("code")
+    expect code != leaked and renewed.body == opened.body.replace(leaked, code)
+    expect open_workshop(bo).text_at("code") == code
+    expect ann.post("/workshop/code", "").status() == 404 and ann.get("/workshop").status() == 404
+
+    if each(false, true) {
+      kill()
+      start([])
+    }
+
+    refusal = send(ann, second, leaked)
+    expect refusal.status() == 400 and refusal.text_at("error") == "unknown_workshop"
+    expect send(ann, second, code).status() == 201
+
+    expect bo.get(order).body == as_sent
+    expect ann.post("{first}/withdraw", "").status() == 204
+    expect bo.get(order).text_at("status") == "withdrawn"
+  })
+}
+
 test "of two sends and a wrong reading at once, at most one gets through" {
   with_server(() => {
     ann = sign_up("ann")
