@@ -503,6 +503,32 @@ test "a workshop's new code replaces the old one, and its orders stay" {
   })
 }
 
+fn renew_or_edit(owner: TestClient, i: Int) -> Reply {
+  once = owner.with_header("idempotency-key", "key-{i}")
+  if i == 1 { open_workshop(once, "New forge") } else { once.post("/workshop/code", "") }
+}
+
+test "whatever fails or is done at once, only a workshop's latest code takes an order" {
+  with_server(() => {
+    (ann, bo) = (sign_up("ann"), sign_up("bo"))
+    (survey, leaked) = (finished_survey(ann), open_workshop(bo).text_at("code"))
+    replies = simulate(() => tasks.map_index(3, i => renew_or_edit(bo, i)))
+
+    // A workshop that got no reply tries again.
+    retried = tasks.map_index(3, i => renew_or_edit(bo, i))
+    expect retried.all(reply => reply.status() == 200)
+
+    latest = bo.get("/workshop").text_at("code")
+    given = (replies + retried).filter(it => it.end is :status(200)).map(it => it.text_at("code"))
+    expect latest != leaked and given.has(latest)
+    for code in [leaked] + given.filter(it => it != latest) {
+      expect send(ann, survey, code).text_at("error") == "unknown_workshop"
+    }
+
+    expect send(ann, survey, latest).status() == 201
+  })
+}
+
 test "of two sends and a wrong reading at once, at most one gets through" {
   with_server(() => {
     ann = sign_up("ann")

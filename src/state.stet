@@ -82,6 +82,15 @@ pub State is saved_state.Stored {
     kept_own_workshop = tx.keeps_rule("a member can change only their own workshop", own_workshop)
     proved require kept_own_workshop
 
+    // A code is an id, and later ids sort after earlier ones.
+    tx.guard_rule(
+      "a workshop never gets an earlier code back",
+      workshops.all_changes(before.workshops, (_, old_row, new_row) => {
+        (some(was), some(now)) = (old_row, new_row) else return true
+        was.code <= now.code
+      }),
+    )
+
     left_as_sent = orders.all_changes(
       before.orders,
       ((owner, _), was, now) => may_change_order(tx.user_id, owner, was, now),

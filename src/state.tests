@@ -102,6 +102,16 @@ test "a member can change only their own workshop" {
   expect not is_allowed("ann", state => state.workshops.put("bo", forge))
 }
 
+test "a workshop can keep its code or get a later one, but not go back" {
+  var before = State {}
+  before.workshops.put("bo", Workshop { ..forge, code: "2" })
+  code = each("1", "2", "3")
+  expect is_allowed_after(before, "bo", state => state.workshops.put("bo", Workshop {
+    ..forge,
+    code,
+  })) == (code != "1")
+}
+
 fn State.send(edit self, sent: Delivery, survey: Survey) {
   @orders.put(("bo", "1"), sent)
   @put_survey(Survey { ..survey, sent: Sent { workshop: "bo", order: "1" } })
