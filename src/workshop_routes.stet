@@ -11,6 +11,7 @@ import ./workshop { Workshop }
 pub fn add_routes(edit router: http.Router<Text>) {
   router.write("PUT /workshop", set_up)
   router.read("GET /workshop", show)
+  router.write("POST /workshop/code", renew_code)
 }
 
 data Settings is Json { name: Title, max_tolerance_mm: Tolerance = 5, limits: Limits }
@@ -42,4 +43,14 @@ fn set_up(caller: SignedIn<Text>, request: Request, new: Settings) -> Response {
 
 fn show(caller: SignedIn<Text>) -> WorkshopView {
   view(error.found(database.state().workshops.get(caller.id)))
+}
+
+// Orders are filed under the workshop's member and not its code, so they stay.
+fn renew_code(caller: SignedIn<Text>, request: Request) -> Response {
+  database.write(request, caller, (state, tx) => {
+    var renewed = error.found(state.workshops.get(tx.user_id))
+    renewed.code = tx.new_id()
+    state.workshops.put(tx.user_id, renewed)
+    http.json_of(200, view(renewed))
+  })
 }
