@@ -373,6 +373,16 @@ test "a long side that wide boards can't fill isn't just called too short" {
   })
 }
 
+test "the first side that doesn't fit is named by its corners" {
+  with_server(() => {
+    ann = sign_up("ann")
+    boards = railing.Limits { ..usual, bar_width_mm: 140, max_gap_mm: 10 }
+    refusal = send(ann, finished_survey(ann), open_workshop(ann, limits: boards).text_at("code"))
+    expect refusal.status() == 409 and refusal.text_at("error") == "does_not_fit"
+    expect refusal.text_at("message").starts_with("the side from B to C is ")
+  })
+}
+
 test "a withdrawn order stays on the workshop's list, and its survey reopens" {
   with_server(() => {
     (ann, bo) = (sign_up("ann"), sign_up("bo"))
