@@ -7,6 +7,7 @@ import server/scenarios { Reply, TestClient, anonymous, as_user, day, kill, star
 import server/two_worlds
 import ./railing
 import ./samples { usual }
+import ./site { Ends }
 
 with scenarios
 
@@ -380,6 +381,27 @@ test "the first side that doesn't fit is named by its corners" {
     refusal = send(ann, finished_survey(ann), open_workshop(ann, limits: boards).text_at("code"))
     expect refusal.status() == 409 and refusal.text_at("error") == "does_not_fit"
     expect refusal.text_at("message").starts_with("the side from B to C is ")
+  })
+}
+
+test "whichever side doesn't fit, its corners are named just as the installer wrote them" {
+  with_server(() => {
+    ann = sign_up("ann")
+    names: List<Text> = [`"door"`, `{to}`, `Süd\`, `{from} 100%`]
+    ends = List.filled_by(4, i => Ends { from: names[i], to: names[(i + 1) % 4] })
+
+    // These slabs fill no side, so it's the first one that isn't a wall.
+    (side, slabs) = (each(0..4), railing.Limits { ..usual, bar_width_mm: 400, max_gap_mm: 5 })
+    plan = json.object().put("name", "Flat").put("corners", names).put("direction", "clockwise")
+    survey = start_survey(ann, plan.put("walls", copy ends[..side]).finish())
+    for (from, to, mm) in readings {
+      _ = measure(ann, survey, names[Int(from[0] - 'A')], names[Int(to[0] - 'A')], mm)
+    }
+
+    refusal = send(ann, survey, open_workshop(ann, limits: slabs).text_at("code"))
+    expect refusal.status() == 409 and refusal.text_at("error") == "does_not_fit"
+    expect refusal.text_at("message")
+      .starts_with("the side from {ends[side].from} to {ends[side].to} is ")
   })
 }
 
