@@ -11,28 +11,42 @@ import ./assessment { Checked }
 import ./order { Order, OrderError }
 import ./order_view { OrderStatus, OrderView }
 import ./paging { Page }
+import ./site { Corners }
 import ./state { database, Delivery, State }
 import ./survey { Sent, Survey }
 import ./turns
 import ./workshop { Workshop }
 
 pub fn add_routes(edit router: http.Router<Text>) {
-  router.with(turns.options, group => group.write("POST /surveys/:id/send", send))
+  router.with(turns.options, group => {
+    group.with_errors(name_the_side, named => named.write("POST /surveys/:id/send", send))
+  })
+
   router.write("POST /surveys/:id/withdraw", withdraw)
   router.read("GET /orders", list)
   router.read("GET /orders/:id", show)
   router.write("DELETE /orders/:id", delete)
 }
 
-fn order_refusal(reason: OrderError) -> error.Error {
+fn order_refusal(reason: OrderError, corners: Corners) -> error.Error {
   match reason {
     :tolerance_too_loose =>
       error.conflict("the workshop asks for a tighter tolerance", code: "tolerance_too_loose")
-    :does_not_fit(side) => error.conflict(
-      "side {side + 1} is too short for the workshop's posts, or no whole number of bars fills its panels",
-      code: "does_not_fit",
+    :does_not_fit(side) => error.with_sentence(
+      error.conflict(code: "does_not_fit"),
+      `the side {ends} is too short for the workshop's posts, or no whole number of bars fills its panels`,
+      [("ends", "from {corners[side]} to {corners[(side + 1) % corners.size]}")],
     )
   }
+}
+
+// An error's own message is logged, so it can't hold the installer's names. They come in its
+// sentence, which `http.coded_errors` doesn't read.
+fn name_the_side(_: Request, failure: error.Error) -> Response {
+  (sentence, [("ends", ends)]) = failure.sentence() else fail failure
+  message = sentence.replace(`{ends}`, ends)
+  body = json.object().put("error", failure.client_code()).put("message", message)
+  http.json(failure.status, body.finish())
 }
 
 fn unknown_workshop() -> error.Error {
@@ -140,7 +154,10 @@ fn make_order(
   // A deleted account's workshop stays in the table until a later change removes it.
   if members.get(owner) is none { fail unknown_workshop() }
 
-  order = Order(checked.survey, installer_name, outline, workshop) catch e { fail order_refusal(e) }
+  order = Order(checked.survey, installer_name, outline, workshop) catch e {
+    fail order_refusal(e, checked.survey.site.corners)
+  }
+
   (owner, workshop, order)
 }
 
