@@ -1,31 +1,7 @@
 # Notes
 
 ## Open questions
-The spec and its tickets are silent on these. Each says what the service does until the owner decides otherwise.
-
-- **Which wins, when a true tape can't help without asking for a line that's been given up?** The limit
-  on asking. If I enter a wrong length for a line that's been struck out twice, or my tape only reads
-  true after the service has used up what it may ask, the survey ends `unsettled` and names the lines.
-- **Do my own strikes count toward the two?** Yes, since a survey doesn't record who wanted one. A typo
-  that I replace by entering the line again counts for nothing.
-- **Must a true tape get to `ready` at a tolerance of 1 mm?** It usually does. But rounding to
-  whole millimeters can itself be a disagreement there, and about one survey in 15 ends `unsettled`.
-- **Should any error at all in a side be suspected of hiding a fold?** Only a typo or an error of up to
-  300 mm is. In one simulated survey, a side that was entered at three times its length matched a folded
-  corner, and was confirmed. Ruling that out would take about 4% more requests, and more chalk marks.
-- **Should every corner need a fourth line?** Three are enough, so two of them that both read long can
-  agree, and be confirmed. That's commonest on four-sided balconies, where a fourth always takes a chalk
-  mark, but it also let a side through 61 mm out on one with 20 corners.
-- **What if bars that are wider than the gaps can't fill a side's panels?** The order is refused as
-  `does_not_fit`. With 140 mm boards and 10 mm gaps, that happens to a side of 3,400 mm between two
-  corner posts. It could have its usual three panels if they were uneven, or seven even ones.
-- **Should a workshop be able to change its code, or turn an installer away?** It can't. One installer
-  who sends and withdraws over and over can fill its 20,000 orders in 15 seconds. Everyone else is then
-  refused until the workshop deletes some, one at a time.
-- **Should a very sharp corner be refused?** Only one that brings a corner within 10 mm of another side
-  is. So two corners that trade names along a front that's bowed by 20 mm give a confirmed 0.6° corner.
-- **Should I be able to delete a survey that a workshop has?** I can, and its order then stands, with no
-  way left to withdraw it.
+There are none.
 
 ## Rules that must always hold
 1. Nothing reaches the workshop until every side is confirmed by an independent check within
@@ -41,38 +17,51 @@ The spec and its tickets are silent on these. Each says what the service does un
 7. Only I see my surveys, and only the workshop that I chose sees the order.
 8. If I do what the service asks, I'm never sent round in a circle: the survey becomes ready, or I'm
    told plainly that it can't be finished as it stands.
+9. No new order has a corner under 10° or over 350°. One that was sent before that rule still opens,
+   unchanged.
+10. Deleting a survey never leaves its order live, unless I asked for that.
+11. Once a workshop has been given its new code, no order reaches it by an earlier one.
 
 ## Other rules
 - Measuring a side twice is no independent check. A side's check is the length that the *other* lines
   give for it, so a triangular or very narrow balcony needs a chalk mark on the floor.
 - The tolerance is 5 mm, unless the survey sets another from 1 to 25. A workshop says what the loosest
-  is that it accepts.
+  is that it accepts. At 1 mm, rounding can itself be a disagreement, so a true survey may end
+  `unsettled`.
 - The railing's center line is the measured outline, with no inset from the slab's edge.
 - Names of points are compared without regard to case, or to spaces at either end.
 - A line has one current reading, from whichever end it was measured. Striking that out doesn't bring
   back the one that it replaced.
 - A check counts only if it's at most 8 times as uncertain as one reading. With any one reading left
   out, an angle may be 4 times as uncertain, judged at the end of its shorter side or at 2 m.
+- Three lines at a corner are enough, since a fourth would put a chalk mark on every plain balcony.
 - Walls are confirmed like any other side.
 - A side that can't be measured is worked out from other lines. Its check is its length with the
   reading that moves it most left out, and may be only 3 times as uncertain as one reading.
 - The workshop gets each side's length as fitted to all the readings, so it may differ from the tape's.
 - Blocking a line keeps its reading, if it has one. Measuring a line clears its block.
 - If one reading that's mistyped, or up to 300 mm out, could be hiding an outline with a part folded
-  over, the service asks for another line. Only the 48 least checked readings are tried, and only if the
-  others are enough to place every point. It also asks if the readings also fit an outline that crosses
-  itself, as the true one does when its corners are named out of order.
+  over, the service asks for another line. No larger error is suspected of that. Only the 48 least
+  checked readings are tried, and only if the others are enough to place every point. It also asks if
+  the readings also fit an outline that crosses itself, as the true one does when its corners are named
+  out of order.
 - An outline also counts as crossing itself if a corner is within 10 mm of a side that isn't its own.
   The side beyond a step of up to 20 mm doesn't count.
+- An outline with an angle under 10° or over 350°, as shown to two decimals, is treated in every way
+  like one that crosses itself, at any tolerance, walls included.
+- `say` warns that the corners may be out of order whenever a survey is `crossed`, with every
+  `clear_a_line`, and with each request for a mark once the survey has two.
 - A post at a corner is centered on it, and one at a wall stands against the wall. Each takes half its
   width from the panel beside it at any angle, so cutting the miters is left to the workshop.
 - A side gets the fewest posts, and a panel the fewest bars, that the limits allow. Spare millimeters
   go to the first panels and gaps, one each.
 - A side that's too short for its posts, or whose panels no whole number of bars can fill, makes the
-  whole order fail.
-- Anyone with a workshop's code can send it orders. An order names its installer, and stays with the
-  workshop if its survey or its installer's account is deleted. A code stops working when its
-  workshop's account is deleted.
+  whole order fail. Posts aren't added or spaced unevenly to make wide boards fit.
+- Anyone with a workshop's current code can send it orders. An order names its installer, and stays with
+  the workshop if its survey or its installer's account is deleted, or the code is replaced. A code
+  stops working when its workshop's account is deleted.
+- A survey counts as sent until I withdraw it, even if the workshop has deleted its order or its
+  account. Deleting my account needs no withdrawal, and leaves my orders live.
 - An order keeps the limits that the workshop had when it was sent.
 - When readings disagree, the suspects are asked for again until their last two readings agree, and
   then so are the other lines that fit worst. If the disagreement is slight, or no one reading explains
@@ -81,7 +70,10 @@ The spec and its tickets are silent on these. Each says what the service does un
 - A side that misses its check is asked for again, and the lines that fit worst come before any mark.
 - A line isn't asked for again if it's blocked, or has been read six times.
 - A line that's been struck out twice isn't asked for in any way. It counts like any other if I enter
-  it again.
+  it again. My own strikes count toward the two, but a typo that I replace by entering the line again
+  doesn't.
+- The limits on asking win over getting a true tape to `ready`. If only a line that may no longer be
+  asked for would help, the survey ends `unsettled` and names the lines.
 - If two readings could explain a disagreement between them, and either would be over 6 times the
   tolerance out, the service asks for new lines or marks until every explanation has one line in
   common. Only then is that line struck out. That isn't waited for if the likeliest suspect has had six

@@ -3,7 +3,7 @@
 An HTTP service that guides an installer through measuring a balcony. It asks for sides and diagonals
 until the shape is fixed, asks for spare lengths as checks, and says which length to measure again
 when they disagree. Once every side is confirmed, a workshop gets the corner angles, post positions
-and a cutting list to its own limits. [NOTES.md](NOTES.md) has the rules, and the open questions.
+and a cutting list to its own limits. [NOTES.md](NOTES.md) has the rules.
 
 ## Running it
 
@@ -64,19 +64,22 @@ and take `?limit=` and `?from=`, which is the `next` of the page before.
 | `PUT /surveys/:id/blocked` | `from`, `to`, `blocked` | Says whether something blocks the tape |
 | `POST /surveys/:id/marks` | `name` | Adds a chalk mark on the floor, to measure from |
 | `PUT /surveys/:id/tolerance` | `tolerance_mm` | |
-| `POST /surveys/:id/send` | `workshop`, its code | Makes an order, and locks the survey |
+| `POST /surveys/:id/send` | `workshop`, its code | Makes an order, and locks the survey. A 409 `does_not_fit` names the first side that can't be railed |
 | `POST /surveys/:id/withdraw` | | Marks the order as withdrawn, and unlocks the survey |
-| `DELETE /surveys/:id` | | |
-| `PUT /workshop`, `GET /workshop` | `name`, `limits`, and optionally `max_tolerance_mm` | Returns the `code` to give to installers |
+| `DELETE /surveys/:id` | | A sent survey gets 409 `sent`. Withdraw it first, or for a finished job add `?keep_order=true`, which leaves its order standing for good |
+| `PUT /workshop`, `GET /workshop` | `name`, `limits`, and optionally `max_tolerance_mm` | Returns the `code` to give to installers, which a `PUT` keeps |
+| `POST /workshop/code` | | Gives the workshop a new code, and returns it as `GET /workshop` does. Any earlier code is then `unknown_workshop` |
 | `GET /orders`, `/orders/:id` | | `corners`, `sides`, `railings` and the `cutting_list` |
 | `DELETE /orders/:id` | | |
 
 A survey's `status` is `measuring`, `checking`, `disagreeing`, `crossed` (the outline crosses or touches
-itself) or `ready`. `next.action` is `measure` or `measure_again`, with `alternatives`; `add_mark`, with
-`anchors` that say where; or `strike_out`. Following those requests always ends in one of these:
+itself, or has an angle under 10° or over 350°, which `say` names) or `ready`. `next.action` is `measure`
+or `measure_again`, with `alternatives`; `add_mark`, with `anchors` that say where; or `strike_out`.
+Following those requests always ends in one of these:
 - `send`: the survey is ready.
 - `unsettled`: the readings can't settle a doubt, and `say` names the lines and what can be done.
-- `clear_a_line`: the readings agree, but too many lines are blocked to finish.
+- `clear_a_line`: the readings agree, but too many lines are blocked to finish. Corners that are named
+  out of order can cause that too.
 
 After either of the last two, sending is refused as `not_confirmed`. The installer can still enter,
 strike out and unblock lines, or change the tolerance, and the survey goes on from there.
@@ -94,12 +97,14 @@ has only two such requests running at once.
 Proved, for every call that returns:
 - An order can only hold an outline in which every side has a check, and both its reading and its
   fitted length are within tolerance of that check. The tolerance is one that the workshop accepts.
+- No new order has an angle under 10° or over 350°. That any wider corner is accepted, and that an older
+  order with a sharper one is still shown, is only tested.
 - A measured side is held to its current reading, and its check comes from refitting the shape without
   that reading. The refit starts from the shape that all the readings gave, and its arithmetic is only
   tested. A side with no reading is checked by a refit that leaves another one out. That this is the one
   that moves it most is only tested.
-- Sending a survey locks that survey, and files one order with the workshop whose code was given, and
-  whose account still exists. The order has the stored survey's confirmed outline, corners and walls,
+- Sending a survey locks that survey, and files one order with the workshop whose current code was given,
+  and whose account still exists. The order has the stored survey's confirmed outline, corners and walls,
   and that workshop's limits. No other route makes an order from a survey. That a ready survey's send is
   accepted is only tested.
 - On any route, a new order locks one of its installer's surveys. A locked survey can be deleted but not
@@ -127,6 +132,7 @@ Proved, for every call that returns:
 Checked at run time:
 - Whenever an outline is confirmed, that its corners are as far apart as its sides are long, to 2 mm,
   and turn by its angles in the survey's direction. It's proved that none is confirmed without that.
+- That no change gives a workshop an earlier code back.
 - The limits on a member's surveys and a workshop's orders.
 
 Only tested:
@@ -137,6 +143,8 @@ Only tested:
 - That the requests come to an end, and that the end is `ready` if the tape reads true from some point
   on and the lines are open. The simulated installer tries that with typos, a bent line, blocked marks
   and a tape that never reads the same twice. NOTES.md has the exceptions.
+- That the installer hears that the corners may be out of order before a fourth mark is asked for.
+- That deleting a sent survey takes `keep_order`, and that `POST /workshop/code` replaces the code.
 - That no count or refusal gives away someone else's survey.
 - Crashes, retries, requests at the same time, and the largest survey.
 - That one member's heavy requests leave room for another's. Several accounts together can still fill
@@ -160,10 +168,14 @@ left no side more than 5 mm out.
 
 Several wrong readings that happen to agree with one another, as from a tape that stretches, can pass at
 any size. Two lines that always read 60 mm long did so in 6 of 540 simulated surveys. Each was
-four-sided, and nothing had been struck out, but it can happen at any corner that has just three lines.
+four-sided, and nothing had been struck out, but it can happen at any corner that has just three lines,
+and once left a side 61 mm out on a balcony with 20 corners.
 In four others, all U-shaped, two corners were 27 to 33 mm from their true distance apart, though no
 side was more than 7 mm out.
 
 So can one reading that's over 300 mm out and no slip of the finger, if it happens to match the outline
 with a corner folded over. That happened in 1 of 432 simulated surveys with obstacles and many blunders.
-Corners that are named out of order are noticed only if the outline then crosses or touches itself.
+
+Lengths can't always show that corners are named out of order. That's noticed only if the outline then
+crosses or touches itself, or has an angle under 10° or over 350°. So **a real corner that sharp is
+refused, and traded names that leave a believable outline still pass.**
