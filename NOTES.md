@@ -1,26 +1,33 @@
 # Notes
 
 ## Open questions
-There are none.
+- Should two railings that run too near each other be refused? The inset's limits keep a center line
+  from the other *edges*, and not from the other center lines. So on a strip 900 mm wide that's railed
+  along both sides, an inset of 450 is accepted, and puts both railings on one line.
 
 ## Rules that must always hold
 1. Nothing reaches the workshop until every side is confirmed by an independent check within
    tolerance.
 2. A reading that I replace or strike out stays visible, and no longer affects the shape.
-3. A panel's bars and gaps add up to its length in whole millimeters, and a side's posts and panels
-   add up to the side.
+3. A panel's bars and gaps add up to its length in whole millimeters, and a railing's posts and panels
+   add up to its center line.
 4. No gap and no post spacing is wider than the workshop allows.
 5. The workshop never gets a shape that was guessed: if my readings fit two shapes, I'm asked for
    more.
 6. An order doesn't change once the workshop has it. I can only withdraw it, and the workshop sees
    that.
-7. Only I see my surveys, and only the workshop that I chose sees the order.
+7. Only I see my surveys, and only I and the workshop that I chose see the order.
 8. If I do what the service asks, I'm never sent round in a circle: the survey becomes ready, or I'm
    told plainly that it can't be finished as it stands.
 9. No new order has a corner under 10° or over 350°. One that was sent before that rule still opens,
    unchanged.
 10. Deleting a survey never leaves its order live, unless I asked for that.
 11. Once a workshop has been given its new code, no order reaches it by an earlier one.
+12. Every post's center is on the floor, and at least the inset from every railed edge, to within 2 mm.
+13. I drill for what the workshop builds. My copy of an order is the same as theirs, and so is a preview
+    if nothing changes before I send.
+14. With an inset of 0, a railing runs from corner to corner of its side. Surveys, workshops and orders
+    from before there were insets have 0, and still open.
 
 ## Other rules
 - Measuring a side twice is no independent check. A side's check is the length that the *other* lines
@@ -28,7 +35,12 @@ There are none.
 - The tolerance is 5 mm, unless the survey sets another from 1 to 25. A workshop says what the loosest
   is that it accepts. At 1 mm, rounding can itself be a disagreement, so a true survey may end
   `unsettled`.
-- The railing's center line is the measured outline, with no inset from the slab's edge.
+- The inset changes no reading, request or check.
+- A center line may meet its wall right at the wall's far corner, to the nearest millimeter. The 2 mm
+  for rounding don't apply there.
+- The floor that a center line has to stay on is the outline as the order shows it. A line that's just
+  2 mm off it, or 2 mm too near to another railed side, is accepted. It may run right along a wall, since
+  no room is kept there for the posts' width.
 - Names of points are compared without regard to case, or to spaces at either end.
 - A line has one current reading, from whichever end it was measured. Striking that out doesn't bring
   back the one that it replaced.
@@ -51,8 +63,9 @@ There are none.
   like one that crosses itself, at any tolerance, walls included.
 - `say` warns that the corners may be out of order whenever a survey is `crossed`, with every
   `clear_a_line`, and with each request for a mark once the survey has two.
-- A post at a corner is centered on it, and one at a wall stands against the wall. Each takes half its
-  width from the panel beside it at any angle, so cutting the miters is left to the workshop.
+- A corner post is centered where two center lines meet, and a wall post stands half its width back along
+  its line. Each takes half its width from the panel beside it at any angle, so cutting the miters is
+  left to the workshop.
 - A side gets the fewest posts, and a panel the fewest bars, that the limits allow. Spare millimeters
   go to the first panels and gaps, one each.
 - A side that's too short for its posts, or whose panels no whole number of bars can fill, makes the
@@ -62,7 +75,10 @@ There are none.
   stops working when its workshop's account is deleted.
 - A survey counts as sent until I withdraw it, even if the workshop has deleted its order or its
   account. Deleting my account needs no withdrawal, and leaves my orders live.
-- An order keeps the limits that the workshop had when it was sent.
+- An order keeps the limits that the workshop had when it was sent, and stands if the workshop then asks
+  for a larger inset.
+- A preview shows the workshop's name and limits to anyone who has its code and a survey that it would
+  take.
 - When readings disagree, the suspects are asked for again until their last two readings agree, and
   then so are the other lines that fit worst. If the disagreement is slight, or no one reading explains
   it, those lines get a third reading. Only then does the service ask for new lines or a mark to single
@@ -89,6 +105,6 @@ There are none.
 - Before it calls a disagreement `unsettled`, the service asks for its lines in rounds, until a whole
   round has changed no length by more than the tolerance, or at all if the disagreement is slight. A
   badly fitting line that has had its six readings is struck out once instead, to be measured afresh.
-- Two of my requests for progress or to send are worked out at a time. Others wait for up to 15 seconds,
-  and then get 429 `busy`.
+- Two of my requests for progress, for a preview or to send are worked out at a time. Others wait for up
+  to 15 seconds, and then get 429 `busy`.
 - A survey that's full is `unsettled` if it needs another reading.
