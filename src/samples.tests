@@ -6,6 +6,7 @@ import ./notebook { Length }
 import ./railing { Limits }
 import ./order { Order }
 import ./outline { Corner, Outline, Side }
+import ./polygon
 import ./site { Line, Site }
 import ./survey { Survey }
 import ./workshop { Workshop }
@@ -25,6 +26,11 @@ pub fn skewed() -> List<Position> { at([(0, 0), (3200, 0), (3130, 1480), (40, 15
 
 pub fn l_shaped() -> List<Position> {
   at([(0, 0), (5000, 0), (5000, 1400), (1500, 1400), (1500, 4000), (0, 4000)])
+}
+
+// An L whose inner corner is D.
+pub fn stepped() -> List<Position> {
+  at([(0, 0), (4000, 0), (4000, 1500), (1500, 1500), (1500, 3500), (0, 3500)])
 }
 
 // A curved front, made of many short sides.
@@ -54,6 +60,24 @@ pub fn length(name: Str, mm: Int) -> Length { Length { line: line(name), mm } }
 
 pub fn is_near(value: F64, expected: F64, within: F64) -> Bool {
   (value - expected).abs() <= within
+}
+
+// The outline that exact readings give for a floor whose first side starts the x axis.
+pub fn outline_of(floor: [Position]) -> Outline {
+  corners = List.filled_by(floor.size, i => Corner {
+    x_mm: floor[i].x.round().to_int() else panic("it's finite"),
+    y_mm: floor[i].y.round().to_int() else panic("it's finite"),
+    angle: polygon.shown_angle(floor, i),
+  })
+
+  lengths = site.sides(floor.size).map(side => outline.Extent(true_mm(floor, side)))
+  sides = lengths.map(mm => Side { length_mm: mm, measured_mm: mm, check_mm: mm })
+  Outline.if_confirmed(corners, sides, 5) else panic("its checks agree")
+}
+
+// Whether each side is one of some walls, such as "AB DA".
+pub fn wall_list(corner_count: Size, walls: Str) -> List<Bool> {
+  site.sides(corner_count).map(side => walls.words().any(name => line(name) == side))
 }
 
 pub const forge = Workshop { code: "code", name: "Forge", max_tolerance: 5, limits: usual }
