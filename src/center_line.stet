@@ -1,5 +1,9 @@
 // A railing's center line, which runs parallel to its side of the slab, on the floor's side.
+import vectors { vec2 }
+import ./fit { Position }
 import ./outline { Degrees, Outline }
+import ./polygon
+import ./site { Direction }
 
 // How many millimeters a center line stands in from the slab's edge.
 pub type Inset = Int where 0 <= it <= 500
@@ -30,12 +34,77 @@ pub fn along(outline: Outline, is_wall: [Bool], side: Size, inset: Inset) -> Cen
 fn short_of(angle: Degrees, wall_mm: outline.Extent?, inset: Inset) -> Int? {
   if inset == 0 { return 0 }
 
-  radians = (F64(angle.units) / 100.0).to_radians()
-  wall = wall_mm else return whole(F64(inset) / (radians / 2.0).tan())
-  if angle >= 180 or whole(F64(inset) / radians.sin()) > wall { return none }
-  whole(F64(inset) / radians.tan())
+  wall = wall_mm else return whole(F64(inset) / (radians(angle) / 2.0).tan())
+  if angle >= 180 or whole(F64(inset) / radians(angle).sin()) > wall { return none }
+  whole(F64(inset) / radians(angle).tan())
 }
+
+fn radians(angle: Degrees) -> F64 { (F64(angle.units) / 100.0).to_radians() }
 
 fn whole(mm: F64) -> Int {
   mm.round().to_int() else panic("an outline with an inset has no needle of a corner")
+}
+
+pub type Clash = off_the_floor | near_another_edge
+
+// What's allowed for rounding. It's a hair over 2 mm, so that the last bit of a float doesn't
+// decide about a line that's exactly 2 mm out.
+const slack_mm = 2.000_001
+
+// What's wrong with where this side's center line runs, if anything.
+pub fn CenterLine.clash(
+  self,
+  outline: Outline,
+  direction: Direction,
+  is_wall: [Bool],
+  side: Size,
+  inset: Inset,
+) -> Clash? {
+  require is_wall.size == outline.sides.size, side < is_wall.size
+  claim if inset == 0 { result is none }
+
+  if inset == 0 { return none }
+
+  floor = outline.corners.map(corner => vec2(F64(corner.x_mm), F64(corner.y_mm)))
+  ahead = heading(outline, floor, direction, side)
+  inward = ahead.perpendicular().scale(F64(inset) * handedness(direction))
+
+  // Each end is set out from its own corner, since the corners and the length are rounded apart.
+  past_end = @end_mm - outline.sides[side].length_mm
+  from = floor[side] + ahead.scale(F64(@start_mm)) + inward
+  to = floor[(side + 1) % floor.size] + ahead.scale(F64(past_end)) + inward
+  if not polygon.covers_line(floor, from, to, slack_mm) { return :off_the_floor }
+
+  for other, is_other_wall in is_wall {
+    if other == side or is_other_wall { continue }
+    if polygon.clearance(floor, other, from, to) < F64(inset) - slack_mm {
+      return :near_another_edge
+    }
+  }
+
+  none
+}
+
+// 1 if the floor is on the left of each side, and -1 if it's on the right.
+fn handedness(direction: Direction) -> F64 {
+  if direction is :counterclockwise { 1.0 } else { -1.0 }
+}
+
+// Rounding its corners swings a side this long about as much as rounding a few angles does.
+const steady_mm = 3_000
+
+// Which way a side points, as a unit vector. A short side's corners are too coarse for that, so
+// it's turned from the side before. The first side runs along the x axis.
+fn heading(outline: Outline, floor: [Position], direction: Direction, side: Size) -> Position {
+  var ahead = vec2(1.0, 0.0)
+  for i in 1..=side {
+    ahead = if outline.sides[i].length_mm >= steady_mm {
+      (floor[(i + 1) % floor.size] - floor[i]).normalize() else panic("a long side's ends differ")
+    } else {
+      left = radians(180 - outline.corners[i].angle) * handedness(direction)
+      ahead.rotate(vec2(left.cos(), left.sin()))
+    }
+  }
+
+  ahead
 }

@@ -8,6 +8,11 @@ fn are_split_by(a: Position, b: Position, from: Position, to: Position) -> Bool 
   (to - from).cross(a - from) * (to - from).cross(b - from) < 0.0
 }
 
+// Whether the line from a to b crosses the one from c to d.
+fn do_cross(a: Position, b: Position, c: Position, d: Position) -> Bool {
+  are_split_by(a, b, c, d) and are_split_by(c, d, a, b)
+}
+
 // Whether an outline is one that no railing can follow. Corners that are named out of order can
 // give a needle of a corner as easily as a crossing, so the rest of the service calls both crossed.
 pub fn counts_as_crossed(corners: [Position]) -> Bool {
@@ -20,8 +25,7 @@ pub fn is_sharp(corners: [Position], i: Size) -> Bool { not (10 <= shown_angle(c
 pub fn crosses_itself(corners: [Position]) -> Bool {
   for i, a in corners {
     for j, c in corners[..i] {
-      (b, d) = (next(corners, i), next(corners, j))
-      if are_split_by(a, b, c, d) and are_split_by(c, d, a, b) { return true }
+      if do_cross(a, next(corners, i), c, next(corners, j)) { return true }
     }
   }
 
@@ -90,4 +94,41 @@ pub fn holds_line(corners: [Position], from: Position, to: Position) -> Bool {
   }
 
   true
+}
+
+// How near the line between two spots comes to one of the sides.
+pub fn clearance(corners: [Position], side: Size, from: Position, to: Position) -> F64 {
+  (a, b) = (corners[side], next(corners, side))
+  if do_cross(a, b, from, to) { return 0.0 }
+  min(
+    min(distance_to_side(from, a, b), distance_to_side(to, a, b)),
+    min(distance_to_side(a, from, to), distance_to_side(b, from, to)),
+  )
+}
+
+// Whether all of the line between two spots is inside, or at most `slack` outside. Unlike
+// `holds_line`, it misses no notch.
+pub fn covers_line(corners: [Position], from: Position, to: Position, slack: F64) -> Bool {
+  // Cut where it crosses a side or passes a corner, each piece is wholly inside or wholly outside.
+  way = to - from
+  var cuts: List<F64> = [0.0, 1.0]
+  for i, a in corners {
+    b = next(corners, i)
+    cuts.push((a - from).dot(way) / way.length_squared())
+    if do_cross(a, b, from, to) { cuts.push((a - from).cross(b - a) / way.cross(b - a)) }
+  }
+
+  spots = cuts.filter(cut => 0.0 <= cut <= 1.0).sorted_by(cut => cut).map(cut => from.mix(to, cut))
+  every i in 1..spots.size {
+    contains(corners, spots[i - 1].mix(spots[i], 0.5))
+      or is_beside_a_side(corners, spots[i - 1], spots[i], slack)
+  }
+}
+
+// If both ends of a line are this near to one side, then so is the rest of it.
+fn is_beside_a_side(corners: [Position], from: Position, to: Position, slack: F64) -> Bool {
+  any i, a in corners {
+    b = next(corners, i)
+    distance_to_side(from, a, b) <= slack and distance_to_side(to, a, b) <= slack
+  }
 }
