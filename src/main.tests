@@ -5,8 +5,9 @@ import server/access_test { Customer }
 import server/request_search
 import server/scenarios { Reply, TestClient, anonymous, as_user, day, kill, start, wait }
 import server/two_worlds
+import ./fit { Position }
 import ./railing
-import ./samples { usual }
+import ./samples { at, stepped, true_mm, usual }
 import ./site { Ends }
 
 with scenarios
@@ -370,7 +371,7 @@ test "a long side that wide boards can't fill isn't just called too short" {
     boards = railing.Limits { ..usual, bar_width_mm: 160, max_gap_mm: 10 }
     refusal = send(ann, finished_survey(ann), open_workshop(ann, limits: boards).text_at("code"))
     expect refusal.text_at("error") == "does_not_fit"
-    expect refusal.text_at("message").contains("no whole number of bars")
+    expect refusal.text_at("message").ends_with("no whole number of bars fills its panels")
   })
 }
 
@@ -587,6 +588,166 @@ test "whatever fails, a send that's retried makes one order" {
   })
 }
 
+fn set_inset(installer: TestClient, survey: Str, mm: Int) -> Reply {
+  installer.put("{survey}/inset", json.object().put("inset_mm", mm).finish())
+}
+
+const inset_balcony = balcony.replace(`"direction"`, `"inset_mm":80,"direction"`)
+
+test "an inset is a whole number from 0 to 500, and changes no request or check" {
+  with_server(() => {
+    ann = sign_up("ann")
+    (plain, inset) = (start_survey(ann), start_survey(ann, inset_balcony))
+    expect ann.get(plain).int_at("inset_mm") == 0 and ann.get(inset).int_at("inset_mm") == 80
+    for (from, to, mm) in readings {
+      for survey in [plain, inset] { _ = measure(ann, survey, from, to, mm) }
+      expect progress(ann, inset).body == progress(ann, plain).body
+    }
+
+    for wrong in ["-1", "501", "80.5"] {
+      expect ann.put("{inset}/inset", "\{\"inset_mm\":{wrong}}").status() == 400
+      expect ann.post("/surveys", inset_balcony.replace("80", wrong)).status() == 400
+    }
+
+    expect set_inset(sign_up("bo"), inset, 90).status() == 404
+    expect ann.get(inset).int_at("inset_mm") == 80
+    expect set_inset(ann, inset, 500).status() == 204 and ann.get(inset).int_at("inset_mm") == 500
+  })
+}
+
+// Each railing of an order, as in "AB 0 to 3200 [20,1080,2140,3200]".
+fn railings(order: Reply) -> List<Text> {
+  List.filled_by(order.int_at("railings.size"), i => {
+    side = order.text_at("railings.{i}.from") + order.text_at("railings.{i}.to")
+    (first, last) = (order.int_at("railings.{i}.start_mm"), order.int_at("railings.{i}.end_mm"))
+    expect order.int_at("railings.{i}.length_mm") == last - first
+    "{side} {first} to {last} {order.json_at("railings.{i}.posts_mm")}"
+  })
+}
+
+// Sends a survey to its installer's own workshop, and returns the order.
+fn own_order(installer: TestClient, survey: Str) -> Reply {
+  code = open_workshop(installer).text_at("code")
+  installer.get("/orders/{send(installer, survey, code).text_at("order")}")
+}
+
+const inset_railings: List<Text> = [
+  "AB 2 to 3116 [22,1054,2085,3116]",
+  "BC 84 to 1407 [84,746,1407]",
+  "CD 75 to 3091 [75,1074,2073,3071]",
+]
+
+test "an inset moves the railings and changes the cutting list, but not the sides" {
+  with_server(() => {
+    ann = sign_up("ann")
+    survey = finished_survey(ann, inset_balcony)
+    order = own_order(ann, survey)
+    expect order.int_at("inset_mm") == 80 and railings(order) == inset_railings
+
+    cuts = List.filled_by(order.int_at("cutting_list.size"), i => {
+      cut = "cutting_list.{i}"
+      "{order.int_at("{cut}.count")} {order.text_at("{cut}.part")} {order.int_at("{cut}.length_mm")}"
+    })
+
+    expect cuts.join(", ")
+      == "9 post 1100, 2 rail 992, 4 rail 991, 4 rail 959, 2 rail 958, 2 rail 622, 2 rail 621, 61 bar 950"
+    expect List.filled_by(4, i => order.int_at("sides.{i}.length_mm")) == [3200, 1482, 3090, 1531]
+
+    refusal = set_inset(ann, survey, 90)
+    expect refusal.status() == 409 and refusal.text_at("error") == "sent"
+
+    plain = own_order(ann, finished_survey(ann))
+    expect plain.int_at("inset_mm") == 0
+      and railings(plain)[0] == "AB 0 to 3200 [20,1080,2140,3200]"
+    for field in ["corners", "sides"] { expect plain.json_at(field) == order.json_at(field) }
+  })
+}
+
+// Surveys a counterclockwise floor, with a reading between every two corners.
+fn survey_floor(installer: TestClient, floor: [Position], walls: Str, inset: Int) -> Text {
+  names = List.filled_by(floor.size, i => Text("ABCDEFGH"[i..i + 1]))
+  plan = json.object()
+    .put("name", "Floor")
+    .put("corners", names)
+    .put("direction", "counterclockwise")
+    .put("walls", walls.words().map(wall => Ends { from: wall[..1], to: wall[1..] }))
+    .put("inset_mm", inset)
+  survey = start_survey(installer, plan.finish())
+  for line in site.all_lines(floor.size) {
+    _ = measure(installer, survey, names[line.from], names[line.to], true_mm(floor, line))
+  }
+
+  survey
+}
+
+// The refusal names a side and the trouble with it, and leaves no order and no lock.
+fn expect_misfit(installer: TestClient, survey: Str, side: Str, trouble: Str) {
+  orders = installer.get("/orders").body
+  refusal = send(installer, survey, open_workshop(installer).text_at("code"))
+  expect refusal.status() == 409 and refusal.text_at("error") == "does_not_fit"
+
+  message = refusal.text_at("message")
+  expect message.starts_with("the side from {side} ") and message.contains(trouble)
+  expect message.ends_with("a smaller inset may help")
+  expect installer.get("/orders").body == orders
+  expect installer.post("{survey}/withdraw", "").text_at("error") == "not_sent"
+}
+
+test "a railing runs past an inner corner, unless a wall starts there" {
+  with_server(() => {
+    ann = sign_up("ann")
+    order = own_order(ann, survey_floor(ann, stepped(), "FA AB", inset: 100))
+    expect railings(order) == [
+      "BC 0 to 1400 [20,710,1400]",
+      "CD 100 to 2600 [100,934,1767,2600]",
+      "DE -100 to 1900 [-100,900,1900]",
+      "EF 100 to 1500 [100,790,1480]",
+    ]
+    expect order.int_at("cutting_list.0.count") == 10
+
+    walled = survey_floor(ann, stepped(), "FA AB DE EF", inset: 100)
+    expect_misfit(ann, walled, "C to D", "misses the wall")
+    expect set_inset(ann, walled, 0).status() == 204
+    expect own_order(ann, walled).text_at("status") == "sent"
+  })
+}
+
+test "a railing reaches from one slanted wall to the other" {
+  with_server(() => {
+    ann = sign_up("ann")
+    floor = at([(0, 0), (3000, 0), (3500, 2000), (500, 2000)])
+    expect railings(own_order(ann, survey_floor(ann, floor, "BC CD DA", inset: 80)))
+      == ["AB 20 to 3020 [40,1027,2014,3000]"]
+  })
+}
+
+test "rails don't run through a pier, though every post is on the floor" {
+  with_server(() => {
+    ann = sign_up("ann")
+    pier = [(1800, 1500), (1800, 300), (1200, 300), (1200, 1500)]
+    floor = at([(0, 0), (3000, 0), (3000, 1500)] + pier + [(0, 1500)])
+    survey = survey_floor(ann, floor, "BC CD DE EF FG GH HA", inset: 350)
+    expect_misfit(ann, survey, "A to B", "leaves the floor")
+    _ = set_inset(ann, survey, 250)
+    expect railings(own_order(ann, survey)) == ["AB 0 to 3000 [20,1007,1994,2980]"]
+  })
+}
+
+test "an inset that leaves too little room is refused" {
+  with_server(() => {
+    ann = sign_up("ann")
+    strip = survey_floor(ann, at([(0, 0), (2000, 0), (2000, 900), (0, 900)]), "BC DA", inset: 500)
+    expect_misfit(ann, strip, "A to B", "another railed side")
+    _ = set_inset(ann, strip, 400)
+    expect own_order(ann, strip).text_at("status") == "sent"
+
+    ledge = survey_floor(ann, at([(0, 0), (1200, 0), (1200, 500), (0, 500)]), "CD", inset: 450)
+    expect_misfit(ann, ledge, "B to C", "too short")
+    _ = set_inset(ann, ledge, 400)
+    expect railings(own_order(ann, ledge))[1] == "BC 400 to 500 [400,480]"
+  })
+}
+
 // The next tests find each route by themselves. If they can't make a request work, send one here.
 fn set_up_customer(name: Str) -> Customer {
   (owner, spare) = (sign_up(name), log_in(name))
@@ -596,7 +757,7 @@ fn set_up_customer(name: Str) -> Customer {
   for blocked in [true, false] { _ = set_blocked(owner, survey, "A", "M", blocked) }
   _ = owner.post("{survey}/readings/1/strike-out", "")
   _ = measure(owner, survey, "A", "B", 4320)
-  mirrored = balcony.replace(`"clockwise"`, `"counterclockwise","tolerance_mm":3`)
+  mirrored = balcony.replace(`"clockwise"`, `"counterclockwise","tolerance_mm":3,"inset_mm":80`)
   _ = progress(owner, start_survey(owner, mirrored.replace(`"B"`, json.quote("{name}'s door"))))
   code = open_workshop(owner, "{name}'s forge").text_at("code")
   loft = finished_survey(owner, balcony.replace("Flat 4", "{name}'s loft"))

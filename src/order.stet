@@ -1,5 +1,6 @@
 // What a workshop is sent: a confirmed outline, and the limits that the workshop had at the time.
 import server/store
+import ./center_line { CenterLine, Clash, Inset }
 import ./outline { Outline }
 import ./railing { Limits, Panel, Run, is_laid_out, setback }
 import ./site { Corners, Direction, Line }
@@ -15,14 +16,19 @@ pub type Order {
   pub readonly is_wall: List<Bool>,
   pub readonly outline: Outline,
   pub readonly limits: Limits,
+  pub readonly inset: Inset = 0,
 }
   claim @outline.sides.size == @corners.size and @is_wall.size == @corners.size
 
 pub Order is store.Row
 
-pub type OrderError = tolerance_too_loose | does_not_fit(Size)
+// Why a side can't be railed.
+pub type Misfit = misses_wall | no_layout | clash(Clash)
 
-// The order has this survey's name, corners and walls, and is made to this workshop's limits.
+pub type OrderError = tolerance_too_loose | does_not_fit(Size, Misfit)
+
+// The order has this survey's name, corners, walls and inset, and is made to this workshop's
+// limits.
 pub spec fn Order.is_for(self, survey: Survey, workshop: Workshop) -> Bool {
   @name == survey.name
     and @corners == survey.site.corners
@@ -30,6 +36,7 @@ pub spec fn Order.is_for(self, survey: Survey, workshop: Workshop) -> Bool {
     and (every side, is_wall in @is_wall {
       is_wall == survey.site.walls.has(Line.between(side, (side + 1) % @corners.size))
     })
+    and @inset == survey.inset
     and @limits == workshop.limits
     and @outline.tolerance <= workshop.max_tolerance
 }
@@ -59,13 +66,22 @@ pub fn Order.new(
     is_wall: survey.site.sides().map(side => survey.site.walls.has(side)),
     outline,
     limits: workshop.limits,
+    inset: survey.inset,
   }
 
   for side in order.railed_sides() {
-    if order.run(side) is none { fail OrderError.does_not_fit(side) }
+    if order.misfit(side) is some(why) { fail OrderError.does_not_fit(side, why) }
   }
 
   order
+}
+
+fn Order.misfit(self, side: Size) -> Misfit? {
+  require side < @is_wall.size
+
+  line = @center_line(side) else return :misses_wall
+  if @run(side) is none { return :no_layout }
+  Misfit.clash(try line.clash(@outline, @direction, @is_wall, side, @inset))
 }
 
 pub fn Order.railed_sides(self) -> List<Size> {
@@ -88,30 +104,44 @@ fn Order.ends_at_wall(self, side: Size) -> Bool {
   @is_wall[if side == @is_wall.size - 1 { 0 } else { side + 1 }]
 }
 
-// An end post is centered on its corner, or is half its width in from a wall.
-pub spec fn Order.is_filled_by(self, side: Size, run: Run) -> Bool {
+// `Order.new` has seen to it that each railed side has one.
+pub fn Order.center_line(self, side: Size) -> CenterLine? {
+  require side < @is_wall.size
+
+  center_line.along(@outline, @is_wall, side, @inset)
+}
+
+// An end post is centered on the line's end, or is half its width back from it at a wall.
+pub spec fn Order.is_filled_by(self, side: Size, line: CenterLine, run: Run) -> Bool {
   count = @is_wall.size
   if side >= count { return false }
 
   half_post = (@limits.post_width_mm + 1) / 2
   start = if @is_wall[(side + count - 1) % count] { half_post } else { 0 }
   end = if @is_wall[(side + 1) % count] { half_post } else { 0 }
-  is_laid_out(run, start, @outline.sides[side].length_mm - end, @limits)
+  is_laid_out(run, line.start_mm + start, line.end_mm - end, @limits)
 }
 
 // The railing along one side. `Order.new` has seen to it that each railed side has one.
 pub fn Order.run(self, side: Size) -> Run? {
   require side < @is_wall.size
   claim if result is some(run) {
-    first = setback(@starts_at_wall(side), @limits)
-    last = @outline.sides[side].length_mm - setback(@ends_at_wall(side), @limits)
-    is_laid_out(run, first, last, @limits)
+    @center_line(side) is some(line)
+      and is_laid_out(
+        run,
+        line.start_mm + setback(@starts_at_wall(side), @limits),
+        line.end_mm - setback(@ends_at_wall(side), @limits),
+        @limits,
+      )
   }
 
-  claim if result is some(run) { @is_filled_by(side, run) }
+  claim if result is some(run) {
+    @center_line(side) is some(line) and @is_filled_by(side, line, run)
+  }
 
-  last = @outline.sides[side].length_mm - setback(@ends_at_wall(side), @limits)
-  railing.lay_out(setback(@starts_at_wall(side), @limits), last, @limits)
+  line = try @center_line(side)
+  first = line.start_mm + setback(@starts_at_wall(side), @limits)
+  railing.lay_out(first, line.end_mm - setback(@ends_at_wall(side), @limits), @limits)
 }
 
 pub type Part = post | rail | bar

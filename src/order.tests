@@ -19,7 +19,7 @@ test "posts are counted once, however the walls break up the railing" {
 }
 
 test "a side that's too short for its posts is refused, unless it's a wall" {
-  expect order_for([1000, 40, 1000], walls: "") fails :does_not_fit(1)
+  expect order_for([1000, 40, 1000], walls: "") fails :does_not_fit(1, :no_layout)
   expect order_for([1000, 40, 1000], walls: "BC").railed_sides() == [0, 2]
 }
 

@@ -8,10 +8,9 @@ import server/saved_state { Tx }
 import server/verbs { Verbs }
 import ./access
 import ./assessment { Checked }
-import ./order { Order, OrderError }
+import ./order { Misfit, Order, OrderError }
 import ./order_view { OrderStatus, OrderView }
 import ./paging { Page }
-import ./site { Corners }
 import ./state { database, Delivery, State }
 import ./survey { Sent, Survey }
 import ./turns
@@ -28,23 +27,33 @@ pub fn add_routes(edit router: http.Router<Text>) {
   router.write("DELETE /orders/:id", delete)
 }
 
-fn order_refusal(reason: OrderError, corners: Corners) -> error.Error {
+fn order_refusal(reason: OrderError, survey: Survey) -> error.Error {
+  corners = survey.site.corners
   match reason {
     :tolerance_too_loose =>
       error.conflict("the workshop asks for a tighter tolerance", code: "tolerance_too_loose")
-    :does_not_fit(side) => error.with_sentence(
-      error.conflict(code: "does_not_fit"),
-      `the side {ends} is too short for the workshop's posts, or no whole number of bars fills its panels`,
-      [("ends", "from {corners[side]} to {corners[(side + 1) % corners.size]}")],
-    )
+    :does_not_fit(side, why) => {
+      ends = "from {corners[side]} to {corners[(side + 1) % corners.size]}"
+      advice = if survey.inset > 0 { "; a smaller inset may help" } else { "" }
+      error.with_sentence(error.conflict(code: "does_not_fit"), `the side {trouble}`, [
+        ("trouble", "{ends} {describe(why)}{advice}"),
+      ])
+    }
   }
+}
+
+table describe(why: Misfit) -> Str {
+  :no_layout                 => "is too short for the workshop's posts, or no whole number of bars fills its panels"
+  :misses_wall               => "has a center line that misses the wall where it should end"
+  :clash(:off_the_floor)     => "has a center line that leaves the floor"
+  :clash(:near_another_edge) => "has a center line that's nearer than the inset to another railed side"
 }
 
 // An error's own message is logged, so it can't hold the installer's names. They come in its
 // sentence, which `http.coded_errors` doesn't read.
 fn name_the_side(_: Request, failure: error.Error) -> Response {
-  (sentence, [("ends", ends)]) = failure.sentence() else fail failure
-  message = sentence.replace(`{ends}`, ends)
+  (sentence, [("trouble", trouble)]) = failure.sentence() else fail failure
+  message = sentence.replace(`{trouble}`, trouble)
   body = json.object().put("error", failure.client_code()).put("message", message)
   http.json(failure.status, body.finish())
 }
@@ -155,7 +164,7 @@ fn make_order(
   if members.get(owner) is none { fail unknown_workshop() }
 
   order = Order(checked.survey, installer_name, outline, workshop) catch e {
-    fail order_refusal(e, checked.survey.site.corners)
+    fail order_refusal(e, checked.survey)
   }
 
   (owner, workshop, order)

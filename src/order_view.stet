@@ -1,5 +1,6 @@
 // An order as its workshop sees it.
 import json { Json }
+import ./center_line { CenterLine }
 import ./order { Cut, Order }
 import ./progress_view { CornerView, SideView }
 import ./railing { Limits, Panel, Run, is_laid_out, is_sound }
@@ -15,6 +16,8 @@ pub fn status(delivery: Delivery) -> OrderStatus {
 pub data RailingView {
   from: Text,
   to: Text,
+  start_mm: Int,
+  end_mm: Int,
   length_mm: Int,
   posts_mm: List<Int>,
   panels: List<Panel>,
@@ -29,6 +32,7 @@ pub data OrderView is Json {
   withdrawn_at: Moment?,
   direction: Direction,
   tolerance_mm: Int,
+  inset_mm: Int,
   limits: Limits,
   corners: List<CornerView>,
   sides: List<SideView>,
@@ -36,13 +40,16 @@ pub data OrderView is Json {
   cutting_list: List<Cut>,
 }
 
-// The railing names its side, and its posts and panels fill that side from end to end.
+// The railing names its side, and its posts and panels fill that side's center line from end to
+// end.
 spec fn is_railing_of(railing: RailingView, order: Order, side: Size) -> Bool {
+  line = CenterLine { start_mm: railing.start_mm, end_mm: railing.end_mm }
   side < order.corners.size
     and railing.from == order.corners[side]
     and railing.to == order.corners[(side + 1) % order.corners.size]
-    and railing.length_mm == order.outline.sides[side].length_mm
-    and order.is_filled_by(side, Run { posts_mm: railing.posts_mm, panels: railing.panels })
+    and order.center_line(side) == line
+    and railing.length_mm == railing.end_mm - railing.start_mm
+    and order.is_filled_by(side, line, Run { posts_mm: railing.posts_mm, panels: railing.panels })
 }
 
 pub fn of(id: Str, delivery: Delivery, order: Order) -> OrderView {
@@ -51,6 +58,7 @@ pub fn of(id: Str, delivery: Delivery, order: Order) -> OrderView {
   }
 
   claim result.limits == order.limits and result.cutting_list == order.cutting_list()
+  claim result.inset_mm == order.inset
   claim result.railings.size == order.railed_sides().size
   claim every i, side in order.railed_sides() { is_railing_of(result.railings[i], order, side) }
   claim (result.status is :withdrawn) == (delivery.withdrawn_at is not none)
@@ -89,6 +97,7 @@ pub fn of(id: Str, delivery: Delivery, order: Order) -> OrderView {
     withdrawn_at: delivery.withdrawn_at,
     direction: order.direction,
     tolerance_mm: outline.tolerance,
+    inset_mm: order.inset,
     limits: order.limits,
     corners: progress_view.corners(order.corners, outline.corners),
     sides: progress_view.sides(order.corners, outline.sides, outline.tolerance),
@@ -103,11 +112,14 @@ fn railing_along(order: Order, side: Size) -> RailingView {
   claim is_railing_of(result, order, side)
   claim order.run(side) is some(run) and result.panels == run.panels
 
+  line = order.center_line(side) else panic("an order's sides all fit")
   run = order.run(side) else panic("an order's sides all fit")
   RailingView {
     from: order.corners[side],
     to: order.corners[(side + 1) % order.corners.size],
-    length_mm: order.outline.sides[side].length_mm,
+    start_mm: line.start_mm,
+    end_mm: line.end_mm,
+    length_mm: line.end_mm - line.start_mm,
     posts_mm: run.posts_mm,
     panels: run.panels,
   }

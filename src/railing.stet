@@ -19,7 +19,7 @@ pub data Limits is Json {
 // What fills the clear space between two posts: a gap, and then a bar and a gap for each bar.
 pub data Panel is Json { length_mm: Int, bars: Size, gaps_mm: List<Int> }
 
-// `posts_mm` has each post's center, measured from the start of the side.
+// `posts_mm` has each post's center, measured along the edge from the side's first corner.
 pub data Run { posts_mm: List<Int>, panels: List<Panel> }
 
 pub spec fn is_sound(panel: Panel, limits: Limits) -> Bool {
@@ -61,7 +61,7 @@ pub fn fill(length: Extent, limits: Limits) -> Panel? {
   Panel { length_mm: length, bars, gaps_mm: shares(free, bars + 1) }
 }
 
-// A post at a corner of the railing is centered on it. One at a wall stands against the wall.
+// A post at a corner of the railing is centered on it. One at a wall stands half its width back.
 pub fn setback(is_at_wall: Bool, limits: Limits) -> Int {
   claim if is_at_wall { 0 <= 2 * result - limits.post_width_mm <= 1 } else { result == 0 }
 
@@ -83,8 +83,8 @@ pub spec fn is_laid_out(run: Run, first: Int, last: Int, limits: Limits) -> Bool
 
 // Uses as few posts as the spacing allows, evenly spread. Returns none if the side is too short for
 // them, or `fill` can't fill a panel.
-pub fn lay_out(first: Extent, last: Int, limits: Limits) -> Run? {
-  require last <= 100_000_000
+pub fn lay_out(first: Int, last: Int, limits: Limits) -> Run? {
+  require last - first <= 100_000_000
   claim if result is some(run) { is_laid_out(run, first, last, limits) }
   claim if result is some(run) {
     (run.panels.size - 1) * limits.max_post_spacing_mm < last - first

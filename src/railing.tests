@@ -8,6 +8,7 @@ expect fill(60, Limits { ..usual, bar_width_mm: 100, max_gap_mm: 20 }) is none
 
 expect lay_out(0, 2400, usual)?.posts_mm == [0, 1200, 2400]
 expect lay_out(0, 2401, usual)?.posts_mm == [0, 801, 1601, 2401]
+expect lay_out(-100, 1900, usual)?.posts_mm == [-100, 900, 1900]
 expect lay_out(20, 60, usual) is none
 
 type Short = Int where 0 <= it <= 20_000

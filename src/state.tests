@@ -93,6 +93,7 @@ test "a sent survey can only be withdrawn" {
   expect may_become(locked, open)
   expect not may_become(locked, Survey { ..porch_with([900, 910]), sent })
   expect not may_become(locked, Survey { ..locked, tolerance: 6 })
+  expect not may_become(locked, Survey { ..locked, inset: 80 })
   expect not may_become(locked, Survey { ..open, tolerance: 6 })
   expect not may_become(locked, Survey { ..open, sent: Sent { ..sent, workshop: "cy" } })
 }

@@ -1,4 +1,5 @@
 // All that an installer has entered about one balcony.
+import ./center_line { Inset }
 import ./notebook { Notebook }
 import ./site { Site }
 
@@ -16,6 +17,7 @@ pub data Survey {
   tolerance: Tolerance,
   notebook: Notebook = Notebook(),
   sent: Sent? = none,
+  inset: Inset = 0,
 }
 
 // A reading names its points by their numbers, so renaming a point would rewrite it too.

@@ -6,6 +6,7 @@ import server/private_rows { Private }
 import server/verbs { Verbs }
 import ./access
 import ./assessment
+import ./center_line { Inset }
 import ./notebook { Length, Millimeters, max_readings }
 import ./paging { Page }
 import ./progress_view { ProgressView }
@@ -21,6 +22,7 @@ pub fn add_routes(edit router: http.Router<Text>) {
   router.read("GET /surveys/:id", show)
   router.with(turns.options, group => group.read("GET /surveys/:id/progress", show_progress))
   router.write("PUT /surveys/:id/tolerance", set_tolerance)
+  router.write("PUT /surveys/:id/inset", set_inset)
   router.write("DELETE /surveys/:id", delete)
   router.write("POST /surveys/:id/readings", add_reading)
   router.write("POST /surveys/:id/readings/:number/strike-out", strike_out)
@@ -49,6 +51,7 @@ data NewSurvey is Json {
   direction: Direction,
   walls: List<Ends> = [],
   tolerance_mm: Tolerance = 5,
+  inset_mm: Inset = 0,
 }
 
 data SurveySummary is Json { id: Text, name: Text }
@@ -57,7 +60,7 @@ fn create(caller: SignedIn<Text>, request: Request, new: NewSurvey) -> Response 
   site = Site(new.corners, new.direction, new.walls) catch e { fail site_refusal(e) }
   database.write(request, caller, (state, tx) => {
     id = tx.new_id()
-    survey = Survey { name: new.name, site, tolerance: new.tolerance_mm }
+    survey = Survey { name: new.name, site, tolerance: new.tolerance_mm, inset: new.inset_mm }
     state.surveys.insert(access.writer_for(tx).key(id), Private(tx.user_id, survey))
     Created(SurveySummary { id, name: new.name }).respond()
   })
@@ -109,6 +112,15 @@ data NewTolerance is Json { tolerance_mm: Tolerance }
 fn set_tolerance(caller: SignedIn<Text>, request: Request, id: Str, new: NewTolerance) -> Response {
   change_survey(caller, request, id, (survey, _) => {
     survey.tolerance = new.tolerance_mm
+    http.empty(204)
+  })
+}
+
+data NewInset is Json { inset_mm: Inset }
+
+fn set_inset(caller: SignedIn<Text>, request: Request, id: Str, new: NewInset) -> Response {
+  change_survey(caller, request, id, (survey, _) => {
+    survey.inset = new.inset_mm
     http.empty(204)
   })
 }

@@ -13,6 +13,7 @@ pub data SurveyView is Json {
   marks: List<Text>,
   blocked: List<Ends>,
   tolerance_mm: Int,
+  inset_mm: Int,
   readings: List<ReadingView>,
   order: Text?,
 }
@@ -37,6 +38,7 @@ pub fn of(id: Str, survey: Survey) -> SurveyView {
     marks: site.marks.map(name => Text(name)),
     blocked: site.blocked.map(line => site.ends(line)),
     tolerance_mm: survey.tolerance,
+    inset_mm: survey.inset,
     readings: List.filled_by(survey.notebook.readings.size, index => reading(survey, index)),
     order: survey.sent?.order,
   }
