@@ -212,6 +212,13 @@ test "whatever fails, readings sent at once are each kept once, and one is curre
   })
 }
 
+fn require_inset(owner: TestClient, mm: Int, limits: railing.Limits = usual) -> Reply {
+  owner.put(
+    "/workshop",
+    json.object().put("name", "Forge").put("min_inset_mm", mm).put("limits", limits).finish(),
+  )
+}
+
 fn open_workshop(owner: TestClient, name: Str = "Forge", limits: railing.Limits = usual) -> Reply {
   owner.put(
     "/workshop",
@@ -748,6 +755,39 @@ test "an inset that leaves too little room is refused" {
   })
 }
 
+test "a workshop's least inset is from 0 to 500, and is 0 whenever it's left out" {
+  with_server(() => {
+    bo = sign_up("bo")
+    expect require_inset(bo, 500).int_at("min_inset_mm") == 500
+    for wrong in [-1, 501] { expect require_inset(bo, wrong).status() == 400 }
+    _ = bo.post("/workshop/code", "")
+    expect bo.get("/workshop").int_at("min_inset_mm") == 500
+    _ = open_workshop(bo)
+    expect bo.get("/workshop").int_at("min_inset_mm") == 0
+  })
+}
+
+test "too small an inset is refused, after the tolerance and before the fit" {
+  with_server(() => {
+    (ann, bo) = (sign_up("ann"), sign_up("bo"))
+    slabs = railing.Limits { ..usual, bar_width_mm: 400, max_gap_mm: 5 }
+    (survey, code) = (finished_survey(ann), require_inset(bo, 80, slabs).text_at("code"))
+    _ = set_inset(ann, survey, 79)
+    _ = ann.put("{survey}/tolerance", `{"tolerance_mm":6}`)
+    expect send(ann, survey, code).text_at("error") == "tolerance_too_loose"
+
+    _ = ann.put("{survey}/tolerance", `{"tolerance_mm":5}`)
+    refusal = send(ann, survey, code)
+    expect refusal.status() == 409 and refusal.text_at("error") == "inset_too_small"
+    expect refusal.text_at("message").contains("80 mm")
+
+    _ = set_inset(ann, survey, 80)
+    expect send(ann, survey, code).text_at("error") == "does_not_fit"
+    _ = require_inset(bo, 80)
+    expect send(ann, survey, code).status() == 201
+  })
+}
+
 // The next tests find each route by themselves. If they can't make a request work, send one here.
 fn set_up_customer(name: Str) -> Customer {
   (owner, spare) = (sign_up(name), log_in(name))
@@ -759,6 +799,7 @@ fn set_up_customer(name: Str) -> Customer {
   _ = measure(owner, survey, "A", "B", 4320)
   mirrored = balcony.replace(`"clockwise"`, `"counterclockwise","tolerance_mm":3,"inset_mm":80`)
   _ = progress(owner, start_survey(owner, mirrored.replace(`"B"`, json.quote("{name}'s door"))))
+  _ = require_inset(owner, 80)
   code = open_workshop(owner, "{name}'s forge").text_at("code")
   loft = finished_survey(owner, balcony.replace("Flat 4", "{name}'s loft"))
   _ = send(owner, loft, code)

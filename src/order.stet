@@ -25,7 +25,10 @@ pub Order is store.Row
 // Why a side can't be railed.
 pub type Misfit = misses_wall | no_layout | clash(Clash)
 
-pub type OrderError = tolerance_too_loose | does_not_fit(Size, Misfit)
+pub type OrderError =
+  | tolerance_too_loose
+  | inset_too_small(minimum: Inset)
+  | does_not_fit(Size, Misfit)
 
 // The order has this survey's name, corners, walls and inset, and is made to this workshop's
 // limits.
@@ -39,6 +42,7 @@ pub spec fn Order.is_for(self, survey: Survey, workshop: Workshop) -> Bool {
     and @inset == survey.inset
     and @limits == workshop.limits
     and @outline.tolerance <= workshop.max_tolerance
+    and @inset >= workshop.min_inset
 }
 
 pub fn Order.new(
@@ -57,6 +61,7 @@ pub fn Order.new(
   }
 
   if outline.tolerance > workshop.max_tolerance { fail OrderError.tolerance_too_loose }
+  if survey.inset < workshop.min_inset { fail OrderError.inset_too_small(workshop.min_inset) }
 
   order = Order {
     name: survey.name,

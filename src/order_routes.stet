@@ -32,6 +32,10 @@ fn order_refusal(reason: OrderError, survey: Survey) -> error.Error {
   match reason {
     :tolerance_too_loose =>
       error.conflict("the workshop asks for a tighter tolerance", code: "tolerance_too_loose")
+    :inset_too_small(minimum) => error.conflict(
+      "the workshop asks for an inset of at least {minimum} mm",
+      code: "inset_too_small",
+    )
     :does_not_fit(side, why) => {
       ends = "from {corners[side]} to {corners[(side + 1) % corners.size]}"
       advice = if survey.inset > 0 { "; a smaller inset may help" } else { "" }

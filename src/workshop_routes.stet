@@ -3,6 +3,7 @@ import error
 import json { Json }
 import server/http { Request, Response, SignedIn }
 import server/verbs { Verbs }
+import ./center_line { Inset }
 import ./railing { Limits }
 import ./state { database }
 import ./survey { Title, Tolerance }
@@ -14,14 +15,27 @@ pub fn add_routes(edit router: http.Router<Text>) {
   router.write("POST /workshop/code", renew_code)
 }
 
-data Settings is Json { name: Title, max_tolerance_mm: Tolerance = 5, limits: Limits }
-data WorkshopView is Json { code: Text, name: Text, max_tolerance_mm: Int, limits: Limits }
+data Settings is Json {
+  name: Title,
+  max_tolerance_mm: Tolerance = 5,
+  min_inset_mm: Inset = 0,
+  limits: Limits,
+}
+
+data WorkshopView is Json {
+  code: Text,
+  name: Text,
+  max_tolerance_mm: Int,
+  min_inset_mm: Int,
+  limits: Limits,
+}
 
 fn view(it: Workshop) -> WorkshopView {
   WorkshopView {
     code: it.code,
     name: it.name,
     max_tolerance_mm: it.max_tolerance,
+    min_inset_mm: it.min_inset,
     limits: it.limits,
   }
 }
@@ -33,6 +47,7 @@ fn set_up(caller: SignedIn<Text>, request: Request, new: Settings) -> Response {
       code,
       name: new.name,
       max_tolerance: new.max_tolerance_mm,
+      min_inset: new.min_inset_mm,
       limits: new.limits,
     }
 
