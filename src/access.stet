@@ -59,3 +59,16 @@ pub fn read_order(viewer: Viewer, delivery: Delivery) -> Order? {
 
   delivery.order.read(viewer.reader)
 }
+
+// The installer's copy of an order. Returns none if someone else sent it.
+pub fn read_sent_order(viewer: Viewer, delivery: Delivery) -> Order? {
+  claim if result is not none { delivery.installer == viewer.reader.owner }
+
+  // It's the very order that the workshop reads.
+  claim if result is some(order) {
+    delivery.order.read(private_rows.read_as(delivery.order.owner)) == order
+  }
+
+  if delivery.installer != viewer.member() { return none }
+  delivery.order.read(private_rows.read_as(delivery.order.owner))
+}

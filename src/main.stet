@@ -20,8 +20,13 @@ import ./turns
 import ./workshop_routes
 
 // A private row can only be read for its owner, once they've signed in or in a change that's made
-// for them. That takes this claim and those in access.stet.
-claim never uses private_rows.read_as except [access.viewer_for, access.writer_for]
+// for them, except that an order can be read for its installer too. That takes this claim and those
+// in access.stet.
+claim never uses private_rows.read_as except [
+  access.viewer_for,
+  access.writer_for,
+  access.read_sent_order,
+]
 
 // So that no other route can make an order from one survey's outline and another's corners.
 claim never uses order.Order.new except [order_routes.file_order]

@@ -788,6 +788,60 @@ test "too small an inset is refused, after the tolerance and before the fit" {
   })
 }
 
+fn expect_refusal(reply: Reply, status: Int, code: Str) {
+  expect reply.status() == status and reply.text_at("error") == code
+}
+
+test "the installer sees a sent survey's order just as the workshop does, while there is one" {
+  with_server(() => {
+    (ann, bo) = (sign_up("ann"), sign_up("bo"))
+    survey = finished_survey(ann, inset_balcony)
+    expect_refusal(ann.get("{survey}/order"), 409, "not_sent")
+
+    first = "/orders/{send(ann, survey, open_workshop(bo).text_at("code")).text_at("order")}"
+    _ = require_inset(bo, 100)
+    expect railings(ann.get("{survey}/order")) == inset_railings
+
+    _ = open_workshop(bo, limits: railing.Limits { ..usual, max_post_spacing_mm: 800 })
+    code = bo.post("/workshop/code", "").text_at("code")
+    if each(false, true) {
+      kill()
+      start([])
+    }
+
+    expect ann.get("{survey}/order").body == bo.get(first).body
+    expect railings(ann.get("{survey}/order")) == inset_railings
+    expect bo.get("{survey}/order").status() == 404 and set_inset(bo, survey, 90).status() == 404
+    expect ann.get(first).status() == 404 and ann.get("/orders").int_at("orders.size") == 0
+
+    _ = ann.post("{survey}/withdraw", "")
+    expect_refusal(ann.get("{survey}/order"), 409, "not_sent")
+
+    second = "/orders/{send(ann, survey, code).text_at("order")}"
+    expect railings(ann.get("{survey}/order"))[0] == "AB 2 to 3116 [22,796,1570,2343,3116]"
+    expect bo.delete(second).status() == 204
+    expect_refusal(ann.get("{survey}/order"), 410, "order_gone")
+    expect ann.post("{survey}/withdraw", "").status() == 204
+  })
+}
+
+test "an order is gone with its workshop's account, even before its row is" {
+  with_server(() => {
+    (ann, bo) = (sign_up("ann"), sign_up("bo"))
+    survey = finished_survey(ann)
+    _ = send(ann, survey, open_workshop(bo).text_at("code"))
+    at_once = simulate(only: [], () => {
+      expect bo.delete("/me").status() == 204
+      ann.get("{survey}/order")
+    })
+
+    expect_refusal(at_once, 410, "order_gone")
+    wait(1m)
+    expect_refusal(ann.get("{survey}/order"), 410, "order_gone")
+    expect ann.post("{survey}/withdraw", "").status() == 204
+  })
+}
+
 // The next tests find each route by themselves. If they can't make a request work, send one here.
 fn set_up_customer(name: Str) -> Customer {
   (owner, spare) = (sign_up(name), log_in(name))

@@ -22,6 +22,7 @@ pub fn add_routes(edit router: http.Router<Text>) {
   })
 
   router.write("POST /surveys/:id/withdraw", withdraw)
+  router.read("GET /surveys/:id/order", show_copy)
   router.read("GET /orders", list)
   router.read("GET /orders/:id", show)
   router.write("DELETE /orders/:id", delete)
@@ -64,6 +65,14 @@ fn name_the_side(_: Request, failure: error.Error) -> Response {
 
 fn unknown_workshop() -> error.Error {
   error.bad_request("no workshop has that code", code: "unknown_workshop")
+}
+
+fn not_sent() -> error.Error {
+  error.conflict("no workshop has the survey", code: "not_sent")
+}
+
+fn order_gone() -> error.Error {
+  error.new(410, "the workshop has deleted the order, or its account", code: "order_gone")
 }
 
 type Code = Text where it.size <= 100
@@ -179,8 +188,7 @@ fn withdraw(caller: SignedIn<Text>, request: Request, id: Str) -> Response {
   database.write(request, caller, (state, tx) => {
     viewer = access.writer_for(tx)
     var survey = access.survey(state, viewer, id)
-    sent =
-      survey.sent.take() else fail error.conflict("no workshop has the survey", code: "not_sent")
+    sent = survey.sent.take() else fail not_sent()
     _ = state.orders.update((sent.workshop, sent.order), delivery => {
       if delivery.installer != tx.user_id or delivery.withdrawn_at is not none {
         panic("a sent survey names its own open order")
@@ -192,6 +200,21 @@ fn withdraw(caller: SignedIn<Text>, request: Request, id: Str) -> Response {
     state.surveys.put(viewer.key(id), Private(tx.user_id, survey))
     http.empty(204)
   })
+}
+
+// The installer's copy of a sent survey's order.
+fn show_copy(caller: SignedIn<Text>, request: Request, id: Str) -> OrderView {
+  (workshop, shown) = database.read(request, state => {
+    viewer = access.viewer_for(caller)
+    sent = access.survey(state, viewer, id).sent else fail not_sent()
+    delivery = state.orders.get((sent.workshop, sent.order)) else fail order_gone()
+    order = access.read_sent_order(viewer, delivery) else panic("a sent survey names its own order")
+    (sent.workshop, order_view.of(sent.order, delivery, order))
+  })
+
+  // A deleted account's orders stay in the table until a later change removes them.
+  if database.members().get(workshop) is none { fail order_gone() }
+  shown
 }
 
 data OrderSummary { id: Text, name: Text, installer: Text, status: OrderStatus, sent_at: Moment }

@@ -1,4 +1,4 @@
-// An order as its workshop sees it.
+// An order as its workshop and its installer see it.
 import json { Json }
 import ./center_line { CenterLine }
 import ./order { Cut, Order }

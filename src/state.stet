@@ -10,7 +10,7 @@ import ./workshop { Workshop }
 const max_surveys = 2_000
 const max_orders = 20_000
 
-// An order on its workshop's desk. Only the workshop can look inside.
+// An order on its workshop's desk. Only the workshop and the installer can look inside.
 pub data Delivery {
   installer: Text,
   sent_at: Moment,
