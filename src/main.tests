@@ -3,7 +3,9 @@ import json
 import tasks
 import server/access_test { Customer }
 import server/request_search
-import server/scenarios { Reply, TestClient, anonymous, as_user, day, kill, start, wait }
+import server/scenarios {
+  Reply, TestClient, anonymous, as_user, day, kill, start, stored_rows, wait,
+}
 import server/two_worlds
 import ./fit { Position }
 import ./railing
@@ -842,6 +844,103 @@ test "an order is gone with its workshop's account, even before its row is" {
   })
 }
 
+fn preview(installer: TestClient, survey: Str, code: Str) -> Reply {
+  installer.post("{survey}/preview", json.object().put("workshop", code).finish())
+}
+
+// Each field of a reply but these, with its JSON.
+fn fields_but(reply: Reply, left_out: [Str]) -> List<(Text, Text)> {
+  names = json.parse(reply.body).root().entries().map(member => Text(member.name))
+  expect left_out.all(name => names.has(name))
+  names.filter(name => not left_out.has(name)).map(name => (name, reply.json_at(name)))
+}
+
+fn expect_same_order(previewed: Reply, order: Reply) {
+  expect fields_but(previewed, ["workshop_name"]) == fields_but(order, ["id", "status", "sent_at"])
+}
+
+test "a preview shows the order that sending would make, and stores nothing" {
+  with_server(() => {
+    (ann, bo) = (sign_up("ann"), sign_up("bo"))
+    (survey, code) = (finished_survey(ann, inset_balcony), open_workshop(bo).text_at("code"))
+
+    // Not even its idempotency key is used up.
+    (once, rows) = (ann.with_header("idempotency-key", "key"), stored_rows())
+    previewed = preview(once, survey, code)
+    expect previewed.status() == 200 and railings(previewed) == inset_railings
+    expect previewed.text_at("workshop_name") == "Forge"
+    expect stored_rows() == rows and bo.get("/orders").int_at("orders.size") == 0
+    expect_refusal(ann.get("{survey}/order"), 409, "not_sent")
+    expect preview(bo, survey, code).status() == 404
+
+    _ = set_inset(ann, survey, 90)
+    expect preview(once, survey, code).int_at("inset_mm") == 90
+    _ = set_inset(ann, survey, 80)
+    expect_same_order(previewed, bo.get("/orders/{send(once, survey, code).text_at("order")}"))
+    expect preview(bo, survey, code).status() == 404
+  })
+}
+
+table Refusal         | status: Int {
+  not_confirmed       | 409
+  unknown_workshop    | 400
+  tolerance_too_loose | 409
+  inset_too_small     | 409
+  does_not_fit        | 409
+  sent                | 409
+}
+
+test "a preview is refused just as sending is" {
+  with_server(() => {
+    (ann, bo) = (sign_up("ann"), sign_up("bo"))
+    (survey, refusal) = (finished_survey(ann, inset_balcony), each(Refusal.all))
+    var code = require_inset(bo, 80).text_at("code")
+    match refusal {
+      :not_confirmed => _ = ann.post("{survey}/readings/6/strike-out", "")
+      :unknown_workshop => code = "guess"
+      :tolerance_too_loose => _ = ann.put("{survey}/tolerance", `{"tolerance_mm":6}`)
+      :inset_too_small => _ = set_inset(ann, survey, 79)
+      :does_not_fit =>
+        _ = require_inset(bo, 80, railing.Limits { ..usual, bar_width_mm: 400, max_gap_mm: 5 })
+      :sent => _ = send(ann, survey, code)
+    }
+
+    previewed = preview(ann, survey, code)
+    expect_refusal(previewed, refusal.status, refusal.name)
+    expect previewed.body == send(ann, survey, code).body
+  })
+}
+
+test "of a preview, a send and a new inset at once, each order that's shown is whole" {
+  with_server(() => {
+    (ann, bo) = (sign_up("ann"), sign_up("bo"))
+    (survey, code) = (finished_survey(ann), open_workshop(bo).text_at("code"))
+    replies = simulate(only: [], () => tasks.map_index(3, i => match i {
+      0 => preview(ann, survey, code)
+      1 => send(ann, survey, code)
+      else => set_inset(ann, survey, 80)
+    }))
+
+    // Only the new inset can get in the send's way, and only the send in the inset's.
+    is_sent = replies[1].status() == 201
+    expect bo.get("/orders").int_at("orders.size") == if is_sent { 1 } else { 0 }
+    if not is_sent {
+      expect_refusal(replies[1], 409, "changed")
+      expect send(ann, survey, code).status() == 201
+    }
+
+    order = ann.get("{survey}/order")
+    expect order.int_at("inset_mm") == if replies[2].status() == 204 { 80 } else { 0 }
+    if replies[0].status() != 200 {
+      expect replies[0].text_at("error") is "sent" | "changed"
+    } else if replies[0].int_at("inset_mm") == order.int_at("inset_mm") {
+      expect_same_order(replies[0], order)
+    } else {
+      expect railings(replies[0])[0] == "AB 0 to 3200 [20,1080,2140,3200]"
+    }
+  })
+}
+
 // The next tests find each route by themselves. If they can't make a request work, send one here.
 fn set_up_customer(name: Str) -> Customer {
   (owner, spare) = (sign_up(name), log_in(name))
@@ -856,6 +955,7 @@ fn set_up_customer(name: Str) -> Customer {
   _ = require_inset(owner, 80)
   code = open_workshop(owner, "{name}'s forge").text_at("code")
   loft = finished_survey(owner, balcony.replace("Flat 4", "{name}'s loft"))
+  _ = preview(owner, loft, code)
   _ = send(owner, loft, code)
   _ = owner.post("{loft}/withdraw", "")
   _ = send(owner, loft, code)
@@ -868,11 +968,12 @@ test "each route keeps customers apart" {
   // A workshop's code is meant to work for whoever it's given to.
   access_test.run(with_server, set_up_customer, [
     :shared_input("POST /surveys/:id/send", "workshop"),
+    :shared_input("POST /surveys/:id/preview", "workshop"),
   ])
 }
 
 test "no sequence of requests breaks a rule" (seed: request_search.Seed) {
-  request_search.run(with_server, seed, set_up_customer)
+  request_search.run(with_server, seed, set_up_customer, except: ["POST /surveys/:id/preview"])
 }
 
 test "nobody else can tell that Ann has a survey" {

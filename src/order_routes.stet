@@ -9,7 +9,7 @@ import server/verbs { Verbs }
 import ./access
 import ./assessment { Checked }
 import ./order { Misfit, Order, OrderError }
-import ./order_view { OrderStatus, OrderView }
+import ./order_view { OrderStatus, OrderView, Preview }
 import ./paging { Page }
 import ./state { database, Delivery, State }
 import ./survey { Sent, Survey }
@@ -18,7 +18,10 @@ import ./workshop { Workshop }
 
 pub fn add_routes(edit router: http.Router<Text>) {
   router.with(turns.options, group => {
-    group.with_errors(name_the_side, named => named.write("POST /surveys/:id/send", send))
+    group.with_errors(name_the_side, named => {
+      named.write("POST /surveys/:id/send", send)
+      named.write("POST /surveys/:id/preview", preview)
+    })
   })
 
   router.write("POST /surveys/:id/withdraw", withdraw)
@@ -93,6 +96,47 @@ fn send(caller: SignedIn<Text>, request: Request, id: Str, address: Address) -> 
     (sent, workshop) = file_order(edit state, tx, id, checked, address.workshop, order_id)
     Created(Receipt { order: sent.order, workshop_name: workshop.name }).respond()
   })
+}
+
+// This is a send whose change is thrown away, so it meets every refusal that a send would, even the
+// store's own rules.
+fn preview(caller: SignedIn<Text>, request: Request, id: Str, address: Address) -> Preview {
+  claim before try_order(_, _, survey_id, _, code) { survey_id == id and code == address.workshop }
+  claim if succeeds { turns.compute returned _ }
+
+  unsent = access.survey(database.state(), access.viewer_for(caller), id)
+  checked = turns.compute(caller, request, () => Checked(unsent))
+  (workshop, order) = database.change(caller, (state, tx) => {
+    try_order(edit state, edit tx, id, checked, address.workshop)
+  })
+
+  // A long railing takes a while to lay out, which a read has time for and a change doesn't.
+  database.read(request, _ => order_view.preview(workshop.name, order))
+}
+
+// Files an order in a change that won't be saved. Returns the workshop, and the installer's copy.
+fn try_order(
+  edit state: State,
+  edit tx: Tx,
+  id: Str,
+  checked: Checked,
+  code: Str,
+) -> (Workshop, Order) {
+  claim tx.saves_nothing()
+  claim if succeeds {
+    (workshop, order) = result
+    workshop.code == code
+      and order.is_for(checked.survey, workshop)
+      and checked.outline == order.outline
+  }
+
+  order_id = tx.new_id()
+  tx.dry_run()
+  (sent, workshop) = file_order(edit state, tx, id, checked, code, order_id)
+  delivery = state.orders.get((sent.workshop, sent.order)) else panic("it has just been filed")
+  order =
+    access.read_sent_order(access.writer_for(tx), delivery) else panic("it's the member's own")
+  (workshop, order)
 }
 
 // Gives the workshop that has this code an order for one of the member's surveys, and locks that

@@ -1,4 +1,5 @@
 // An order as its workshop and its installer see it.
+import format { Flat }
 import json { Json }
 import ./center_line { CenterLine }
 import ./order { Cut, Order }
@@ -23,13 +24,10 @@ pub data RailingView {
   panels: List<Panel>,
 }
 
-pub data OrderView is Json {
-  id: Text,
+// What an order and its preview both show.
+pub data Contents {
   name: Text,
   installer: Text,
-  status: OrderStatus,
-  sent_at: Moment,
-  withdrawn_at: Moment?,
   direction: Direction,
   tolerance_mm: Int,
   inset_mm: Int,
@@ -38,6 +36,35 @@ pub data OrderView is Json {
   sides: List<SideView>,
   railings: List<RailingView>,
   cutting_list: List<Cut>,
+}
+
+pub data OrderView is Json {
+  id: Text,
+  status: OrderStatus,
+  sent_at: Moment,
+  withdrawn_at: Moment?,
+  contents: Flat<Contents>,
+}
+
+pub data Preview is Json { workshop_name: Text, contents: Flat<Contents> }
+
+pub fn of(id: Str, delivery: Delivery, order: Order) -> OrderView {
+  claim result.contents.value == contents(order)
+  claim (result.status is :withdrawn) == (delivery.withdrawn_at is not none)
+
+  OrderView {
+    id,
+    status: status(delivery),
+    sent_at: delivery.sent_at,
+    withdrawn_at: delivery.withdrawn_at,
+    contents: Flat(contents(order)),
+  }
+}
+
+pub fn preview(workshop_name: Str, order: Order) -> Preview {
+  claim result.contents.value == contents(order)
+
+  Preview { workshop_name, contents: Flat(contents(order)) }
 }
 
 // The railing names its side, and its posts and panels fill that side's center line from end to
@@ -52,7 +79,7 @@ spec fn is_railing_of(railing: RailingView, order: Order, side: Size) -> Bool {
     and order.is_filled_by(side, line, Run { posts_mm: railing.posts_mm, panels: railing.panels })
 }
 
-pub fn of(id: Str, delivery: Delivery, order: Order) -> OrderView {
+fn contents(order: Order) -> Contents {
   claim every railing in result.railings {
     every panel in railing.panels { is_sound(panel, result.limits) }
   }
@@ -61,7 +88,6 @@ pub fn of(id: Str, delivery: Delivery, order: Order) -> OrderView {
   claim result.inset_mm == order.inset
   claim result.railings.size == order.railed_sides().size
   claim every i, side in order.railed_sides() { is_railing_of(result.railings[i], order, side) }
-  claim (result.status is :withdrawn) == (delivery.withdrawn_at is not none)
 
   // The panels that the cutting list counts are the ones that are shown.
   claim result.railings.flat_map(railing => railing.panels) == order.panels()
@@ -88,13 +114,9 @@ pub fn of(id: Str, delivery: Delivery, order: Order) -> OrderView {
   )
 
   outline = order.outline
-  OrderView {
-    id,
+  Contents {
     name: order.name,
     installer: order.installer_name,
-    status: status(delivery),
-    sent_at: delivery.sent_at,
-    withdrawn_at: delivery.withdrawn_at,
     direction: order.direction,
     tolerance_mm: outline.tolerance,
     inset_mm: order.inset,

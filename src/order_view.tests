@@ -17,7 +17,7 @@ test "the cutting list has just the pieces that the railings show" (
 
   order = order_for(sides.map(((mm, _)) => outline.Extent(mm)), walls)
   delivery = Delivery { installer: "ann", sent_at: Moment.epoch(), order: Private("bo", order) }
-  shown = of("id", delivery, order)
+  shown = of("id", delivery, order).contents.value
   expect shown.railings.size == sides.count(((_, is_wall)) => not is_wall)
 
   // A post is named for where it stands, so one that two sides share is counted once.
@@ -51,7 +51,7 @@ test "an order that was sent before sharp corners were refused is shown as it wa
   plan = Site { corners: ["A", "B", "C"], direction: :counterclockwise }
   order = Order(Survey { name: "Wedge", site: plan, tolerance: 5 }, "ann", wedge, forge)
   delivery = Delivery { installer: "ann", sent_at: Moment.epoch(), order: Private("bo", order) }
-  shown = of("id", delivery, order)
+  shown = of("id", delivery, order).contents.value
   expect shown.corners[0].angle == 8
   expect shown.railings.map(railing => railing.length_mm) == [5000, 703, 5049]
 }
