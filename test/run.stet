@@ -16,7 +16,7 @@ data Suspect { reading: Int }
 data Progress is Json { status: Text, next: Next, suspects: List<Suspect> }
 data Receipt is Json { order: Text }
 data Panel { length_mm: Int, bars: Int, gaps_mm: List<Int> }
-data Railing { length_mm: Int, panels: List<Panel> }
+data Railing { length_mm: Int, posts_mm: List<Int>, panels: List<Panel> }
 data Order is Json { railings: List<Railing> }
 
 const finest = `{"name":"Forge","limits":{"max_post_spacing_mm":100,"max_gap_mm":6,"post_width_mm":5,"bar_width_mm":5,"post_length_mm":1100,"bar_length_mm":950}}`
@@ -117,6 +117,30 @@ fn expect_an_answer_in_time(api: web.Client) {
   if asked.next.action != "measure" { panic("it takes a new line to tell which are wrong") }
 }
 
+fn expect_railings(order: Order, length_mm: Int) {
+  if order.railings.size != 24 { panic("a side has no railing") }
+  for railing in order.railings {
+    if (railing.length_mm - length_mm).abs() > 1 { panic("a side has the wrong length") }
+
+    pieces = railing.panels.sum(panel => 5 + 5 * panel.bars + panel.gaps_mm.sum())
+    if pieces != railing.length_mm { panic("the pieces don't add up") }
+  }
+}
+
+// At corners of 165°, an inset of 500 takes 66 mm off each end of a side.
+fn expect_the_widest_inset(api: web.Client, id: Str, address: Str) {
+  _ = api.request("/surveys/{id}/withdraw", web.Request { method: "POST" })
+  inset = web.Request { method: "PUT", body: :json(`{"inset_mm":500}`) }
+  _ = api.request("/surveys/{id}/inset", inset)
+  previewed = api.post_json<Order>("/surveys/{id}/preview", address)
+  expect_railings(previewed, length_mm: 12_660)
+
+  order_id = api.post_json<Receipt>("/surveys/{id}/send", address).order
+  order = api.get_json<Order>("/orders/{order_id}")
+  if order != previewed { panic("the order isn't what was previewed") }
+  if api.get_json<Order>("/surveys/{id}/order") != order { panic("the installer's copy differs") }
+}
+
 fn main() {
   var server = start()
   api = join("ann")
@@ -155,14 +179,8 @@ fn main() {
   _ = exec.stop(server, :kill, 0s)
   server = start()
 
-  railings = api.get_json<Order>("/orders/{order_id}").railings
-  if railings.size != 24 { panic("a side has no railing") }
-  for railing in railings {
-    if (railing.length_mm - 12_792).abs() > 1 { panic("a side has the wrong length") }
-
-    pieces = railing.panels.sum(panel => 5 + 5 * panel.bars + panel.gaps_mm.sum())
-    if pieces != railing.length_mm { panic("the pieces don't add up") }
-  }
+  expect_railings(api.get_json<Order>("/orders/{order_id}"), length_mm: 12_792)
+  expect_the_widest_inset(api, id, address)
 
   if exec.stop(server, :term, 10s) is not :exited(0) { panic("the server didn't stop cleanly") }
 }
