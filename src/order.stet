@@ -60,6 +60,14 @@ pub fn Order.new(
     result.is_for(survey, workshop) and result.outline == old outline
   }
 
+  // Each center line meets its walls, and has passed the check against the floor and its edges.
+  claim if succeeds {
+    every side in result.railed_sides() {
+      result.center_line(side) is some(line)
+        and line.clash(result.outline, result.direction, result.is_wall, side, result.inset) is none
+    }
+  }
+
   if outline.tolerance > workshop.max_tolerance { fail OrderError.tolerance_too_loose }
   if survey.inset < workshop.min_inset { fail OrderError.inset_too_small(workshop.min_inset) }
 
@@ -142,6 +150,12 @@ pub fn Order.run(self, side: Size) -> Run? {
 
   claim if result is some(run) {
     @center_line(side) is some(line) and @is_filled_by(side, line, run)
+  }
+
+  // No post stands beyond the line that was checked.
+  claim if result is some(run) {
+    @center_line(side) is some(line)
+      and every post in run.posts_mm { line.start_mm <= post <= line.end_mm }
   }
 
   line = try @center_line(side)

@@ -101,42 +101,28 @@ fn send(caller: SignedIn<Text>, request: Request, id: Str, address: Address) -> 
 // This is a send whose change is thrown away, so it meets every refusal that a send would, even the
 // store's own rules.
 fn preview(caller: SignedIn<Text>, request: Request, id: Str, address: Address) -> Preview {
-  claim before try_order(_, _, survey_id, _, code) { survey_id == id and code == address.workshop }
+  claim before file_order(_, tx, survey_id, _, code, _) {
+    tx.saves_nothing() and survey_id == id and code == address.workshop
+  }
+
   claim if succeeds { turns.compute returned _ }
 
   unsent = access.survey(database.state(), access.viewer_for(caller), id)
   checked = turns.compute(caller, request, () => Checked(unsent))
-  (workshop, order) = database.change(caller, (state, tx) => {
-    try_order(edit state, edit tx, id, checked, address.workshop)
+  (workshop_name, order) = database.change(caller, (state, tx) => {
+    order_id = tx.new_id()
+    tx.dry_run()
+    (sent, workshop) = file_order(edit state, tx, id, checked, address.workshop, order_id)
+    delivery = state.orders.get((sent.workshop, sent.order)) else panic("it has just been filed")
+    (workshop.name, own_copy(access.writer_for(tx), delivery))
   })
 
-  // A long railing takes a while to lay out, which a read has time for and a change doesn't.
-  database.read(request, _ => order_view.preview(workshop.name, order))
+  // A long railing takes a while to lay out, so other requests get their turns meanwhile.
+  database.read(request, _ => order_view.preview(workshop_name, order))
 }
 
-// Files an order in a change that won't be saved. Returns the workshop, and the installer's copy.
-fn try_order(
-  edit state: State,
-  edit tx: Tx,
-  id: Str,
-  checked: Checked,
-  code: Str,
-) -> (Workshop, Order) {
-  claim tx.saves_nothing()
-  claim if succeeds {
-    (workshop, order) = result
-    workshop.code == code
-      and order.is_for(checked.survey, workshop)
-      and checked.outline == order.outline
-  }
-
-  order_id = tx.new_id()
-  tx.dry_run()
-  (sent, workshop) = file_order(edit state, tx, id, checked, code, order_id)
-  delivery = state.orders.get((sent.workshop, sent.order)) else panic("it has just been filed")
-  order =
-    access.read_sent_order(access.writer_for(tx), delivery) else panic("it's the member's own")
-  (workshop, order)
+fn own_copy(viewer: access.Viewer, delivery: Delivery) -> Order {
+  access.read_sent_order(viewer, delivery) else panic("a sent survey names its own order")
 }
 
 // Gives the workshop that has this code an order for one of the member's surveys, and locks that
@@ -252,8 +238,7 @@ fn show_copy(caller: SignedIn<Text>, request: Request, id: Str) -> OrderView {
     viewer = access.viewer_for(caller)
     sent = access.survey(state, viewer, id).sent else fail not_sent()
     delivery = state.orders.get((sent.workshop, sent.order)) else fail order_gone()
-    order = access.read_sent_order(viewer, delivery) else panic("a sent survey names its own order")
-    (sent.workshop, order_view.of(sent.order, delivery, order))
+    (sent.workshop, order_view.of(sent.order, delivery, own_copy(viewer, delivery)))
   })
 
   // A deleted account's orders stay in the table until a later change removes them.

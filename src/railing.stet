@@ -87,6 +87,10 @@ pub fn lay_out(first: Int, last: Int, limits: Limits) -> Run? {
   require last - first <= 100_000_000
   claim if result is some(run) { is_laid_out(run, first, last, limits) }
   claim if result is some(run) {
+    every post in run.posts_mm { first <= post <= last }
+  }
+
+  claim if result is some(run) {
     (run.panels.size - 1) * limits.max_post_spacing_mm < last - first
   }
 
@@ -102,6 +106,7 @@ pub fn lay_out(first: Int, last: Int, limits: Limits) -> Run? {
     // What's been laid so far is a run of its own, which ends where its spacings do.
     invariant run.panels.size == i and run.posts_mm.size == i + 1
     invariant run.posts_mm[0] == first and run.posts_mm[i] == first + spacings[..i].sum()
+    invariant every post in run.posts_mm { first <= post <= run.posts_mm[i] }
     invariant every j, panel in run.panels {
       is_sound(panel, limits)
         and panel.length_mm + limits.post_width_mm == spacings[j]

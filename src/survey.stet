@@ -22,6 +22,8 @@ pub data Survey {
 
 // A reading names its points by their numbers, so renaming a point would rewrite it too.
 pub fn Survey.keeps_readings_of(self, earlier: Survey) -> Bool {
+  claim if @site == earlier.site and @notebook == earlier.notebook { result }
+
   @site.corners == earlier.site.corners
     and @site.marks.first_items(earlier.site.marks.size) == earlier.site.marks
     and @notebook.keeps(earlier.notebook)
