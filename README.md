@@ -3,7 +3,8 @@
 An HTTP service that guides an installer through measuring a balcony. It asks for sides and diagonals
 until the shape is fixed, asks for spare lengths as checks, and says which length to measure again
 when they disagree. Once every side is confirmed, a workshop gets the corner angles, post positions
-and a cutting list to its own limits. [NOTES.md](NOTES.md) has the rules.
+and a cutting list to its own limits. The railing can stand in from the slab's edge, and the installer
+sees the same post positions, to drill by. [NOTES.md](NOTES.md) has the rules.
 
 ## Running it
 
@@ -29,7 +30,7 @@ code=$(curl -s -X PUT $url/workshop -H "$bo" --json '{"name": "Forge", "limits":
 
 survey=$url/surveys/$(curl -s $url/surveys -H "$ann" --json '{"name": "Flat 4",
   "corners": ["A", "B", "C", "D"], "direction": "clockwise",
-  "walls": [{"from": "D", "to": "A"}]}' | field "['id']")
+  "walls": [{"from": "D", "to": "A"}], "inset_mm": 80}' | field "['id']")
 
 measure() {
   curl -s -o /dev/null $survey/readings -H "$ann" --json "{\"from\": \"$1\", \"to\": \"$2\", \"mm\": $3}"
@@ -43,8 +44,12 @@ measure A C 3462  # Measure from B to D.
 measure B D 3511  # Measure from B to C again.
 measure B C 1482  # Every side is confirmed.
 
-order=$(curl -s $survey/send -H "$ann" --json "{\"workshop\": \"$code\"}" | field "['order']")
+address="{\"workshop\": \"$code\"}"
+curl -s $survey/preview -H "$ann" --json "$address" | field "['railings'][0]['posts_mm']"  # [22, 1054, 2085, 3116]
+
+order=$(curl -s $survey/send -H "$ann" --json "$address" | field "['order']")
 curl -s $url/orders/$order -H "$bo"
+curl -s $survey/order -H "$ann"  # Ann's copy is the same.
 ```
 
 ## Routes
@@ -56,7 +61,7 @@ and take `?limit=` and `?from=`, which is the `next` of the page before.
 | Route | Body | What it does |
 |-|-|-|
 | `POST /join`, `/login` | `name`, `password` | Returns a `token`. `POST /logout` ends it, and `DELETE /me` deletes the account |
-| `POST /surveys` | `name`, `corners`, `direction`, and optionally `walls`, `tolerance_mm` | Corners go in order, `clockwise` or `counterclockwise` as seen from above. Walls get no railing |
+| `POST /surveys` | `name`, `corners`, `direction`, and optionally `walls`, `tolerance_mm`, `inset_mm` | Corners go in order, `clockwise` or `counterclockwise` as seen from above. Walls get no railing |
 | `GET /surveys`, `/surveys/:id` | | A survey lists every reading, as `current`, `replaced` or `struck_out` |
 | `GET /surveys/:id/progress` | | `status`, the `next` request, any `suspects`, and the `corners` and `sides` once the shape is fixed |
 | `POST /surveys/:id/readings` | `from`, `to`, `mm` | Adds a reading, which replaces the line's last one |
@@ -64,12 +69,15 @@ and take `?limit=` and `?from=`, which is the `next` of the page before.
 | `PUT /surveys/:id/blocked` | `from`, `to`, `blocked` | Says whether something blocks the tape |
 | `POST /surveys/:id/marks` | `name` | Adds a chalk mark on the floor, to measure from |
 | `PUT /surveys/:id/tolerance` | `tolerance_mm` | |
-| `POST /surveys/:id/send` | `workshop`, its code | Makes an order, and locks the survey. A 409 `does_not_fit` names the first side that can't be railed |
+| `PUT /surveys/:id/inset` | `inset_mm` | How far in from the slab's edge the railing stands, from 0 to 500. It's 0 unless it's given |
+| `POST /surveys/:id/send` | `workshop`, its code | Makes an order, and locks the survey. The workshop's limits can give 409 `tolerance_too_loose`, then `inset_too_small`, and then `does_not_fit`, which names the first side that can't be railed |
+| `POST /surveys/:id/preview` | The same | Gives the order that sending would make, without `id`, `status` and `sent_at` and with `workshop_name`, or else sending's refusal. It stores nothing |
+| `GET /surveys/:id/order` | | The installer's copy of the order. It's 409 `not_sent` unless the survey is sent, and 410 `order_gone` if the workshop has deleted the order or its account |
 | `POST /surveys/:id/withdraw` | | Marks the order as withdrawn, and unlocks the survey |
 | `DELETE /surveys/:id` | | A sent survey gets 409 `sent`. Withdraw it first, or for a finished job add `?keep_order=true`, which leaves its order standing for good |
-| `PUT /workshop`, `GET /workshop` | `name`, `limits`, and optionally `max_tolerance_mm` | Returns the `code` to give to installers, which a `PUT` keeps |
+| `PUT /workshop`, `GET /workshop` | `name`, `limits`, and optionally `max_tolerance_mm`, `min_inset_mm` | Returns the `code` to give to installers, which a `PUT` keeps. The least inset is from 0 to 500, and 0 if it's left out |
 | `POST /workshop/code` | | Gives the workshop a new code, and returns it as `GET /workshop` does. Any earlier code is then `unknown_workshop` |
-| `GET /orders`, `/orders/:id` | | `corners`, `sides`, `railings` and the `cutting_list` |
+| `GET /orders`, `/orders/:id` | | The workshop's orders, with `inset_mm`, `corners`, `sides`, `railings` and the `cutting_list` |
 | `DELETE /orders/:id` | | |
 
 A survey's `status` is `measuring`, `checking`, `disagreeing`, `crossed` (the outline crosses or touches
@@ -84,19 +92,30 @@ Following those requests always ends in one of these:
 After either of the last two, sending is refused as `not_confirmed`. The installer can still enter,
 strike out and unblock lines, or change the tolerance, and the survey goes on from there.
 
-In an order, `posts_mm` has each post's center from the start of its side, so a corner post is in
-both of its sides. A panel is the clear space between two posts, and has two rails.
+In an order, `corners` and `sides` describe the slab's edge. A railing's center line runs parallel to
+its side, the inset in, until it meets the next center line or a wall. Positions are measured along the
+edge from the side's first corner, and then square in by the inset. The line runs from `start_mm` to
+`end_mm`, which may be negative or past the side's end, and `length_mm` is their difference. `posts_mm`
+has each post's center, so a corner post is in both of its sides. A panel is the clear space between two
+posts, and has two rails.
+
+With an inset above 0, a side is `does_not_fit` in these cases, and a smaller inset may help:
+- What's left of it can't be laid out.
+- Its center line misses the wall that it should end at. It has to meet that wall between the wall's own
+  corners, so a wall at 180° or more is always missed.
+- Some of its center line is off the floor, or nearer than the inset to another railed side, by over 2 mm.
 
 A survey holds 24 corners, 24 marks and 1,000 readings of up to 100 m. A member can keep 2,000
 surveys, and a workshop 20,000 orders. The largest survey takes about 2 seconds to assess, and
 one with over 20 corners and two wrong lines up to about 10. Nonsense can take over 20, so a member
-has only two such requests running at once.
+has only two requests for progress, for a preview or to send running at once.
 
 ## What's proved, and what isn't
 
 Proved, for every call that returns:
 - An order can only hold an outline in which every side has a check, and both its reading and its
-  fitted length are within tolerance of that check. The tolerance is one that the workshop accepts.
+  fitted length are within tolerance of that check. The tolerance and the inset are ones that the
+  workshop accepts.
 - No new order has an angle under 10° or over 350°. That any wider corner is accepted, and that an older
   order with a sharper one is still shown, is only tested.
 - A measured side is held to its current reading, and its check comes from refitting the shape without
@@ -104,21 +123,26 @@ Proved, for every call that returns:
   tested. A side with no reading is checked by a refit that leaves another one out. That this is the one
   that moves it most is only tested.
 - Sending a survey locks that survey, and files one order with the workshop whose current code was given,
-  and whose account still exists. The order has the stored survey's confirmed outline, corners and walls,
-  and that workshop's limits. No other route makes an order from a survey. That a ready survey's send is
-  accepted is only tested.
+  and whose account still exists. The order has the stored survey's confirmed outline, corners, walls
+  and inset, and that workshop's limits. That a ready survey's send is accepted is only tested.
+- The only other route that makes an order is the preview, which files it just as sending does, in a
+  change that's marked not to be saved. Given an order, a preview and both copies of it show the same
+  contents. That each route shows the right order is only tested.
 - On any route, a new order locks one of its installer's surveys. A locked survey can be deleted but not
   changed, and reopens only if its order is withdrawn or deleted.
 - No route erases or rewrites a reading, renames its points or brings it back, short of deleting the
   whole survey. A new reading marks its line's earlier one as replaced, and the survey that's shown
-  lists them all. A survey's confirmed outline depends on its current readings, and on no others.
+  lists them all. A survey's confirmed outline depends on its current readings, and on no others, nor on
+  the inset.
 - The service never asks in any way for a line that has been struck out twice. Nor does it ask for a
   reading of a blocked line, or for a repeat of one that has six readings. Putting the request into
   words is only tested.
 - The order that a workshop is shown has its outline's corners, angles and side lengths, and says if it
-  was withdrawn. Each side but a wall has one railing, whose posts and panels fill it exactly, with no
-  spacing over the workshop's limit. Each panel's bars and gaps add up to its length, and every gap is
-  from 1 mm to the limit. Writing an order or a survey as JSON is only tested.
+  was withdrawn. Each side but a wall has one railing, whose posts and panels fill its center line
+  exactly, with no post beyond its ends and no spacing over the workshop's limit. With an inset of 0, that
+  line is the whole side. Where it ends with any other inset is only tested. Each panel's bars and gaps
+  add up to its length, and every gap is from 1 mm to the limit. Writing an order or a survey as JSON is
+  only tested.
 - The cutting list has two rails for each panel that's shown, all those panels' bars, a post for each
   panel and for each start at a wall, and no other pieces. That this is one post for each position
   that's shown is only tested.
@@ -126,12 +150,16 @@ Proved, for every call that returns:
   the side has room for two posts and a gap, and bars are narrower than the widest gap.
 - No route alters an order, except that its installer can withdraw it and its workshop can delete it.
   Nobody changes another member's survey or workshop. An order's railings are laid out from its stored
-  outline and limits whenever it's shown, so only tests keep a new version from laying them out anew.
-- A stored survey or order is read only for its owner. That trusts sign-in and the store.
+  outline, inset and limits whenever it's shown, so only tests keep a new version from laying them out anew.
+- A stored survey or order is read only for its owner, or an order for the installer who sent it. That
+  trusts sign-in and the store.
 
 Checked at run time:
 - Whenever an outline is confirmed, that its corners are as far apart as its sides are long, to 2 mm,
   and turn by its angles in the survey's direction. It's proved that none is confirmed without that.
+- Whenever an order is made with an inset, that each center line, and so each post's center, is on the
+  floor and the inset from every railed side, to 2 mm on the outline as it's shown. It's proved that no
+  order is made without passing that check. The check's own geometry is only tested.
 - That no change gives a workshop an earlier code back.
 - The limits on a member's surveys and a workshop's orders.
 
@@ -143,6 +171,8 @@ Only tested:
 - That the requests come to an end, and that the end is `ready` if the tape reads true from some point
   on and the lines are open. The simulated installer tries that with typos, a bent line, blocked marks
   and a tape that never reads the same twice. NOTES.md has the exceptions.
+- The inset's geometry, on chosen floors and on random ones, against a slow model that intersects
+  the lines and walks along them. That the inset changes no request, and which refusal comes first.
 - That the installer hears that the corners may be out of order before a fourth mark is asked for.
 - That deleting a sent survey takes `keep_order`, and that `POST /workshop/code` replaces the code.
 - That no count or refusal gives away someone else's survey.
