@@ -1,9 +1,13 @@
 # Notes
 
 ## Open questions
-- Should two railings that run too near each other be refused? The inset's limits keep a center line
-  from the other *edges*, and not from the other center lines. So on a strip 900 mm wide that's railed
-  along both sides, an inset of 450 is accepted, and puts both railings on one line.
+- Is it right to round the spacer *up* where rounding down would leave an end gap wider than the workshop
+  allows? With bars of 12 and gaps of 99, a panel of 431 would get 100, 98, 98, 99, which breaks rule 4.
+  So it gets 99, 99, 99, 98, which still takes one spacer. That's about one panel length in 23 with those
+  limits. An extra bar would also do, but would change the cutting list.
+- Should a panel that no one spacer can set be refused? With slats of 20 and gaps of 10, a panel of 621
+  has end gaps of 11 and 10 with a spacer of 9, and no room for both with one of 10. Rule 4 comes first, so
+  it's still accepted, with gaps of two sizes as before, and is the exception to rule 15.
 
 ## Rules that must always hold
 1. Nothing reaches the workshop until every side is confirmed by an independent check within
@@ -15,7 +19,7 @@
 5. The workshop never gets a shape that was guessed: if my readings fit two shapes, I'm asked for
    more.
 6. An order doesn't change once the workshop has it. I can only withdraw it, and the workshop sees
-   that.
+   that. So one that was sent before panels had one spacer keeps the gaps that it had.
 7. Only I see my surveys, and only I and the workshop that I chose see the order.
 8. If I do what the service asks, I'm never sent round in a circle: the survey becomes ready, or I'm
    told plainly that it can't be finished as it stands.
@@ -28,6 +32,9 @@
     if nothing changes before I send.
 14. With an inset of 0, a railing runs from corner to corner of its side. Surveys, workshops and orders
     from before there were insets have 0, and still open.
+15. When I preview or send a survey, the gaps between one panel's bars are all the same size, unless no
+    one size can keep rules 3 and 4. Its two end gaps differ by 1 mm at most.
+16. How a panel's gaps are shared moves no post.
 
 ## Other rules
 - Measuring a side twice is no independent check. A side's check is the length that the *other* lines
@@ -67,7 +74,11 @@
   its line. Each takes half its width from the panel beside it at any angle, so cutting the miters is
   left to the workshop.
 - A side gets the fewest posts, and a panel the fewest bars, that the limits allow. Spare millimeters
-  go to the first panels and gaps, one each.
+  go to the first panels, one each.
+- A panel's spacer is its length less its bars, shared equally among its gaps and rounded down. The spare
+  millimeters go half to each end gap, and an odd one to the first. If that would make an end gap too
+  wide, the spacer is 1 mm larger and the end gaps share what's left, which may be as little as 1 mm each.
+- Two railings may stand as near each other as the inset's limits allow, even on one line.
 - A side that's too short for its posts, or whose panels no whole number of bars can fill, makes the
   whole order fail. Posts aren't added or spaced unevenly to make wide boards fit.
 - Anyone with a workshop's current code can send it orders. An order names its installer, and stays with
