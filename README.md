@@ -105,6 +105,10 @@ With an inset above 0, a side is `does_not_fit` in these cases, and a smaller in
   corners, so a wall at 180° or more is always missed.
 - Some of its center line is off the floor, or nearer than the inset to another railed side, by over 2 mm.
 
+**Nothing keeps two railings apart,** since those limits keep a center line from the other edges, and not
+from the other center lines. On a strip 900 mm wide that's railed along both sides, an inset of 450 puts
+both railings on one line, and 452 is the first that's refused. Look for that in the preview.
+
 A survey holds 24 corners, 24 marks and 1,000 readings of up to 100 m. A member can keep 2,000
 surveys, and a workshop 20,000 orders. The largest survey takes about 2 seconds to assess, and
 one with over 20 corners and two wrong lines up to about 10. Nonsense can take over 20, so a member

@@ -757,6 +757,16 @@ test "an inset that leaves too little room is refused" {
   })
 }
 
+test "two railings may stand on one line, or pass it by the 2 mm for rounding" {
+  with_server(() => {
+    ann = sign_up("ann")
+    strip = survey_floor(ann, at([(0, 0), (2000, 0), (2000, 900), (0, 900)]), "BC DA", inset: 452)
+    expect_misfit(ann, strip, "A to B", "another railed side")
+    _ = set_inset(ann, strip, each(450, 451))
+    expect own_order(ann, strip).int_at("railings.size") == 2
+  })
+}
+
 test "a workshop's least inset is from 0 to 500, and is 0 whenever it's left out" {
   with_server(() => {
     bo = sign_up("bo")
