@@ -1,3 +1,5 @@
+import bytes
+import codec
 import server/private_rows { Private }
 import ./order { Part }
 import ./outline { Corner, Outline, Side }
@@ -54,4 +56,20 @@ test "an order that was sent before sharp corners were refused is shown as it wa
   shown = of("id", delivery, order).contents.value
   expect shown.corners[0].angle == 8
   expect shown.railings.map(railing => railing.length_mm) == [5000, 703, 5049]
+}
+
+// An order for a porch of 1052 by 1131, as it was stored before panels had one spacer.
+const old_row = "iAcY3zBBX6tpjXDluqfuaPjAjVpFUG9yY2iGLjeFXqqEI6qLs57tGbAEGbYDGUwEDBhjGChkQlAwQlAxQlAyQlAzRAAAAAFDYW5ugzpeq2m1xwWkA86QktNM6QAAGSgjAAAZKCMAABkoIwAAGSgjpAOrQoSPl/MZHAQZHAQZHAQZawQZawQZawQZHAQZHAQZHAQZawQZawQZawQA"
+
+test "an order that was sent before panels had one spacer keeps its gaps" {
+  row = codec.from_base64(old_row) else panic("it's base64")
+  order = bytes.read_row<Order>(row) else panic("an old order still opens")
+  delivery = Delivery { installer: "ann", sent_at: Moment.epoch(), order: Private("bo", order) }
+  shown = of("id", delivery, order).contents.value
+  expect shown.railings.map(railing => railing.posts_mm) == [[20, 1052], [0, 1131], [0, 1032]]
+  expect shown.railings.flat_map(railing => railing.panels).map(panel => panel.gaps_mm) == [
+    [89, 89, 89, 89, 88, 88, 88, 88, 88, 88],
+    [99, 99, 99, 98, 98, 98, 98, 98, 98, 98],
+    [89, 89, 89, 89, 88, 88, 88, 88, 88, 88],
+  ]
 }
