@@ -364,7 +364,7 @@ test "only the chosen workshop gets the order, made to the limits that it had th
     expect order.int_at("railings.size") == 3
     expect order.json_at("railings.0.posts_mm") == "[20,1080,2140,3200]"
     expect order.json_at("railings.0.panels.0")
-      == `{"length_mm":1020,"bars":9,"gaps_mm":[92,92,91,91,91,91,91,91,91,91]}`
+      == `{"length_mm":1020,"bars":9,"gaps_mm":[92,91,91,91,91,91,91,91,91,92]}`
     expect order.json_at("cutting_list.0") == `{"part":"post","length_mm":1100,"count":9}`
 
     _ = open_workshop(bo, limits: railing.Limits { ..usual, max_gap_mm: 80 })

@@ -2,12 +2,13 @@
 import server/store
 import ./center_line { CenterLine, Clash, Inset }
 import ./outline { Outline }
-import ./railing { Limits, Panel, Run, is_laid_out, setback }
+import ./railing { Limits, Panel, Run, Sharing, is_laid_out, setback }
 import ./site { Corners, Direction, Line }
 import ./survey { Survey, Title }
 import ./workshop { Workshop }
 
-// `is_wall` has an entry for each side.
+// `is_wall` has an entry for each side. An order is laid out whenever it's shown, so it keeps the
+// `sharing` that it was sent with. The default is for orders from before that was stored.
 pub type Order {
   pub readonly name: Title,
   pub readonly installer_name: Text,
@@ -17,6 +18,7 @@ pub type Order {
   pub readonly outline: Outline,
   pub readonly limits: Limits,
   pub readonly inset: Inset = 0,
+  pub readonly sharing: Sharing = :first_gaps,
 }
   claim @outline.sides.size == @corners.size and @is_wall.size == @corners.size
 
@@ -80,6 +82,7 @@ pub fn Order.new(
     outline,
     limits: workshop.limits,
     inset: survey.inset,
+    sharing: :one_spacer,
   }
 
   for side in order.railed_sides() {
@@ -160,7 +163,7 @@ pub fn Order.run(self, side: Size) -> Run? {
 
   line = try @center_line(side)
   first = line.start_mm + setback(@starts_at_wall(side), @limits)
-  railing.lay_out(first, line.end_mm - setback(@ends_at_wall(side), @limits), @limits)
+  railing.lay_out(first, line.end_mm - setback(@ends_at_wall(side), @limits), @limits, @sharing)
 }
 
 pub type Part = post | rail | bar

@@ -16,6 +16,10 @@ pub data Limits is Json {
   bar_length_mm: Span,
 } where 2 * post_width_mm < max_post_spacing_mm, "posts must be under half as wide as their spacing"
 
+// Which gaps get a panel's spare millimeters. `first_gaps` gives one each to the first few.
+// `one_spacer` leaves the gaps between bars alike, wherever the limits let it.
+pub type Sharing = first_gaps | one_spacer
+
 // What fills the clear space between two posts: a gap, and then a bar and a gap for each bar.
 pub data Panel is Json { length_mm: Int, bars: Size, gaps_mm: List<Int> }
 
@@ -44,8 +48,26 @@ fn shares(total: Extent, count: Extent) -> List<Int> {
   parts
 }
 
+// Puts one spacer between the bars, and halves the rest between the end gaps. The spacer is an
+// equal share of the free length, rounded down, or up if that would leave an end gap too wide.
+// Returns none if rounding up leaves no room for the end gaps, since then no spacer will do.
+fn spaced(free: Extent, bars: Extent, max_gap: Width) -> List<Int>? {
+  require bars >= 1
+
+  var spacer = free / (bars + 1)
+  if free - (bars - 1) * spacer > 2 * max_gap { spacer += 1 }
+
+  ends = free - (bars - 1) * spacer
+  if ends < 2 { return none }
+
+  var gaps = List.filled(bars + 1, spacer)
+  gaps[0] = ends.ceil_div(2)
+  gaps[bars] = ends / 2
+  gaps
+}
+
 // Returns none if bars this wide can't leave a gap on each side of them.
-pub fn fill(length: Extent, limits: Limits) -> Panel? {
+pub fn fill(length: Extent, limits: Limits, sharing: Sharing) -> Panel? {
   claim if result is some(panel) { panel.length_mm == length and is_sound(panel, limits) }
 
   // One bar fewer would leave a gap too wide.
@@ -58,7 +80,14 @@ pub fn fill(length: Extent, limits: Limits) -> Panel? {
   bars = max(length - limits.max_gap_mm, 0).ceil_div(limits.bar_width_mm + limits.max_gap_mm)
   free = length - bars * limits.bar_width_mm
   if free < bars + 1 { return none }
-  Panel { length_mm: length, bars, gaps_mm: shares(free, bars + 1) }
+
+  by_spacer = if sharing is :one_spacer and bars > 0 {
+    spaced(free, bars, limits.max_gap_mm)
+  } else {
+    none
+  }
+
+  Panel { length_mm: length, bars, gaps_mm: by_spacer else shares(free, bars + 1) }
 }
 
 // A post at a corner of the railing is centered on it. One at a wall stands half its width back.
@@ -83,7 +112,7 @@ pub spec fn is_laid_out(run: Run, first: Int, last: Int, limits: Limits) -> Bool
 
 // Uses as few posts as the spacing allows, evenly spread. Returns none if the side is too short for
 // them, or `fill` can't fill a panel.
-pub fn lay_out(first: Int, last: Int, limits: Limits) -> Run? {
+pub fn lay_out(first: Int, last: Int, limits: Limits, sharing: Sharing) -> Run? {
   require last - first <= 100_000_000
   claim if result is some(run) { is_laid_out(run, first, last, limits) }
   claim if result is some(run) {
@@ -113,7 +142,7 @@ pub fn lay_out(first: Int, last: Int, limits: Limits) -> Run? {
         and run.posts_mm[j + 1] - run.posts_mm[j] == spacings[j]
     }
 
-    run.panels.push(try fill(try Extent.of(spacing - limits.post_width_mm), limits))
+    run.panels.push(try fill(try Extent.of(spacing - limits.post_width_mm), limits, sharing))
     run.posts_mm.push(run.posts_mm[i] + spacing)
   }
 
