@@ -8,7 +8,7 @@ import server/scenarios {
 }
 import server/two_worlds
 import ./fit { Position }
-import ./railing
+import ./railing { Panel }
 import ./samples { at, stepped, true_mm, usual }
 import ./site { Ends }
 
@@ -635,8 +635,8 @@ fn railings(order: Reply) -> List<Text> {
 }
 
 // Sends a survey to its installer's own workshop, and returns the order.
-fn own_order(installer: TestClient, survey: Str) -> Reply {
-  code = open_workshop(installer).text_at("code")
+fn own_order(installer: TestClient, survey: Str, limits: railing.Limits = usual) -> Reply {
+  code = open_workshop(installer, limits: limits).text_at("code")
   installer.get("/orders/{send(installer, survey, code).text_at("order")}")
 }
 
@@ -646,6 +646,18 @@ const inset_railings: List<Text> = [
   "CD 75 to 3091 [75,1074,2073,3071]",
 ]
 
+fn cuts(order: Reply) -> Text {
+  List
+    .filled_by(order.int_at("cutting_list.size"), i => {
+      cut = "cutting_list.{i}"
+      "{order.int_at("{cut}.count")} {order.text_at("{cut}.part")} {order.int_at("{cut}.length_mm")}"
+    })
+    .join(", ")
+}
+
+const inset_cuts =
+  "9 post 1100, 2 rail 992, 4 rail 991, 4 rail 959, 2 rail 958, 2 rail 622, 2 rail 621, 61 bar 950"
+
 test "an inset moves the railings and changes the cutting list, but not the sides" {
   with_server(() => {
     ann = sign_up("ann")
@@ -653,13 +665,7 @@ test "an inset moves the railings and changes the cutting list, but not the side
     order = own_order(ann, survey)
     expect order.int_at("inset_mm") == 80 and railings(order) == inset_railings
 
-    cuts = List.filled_by(order.int_at("cutting_list.size"), i => {
-      cut = "cutting_list.{i}"
-      "{order.int_at("{cut}.count")} {order.text_at("{cut}.part")} {order.int_at("{cut}.length_mm")}"
-    })
-
-    expect cuts.join(", ")
-      == "9 post 1100, 2 rail 992, 4 rail 991, 4 rail 959, 2 rail 958, 2 rail 622, 2 rail 621, 61 bar 950"
+    expect cuts(order) == inset_cuts
     expect List.filled_by(4, i => order.int_at("sides.{i}.length_mm")) == [3200, 1482, 3090, 1531]
 
     refusal = set_inset(ann, survey, 90)
@@ -948,6 +954,99 @@ test "of a preview, a send and a new inset at once, each order that's shown is w
     } else {
       expect railings(replies[0])[0] == "AB 0 to 3200 [20,1080,2140,3200]"
     }
+  })
+}
+
+fn panels(order: Reply, side: Int) -> List<Panel> {
+  json.decode<List<Panel>>(order.json_at("railings.{side}.panels"))
+}
+
+// A panel whose gaps are `first`, then `count` of `spacer`, and then `last`.
+fn spaced(length_mm: Int, first: Int, count: Size, spacer: Int, last: Int) -> Panel {
+  Panel { length_mm, bars: count + 1, gaps_mm: [first] + List.filled(count, spacer) + [last] }
+}
+
+fn expect_spaced_flat(order: Reply) {
+  expect railings(order) == inset_railings and cuts(order) == inset_cuts
+  expect panels(order, 0)
+    == [spaced(992, 90, 8, 88, 90)] + List.filled(2, spaced(991, 90, 8, 88, 89))
+  expect panels(order, 1) == [spaced(622, 95, 4, 93, 95), spaced(621, 95, 4, 93, 94)]
+  expect panels(order, 2)
+    == List.filled(2, spaced(959, 99, 7, 95, 99)) + [spaced(958, 99, 7, 95, 98)]
+}
+
+test "one spacer sets each panel, in the preview and both copies, and after a restart" {
+  with_server(() => {
+    (ann, bo) = (sign_up("ann"), sign_up("bo"))
+    (survey, code) = (finished_survey(ann, inset_balcony), open_workshop(bo).text_at("code"))
+    expect_spaced_flat(preview(ann, survey, code))
+
+    order = "/orders/{send(ann, survey, code).text_at("order")}"
+    if each(false, true) {
+      kill()
+      start([])
+    }
+
+    expect_spaced_flat(bo.get(order))
+    expect_spaced_flat(ann.get("{survey}/order"))
+  })
+}
+
+test "closer posts make shorter panels, each with its own spacer" {
+  with_server(() => {
+    ann = sign_up("ann")
+    close = railing.Limits { ..usual, max_post_spacing_mm: 800 }
+    order = own_order(ann, finished_survey(ann, inset_balcony), close)
+    expect order.json_at("railings.0.posts_mm") == "[22,796,1570,2343,3116]"
+    expect panels(order, 0)
+      == List.filled(2, spaced(734, 96, 5, 94, 96)) + List.filled(2, spaced(733, 96, 5, 94, 95))
+    expect panels(order, 2) == List.filled(4, spaced(709, 91, 5, 91, 91))
+  })
+}
+
+// Orders a railing for one side of a rectangle, and returns its only panel.
+fn opening(
+  installer: TestClient,
+  width: Int,
+  height: Int,
+  limits: railing.Limits = usual,
+) -> Panel {
+  floor = at([(0, 0), (width, 0), (width, height), (0, height)])
+  order = own_order(installer, survey_floor(installer, floor, "BC CD DA", inset: 0), limits)
+  [panel] = panels(order, 0) else panic("it has one panel")
+  panel
+}
+
+test "spare millimeters go to the end gaps, and an odd one to the first" {
+  with_server(() => {
+    ann = sign_up("ann")
+    expect opening(ann, 1087, 1000) == spaced(1007, 94, 8, 89, 93)
+    expect opening(ann, 1088, 1000) == spaced(1008, 90, 8, 90, 90)
+    expect opening(ann, 1089, 1000) == spaced(1009, 91, 8, 90, 90)
+
+    boards = railing.Limits { ..usual, bar_width_mm: 140, max_gap_mm: 40 }
+    expect opening(ann, 1084, 1000, boards) == spaced(1004, 25, 5, 23, 24)
+  })
+}
+
+test "a panel may have no bars, one or two" {
+  with_server(() => {
+    ann = sign_up("ann")
+    expect opening(ann, 160, 200) == Panel { length_mm: 80, bars: 0, gaps_mm: [80] }
+    expect opening(ann, 241, 300) == Panel { length_mm: 161, bars: 1, gaps_mm: [75, 74] }
+    expect opening(ann, 340, 300) == Panel { length_mm: 260, bars: 2, gaps_mm: [79, 78, 79] }
+  })
+}
+
+test "no end gap is wider than the workshop allows, and no opening is refused for that" {
+  with_server(() => {
+    ann = sign_up("ann")
+
+    // A spacer of 98 would leave end gaps of 100 and 99.
+    expect opening(ann, 1171, 1000) == spaced(1091, 96, 8, 99, 95)
+
+    slats = railing.Limits { ..usual, bar_width_mm: 20, max_gap_mm: 10 }
+    expect opening(ann, 701, 700, slats).gaps_mm == [10, 10, 10] + List.filled(19, 9)
   })
 }
 

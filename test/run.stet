@@ -124,6 +124,13 @@ fn expect_railings(order: Order, length_mm: Int) {
 
     pieces = railing.panels.sum(panel => 5 + 5 * panel.bars + panel.gaps_mm.sum())
     if pieces != railing.length_mm { panic("the pieces don't add up") }
+
+    for panel in railing.panels {
+      gaps = panel.gaps_mm
+      if gaps.any(gap => gap < 1 or gap > 6) { panic("a gap is outside the workshop's limits") }
+      if gaps[1..panel.bars].any(gap => gap != gaps[1]) { panic("a panel needs two spacers") }
+      if (gaps[0] - gaps[panel.bars]).abs() > 1 { panic("a panel's end gaps are uneven") }
+    }
   }
 }
 
