@@ -2,7 +2,9 @@
 import server/store
 import ./center_line { CenterLine, Clash, Inset }
 import ./outline { Outline }
-import ./railing { Limits, Panel, Run, Sharing, is_laid_out, setback }
+import ./railing {
+  Limits, Panel, Run, Sharing, is_laid_out, is_spaced, setback, spares_a_second_block,
+}
 import ./site { Corners, Direction, Line }
 import ./survey { Survey, Title }
 import ./workshop { Workshop }
@@ -33,7 +35,7 @@ pub type OrderError =
   | does_not_fit(Size, Misfit)
 
 // The order has this survey's name, corners, walls and inset, and is made to this workshop's
-// limits.
+// limits, with one spacer for each panel.
 pub spec fn Order.is_for(self, survey: Survey, workshop: Workshop) -> Bool {
   @name == survey.name
     and @corners == survey.site.corners
@@ -45,6 +47,7 @@ pub spec fn Order.is_for(self, survey: Survey, workshop: Workshop) -> Bool {
     and @limits == workshop.limits
     and @outline.tolerance <= workshop.max_tolerance
     and @inset >= workshop.min_inset
+    and @sharing is :one_spacer
 }
 
 pub fn Order.new(
@@ -159,6 +162,12 @@ pub fn Order.run(self, side: Size) -> Run? {
   claim if result is some(run) {
     @center_line(side) is some(line)
       and every post in run.posts_mm { line.start_mm <= post <= line.end_mm }
+  }
+
+  claim if @sharing is :one_spacer and result is some(run) {
+    every panel in run.panels {
+      is_spaced(panel, @limits) and spares_a_second_block(panel, @limits)
+    }
   }
 
   line = try @center_line(side)

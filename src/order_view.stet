@@ -4,7 +4,7 @@ import json { Json }
 import ./center_line { CenterLine }
 import ./order { Cut, Order }
 import ./progress_view { CornerView, SideView }
-import ./railing { Limits, Panel, Run, is_laid_out, is_sound }
+import ./railing { Limits, Panel, Run, is_laid_out, is_sound, is_spaced, spares_a_second_block }
 import ./site { Direction }
 import ./state { Delivery }
 
@@ -84,6 +84,14 @@ fn contents(order: Order) -> Contents {
     every panel in railing.panels { is_sound(panel, result.limits) }
   }
 
+  claim if order.sharing is :one_spacer {
+    every railing in result.railings {
+      every panel in railing.panels {
+        is_spaced(panel, result.limits) and spares_a_second_block(panel, result.limits)
+      }
+    }
+  }
+
   claim result.limits == order.limits and result.cutting_list == order.cutting_list()
   claim result.inset_mm == order.inset
   claim result.railings.size == order.railed_sides().size
@@ -133,6 +141,11 @@ fn railing_along(order: Order, side: Size) -> RailingView {
   claim every panel in result.panels { is_sound(panel, order.limits) }
   claim is_railing_of(result, order, side)
   claim order.run(side) is some(run) and result.panels == run.panels
+  claim if order.sharing is :one_spacer {
+    every panel in result.panels {
+      is_spaced(panel, order.limits) and spares_a_second_block(panel, order.limits)
+    }
+  }
 
   line = order.center_line(side) else panic("an order's sides all fit")
   run = order.run(side) else panic("an order's sides all fit")

@@ -32,11 +32,47 @@ pub spec fn is_sound(panel: Panel, limits: Limits) -> Bool {
     and every gap in panel.gaps_mm { 1 <= gap <= limits.max_gap_mm }
 }
 
+// What's left for the two end gaps, if this spacer goes between the bars.
+spec fn left_for_ends(panel: Panel, spacer: Int, limits: Limits) -> Int {
+  panel.length_mm - panel.bars * limits.bar_width_mm - (panel.bars - 1) * spacer
+}
+
+spec fn could_use(panel: Panel, spacer: Int, limits: Limits) -> Bool {
+  1 <= spacer <= limits.max_gap_mm
+    and 2 <= left_for_ends(panel, spacer, limits) <= 2 * limits.max_gap_mm
+}
+
+spec fn uses_spacer(panel: Panel, spacer: Int) -> Bool {
+  every i in 1..panel.gaps_mm.size - 1 { panel.gaps_mm[i] == spacer }
+}
+
+// The spacer is an equal share, rounded down if that will do, and otherwise up. The first gap has
+// the odd millimeter.
+pub spec fn is_spaced(panel: Panel, limits: Limits) -> Bool {
+  share = (panel.length_mm - panel.bars * limits.bar_width_mm) / (panel.bars + 1)
+  spacer = if could_use(panel, share, limits) { share } else { share + 1 }
+  panel.gaps_mm.size == panel.bars + 1
+    and 0 <= panel.gaps_mm[0] - panel.gaps_mm[panel.bars] <= 1
+    and if could_use(panel, spacer, limits) { uses_spacer(panel, spacer) }
+}
+
+// The welder never has to change blocks if any one block could do the panel, and one always can if
+// bars are narrower than the widest gap.
+pub spec fn spares_a_second_block(panel: Panel, limits: Limits) -> Bool {
+  panel.gaps_mm.size < 4
+    or uses_spacer(panel, panel.gaps_mm[1])
+    or (limits.bar_width_mm >= limits.max_gap_mm
+      and every spacer: Int { not could_use(panel, spacer, limits) })
+}
+
 // Splits a total into whole parts that differ by at most 1, with the larger ones first.
 fn shares(total: Extent, count: Extent) -> List<Int> {
   require count >= 1
   claim result.size == count and result.sum() == total
   claim every part in result { total / count <= part <= total.ceil_div(count) }
+  claim every i, part in result {
+    part == total / count + if i < total % count { 1 } else { 0 }
+  }
 
   var parts = List<Int>()
   for i in 0..count {
@@ -76,6 +112,8 @@ pub fn fill(length: Extent, limits: Limits, sharing: Sharing) -> Panel? {
   }
 
   claim if length >= 1 and limits.bar_width_mm < limits.max_gap_mm { result is not none }
+  claim if sharing is :one_spacer and result is some(panel) { is_spaced(panel, limits) }
+  claim if sharing is :one_spacer and result is some(panel) { spares_a_second_block(panel, limits) }
 
   bars = max(length - limits.max_gap_mm, 0).ceil_div(limits.bar_width_mm + limits.max_gap_mm)
   free = length - bars * limits.bar_width_mm
@@ -127,6 +165,21 @@ pub fn lay_out(first: Int, last: Int, limits: Limits, sharing: Sharing) -> Run? 
     result is not none
   }
 
+  claim if sharing is :one_spacer and result is some(run) {
+    every panel in run.panels {
+      is_spaced(panel, limits) and spares_a_second_block(panel, limits)
+    }
+  }
+
+  // The posts depend on the span and the spacing alone, so `sharing` moves none.
+  claim if result is some(run) {
+    count = (last - first).ceil_div(limits.max_post_spacing_mm)
+    run.panels.size == count and every i in 0..count {
+      run.posts_mm[i + 1] - run.posts_mm[i]
+        == (last - first) / count + if i < (last - first) % count { 1 } else { 0 }
+    }
+  }
+
   if last <= first + limits.post_width_mm { return none }
 
   spacings = shares(last - first, (last - first).ceil_div(limits.max_post_spacing_mm))
@@ -140,6 +193,12 @@ pub fn lay_out(first: Int, last: Int, limits: Limits, sharing: Sharing) -> Run? 
       is_sound(panel, limits)
         and panel.length_mm + limits.post_width_mm == spacings[j]
         and run.posts_mm[j + 1] - run.posts_mm[j] == spacings[j]
+    }
+
+    invariant if sharing is :one_spacer {
+      every panel in run.panels {
+        is_spaced(panel, limits) and spares_a_second_block(panel, limits)
+      }
     }
 
     run.panels.push(try fill(try Extent.of(spacing - limits.post_width_mm), limits, sharing))
