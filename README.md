@@ -99,6 +99,16 @@ edge from the side's first corner, and then square in by the inset. The line run
 has each post's center, so a corner post is in both of its sides. A panel is the clear space between two
 posts, and has two rails.
 
+One spacer block sets a panel's bars. The spacer is the panel's length less its bars, shared equally among
+its gaps and rounded down. The spare millimeters go half to each end gap, and an odd one to the first. So
+with bars of 12 and gaps of up to 99, a panel of 992 has `gaps_mm` of 90, eight of 88, and 90. A panel with
+no bars has one gap, and one with one bar has just its end gaps. There are three exceptions:
+- No gap may be wider than the workshop allows. If an end gap would be, the spacer is rounded up, and the end
+  gaps share what's left. So a panel of 1091 has 96, eight of 99, and 95, and not 100, eight of 98, and 99.
+- If that leaves under 1 mm for an end gap, no one spacer can set the panel, and the spare millimeters go to
+  the first gaps, one each. That can only happen if bars are at least as wide as the widest gap.
+- An order that was sent before panels had one spacer keeps its spare millimeters in the first gaps.
+
 With an inset above 0, a side is `does_not_fit` in these cases, and a smaller inset may help:
 - What's left of it can't be laid out.
 - Its center line misses the wall that it should end at. It has to meet that wall between the wall's own
@@ -147,6 +157,12 @@ Proved, for every call that returns:
   line is the whole side. Where it ends with any other inset is only tested. Each panel's bars and gaps
   add up to its length, and every gap is from 1 mm to the limit. Writing an order or a survey as JSON is
   only tested.
+- In a new order or a preview, a panel's end gaps differ by 1 mm at most, and the gaps between its bars are
+  all the same if any one spacer could keep every gap from 1 mm to the limit. One always can if bars are
+  narrower than the widest gap. The spacer is the equal share rounded down, unless only rounding up will do.
+  Which gaps get the spare millimeters where no spacer will do is only tested.
+- A side's posts are evenly spread, and don't depend on how the gaps are shared. That the sharing changes no
+  count of bars and no refusal is only tested, against a slow model.
 - The cutting list has two rails for each panel that's shown, all those panels' bars, a post for each
   panel and for each start at a wall, and no other pieces. That this is one post for each position
   that's shown is only tested.
@@ -154,7 +170,8 @@ Proved, for every call that returns:
   the side has room for two posts and a gap, and bars are narrower than the widest gap.
 - No route alters an order, except that its installer can withdraw it and its workshop can delete it.
   Nobody changes another member's survey or workshop. An order's railings are laid out from its stored
-  outline, inset and limits whenever it's shown, so only tests keep a new version from laying them out anew.
+  outline, inset, limits and way of sharing gaps whenever it's shown, so only tests keep a new version from
+  laying them out anew. One of them reads an order as it was stored before panels had one spacer.
 - A stored survey or order is read only for its owner, or an order for the installer who sent it. That
   trusts sign-in and the store.
 
