@@ -126,54 +126,62 @@ has only two requests for progress, for a preview or to send running at once.
 
 ## What's proved, and what isn't
 
-Proved, for every call that returns:
-- An order can only hold an outline in which every side has a check, and both its reading and its
-  fitted length are within tolerance of that check. The tolerance and the inset are ones that the
-  workshop accepts.
+The proofs hold for every call that returns. They start from what's stored, and end at what's about to be
+shown. So these are only tested, for every rule below: that a reading, a strike-out or a setting is stored
+as it was entered, that each route shows the right survey or order, and the wording and JSON of a reply.
+
+Proved about readings:
+- No route erases or rewrites a reading, renames its points or brings it back, short of deleting the
+  whole survey. A new reading marks its line's earlier one as replaced, and the survey lists them all.
+- Replaced and struck-out readings don't affect the confirmed outline. Nor does the inset.
+- The service never asks in any way for a line that has been struck out twice. Nor does it ask for a
+  reading of a blocked line, or for a repeat of one that has six readings.
+
+Proved about checks:
+- Every side of an order has a check. Its fitted length is within tolerance of that check, and so is its
+  current reading, if it has one.
+- A side's check comes from fitting the shape again without that side's reading, or without one other
+  reading if it has none. **That the remaining readings are enough to check the side is only tested.** The
+  new fit starts from the old one, so with too few it would simply agree. Its arithmetic, and the choice of
+  that other reading, are only tested too.
 - No new order has an angle under 10° or over 350°. That any wider corner is accepted, and that an older
   order with a sharper one is still shown, is only tested.
-- A measured side is held to its current reading, and its check comes from refitting the shape without
-  that reading. The refit starts from the shape that all the readings gave, and its arithmetic is only
-  tested. A side with no reading is checked by a refit that leaves another one out. That this is the one
-  that moves it most is only tested.
-- Sending a survey locks that survey, and files one order with the workshop whose current code was given,
-  and whose account still exists. The order has the stored survey's confirmed outline, corners, walls
-  and inset, and that workshop's limits. That a ready survey's send is accepted is only tested.
-- The only other route that makes an order is the preview, which files it just as sending does, in a
-  change that's marked not to be saved. Given an order, a preview and both copies of it show the same
-  contents. That each route shows the right order is only tested.
-- On any route, a new order locks one of its installer's surveys. A locked survey can be deleted but not
-  changed, and reopens only if its order is withdrawn or deleted.
-- No route erases or rewrites a reading, renames its points or brings it back, short of deleting the
-  whole survey. A new reading marks its line's earlier one as replaced, and the survey that's shown
-  lists them all. A survey's confirmed outline depends on its current readings, and on no others, nor on
-  the inset.
-- The service never asks in any way for a line that has been struck out twice. Nor does it ask for a
-  reading of a blocked line, or for a repeat of one that has six readings. Putting the request into
-  words is only tested.
-- The order that a workshop is shown has its outline's corners, angles and side lengths, and says if it
-  was withdrawn. Each side but a wall has one railing, whose posts and panels fill its center line
-  exactly, with no post beyond its ends and no spacing over the workshop's limit. With an inset of 0, that
-  line is the whole side. Where it ends with any other inset is only tested. Each panel's bars and gaps
-  add up to its length, and every gap is from 1 mm to the limit. Writing an order or a survey as JSON is
-  only tested.
-- In a new order or a preview, a panel's end gaps differ by 1 mm at most, and the gaps between its bars are
-  all the same if any one spacer could keep every gap from 1 mm to the limit. One always can if bars are
+
+Proved about sending:
+- An order is filed only with the workshop whose current code was given, and whose account still exists.
+  It has the survey's confirmed outline, corners, walls and inset, and that workshop's limits. The tolerance
+  and the inset are ones that the workshop accepts. That a ready survey's send is accepted and saved is only
+  tested.
+- A new order locks its survey. A locked survey can be deleted but not changed, and reopens only if its
+  order is withdrawn or deleted.
+- A preview makes its order just as sending does, but is marked not to be saved. A preview, the workshop's
+  copy and the installer's all show an order's contents alike.
+- No route alters a stored order, except that its installer can withdraw it and its workshop can delete it.
+  But its railings are laid out whenever it's shown, so only tests keep a new version of the service from
+  laying them out differently.
+- Nobody changes another member's survey or workshop. A survey is read only for its installer, and an order
+  only for its workshop or its installer. That trusts sign-in and the store.
+
+Proved about what an order shows:
+- It has its outline's corners, angles and side lengths, and says if it was withdrawn.
+- Each side but a wall has one railing. Its posts and panels fill its center line exactly, with no post
+  beyond its ends and no spacing over the workshop's limit. With an inset of 0, that line is the whole
+  side. Where it ends with any other inset is only tested.
+- Each panel's bars and gaps add up to its length, and every gap is from 1 mm to the limit.
+- In a new order or a preview, a panel's end gaps differ by 1 mm at most. The gaps between its bars are all
+  the same if any one spacer could keep every gap from 1 mm to the limit, and one always can if bars are
   narrower than the widest gap. The spacer is the equal share rounded down, unless only rounding up will do.
   Which gaps get the spare millimeters where no spacer will do is only tested.
-- A side's posts are evenly spread, and don't depend on how the gaps are shared. That the sharing changes no
-  count of bars and no refusal is only tested, against a slow model.
 - The cutting list has two rails for each panel that's shown, all those panels' bars, a post for each
   panel and for each start at a wall, and no other pieces. That this is one post for each position
   that's shown is only tested.
-- A side's layout has the fewest posts that keep within the workshop's spacing. It always succeeds if
-  the side has room for two posts and a gap, and bars are narrower than the widest gap.
-- No route alters an order, except that its installer can withdraw it and its workshop can delete it.
-  Nobody changes another member's survey or workshop. An order's railings are laid out from its stored
-  outline, inset, limits and way of sharing gaps whenever it's shown, so only tests keep a new version from
-  laying them out anew. One of them reads an order as it was stored before panels had one spacer.
-- A stored survey or order is read only for its owner, or an order for the installer who sent it. That
-  trusts sign-in and the store.
+
+Proved about laying out one side, though only tests show that an order gets just this layout, and that no
+side is refused without cause:
+- It has the fewest posts that keep within the spacing, evenly spread, however the gaps are shared. That the
+  sharing changes no count of bars and no refusal is only tested.
+- There's always a layout if the center line has room for two posts and a gap, and bars are narrower than
+  the widest gap.
 
 Checked at run time:
 - Whenever an outline is confirmed, that its corners are as far apart as its sides are long, to 2 mm,
