@@ -736,6 +736,50 @@ test "a railing reaches from one slanted wall to the other" {
   })
 }
 
+// A floor that's only railed from A to B, and whose survey needs a mark M with these readings.
+fn slanted_floor(installer: TestClient, corners: [(Int, Int)], to_mark: Str, inset: Int) -> Text {
+  walls = if corners.size == 4 { "BC CD DA" } else { "BC CD DE EA" }
+  survey = survey_floor(installer, at(corners), walls, inset)
+  _ = installer.post("{survey}/marks", `{"name":"M"}`)
+  enter(installer, survey, to_mark)
+  survey
+}
+
+test "a railing doesn't run on in front of a wall that's nearly in line with its side" {
+  with_server(() => {
+    ann = sign_up("ann")
+    floor = [(0, 0), (2000, 0), (5000, 100), (5000, 1500), (0, 1500)]
+    survey = slanted_floor(ann, floor, "BM 1536, AM 2012, CM 3814", inset: 80)
+    code = open_workshop(ann).text_at("code")
+    expect_refusal(preview(ann, survey, code), 409, "does_not_fit")
+    expect preview(ann, survey, code).body == send(ann, survey, code).body
+    expect_misfit(ann, survey, "A to B", "over 500 mm past its corner")
+
+    expect set_inset(ann, survey, 0).status() == 204
+    expect railings(own_order(ann, survey)) == ["AB 0 to 2000 [20,1000,1980]"]
+  })
+}
+
+test "a railing may end at a wall up to 500 mm past its corner, at either end" {
+  with_server(() => {
+    ann = sign_up("ann")
+    code = open_workshop(ann).text_at("code")
+    floor = [(0, 0), (2000, 0), (5000, 1000), (5000, 1500), (0, 1500)]
+    late = slanted_floor(ann, floor, "AM 1312, BM 2230, DM 4817", inset: 80)
+    expect railings(preview(ann, late, code)) == ["AB 0 to 2240 [20,1120,2220]"]
+    _ = set_inset(ann, late, 168)
+    expect_misfit(ann, late, "A to B", "over 500 mm past its corner")
+    _ = set_inset(ann, late, 166)
+    expect railings(own_order(ann, late)) == ["AB 0 to 2498 [20,840,1659,2478]"]
+
+    leaning = [(0, 0), (2000, 0), (2000, 1500), (-3000, 1500)]
+    early = slanted_floor(ann, leaning, "BM 1748, AM 1802, DM 4048", inset: 251)
+    expect_misfit(ann, early, "A to B", "over 500 mm past its corner")
+    _ = set_inset(ann, early, 250)
+    expect railings(own_order(ann, early)) == ["AB -500 to 2000 [-480,340,1160,1980]"]
+  })
+}
+
 test "rails don't run through a pier, though every post is on the floor" {
   with_server(() => {
     ann = sign_up("ann")

@@ -73,3 +73,15 @@ test "an order that was sent before panels had one spacer keeps its gaps" {
     [89, 89, 89, 89, 88, 88, 88, 88, 88, 88],
   ]
 }
+
+// An order for a side of 2000 with an inset of 80, beside a wall that's nearly in line with it.
+const overrun_row = "iQcY3zAKQEFfq2mNcOW6p+5o+MCGXEVTbGFudMBPbYYuN4VeqoQjqouznu0ZsAQZtgMZTAQMGGMYKGVBQUFCQUNBREFFRQABAQEBQ2FuboM6XqtptccFpQPOkJLTTOkAABkoIxnQBwAZkEUZiBMYZBnoIxmIExncBRkoIwAZ3AUZKCOlA6tChI+X8xnQBxnQBxnQBxm6Cxm6Cxm6Cxl4BRl4BRl4BRmIExmIExmIExncBRncBRncBRhQ"
+
+test "an order that was sent before overruns were refused keeps its railing" {
+  row = codec.from_base64(overrun_row) else panic("it's base64")
+  order = bytes.read_row<Order>(row) else panic("an old order still opens")
+  delivery = Delivery { installer: "ann", sent_at: Moment.epoch(), order: Private("bo", order) }
+  [railing] = of("id", delivery, order).contents.value.railings else panic("one side is railed")
+  expect (railing.start_mm, railing.end_mm) == (0, 4386)
+  expect railing.posts_mm == [20, 1107, 2194, 3280, 4366]
+}
