@@ -73,6 +73,17 @@ pub fn Order.new(
     }
   }
 
+  // No railing ends at a wall that's over 500 mm beyond either end of its side.
+  claim if succeeds {
+    every side in result.railed_sides() {
+      (count, length) = (result.is_wall.size, result.outline.sides[side].length_mm)
+      result.center_line(side) is some(line)
+        and (not result.is_wall[(side + count - 1) % count]
+          or -500 <= line.start_mm <= length + 500)
+        and (not result.is_wall[(side + 1) % count] or -500 <= line.end_mm <= length + 500)
+    }
+  }
+
   if outline.tolerance > workshop.max_tolerance { fail OrderError.tolerance_too_loose }
   if survey.inset < workshop.min_inset { fail OrderError.inset_too_small(workshop.min_inset) }
 

@@ -138,6 +138,18 @@ fn Floor.miss(self, side: Int) -> F64 {
   worst
 }
 
+// How far beyond the side's own corners its center line ends at a wall.
+fn Floor.overrun(self, side: Int) -> F64 {
+  var worst = 0.0
+  for wall in [side - 1, side + 1] {
+    if @has_wall(wall) {
+      worst = max(worst, max(-@meeting(side, wall), @meeting(side, wall) - @length(side)))
+    }
+  }
+
+  worst
+}
+
 // What's left between the end posts.
 fn Floor.room(self, side: Int) -> F64 {
   walls = [side - 1, side + 1].count(other => @has_wall(other))
@@ -147,6 +159,7 @@ fn Floor.room(self, side: Int) -> F64 {
 // The limits have room for the 2 mm that's allowed, and for the rounding of the outline.
 fn Floor.expect_to_fit(self, side: Int) {
   expect @miss(side) < 2.0 and @room(side) > -2.0 and @worst_trespass(side) < 4.0
+  expect @overrun(side) < 502.0
 }
 
 // An end is out by the rounding of itself, of the side's length and of the corner's angle.
