@@ -35,6 +35,8 @@
 15. When I preview or send a survey, the gaps between one panel's bars are all the same size, unless no
     one size can keep rules 3 and 4. Its two end gaps differ by 1 mm at most.
 16. How a panel's gaps are shared moves no post.
+17. No new order has a railing that ends at a wall over 500 mm past its side's corner. One that was sent
+    before that rule still opens, unchanged.
 
 ## Other rules
 - Measuring a side twice is no independent check. A side's check is the length that the *other* lines

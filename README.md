@@ -113,6 +113,8 @@ With an inset above 0, a side is `does_not_fit` in these cases, and a smaller in
 - What's left of it can't be laid out.
 - Its center line misses the wall that it should end at. It has to meet that wall between the wall's own
   corners, so a wall at 180° or more is always missed.
+- Its center line ends at a wall over 500 mm past the side's corner, by `start_mm` or `end_mm`, as it can
+  where the wall is nearly in line with the side. An order that was sent before this limit is shown as it was.
 - Some of its center line is off the floor, or nearer than the inset to another railed side, by over 2 mm.
 
 **Nothing keeps two railings apart,** since those limits keep a center line from the other edges, and not
@@ -152,6 +154,8 @@ Proved about sending:
   It has the survey's confirmed outline, corners, walls and inset, and that workshop's limits. The tolerance
   and the inset are ones that the workshop accepts. That a ready survey's send is accepted and saved is only
   tested.
+- No new order has a railing that ends at a wall over 500 mm past its side's corners. That one within the
+  limit is accepted, and that an older order beyond it is still shown, is only tested.
 - A new order locks its survey. A locked survey can be deleted but not changed, and reopens only if its
   order is withdrawn or deleted.
 - A preview makes its order just as sending does, but is marked not to be saved. A preview, the workshop's

@@ -27,7 +27,7 @@ pub type Order {
 pub Order is store.Row
 
 // Why a side can't be railed.
-pub type Misfit = misses_wall | no_layout | clash(Clash)
+pub type Misfit = misses_wall | overruns | no_layout | clash(Clash)
 
 pub type OrderError =
   | tolerance_too_loose
@@ -106,10 +106,17 @@ pub fn Order.new(
   order
 }
 
+// How far past its side's corners a center line may end at a wall. `center_line` doesn't hold to
+// this, since an order from before the limit has to be laid out as it was sent.
+const max_overrun_mm = 500
+
 fn Order.misfit(self, side: Size) -> Misfit? {
   require side < @is_wall.size
 
   line = @center_line(side) else return :misses_wall
+  (least, most) = (-max_overrun_mm, @outline.sides[side].length_mm + max_overrun_mm)
+  if @starts_at_wall(side) and not (least <= line.start_mm <= most) { return :overruns }
+  if @ends_at_wall(side) and not (least <= line.end_mm <= most) { return :overruns }
   if @run(side) is none { return :no_layout }
   Misfit.clash(try line.clash(@outline, @direction, @is_wall, side, @inset))
 }

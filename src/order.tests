@@ -179,6 +179,7 @@ test "on random floors, posts stand where they should, and a side is refused onl
       :does_not_fit(refused, why) = e else panic("the workshop takes the survey")
       expect match why {
         :misses_wall => floor.miss(refused) > 0.0
+        :overruns => floor.overrun(refused) > 498.0
         :no_layout => floor.room(refused) < 2.0
         :clash(_) => floor.worst_trespass(refused) > 1.0
       }
@@ -202,6 +203,6 @@ test "on random floors, posts stand where they should, and a side is refused onl
     outcomes.add("fits")
   }
 
-  // Some floors fit, and some are refused for each of the four causes.
-  expect outcomes.size == 5
+  // Some floors fit, and some are refused for each of the five causes.
+  expect outcomes.size == 6
 }

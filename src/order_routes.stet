@@ -53,6 +53,7 @@ fn order_refusal(reason: OrderError, survey: Survey) -> error.Error {
 table describe(why: Misfit) -> Str {
   :no_layout                 => "is too short for the workshop's posts, or no whole number of bars fills its panels"
   :misses_wall               => "has a center line that misses the wall where it should end"
+  :overruns                  => "has a center line that ends at a wall over 500 mm past its corner"
   :clash(:off_the_floor)     => "has a center line that leaves the floor"
   :clash(:near_another_edge) => "has a center line that's nearer than the inset to another railed side"
 }
