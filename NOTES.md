@@ -1,13 +1,7 @@
 # Notes
 
 ## Open questions
-- Is it right to round the spacer *up* where rounding down would leave an end gap wider than the workshop
-  allows? With bars of 12 and gaps of 99, a panel of 431 would get 100, 98, 98, 99, which breaks rule 4.
-  So it gets 99, 99, 99, 98, which still takes one spacer. That's about one panel length in 23 with those
-  limits. An extra bar would also do, but would change the cutting list.
-- Should a panel that no one spacer can set be refused? With slats of 20 and gaps of 10, a panel of 621
-  has end gaps of 11 and 10 with a spacer of 9, and no room for both with one of 10. Rule 4 comes first, so
-  it's still accepted, with gaps of two sizes as before, and is the exception to rule 15.
+None.
 
 ## Rules that must always hold
 1. Nothing reaches the workshop until every side is confirmed by an independent check within

@@ -121,6 +121,14 @@ With an inset above 0, a side is `does_not_fit` in these cases, and a smaller in
 from the other center lines. On a strip 900 mm wide that's railed along both sides, an inset of 450 puts
 both railings on one line, and 452 is the first that's refused. Look for that in the preview.
 
+**No room is kept for a post's width beside a slanting wall.** A wall post stands half its width back along
+its center line at any angle, so part of it may be inside a wall that isn't square.
+
+One disagreement gets three marks at most, and is then `unsettled`, even if some lines were never asked for.
+
+A deleted member's name can be taken again. The new member sees none of the old one's surveys or orders, but
+a workshop's list shows both under that name.
+
 A survey holds 24 corners, 24 marks and 1,000 readings of up to 100 m. A member can keep 2,000
 surveys, and a workshop 20,000 orders. The largest survey takes about 2 seconds to assess, and
 one with over 20 corners and two wrong lines up to about 10. Nonsense can take over 20, so a member
@@ -228,6 +236,10 @@ truly 1210 and the rest are within 3 mm. In 160 simulated surveys with readings 
 largest error that could hide in a side was typically 8 mm, over 24 mm in one survey in twenty, and
 38 mm at worst. A diagonal or a line to a mark can be further out if little rests on it, but there it
 left no side more than 5 mm out.
+
+**Distances across the outline aren't checked,** only its sides and angles. On a U-shaped walkway of about
+10.6 m by 8.9 m, ordinary scatter has left two corners 44 mm from their true distance apart, with no side
+over 3 mm out.
 
 Several wrong readings that happen to agree with one another, as from a tape that stretches, can pass at
 any size. Two lines that always read 60 mm long did so in 6 of 540 simulated surveys. Each was
