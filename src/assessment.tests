@@ -801,3 +801,17 @@ test "however long a gallery is, a few marks make up for a blocked side" {
   installer.expect_true_outline()
   expect installer.survey.site.marks.size <= 8
 }
+
+test "a curved front whose triangles all read flat gets a new line, and isn't called too sharp" {
+  front = [(300, -121), (600, -208), (900, -260), (1200, -277), (1500, -260), (1800, -208)]
+  var installer = Installer.resuming([(0, 0)] + front + [(2100, -121), (2400, 0)], "", 0)
+  if each(false, true) {
+    installer.enter("AB 323, BC 312, CD 304, DE 300, EF 300, FG 304, GH 312, HI 323, AI 2400")
+    installer.enter("AC 635, BD 616, CE 604, DF 600, EG 604, FH 616")
+    expect assess(installer.survey).task is :measure(_)
+  }
+
+  _ = installer.finish()
+  outline = confirmed_outline(installer.survey) else panic("it's ready")
+  for end in [0, 8] { expect 21.47 <= outline.corners[end].angle <= 22.47 }
+}
