@@ -815,3 +815,27 @@ test "a curved front whose triangles all read flat gets a new line, and isn't ca
   outline = confirmed_outline(installer.survey) else panic("it's ready")
   for end in [0, 8] { expect 21.47 <= outline.corners[end].angle <= 22.47 }
 }
+
+// An evenly divided arc in front of a straight wall, which it meets at 13° to 30°.
+fn shallow_curve(edit rng: Rng) -> List<(Int, Int)> {
+  (parts, pitch) = (rng.between(5, 11), rng.between(200, 400))
+  half_turn = (13.0 + 17.0 * rng.float()).to_radians() * F64(parts) / F64(parts - 1)
+  half_width = F64(parts * pitch) / 2.0
+  radius = half_width / half_turn.sin()
+  List.filled_by(parts + 1, i => {
+    across = F64(i * pitch) - half_width
+    depth = (radius * radius - across * across).sqrt() - radius * half_turn.cos()
+    (i * pitch, -(depth.round().to_int() else panic("it's finite")))
+  })
+}
+
+test "true readings of a curve with no sharp corner lead to its outline, and are never doubted" {
+  set_time_limit(5m)
+  var rng = random.new(each(0..60))
+  var installer = Installer.resuming(shallow_curve(edit rng), "", 0)
+  loop {
+    status = assess(installer.survey).status
+    if status is :checking | :ready { break }
+    expect status == :measuring and installer.follow()
+  }
+}
