@@ -64,6 +64,9 @@ None.
   The side beyond a step of up to 20 mm doesn't count.
 - An outline with an angle under 10° or over 350°, as shown to two decimals, is treated in every way
   like one that crosses itself, at any tolerance, walls included.
+- An outline isn't called `crossed` while scatter in the tape could account for every sharp corner, and an
+  open line would firm up an angle that might be on either side of the limit. The survey is still
+  `measuring`, and asks for that line.
 - `say` warns that the corners may be out of order whenever a survey is `crossed`, with every
   `clear_a_line`, and with each request for a mark once the survey has two.
 - A corner post is centered where two center lines meet, and a wall post stands half its width back along

@@ -171,6 +171,13 @@ fn assess_with_room(survey: Survey) -> Assessment {
   network = network_of(survey)
   shapes = shape.reconstruct(network)
   planner = planner_for(survey)
+  if shapes.verdict is :crossed {
+    lines = planner.to_firm_up(shapes)
+    if not lines.is_empty() {
+      return Assessment { status: :measuring, task: measuring_task(survey, planner, :lines(lines)) }
+    }
+  }
+
   match shapes.verdict {
     :incomplete => Assessment {
       status: :measuring,

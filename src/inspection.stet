@@ -76,7 +76,8 @@ pub fn inspect(shapes: Shapes, network: Network, tolerance: Int) -> Inspection {
       line
     }
 
-    swing = precision.quantity(swing(precision.fit.positions[..lines.size], i))
+    arm = min(precision.fit.distance(shorter), longest_arm)
+    swing = precision.quantity(swing(precision.fit.positions[..lines.size], i, arm))
     doubts.append(doubts_about(precision, swing, swing_variance, shorter))
   }
 
@@ -154,11 +155,10 @@ fn doubts_about(precision: Precision, quantity: Quantity, goal: F64, side: Line)
   doubts
 }
 
-// The gradient of a corner's angle, scaled to millimeters at the end of its arm.
-fn swing(corners: [Position], i: Size) -> Gradient {
+// The gradient of a corner's angle, scaled to millimeters at the end of an arm.
+pub fn swing(corners: [Position], i: Size, arm: F64) -> Gradient {
   (before, after) = ((i + corners.size - 1) % corners.size, (i + 1) % corners.size)
   (back, ahead) = (corners[before] - corners[i], corners[after] - corners[i])
-  arm = min(min(back.length(), ahead.length()), longest_arm)
   at_before = back.perpendicular().scale(-arm / max(back.length_squared(), 1.0))
   at_after = ahead.perpendicular().scale(arm / max(ahead.length_squared(), 1.0))
   [(before, at_before), (after, at_after), (i, -(at_before + at_after))]

@@ -6,6 +6,7 @@ import ./network { Network }
 import ./pairs { Pair }
 import ./polygon
 import ./shape { Shapes }
+import ./sharpness
 import ./site { Line, Point }
 import ./suspects { Suspect }
 import ./marks { Tripod }
@@ -196,6 +197,16 @@ pub fn Planner.to_check(self, shapes: Shapes, inspection: Inspection) -> Choice 
 
   near = inspection.doubts.first()?.side else site.sides(@network.corner_count)[0]
   @by_mark(shapes, near, tripod => tripod.gain(inspection))
+}
+
+// Lines that could show that a crossed outline is a sound one after all.
+pub fn Planner.to_firm_up(self, crossed: Shapes) -> List<Line> {
+  claim every line in result { @open.has(line) }
+
+  loose = sharpness.loose_angles(crossed, @network.tolerance) else return []
+  @open
+    .filter(line => crossed.covers(line) and loose.gain(line) >= least_gain)
+    .sorted_by(line => -loose.gain(line))
 }
 
 // Asks for a mark where it's worth the most, or for the lines of the one that was just chalked. If

@@ -21,6 +21,12 @@ pub fn counts_as_crossed(corners: [Position]) -> Bool {
 
 pub fn is_sharp(corners: [Position], i: Size) -> Bool { not (10 <= shown_angle(corners, i) <= 350) }
 
+// How far a corner is from where it starts or stops being sharp.
+pub fn degrees_from_limit(corners: [Position], i: Size) -> F64 {
+  angle = interior_angle(corners, i)
+  (min(angle, 360.0 - angle) - 10.0).abs()
+}
+
 // Touching counts too, since ordinary scatter decides whether such an outline crosses.
 pub fn crosses_itself(corners: [Position]) -> Bool {
   for i, a in corners {
