@@ -839,3 +839,19 @@ test "true readings of a curve with no sharp corner lead to its outline, and are
     expect status == :measuring and installer.follow()
   }
 }
+
+const step_in_wall = [(0, 0), (0, 2450), (1000, 2450), (1000, 2400), (3700, 2400), (3700, 0)]
+
+test "a mark beside a step can see the points that its request names" {
+  var installer = Installer.resuming(step_in_wall, "CE blocked, BE blocked, CF blocked", 0)
+  installer.enter("AB 2450, BC 1000, CD 50, DE 2700, EF 2400, AF 3700, AC 2646, BD 1001, DF 3612")
+  installer.enter("AD 2600, AE 4410, BF 4438")
+  installer.survey.site.direction = :clockwise
+  _ = installer.finish()
+  expect installer.chalked.size <= 3
+  for i, anchors in installer.chalked {
+    for anchor in anchors {
+      expect installer.is_clear(installer.points[6 + i], installer.points[anchor])
+    }
+  }
+}
