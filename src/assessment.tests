@@ -1,4 +1,5 @@
 // A simulated installer does whatever the service asks, on balconies whose true shapes are known.
+import math { tau }
 import random { Rng }
 import vectors { vec2 }
 import ./fit { Position }
@@ -198,12 +199,17 @@ fn Installer.floor(self) -> List<Position> {
   floor
 }
 
+// No side cuts the line, however near its end, and so its middle tells whether it's on the floor.
 fn Installer.is_clear(self, from: Position, to: Position) -> Bool {
-  for step in 1..50 {
-    if not polygon.contains(@floor(), from.mix(to, F64(step) / 50.0)) { return false }
+  (floor, way) = (@floor(), to - from)
+  for i, corner in floor {
+    side = floor[(i + 1) % floor.size] - corner
+    along_line = (corner - from).cross(side) / way.cross(side)
+    along_side = (corner - from).cross(way) / way.cross(side)
+    if 1e-9 < along_line < 1.0 - 1e-9 and 0.0 <= along_side <= 1.0 { return false }
   }
 
-  true
+  polygon.contains(floor, from.mix(to, 0.5))
 }
 
 fn Installer.read(edit self, asked: Line) {
@@ -854,4 +860,60 @@ test "a mark beside a step can see the points that its request names" {
       expect installer.is_clear(installer.points[6 + i], installer.points[anchor])
     }
   }
+}
+
+// The spots on the floor whose distances round to those in a request, every centimeter or so.
+fn Installer.spots_for(self, anchors: [planner.Anchor]) -> List<Position> {
+  (floor, about) = (@floor(), anchors.map(it => F64(it.about_mm else panic("it says where"))))
+  var spots = List<Position>()
+  for off in [0.0, -12.0, 12.0, -24.0, 24.0] {
+    reach = about[0] + off
+    var angle = 0.0
+    while reach > 0.0 and angle < tau {
+      spot = @points[anchors[0].point] + vec2(angle.cos(), angle.sin()).scale(reach)
+      fits = every i, anchor in anchors {
+        ((@points[anchor.point] - spot).length() - about[i]).abs() <= 25.0
+      }
+
+      if fits and polygon.contains(floor, spot) { spots.push(spot) }
+      angle += 10.0 / reach
+    }
+  }
+
+  spots
+}
+
+// A floor whose back wall has a step or a pier, from 30 mm deep to most of the way across.
+fn jagged_floor(edit rng: Rng) -> List<(Int, Int)> {
+  (long, deep) = (rng.between(2_500, 6_000), rng.between(1_800, 3_000))
+  jut = deep - if rng.chance(0.7) { rng.between(30, 120) } else { rng.between(120, 900) }
+  left = rng.between(500, long - 900)
+  right = left + rng.between(50, 400)
+  wall: List<(Int, Int)> = if rng.chance(0.5) {
+    [(long, jut), (left, jut)]
+  } else {
+    [(long, deep), (right, deep), (right, jut), (left, jut)]
+  }
+
+  [(0, 0), (long, 0)] + wall + [(left, deep), (0, deep)]
+}
+
+test "once there's an outline, every spot that fits a request can see each point that it names" {
+  set_time_limit(5m)
+  var rng = random.new(each(0..40))
+  var installer = Installer.resuming(jagged_floor(edit rng), "", rng.below(99))
+  for _ in 0..400 {
+    shown = assess(installer.survey)
+    if shown.task is :add_mark(anchors) and not shown.corners.is_empty() {
+      spots = installer.spots_for(anchors)
+      expect not spots.is_empty()
+      for spot in spots {
+        expect anchors.all(anchor => installer.is_clear(spot, installer.points[anchor.point]))
+      }
+    }
+
+    if not installer.follow() { break }
+  }
+
+  expect assess(installer.survey).task == :send
 }
