@@ -31,6 +31,8 @@ None.
 16. How a panel's gaps are shared moves no post.
 17. No new order has a railing that ends at a wall over 500 mm past its side's corner. One that was sent
     before that rule still opens, unchanged.
+18. Once I'm shown an outline, I'm asked for a mark only where that outline leaves a clear line to every
+    point that's named.
 
 ## Other rules
 - Measuring a side twice is no independent check. A side's check is the length that the *other* lines
@@ -109,6 +111,8 @@ None.
 - A line is struck out a second time only if it alone explains the disagreement, or is in every pair
   that does. If no reading or pair does, the worst-fitting one is struck out once. Nothing is struck out
   while the lengths agree on an outline that crosses itself.
+- A mark's distances are rounded to 50 mm, and its lines have to be clear from any spot on the floor that's
+  within 50 mm of all three.
 - One disagreement gets three marks at most. No mark is asked for from a point whose lines to the last
   four such marks were blocked. If the readings agree and no line was given up, that ends in
   `clear_a_line`, and otherwise in `unsettled`.

@@ -1,5 +1,6 @@
 // Finds the spot on the floor where a new mark would do the most good. Two lines locate a mark, so
 // a mark with three acts as one spare reading among their far ends.
+import math { tau }
 import vectors { vec2 }
 import ./fit { Fit, Gradient, Position }
 import ./inspection { Inspection }
@@ -7,7 +8,7 @@ import ./polygon
 import ./shape { Shapes }
 import ./site { Line, Point }
 
-// A spot for a mark, and three points to measure it from.
+// A spot for a mark, and three points to measure it from, the nearest first.
 pub data Tripod { spot: Position, points: [Point; 3] }
 
 // Only a spot's nearest points are tried, and only about this many spots.
@@ -19,7 +20,7 @@ const spot_count = 40.0
 // more.
 const fine_advantage = 3.0
 
-// Returns none if the floor has no free spot from which three points can be seen.
+// Returns none if the floor has no free spot from which three points are sure to be seen.
 pub fn best_tripod(shapes: Shapes, near: Line, worth: fn(Tripod) -> F64) -> Tripod? {
   if not shapes.is_complete() { return none }
 
@@ -39,14 +40,62 @@ fn best_on(shapes: Shapes, grid: Grid, worth: fn(Tripod) -> F64) -> Tripod? {
   free = spots.filter(
     spot => shapes.placed.all(point => (positions[point] - spot).length() > pitch / 2.0)
   )
-  free.flat_map(spot => tripods(shapes, spot)).max_by(tripod => worth(tripod))
+  ranked = free
+    .flat_map(spot => tripods(shapes, spot))
+    .map(tripod => (worth(tripod), tripod))
+    .sorted_by(((value, _)) => -value)
+  ranked.first_where(((_, tripod)) => tripod.can_be_followed(shapes))?.1
+}
+
+// How far the spot is from a point, to the nearest 50 mm, so that nobody takes it for a length to
+// enter.
+pub fn Tripod.about_mm(self, fit: Fit, point: Point) -> Int {
+  50 * inspection.extent((fit.positions[point] - @spot).length() / 50.0)
+}
+
+// A mark may be this far from each distance that's asked for: half for the rounding, and half for
+// the chalk.
+const leeway_mm = 50.0
+
+// The installer has only the distances to go by, so wherever they lead him has to see the points.
+fn Tripod.can_be_followed(self, shapes: Shapes) -> Bool {
+  fit = shapes.best()
+  floor = fit.positions[..shapes.corner_count]
+  @spots_alike(fit).filter(spot => polygon.contains(floor, spot)).all(spot => {
+    @points.all(point => is_in_sight(floor, spot, fit.positions[point]))
+  })
+}
+
+// The slack is only for the last bits of a float, so a line that shaves a corner isn't clear.
+fn is_in_sight(floor: [Position], spot: Position, target: Position) -> Bool {
+  polygon.covers_line(floor, spot, target, slack: 0.001)
+}
+
+// The spots that are within the leeway of all three distances, a few centimeters apart.
+fn Tripod.spots_alike(self, fit: Fit) -> List<Position> {
+  ties = @points.map(point => (fit.positions[point], F64(@about_mm(fit, point))))
+  ((center, nearest), pitch) = (ties[0], leeway_mm / 2.0)
+  var spots = List<Position>(), angle = 0.0
+  while angle < tau {
+    way = vec2(angle.cos(), angle.sin())
+    for ring in -2..=2 {
+      spot = center + way.scale(nearest + F64(ring) * pitch)
+      if ties[1..].all(((end, mm)) => ((end - spot).length() - mm).abs() <= leeway_mm) {
+        spots.push(spot)
+      }
+    }
+
+    angle += pitch / (nearest + leeway_mm)
+  }
+
+  spots
 }
 
 // The ways to tie a mark at this spot.
 pub fn tripods(shapes: Shapes, spot: Position) -> List<Tripod> {
   positions = shapes.best().positions
   visible = shapes.placed.filter(
-    point => polygon.holds_line(positions[..shapes.corner_count], spot, positions[point])
+    point => is_in_sight(positions[..shapes.corner_count], spot, positions[point])
   )
   nearest = visible.sorted_by(point => (positions[point] - spot).length())
   anchors = nearest.first_items(max_anchors)

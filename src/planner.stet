@@ -125,16 +125,23 @@ fn Planner.new_mark(self, placed: [Point]) -> Point? {
   none
 }
 
-// Lines whose length tells rival shapes apart.
-pub fn Planner.to_decide(self, rivals: Shapes) -> Choice {
+// Lines whose length tells rival shapes apart. If the installer is shown the first of them, a mark
+// goes by that one.
+pub fn Planner.to_decide(self, rivals: Shapes, is_shown: Bool = false) -> Choice {
   claim @allows(result)
 
   shapes = Shapes { ..rivals, fits: rivals.fits.sorted_by(fit => @oddities(rivals, fit)) }
   gap = 4.0 * @network.tolerance
   telling = @open.filter(line => shapes.covers(line) and spread(shapes, line) > gap)
   lines = telling.sorted_by(line => (not is_over_floor(shapes, shapes.fits[0], line), @path(line)))
-
   if not lines.is_empty() { return :lines(lines) }
+
+  @by_telling_mark(if is_shown { rivals } else { shapes })
+}
+
+// A mark that tells the other shapes from the first, on whose floor it's placed.
+fn Planner.by_telling_mark(self, shapes: Shapes) -> Choice {
+  claim @allows(result)
 
   covered = site.all_lines(@network.point_count).filter(line => shapes.covers(line))
   unsure = covered.filter(line => spread(shapes, line) > @network.tolerance)
@@ -185,7 +192,7 @@ pub fn Planner.to_check(self, shapes: Shapes, inspection: Inspection) -> Choice 
   claim @allows(result)
 
   if inspection.rival is some(rival) {
-    return @to_decide(Shapes { ..shapes, fits: [shapes.best(), rival] })
+    return @to_decide(Shapes { ..shapes, fits: [shapes.best(), rival] }, is_shown: true)
   }
 
   usable = @open.filter(line => shapes.covers(line) and is_over_floor(shapes, shapes.fits[0], line))
@@ -210,17 +217,16 @@ pub fn Planner.to_firm_up(self, crossed: Shapes) -> List<Line> {
 }
 
 // Asks for a mark where it's worth the most, or for the lines of the one that was just chalked. If
-// no spot can be worked out, the mark goes anywhere that both ends of `near` can be reached from.
+// no spot can be worked out, the mark goes anywhere that `near` can be reached from.
 fn Planner.by_mark(self, shapes: Shapes, near: Line, worth: fn(Tripod) -> F64) -> Choice {
   claim @allows(result)
 
   best = marks.best_tripod(shapes, near, worth)
   mark = @new_mark(shapes.placed) else {
-    tripod = best else return lines_or_mark([], [near.from, near.to])
-    positions = shapes.best().positions
+    tripod = best else return lines_or_mark([], ends_in_sight(shapes, near))
     return :mark(tripod.points.map(point => Anchor {
       point,
-      about_mm: roughly((positions[point] - tripod.spot).length()),
+      about_mm: tripod.about_mm(shapes.best(), point),
     }))
   }
 
@@ -228,7 +234,7 @@ fn Planner.by_mark(self, shapes: Shapes, near: Line, worth: fn(Tripod) -> F64) -
   if best is some(asked) {
     possible = marks.tripods(shapes, asked.spot)
       .filter(tripod => @ties(mark, tripod.points).size + @tie_count(mark, tripod.points) == 3)
-    if possible.max_by(tripod => worth(tripod)) is some(tripod) {
+    if possible.max_by(tripod => (tripod.points == asked.points, worth(tripod))) is some(tripod) {
       lines = @ties(mark, tripod.points)
     }
   }
@@ -240,8 +246,10 @@ fn Planner.by_mark(self, shapes: Shapes, near: Line, worth: fn(Tripod) -> F64) -
   :lines(lines)
 }
 
-// To the nearest 50 mm, so that nobody takes it for a length to enter.
-fn roughly(mm: F64) -> Int { 50 * inspection.extent(mm / 50.0) }
+// No spot need see both ends of a line that leaves the floor.
+fn ends_in_sight(shapes: Shapes, line: Line) -> List<Point> {
+  if is_over_floor(shapes, shapes.best(), line) { [line.from, line.to] } else { [line.from] }
+}
 
 // Each suspect, if it's the blunder, leaves a different shape, so those are rivals to tell apart.
 // There has to be a suspect.

@@ -93,13 +93,10 @@ pub fn contains(corners: [Position], point: Position) -> Bool {
   is_inside
 }
 
-// Whether the line between two spots stays inside. It's only sampled, so it can miss a thin notch.
+// Whether a tape can run between two spots. It may run along a side, which a fit only has to within
+// a millimeter or two.
 pub fn holds_line(corners: [Position], from: Position, to: Position) -> Bool {
-  for step in 1..16 {
-    if not contains(corners, from.mix(to, F64(step) / 16.0)) { return false }
-  }
-
-  true
+  covers_line(corners, from, to, slack: 2.0)
 }
 
 // How near the line between two spots comes to one of the sides.
@@ -112,8 +109,7 @@ pub fn clearance(corners: [Position], side: Size, from: Position, to: Position) 
   )
 }
 
-// Whether all of the line between two spots is inside, or at most `slack` outside. Unlike
-// `holds_line`, it misses no notch.
+// Whether all of the line between two spots is inside, or at most `slack` outside.
 pub fn covers_line(corners: [Position], from: Position, to: Position, slack: F64) -> Bool {
   // Cut where it crosses a side or passes a corner, each piece is wholly inside or wholly outside.
   way = to - from

@@ -35,3 +35,9 @@ test "a corner is sharp by its angle as that's shown" {
 expect contains(l_shaped(), vec2(500.0, 3000.0))
 expect not contains(l_shaped(), vec2(3000.0, 3000.0))
 expect not contains(l_shaped(), vec2(-10.0, 500.0))
+
+test "a tape can run along a wall, but not through a step at the very end of its line" {
+  floor = at([(0, 0), (3700, 0), (3700, 2400), (1000, 2400), (1000, 2450), (0, 2450)])
+  expect holds_line(floor, floor[2], floor[3]) and holds_line(floor, floor[0], floor[4])
+  expect not holds_line(floor, floor[1], floor[4])
+}
