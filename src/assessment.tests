@@ -164,7 +164,8 @@ fn corners_of(plan: Plan) -> List<Position> {
 // `points` are where the corners and marks really are. A reading is off by up to `scatter`. `bent`
 // has lines that always read too long, and `blocks_bent` is whether striking one out shows why.
 // `roam` is about how far off a mark is chalked when the request doesn't say. `swapped` is a
-// corner that traded names with the next one.
+// corner that traded names with the next one. With a `slip`, a mark goes where its distances say,
+// but up to that far off.
 type Installer {
   rng: Rng,
   points: List<Position>,
@@ -175,6 +176,7 @@ type Installer {
   bent: List<Line> = [],
   blocks_bent: Bool = true,
   roam: Int = 700,
+  slip: F64? = none,
   blocks_marks: Bool = false,
   swapped: site.Point? = none,
   struck: List<Line> = [],
@@ -233,8 +235,29 @@ fn Installer.try_to_read(edit self, asked: Line) {
   }
 }
 
-// Chalks a mark roughly where it's asked for, by trying spots near the first anchor.
 fn Installer.chalk(edit self, anchors: [planner.Anchor]) {
+  @add_mark(@careful_spot(anchors) else @rough_spot(anchors))
+  @chalked.push(Set.of(anchors.map(anchor => anchor.point)))
+}
+
+fn Installer.add_mark(edit self, spot: Position) {
+  @survey.site.add_mark("M{@points.size}")
+  @points.push(spot)
+}
+
+// Of the spots that fit a request, he takes the nearest to B.
+fn Installer.careful_spot(edit self, anchors: [planner.Anchor]) -> Position? {
+  slip = try @slip
+  if anchors[0].about_mm is none { return none }
+
+  spot = try @spots_for(anchors).min_by(it => (it - @points[1]).length())
+  angle = tau * @rng.float()
+  moved = spot + vec2(angle.cos(), angle.sin()).scale(slip * @rng.float())
+  if polygon.contains(@floor(), moved) { moved } else { spot }
+}
+
+// Roughly where a mark is asked for, by trying spots near the first anchor.
+fn Installer.rough_spot(edit self, anchors: [planner.Anchor]) -> Position {
   around = @points[anchors[0].point]
   reach = F64(anchors[0].about_mm else @roam)
   var spot = around, least_miss = F64.infinity()
@@ -253,9 +276,7 @@ fn Installer.chalk(edit self, anchors: [planner.Anchor]) {
     }
   }
 
-  @survey.site.add_mark("M{@points.size}")
-  @points.push(spot)
-  @chalked.push(Set.of(anchors.map(anchor => anchor.point)))
+  spot
 }
 
 fn Installer.strike_out(edit self, suspect: Line) {
@@ -786,10 +807,7 @@ test "a long gallery with one end blocked gets its marks at that end" {
     "AB 42352, BC 1256, CD 42351, AD blocked, AC 42371, BD 42370",
     each(0..3),
   )
-  for spot in at([(621, 623), (1735, 385), (41_021, 647)]) {
-    installer.survey.site.add_mark("M{installer.points.size}")
-    installer.points.push(spot)
-  }
+  for spot in at([(621, 623), (1735, 385), (41_021, 647)]) { installer.add_mark(spot) }
 
   installer.enter("AE 879, DE 888, BE 41735, CE 41737, AF 1776, DF 1941, BF 40619, EF 1140")
   installer.enter("CF 40628, DG 41024, AG 41026, CG 1463, BG 1479, FG 39288")
@@ -916,4 +934,86 @@ test "once there's an outline, every spot that fits a request can see each point
   }
 
   expect assess(installer.survey).task == :send
+}
+
+const shallow_bay = [(0, 0), (1667, -356), (3333, -356), (5000, 0)]
+
+test "a shallow bay gets ready, though its marks are chalked up to 20 mm off" {
+  set_time_limit(10m)
+  (slip, seed) = each((0.0, 0), (20.0, 1), (20.0, 2))
+  var installer = Installer.resuming(shallow_bay, "", seed)
+  installer.slip = slip
+  _ = installer.finish()
+  installer.expect_true_outline(slack: 5)
+}
+
+// Where 24 marks were once chalked on that bay, and the earlier points that each was measured from.
+const bay_marks: List<((Int, Int), List<site.Point>)> = [
+  ((2902, -21), [0, 1, 2, 3]),
+  ((2378, -19), [0, 1, 2, 3, 4]),
+  ((1176, -236), [0, 1, 2, 3, 4, 5]),
+  ((3766, -229), [0, 1, 2, 3, 4, 6]),
+  ((1692, -5), [0, 1, 2, 3, 6, 7]),
+  ((3517, -268), [1, 2, 3, 8]),
+  ((1629, -263), [0, 1, 2, 3, 4, 8]),
+  ((654, -63), [0, 1, 2, 3, 10]),
+  ((741, -133), [0, 1, 2, 3, 9, 10]),
+  ((3948, -137), [0, 1, 2, 3, 8, 10]),
+  ((3403, -271), [1, 2, 3, 5, 8]),
+  ((494, -95), [0, 1, 2, 3, 8, 10]),
+  ((4548, -42), [0, 1, 2, 3, 10, 11, 13]),
+  ((4365, -112), [2, 3, 14]),
+  ((2676, -16), [0, 1, 2, 3, 8]),
+  ((1827, -322), [8, 12, 18]),
+  ((4044, -26), [2, 7, 17]),
+  ((4201, -7), [3, 9, 16]),
+  ((1131, -37), [1, 6, 8]),
+  ((2508, -84), [1, 2, 8]),
+  ((4700, -31), [3, 7, 16]),
+  ((1037, -186), [1, 6, 15]),
+  ((2270, -99), [1, 4, 18]),
+  ((2455, -255), [1, 4, 26]),
+]
+
+test "a shallow bay that has used up its marks gets ready by its open lines" {
+  var installer = Installer.resuming(shallow_bay, "AB 1705, BC 1666, CD 1705, AD 5000", 0)
+  installer.enter("AC 3352, BD 3352")
+  for (spot, ties) in bay_marks {
+    installer.add_mark(at([spot])[0])
+    for point in ties {
+      installer.read(Line.between(point, installer.points.size - 1))
+    }
+  }
+
+  expect installer.survey.notebook.readings.size == 113
+  _ = installer.finish(max_requests: 10)
+  installer.expect_true_outline(slack: 5)
+}
+
+test "a typo that only an open diagonal can show is found, with or without new marks" {
+  var installer = Installer.resuming(
+    [(-12, 3677), (1270, 3688), (1287, 1289), (6274, 1277), (6335, -17), (-27, 15)],
+    "AB 1285, BC 2400, CD 4983, DE 1295, EF 6364, AF 3660, AC 2018, BF 3894, CE 5211",
+    each(0..3),
+  )
+  installer.survey.site.direction = :clockwise
+  for spot in at([(5591, 577), (5588, 395), (5970, 254), (5368, 528)]) { installer.add_mark(spot) }
+  installer.enter("EG 952, DG 975, CG 4362, EH 850, GH 182, CH 4397, EI 456, GI 497, CI 4794")
+  installer.enter("IJ 659, EJ 1109, DJ 1177")
+  for name in "AD BD BE AE AG AH AI AJ BG BH BI BJ".words() { installer.enter("{name} blocked") }
+
+  installer.blocks_marks = each(false, true)
+  _ = installer.follow_to_end(400)
+  expect not installer.survey.notebook.current().has(length("AC", 2018))
+  if not installer.blocks_marks { installer.expect_true_outline(slack: 5) }
+}
+
+test "a floor that's too thin to confirm is called so, and nobody is sent to clear a line" {
+  set_time_limit(10m)
+  var installer = Installer.resuming([(0, 0), (3000, 0), (6000, 0), (6000, 100), (0, 100)], "", 0)
+  installer.slip = 0.0
+  _ = installer.follow_to_end(400)
+  next = progress_view.of(installer.survey, assess(installer.survey)).next
+  expect next.action == :unsettled and next.say.contains("too thin")
+  expect not next.say.lower_ascii().contains("clear")
 }
