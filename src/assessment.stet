@@ -136,8 +136,9 @@ fn planner_for(survey: Survey) -> Planner {
   Planner(network_of(survey), survey.site.blocked, effort.given_up(survey))
 }
 
-// Whether a task keeps to the limits on going back to a line. Doing it raises one of these counts.
-spec fn is_within_limits(survey: Survey, task: Task) -> Bool {
+// Whether a task is one that the installer can be asked to do. Going back to a line raises one of
+// the counts that are limited here.
+spec fn is_fair(survey: Survey, task: Task) -> Bool {
   match task {
     :strike_out(line) => survey.notebook.strike_count(line) < 2
     :measure(lines) => every line in lines { is_new(survey, line) }
@@ -146,12 +147,13 @@ spec fn is_within_limits(survey: Survey, task: Task) -> Bool {
         and survey.notebook.strike_count(line) < 2
         and survey.notebook.reading_count(line) < 6
     )
+    :clear_a_line => not survey.site.blocked.is_empty()
     else => true
   }
 }
 
 pub fn assess(survey: Survey) -> Assessment {
-  claim is_within_limits(survey, result.task)
+  claim is_fair(survey, result.task)
 
   found = assess_with_room(survey)
   needs_room = found.task is :measure(_) | :measure_again(_) | :add_mark(_)
@@ -166,7 +168,7 @@ pub fn assess(survey: Survey) -> Assessment {
 
 // As if the survey could hold any number of readings.
 fn assess_with_room(survey: Survey) -> Assessment {
-  claim is_within_limits(survey, result.task)
+  claim is_fair(survey, result.task)
 
   network = network_of(survey)
   shapes = shape.reconstruct(network)
@@ -206,7 +208,7 @@ fn assess_fixed(
   checks: Inspection,
 ) -> Assessment {
   proved require plans_for(planner, survey)
-  claim is_within_limits(survey, result.task)
+  claim is_fair(survey, result.task)
 
   if checks.outline(survey.site.direction, survey.tolerance) is some(outline) {
     return Assessment {
@@ -227,7 +229,7 @@ fn assess_fixed(
 
 fn checking_task(survey: Survey, planner: Planner, shapes: Shapes, checks: Inspection) -> Task {
   proved require plans_for(planner, survey)
-  claim is_within_limits(survey, result)
+  claim is_fair(survey, result)
 
   var missed = List<Line>()
   for i, line in survey.site.sides() {
@@ -252,7 +254,7 @@ fn checking_task(survey: Survey, planner: Planner, shapes: Shapes, checks: Inspe
 
 fn measuring_task(survey: Survey, planner: Planner, choice: Choice) -> Task {
   proved require plans_for(planner, survey) and planner.allows(choice)
-  claim is_within_limits(survey, result)
+  claim is_fair(survey, result)
 
   if new_lines(survey, planner, choice) is some(task) { return task }
 
@@ -264,7 +266,7 @@ fn measuring_task(survey: Survey, planner: Planner, choice: Choice) -> Task {
 // The sides come before any diagonal. Returns none if it takes a mark that isn't worth asking for.
 fn new_lines(survey: Survey, planner: Planner, choice: Choice) -> Task? {
   proved require plans_for(planner, survey) and planner.allows(choice)
-  claim if result is some(task) { is_within_limits(survey, task) }
+  claim if result is some(task) { is_fair(survey, task) }
 
   sides = planner.open_sides()
   if not sides.is_empty() { return Task.measure(sides) }
@@ -279,7 +281,7 @@ fn new_lines(survey: Survey, planner: Planner, choice: Choice) -> Task? {
 // New lines that are meant to settle a doubt about these, unless marks have already failed to.
 fn settling_task(survey: Survey, planner: Planner, choice: Choice, suspected: [Line]) -> Task? {
   proved require plans_for(planner, survey) and planner.allows(choice)
-  claim if result is some(task) { is_within_limits(survey, task) }
+  claim if result is some(task) { is_fair(survey, task) }
 
   if choice is :mark(_) and effort.has_had_its_marks(survey, suspected) { return none }
   new_lines(survey, planner, choice)
@@ -287,7 +289,7 @@ fn settling_task(survey: Survey, planner: Planner, choice: Choice, suspected: [L
 
 fn hunting_task(survey: Survey, planner: Planner, clash: Shapes, ranked: [Suspect]) -> Task {
   proved require plans_for(planner, survey)
-  claim is_within_limits(survey, result)
+  claim is_fair(survey, result)
 
   dispute = Dispute(clash, survey.tolerance)
   lines = ranked.map(suspect => suspect.length.line)
@@ -341,7 +343,7 @@ fn pairs_task(
   blamed: Pairs,
 ) -> Task? {
   proved require plans_for(planner, survey)
-  claim if result is some(task) { is_within_limits(survey, task) }
+  claim if result is some(task) { is_fair(survey, task) }
 
   wrong = blamed.in_all()
   if single is not none or wrong.is_empty() {
@@ -357,7 +359,7 @@ fn pairs_task(
 
 // For when nothing else would settle a dispute.
 fn last_task(survey: Survey, suspected: [Line], dispute: Dispute) -> Task {
-  claim is_within_limits(survey, result)
+  claim is_fair(survey, result)
 
   if again(effort.last_round(survey, dispute)) is some(task) { return task }
   if not dispute.is_crossed and effort.worn_out(survey, dispute).first() is some(line) {

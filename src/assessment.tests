@@ -1017,3 +1017,33 @@ test "a floor that's too thin to confirm is called so, and nobody is sent to cle
   expect next.action == :unsettled and next.say.contains("too thin")
   expect not next.say.lower_ascii().contains("clear")
 }
+
+// With a true tape and no more obstacles, but with no mark to be had.
+fn Installer.enter_every_open_line(edit self) {
+  (@scatter, @typo_rate, @obstacle_rate, @blocks_marks) = (0, 0.0, 0.0, false)
+  for each_line in site.all_lines(@points.size) {
+    if not @survey.site.blocked.has(each_line) and not network_of(@survey).has(each_line) {
+      @try_to_read(each_line)
+    }
+  }
+
+  (@blocks_marks, @chalked) = (true, [])
+}
+
+test "whoever is told that no open line would help can't finish by entering them all" {
+  set_time_limit(10m)
+  var installer = Installer(each(:quadrilateral, :narrow, :bay, :l_shape, :column), each(0..24))
+  (installer.obstacle_rate, installer.typo_rate) = (0.2, 0.08)
+  usable_marks = installer.rng.below(6)
+  while installer.chalked.size < usable_marks or assess(installer.survey).task is not :add_mark(_) {
+    if not installer.follow() { break }
+  }
+
+  (installer.blocks_marks, installer.chalked) = (true, [])
+  _ = installer.follow_to_end(400)
+  if assess(installer.survey).task is :clear_a_line {
+    installer.enter_every_open_line()
+    _ = installer.follow_to_end(400)
+    expect assess(installer.survey).task != :send
+  }
+}
