@@ -33,6 +33,7 @@ None.
     before that rule still opens, unchanged.
 18. Once I'm shown an outline, I'm asked for a mark only where that outline leaves a clear line to every
     point that's named.
+19. I'm never told that no open line would help when one would, nor sent to clear a line if none is blocked.
 
 ## Other rules
 - Measuring a side twice is no independent check. A side's check is the length that the *other* lines
@@ -70,7 +71,7 @@ None.
   open line would firm up an angle that might be on either side of the limit. The survey is still
   `measuring`, and asks for that line.
 - `say` warns that the corners may be out of order whenever a survey is `crossed`, with every
-  `clear_a_line`, and with each request for a mark once the survey has two.
+  `clear_a_line` or floor that's too thin, and with each request for a mark once the survey has two.
 - A corner post is centered where two center lines meet, and a wall post stands half its width back along
   its line. Each takes half its width from the panel beside it at any angle, so cutting the miters is
   left to the workshop.
@@ -114,8 +115,12 @@ None.
 - A mark's distances are rounded to 50 mm, and its lines have to be clear from any spot on the floor that's
   within 50 mm of all three.
 - One disagreement gets three marks at most. No mark is asked for from a point whose lines to the last
-  four such marks were blocked. If the readings agree and no line was given up, that ends in
-  `clear_a_line`, and otherwise in `unsettled`.
+  four such marks were blocked.
+- A spare line comes before a mark if it does much good, or a quarter as much as that mark would.
+- If the readings agree and there can be no more marks, the service asks for each open line that might still
+  finish the survey or show up a mistake, even one that seems to leave the floor. Then it ends in `unsettled`
+  if a line was given up. It also does if the floor is too thin: all 24 marks are chalked, and clearing every
+  blocked line on the floor wouldn't be enough. Otherwise it ends in `clear_a_line`.
 - Before it calls a disagreement `unsettled`, the service asks for its lines in rounds, until a whole
   round has changed no length by more than the tolerance, or at all if the disagreement is slight. A
   badly fitting line that has had its six readings is struck out once instead, to be measured afresh.

@@ -85,8 +85,9 @@ itself, or has an angle under 10° or over 350°, which `say` names) or `ready`.
 or `measure_again`, with `alternatives`; `add_mark`, with `anchors` that say where; or `strike_out`.
 Following those requests always ends in one of these:
 - `send`: the survey is ready.
-- `unsettled`: the readings can't settle a doubt, and `say` names the lines and what can be done.
-- `clear_a_line`: the readings agree, but too many lines are blocked to finish. Corners that are named
+- `unsettled`: the readings can't settle a doubt, and `say` names the lines and what can be done. Or the
+  floor is too thin to confirm, and `say` tells you that.
+- `clear_a_line`: the readings agree, and no open line would help, but a blocked one may. Corners that are named
   out of order can cause that too.
 
 After either of the last two, sending is refused as `not_confirmed`. The installer can still enter,

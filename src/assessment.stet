@@ -3,6 +3,7 @@
 import ./dispute { Dispute }
 import ./effort
 import ./inspection { Inspection }
+import ./leftovers
 import ./network { Network }
 import ./outline { Corner, Outline, Side }
 import ./pairs { Pairs }
@@ -22,6 +23,7 @@ pub type Task =
   | strike_out(Line)
   | add_mark(List<Anchor>)
   | clear_a_line
+  | too_thin
   | unsettled(List<Line>)
   | send
 
@@ -176,18 +178,21 @@ fn assess_with_room(survey: Survey) -> Assessment {
   if shapes.verdict is :crossed {
     lines = planner.to_firm_up(shapes)
     if not lines.is_empty() {
-      return Assessment { status: :measuring, task: measuring_task(survey, planner, :lines(lines)) }
+      return Assessment {
+        status: :measuring,
+        task: measuring_task(survey, planner, :lines(lines), shapes),
+      }
     }
   }
 
   match shapes.verdict {
     :incomplete => Assessment {
       status: :measuring,
-      task: measuring_task(survey, planner, planner.to_complete()),
+      task: measuring_task(survey, planner, planner.to_complete(), shapes),
     }
     :ambiguous => Assessment {
       status: :measuring,
-      task: measuring_task(survey, planner, planner.to_decide(shapes)),
+      task: measuring_task(survey, planner, planner.to_decide(shapes), shapes),
     }
     :conflict | :crossed => {
       ranked = suspects.rank(network, shapes)
@@ -242,7 +247,9 @@ fn checking_task(survey: Survey, planner: Planner, shapes: Shapes, checks: Inspe
   if again(effort.unrepeated(survey, measured)) is some(task) { return task }
 
   choice = planner.to_check(shapes, checks)
-  if missed.is_empty() or choice is :lines(_) { return measuring_task(survey, planner, choice) }
+  if missed.is_empty() or choice is :lines(_) {
+    return measuring_task(survey, planner, choice, shapes, checks)
+  }
 
   // So are the lines that its check comes from.
   dispute = Dispute(shapes, survey.tolerance)
@@ -252,21 +259,44 @@ fn checking_task(survey: Survey, planner: Planner, shapes: Shapes, checks: Inspe
     else last_task(survey, missed, dispute)
 }
 
-fn measuring_task(survey: Survey, planner: Planner, choice: Choice) -> Task {
+fn measuring_task(
+  survey: Survey,
+  planner: Planner,
+  choice: Choice,
+  shapes: Shapes,
+  checks: read Inspection? = none,
+) -> Task {
   proved require plans_for(planner, survey) and planner.allows(choice)
   claim is_fair(survey, result)
 
   if new_lines(survey, planner, choice) is some(task) { return task }
 
+  network = network_of(survey)
+  lines = leftovers.worth_trying(network, planner.open, shapes, checks)
+  if not lines.is_empty() { return :measure(lines) }
+
   // The lines that were given up may be the very ones that it lacks.
   given_up = effort.given_up(survey)
-  if given_up.is_empty() { :clear_a_line } else { :unsettled(given_up) }
+  if not given_up.is_empty() { return :unsettled(given_up) }
+
+  // With room for another mark, it was blocked lines that ruled one out.
+  if survey.site.marks.size < site.max_marks { return :clear_a_line }
+
+  blocked = survey.site.blocked.filter(line => not network.has(line))
+  if leftovers.is_too_thin(planner.open, blocked, shapes, checks) {
+    :too_thin
+  } else {
+    :clear_a_line
+  }
 }
 
 // The sides come before any diagonal. Returns none if it takes a mark that isn't worth asking for.
 fn new_lines(survey: Survey, planner: Planner, choice: Choice) -> Task? {
   proved require plans_for(planner, survey) and planner.allows(choice)
   claim if result is some(task) { is_fair(survey, task) }
+  claim if result is none and survey.site.marks.size < site.max_marks {
+    not survey.site.blocked.is_empty()
+  }
 
   sides = planner.open_sides()
   if not sides.is_empty() { return Task.measure(sides) }

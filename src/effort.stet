@@ -82,6 +82,8 @@ const max_blocked_marks = 4
 
 // Whether to ask for a mark with clear lines to these points.
 pub fn may_chalk(survey: Survey, anchors: [Point]) -> Bool {
+  claim result or survey.site.marks.size >= max_marks or not survey.site.blocked.is_empty()
+
   if survey.site.marks.size >= max_marks { return false }
   if survey.site.marks.size < max_blocked_marks { return true }
 

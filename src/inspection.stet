@@ -26,7 +26,14 @@ const longest_arm = 2_000.0
 
 // A side or an angle that leans too hard on one reading, which is `Precision.rows[row]`. Without
 // that reading it has `variance`, which is over `goal`. `side` is where it is.
-pub data Doubt { quantity: Quantity, row: Size, variance: F64, goal: F64, side: Line }
+pub data Doubt {
+  gradient: Gradient,
+  quantity: Quantity,
+  row: Size,
+  variance: F64,
+  goal: F64,
+  side: Line,
+}
 
 // `doubts` has the worst first. Once there are none, `rival` is any outline that a single mistake
 // could be hiding.
@@ -62,12 +69,12 @@ pub fn inspect(shapes: Shapes, network: Network, tolerance: Int) -> Inspection {
       is_independent(sides[j], lines[j], precision.fit, shapes.lengths)
     }
 
-    quantity = precision.quantity(precision.fit.stretch(line))
-    side = checked_side(precision, shapes.lengths, line, quantity)
+    stretch = precision.fit.stretch(line)
+    side = checked_side(precision, shapes.lengths, line, precision.quantity(stretch))
     is_missed = side.check_mm is not none and not side.is_confirmed(tolerance)
     goal = if is_missed { sharp_variance } else { variance_limit(side.measured_mm is not none) }
     sides.push(side)
-    doubts.append(doubts_about(precision, quantity, goal, line))
+    doubts.append(doubts_about(precision, stretch, goal, line))
 
     arriving = lines[(i + lines.size - 1) % lines.size]
     shorter = if precision.fit.distance(arriving) < precision.fit.distance(line) {
@@ -77,7 +84,7 @@ pub fn inspect(shapes: Shapes, network: Network, tolerance: Int) -> Inspection {
     }
 
     arm = min(precision.fit.distance(shorter), longest_arm)
-    swing = precision.quantity(swing(precision.fit.positions[..lines.size], i, arm))
+    swing = swing(precision.fit.positions[..lines.size], i, arm)
     doubts.append(doubts_about(precision, swing, swing_variance, shorter))
   }
 
@@ -99,6 +106,30 @@ pub fn Inspection.gain(self, gradient: Gradient) -> F64 {
     after = doubt.variance - shared * shared / (1.0 + row.variance_without(added))
     (doubt.variance / max(after, doubt.goal / 2.0)).ln()
   })
+}
+
+pub fn Inspection.line_gain(self, line: Line) -> F64 { @gain(@precision.fit.stretch(line)) }
+
+// A line is worth asking for by itself if it takes about a fifth off the variances that are in
+// doubt.
+pub const least_gain = 0.2
+
+// New readings move the points a little, so they may do this much more good than they seem to.
+const benefit_of_doubt = 1.25
+
+// Whether all these readings together might leave no doubt. Only their lines matter.
+pub fn Inspection.may_be_settled_by(self, added: [Length]) -> Bool {
+  fuller = Precision(@precision.fit, @precision.rows.map(row => row.length) + added)
+  @doubts.all(doubt => {
+    after = fuller.rows[doubt.row].variance_without(fuller.quantity(doubt.gradient))
+    benefit_of_doubt * (doubt.variance - after) >= doubt.variance - doubt.goal
+  })
+}
+
+// Whether the readings give this line's length as firmly as a check has to, with any one left out.
+pub fn is_checked(precision: Precision, line: Line) -> Bool {
+  quantity = precision.quantity(precision.fit.stretch(line))
+  precision.rows.all(row => row.variance_without(quantity) <= firm_variance)
 }
 
 fn variance_limit(is_measured: Bool) -> F64 {
@@ -145,11 +176,14 @@ fn length_without(line: Line, left_out: Line, fit: Fit, readings: List<Length>) 
   extent(fit.refined(readings.filter(length => length.line != left_out)).distance(line))
 }
 
-fn doubts_about(precision: Precision, quantity: Quantity, goal: F64, side: Line) -> List<Doubt> {
+fn doubts_about(precision: Precision, gradient: Gradient, goal: F64, side: Line) -> List<Doubt> {
+  quantity = precision.quantity(gradient)
   var doubts = List<Doubt>()
   for row, reading in precision.rows {
     variance = reading.variance_without(quantity)
-    if variance > goal { doubts.push(Doubt { quantity, row, variance, goal, side }) }
+    if variance > goal {
+      doubts.push(Doubt { gradient, quantity, row, variance, goal, side })
+    }
   }
 
   doubts

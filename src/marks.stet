@@ -15,13 +15,19 @@ pub data Tripod { spot: Position, points: [Point; 3] }
 const max_anchors = 7
 const spot_count = 40.0
 
+// Or else a crowd of marks would leave out the corners, whose lines are the ones that firm them up.
+const max_mark_anchors = 4
+
 // On a long floor, the grid can be too coarse to have a useful spot by a short line. So there's a
 // finer one around the line that's in doubt, whose best spot wins if it's worth this many times
 // more.
 const fine_advantage = 3.0
 
+// A tripod, and how much good it can be counted on to do.
+pub data Offer { tripod: Tripod, worth: F64 }
+
 // Returns none if the floor has no free spot from which three points are sure to be seen.
-pub fn best_tripod(shapes: Shapes, near: Line, worth: fn(Tripod) -> F64) -> Tripod? {
+pub fn best_offer(shapes: Shapes, near: Line, worth: fn(Tripod) -> F64) -> Offer? {
   if not shapes.is_complete() { return none }
 
   positions = shapes.best().positions
@@ -29,10 +35,10 @@ pub fn best_tripod(shapes: Shapes, near: Line, worth: fn(Tripod) -> F64) -> Trip
   coarse = best_on(shapes, grid(floor), worth)
   fine = best_on(shapes, grid_around(floor, positions[near.from], positions[near.to]), worth)
     else return coarse
-  if coarse is some(it) and fine_advantage * worth(it) >= worth(fine) { coarse } else { fine }
+  if coarse is some(it) and fine_advantage * it.worth >= fine.worth { coarse } else { fine }
 }
 
-fn best_on(shapes: Shapes, grid: Grid, worth: fn(Tripod) -> F64) -> Tripod? {
+fn best_on(shapes: Shapes, grid: Grid, worth: fn(Tripod) -> F64) -> Offer? {
   Grid { spots, pitch } = grid
   positions = shapes.best().positions
 
@@ -40,11 +46,17 @@ fn best_on(shapes: Shapes, grid: Grid, worth: fn(Tripod) -> F64) -> Tripod? {
   free = spots.filter(
     spot => shapes.placed.all(point => (positions[point] - spot).length() > pitch / 2.0)
   )
-  ranked = free
+  hopes = free
     .flat_map(spot => tripods(shapes, spot))
-    .map(tripod => (worth(tripod), tripod))
-    .sorted_by(((value, _)) => -value)
-  ranked.first_where(((_, tripod)) => tripod.can_be_followed(shapes))?.1
+    .map(tripod => Offer { tripod, worth: worth(tripod) })
+  var best: Offer? = none
+  for hope in hopes.sorted_by(it => -it.worth) {
+    to_beat = best?.worth else -F64.infinity()
+    if hope.worth <= to_beat { break }
+    if hope.as_worded(shapes, to_beat, worth) is some(offer) { best = offer }
+  }
+
+  best
 }
 
 // How far the spot is from a point, to the nearest 50 mm, so that nobody takes it for a length to
@@ -57,13 +69,26 @@ pub fn Tripod.about_mm(self, fit: Fit, point: Point) -> Int {
 // the chalk.
 const leeway_mm = 50.0
 
-// The installer has only the distances to go by, so wherever they lead him has to see the points.
-fn Tripod.can_be_followed(self, shapes: Shapes) -> Bool {
+// Any spot is a little worse off to one side, so it only counts against a request if it's left with
+// less than this share of its worth.
+const kept_share = 0.5
+
+// The installer has only the distances to go by, so a request is as good as the worst spot that
+// they fit. Returns none if that's no better than `to_beat`, or one of them can't see all its
+// points.
+fn Offer.as_worded(self, shapes: Shapes, to_beat: F64, worth: fn(Tripod) -> F64) -> Offer? {
   fit = shapes.best()
   floor = fit.positions[..shapes.corner_count]
-  @spots_alike(fit).filter(spot => polygon.contains(floor, spot)).all(spot => {
-    @points.all(point => is_in_sight(floor, spot, fit.positions[point]))
-  })
+  spots = @tripod.spots_alike(fit).filter(spot => polygon.contains(floor, spot))
+  var least = @worth
+  for spot in spots {
+    least = min(least, worth(Tripod { ..@tripod, spot }) / kept_share)
+    if least <= to_beat { return none }
+  }
+
+  is_clear =
+    spots.all(spot => @tripod.points.all(point => is_in_sight(floor, spot, fit.positions[point])))
+  if is_clear { Offer { ..self, worth: least } } else { none }
 }
 
 // The slack is only for the last bits of a float, so a line that shaves a corner isn't clear.
@@ -98,7 +123,10 @@ pub fn tripods(shapes: Shapes, spot: Position) -> List<Tripod> {
     point => is_in_sight(positions[..shapes.corner_count], spot, positions[point])
   )
   nearest = visible.sorted_by(point => (positions[point] - spot).length())
-  anchors = nearest.first_items(max_anchors)
+  marks = nearest.filter(point => point >= shapes.corner_count)
+  near_marks = marks.first_items(max_mark_anchors)
+  tried = nearest.filter(point => point < shapes.corner_count or near_marks.has(point))
+  anchors = tried.first_items(max_anchors)
   var found = List<Tripod>()
   for i, c in anchors {
     for j, b in anchors[..i] {
@@ -121,8 +149,13 @@ pub fn Tripod.gain(self, inspection: Inspection) -> F64 {
   inspection.gain(List.filled_by(3, i => (@points[i], toward[i].scale(weights[i] / norm))))
 }
 
+// How well the mark would tell the other shapes from the first.
+pub fn Tripod.telling(self, shapes: Shapes) -> F64 {
+  shapes.fits[1..].sum(rival => @misfit(shapes.fits[0], rival))
+}
+
 // If `truth` is the true shape, how far the mark's lengths would be from fitting `rival`.
-pub fn Tripod.misfit(self, truth: Fit, rival: Fit) -> F64 {
+fn Tripod.misfit(self, truth: Fit, rival: Fit) -> F64 {
   ties = @points.map(point => (point, (truth.positions[point] - @spot).length()))
   misses = shape.spots(rival, ties)
     .map(spot => ties.sum(((point, mm)) => ((rival.positions[point] - spot).length() - mm).abs()))

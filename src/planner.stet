@@ -1,15 +1,14 @@
 // Chooses which line to measure next. Each choice is a list of lines that aren't measured, blocked
 // or given up, with the most useful first and its alternatives after it.
 import ./fit { Fit }
-import ./inspection { Doubt, Inspection }
+import ./inspection { Inspection, least_gain }
 import ./network { Network }
 import ./pairs { Pair }
-import ./polygon
 import ./shape { Shapes }
 import ./sharpness
 import ./site { Line, Point }
 import ./suspects { Suspect }
-import ./marks { Tripod }
+import ./marks { Offer, Tripod }
 
 // A point that the tape should reach from a new mark, and about how far away, if that matters.
 pub data Anchor { point: Point, about_mm: Int? = none }
@@ -132,8 +131,8 @@ pub fn Planner.to_decide(self, rivals: Shapes, is_shown: Bool = false) -> Choice
 
   shapes = Shapes { ..rivals, fits: rivals.fits.sorted_by(fit => @oddities(rivals, fit)) }
   gap = 4.0 * @network.tolerance
-  telling = @open.filter(line => shapes.covers(line) and spread(shapes, line) > gap)
-  lines = telling.sorted_by(line => (not is_over_floor(shapes, shapes.fits[0], line), @path(line)))
+  telling = @open.filter(line => shapes.covers(line) and shapes.spread(line) > gap)
+  lines = telling.sorted_by(line => (not shapes.is_over_floor(shapes.fits[0], line), @path(line)))
   if not lines.is_empty() { return :lines(lines) }
 
   @by_telling_mark(if is_shown { rivals } else { shapes })
@@ -144,48 +143,21 @@ fn Planner.by_telling_mark(self, shapes: Shapes) -> Choice {
   claim @allows(result)
 
   covered = site.all_lines(@network.point_count).filter(line => shapes.covers(line))
-  unsure = covered.filter(line => spread(shapes, line) > @network.tolerance)
+  unsure = covered.filter(line => shapes.spread(line) > @network.tolerance)
   near = unsure.min_by(line => @path(line)) else covered[0]
-  @by_mark(
-    shapes,
-    near,
-    tripod => shapes.fits[1..].sum(rival => tripod.misfit(shapes.fits[0], rival)),
-  )
-}
-
-// How far the rivals are from the best shape on a line's length.
-fn spread(shapes: Shapes, line: Line) -> F64 {
-  var widest = 0.0
-  for fit in shapes.fits {
-    widest = max(widest, (fit.distance(line) - shapes.fits[0].distance(line)).abs())
-  }
-
-  widest
+  best = marks.best_offer(shapes, near, tripod => tripod.telling(shapes))
+  @by_mark(shapes, near, best, tripod => tripod.telling(shapes))
 }
 
 // Counts the measured lines that would be off this fit's floor, and the blocked ones that would be
 // on it. That only guides where to look next, and never rules a shape out.
 fn Planner.oddities(self, shapes: Shapes, fit: Fit) -> Int {
   sides = site.sides(shapes.corner_count)
-  shapes.lengths.count(it => not sides.has(it.line) and not is_over_floor(shapes, fit, it.line))
+  shapes.lengths.count(it => not sides.has(it.line) and not shapes.is_over_floor(fit, it.line))
     + @blocked.count(
-      it => shapes.covers(it) and not sides.has(it) and is_over_floor(shapes, fit, it)
+      it => shapes.covers(it) and not sides.has(it) and shapes.is_over_floor(fit, it)
     )
 }
-
-// Whether a tape along this line would stay on the balcony. That's assumed until every corner has
-// a place.
-fn is_over_floor(shapes: Shapes, fit: Fit, line: Line) -> Bool {
-  if not shapes.is_complete() { return true }
-  polygon.holds_line(
-    fit.positions[..shapes.corner_count],
-    fit.positions[line.from],
-    fit.positions[line.to],
-  )
-}
-
-// A line is worth asking for if it takes about a fifth off the variances that are in doubt.
-const least_gain = 0.2
 
 // Spare lines, ranked by how much they'd firm up the sides and angles that are in doubt.
 pub fn Planner.to_check(self, shapes: Shapes, inspection: Inspection) -> Choice {
@@ -195,15 +167,39 @@ pub fn Planner.to_check(self, shapes: Shapes, inspection: Inspection) -> Choice 
     return @to_decide(Shapes { ..shapes, fits: [shapes.best(), rival] }, is_shown: true)
   }
 
-  usable = @open.filter(line => shapes.covers(line) and is_over_floor(shapes, shapes.fits[0], line))
-  gains = usable.map(line => (line, inspection.gain(inspection.precision.fit.stretch(line))))
-  useful = gains.filter(((_, gain)) => gain >= least_gain).sorted_by(((_, gain)) => -gain)
-  if not useful.is_empty() and @new_mark(shapes.placed) is none {
-    return :lines(useful.map(((line, _)) => line))
+  usable = @open.filter(line => shapes.covers(line) and shapes.is_over_floor(shapes.fits[0], line))
+  gains = usable.map(line => (line, inspection.line_gain(line)))
+  near = inspection.doubts.first()?.side else site.sides(@network.corner_count)[0]
+  is_chalked = @new_mark(shapes.placed) is not none
+  useful = gaining(gains, least_gain)
+  if not is_chalked and not useful.is_empty() { return :lines(useful) }
+
+  best = marks.best_offer(shapes, near, tripod => tripod.gain(inspection))
+  if not is_chalked and best is some(offer) {
+    cheaper = gaining(gains, max(offer.worth / lines_per_mark, slightest_gain))
+    if not cheaper.is_empty() { return :lines(cheaper) }
   }
 
-  near = inspection.doubts.first()?.side else site.sides(@network.corner_count)[0]
-  @by_mark(shapes, near, tripod => tripod.gain(inspection))
+  @by_mark(shapes, near, best, tripod => tripod.gain(inspection))
+}
+
+// A mark takes three readings and the chalking, and there's only room for so many. On a thin floor,
+// where nothing does much good, a line comes first unless the mark is worth this many of it.
+const lines_per_mark = 4.0
+
+// Less than this is nothing, even if no mark would do better.
+const slightest_gain = 0.002
+
+// The lines that gain at least this much, the best first.
+fn gaining(gains: [(Line, F64)], least: F64) -> List<Line> {
+  claim every line in result {
+    any entry in gains { entry.0 == line }
+  }
+
+  gains
+    .filter(((_, gain)) => gain >= least)
+    .sorted_by(((_, gain)) => -gain)
+    .map(((line, _)) => line)
 }
 
 // Lines that could show that a crossed outline is a sound one after all.
@@ -218,12 +214,17 @@ pub fn Planner.to_firm_up(self, crossed: Shapes) -> List<Line> {
 
 // Asks for a mark where it's worth the most, or for the lines of the one that was just chalked. If
 // no spot can be worked out, the mark goes anywhere that `near` can be reached from.
-fn Planner.by_mark(self, shapes: Shapes, near: Line, worth: fn(Tripod) -> F64) -> Choice {
+fn Planner.by_mark(
+  self,
+  shapes: Shapes,
+  near: Line,
+  best: Offer?,
+  worth: fn(Tripod) -> F64,
+) -> Choice {
   claim @allows(result)
 
-  best = marks.best_tripod(shapes, near, worth)
   mark = @new_mark(shapes.placed) else {
-    tripod = best else return lines_or_mark([], ends_in_sight(shapes, near))
+    tripod = best?.tripod else return lines_or_mark([], ends_in_sight(shapes, near))
     return :mark(tripod.points.map(point => Anchor {
       point,
       about_mm: tripod.about_mm(shapes.best(), point),
@@ -231,7 +232,7 @@ fn Planner.by_mark(self, shapes: Shapes, near: Line, worth: fn(Tripod) -> F64) -
   }
 
   var lines = List<Line>()
-  if best is some(asked) {
+  if best?.tripod is some(asked) {
     possible = marks.tripods(shapes, asked.spot)
       .filter(tripod => @ties(mark, tripod.points).size + @tie_count(mark, tripod.points) == 3)
     if possible.max_by(tripod => (tripod.points == asked.points, worth(tripod))) is some(tripod) {
@@ -248,7 +249,7 @@ fn Planner.by_mark(self, shapes: Shapes, near: Line, worth: fn(Tripod) -> F64) -
 
 // No spot need see both ends of a line that leaves the floor.
 fn ends_in_sight(shapes: Shapes, line: Line) -> List<Point> {
-  if is_over_floor(shapes, shapes.best(), line) { [line.from, line.to] } else { [line.from] }
+  if shapes.is_over_floor(shapes.best(), line) { [line.from, line.to] } else { [line.from] }
 }
 
 // Each suspect, if it's the blunder, leaves a different shape, so those are rivals to tell apart.

@@ -65,7 +65,7 @@ fn next(survey: Survey, assessment: Assessment) -> NextView {
   is_slow = asked.action is :add_mark and survey.site.marks.size >= marks_before_doubt
   say = if assessment.status is :crossed {
     "{why_crossed(survey.site, assessment.sharp)} {asked.say}"
-  } else if is_slow or asked.action is :clear_a_line {
+  } else if is_slow or assessment.task is :clear_a_line | :too_thin {
     "{asked.say} But the corners may be out of order, so check their order first."
   } else {
     asked.say
@@ -112,6 +112,10 @@ fn request(survey: Survey, task: Task) -> NextView {
     :clear_a_line => NextView {
       action: :clear_a_line,
       say: "No open line would help, and there's no room for another mark. Clear a blocked line, or start a new survey.",
+    }
+    :too_thin => NextView {
+      action: :unsettled,
+      say: "The survey can't be finished as it stands. The floor is too thin to confirm from any lines between its corners and marks, and there's no room for another mark.",
     }
     :unsettled(lines) => NextView {
       action: :unsettled,

@@ -237,3 +237,24 @@ pub fn Shapes.outline_gap(self, a: Fit, b: Fit) -> F64 {
 
   widest
 }
+
+// How far the rivals are from the best shape on a line's length.
+pub fn Shapes.spread(self, line: Line) -> F64 {
+  var widest = 0.0
+  for fit in @fits {
+    widest = max(widest, (fit.distance(line) - @fits[0].distance(line)).abs())
+  }
+
+  widest
+}
+
+// Whether a tape along this line would stay on the balcony. That's assumed until every corner has
+// a place.
+pub fn Shapes.is_over_floor(self, fit: Fit, line: Line) -> Bool {
+  if not @is_complete() { return true }
+  polygon.holds_line(
+    fit.positions[..@corner_count],
+    fit.positions[line.from],
+    fit.positions[line.to],
+  )
+}

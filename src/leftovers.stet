@@ -1,0 +1,94 @@
+// The planner passes over a line that does little, or that seems to leave the floor, when a mark
+// would do more. Once there can be no more marks, these are the open lines that may still finish
+// the survey. A line is left out only if there's reason to think that it can't.
+import ./inspection { Inspection, least_gain }
+import ./network { Network }
+import ./notebook { Length }
+import ./polygon
+import ./precision { Precision }
+import ./shape { Shapes }
+import ./site { Line }
+
+// The likeliest to help come first. `checks` is none unless the shape is fixed.
+pub fn worth_trying(
+  network: Network,
+  open: [Line],
+  shapes: Shapes,
+  checks: read Inspection?,
+) -> List<Line> {
+  claim every line in result { open.has(line) }
+
+  fullest = Network { ..network, lengths: network.lengths + supposed(open) }
+  reach = fullest.without_idle_marks().placing_order()
+  if any corner in 0..network.corner_count { not reach.has(corner) } { return [] }
+
+  reachable = open.filter(line => reach.has(line.from) and reach.has(line.to))
+  (within, beyond) = (
+    reachable.filter(line => shapes.covers(line)),
+    reachable.filter(line => not shapes.covers(line)),
+  )
+  if shapes.verdict is :incomplete { return beyond + within }
+
+  inspection = checks else return revealing(within, shapes, network.tolerance) + beyond
+  if inspection.rival is some(rival) {
+    rivals = Shapes { ..shapes, fits: [shapes.best(), rival] }
+    return revealing(within, rivals, network.tolerance) + beyond
+  }
+
+  firming(within, shapes, inspection, network.tolerance) + beyond
+}
+
+// For when no open line is worth trying. Returns whether it would be no use to clear blocked ones.
+pub fn is_too_thin(open: [Line], blocked: [Line], shapes: Shapes, checks: read Inspection?) -> Bool {
+  claim result or not blocked.is_empty()
+
+  if blocked.is_empty() { return true }
+
+  inspection = checks else return false
+  if not blocked.all(line => shapes.covers(line)) { return false }
+
+  // Nobody can clear a line that goes through the building.
+  fit = shapes.best()
+  on_floor =
+    (open + blocked).filter(line => shapes.covers(line) and shapes.is_over_floor(fit, line))
+  not inspection.may_be_settled_by(supposed(on_floor))
+}
+
+// Readings of these lines, for work that doesn't look at how long they are.
+fn supposed(lines: [Line]) -> List<Length> { lines.map(line => Length { line, mm: 1 }) }
+
+// Lines that differ between rival shapes, and lines that nothing checks yet. One of those can show
+// up the mistake that left room for a rival.
+fn revealing(lines: [Line], rivals: Shapes, tolerance: F64) -> List<Line> {
+  claim every line in result { lines.has(line) }
+
+  precision = Precision(rivals.best(), rivals.lengths)
+  lines
+    .filter(
+      line => rivals.spread(line) > tolerance / 2.0 or not inspection.is_checked(precision, line)
+    )
+    .sorted_by(line => -rivals.spread(line))
+}
+
+// Lines that firm up what's in doubt. However little each does, they count if they may do it all
+// between them.
+fn firming(lines: [Line], shapes: Shapes, checks: Inspection, tolerance: F64) -> List<Line> {
+  claim every line in result { lines.has(line) }
+
+  // The floor is no surer than the worst doubt.
+  slack = tolerance * (checks.doubts.first()?.variance else 0.0).sqrt()
+  positions = checks.precision.fit.positions
+  usable = lines.filter(line => {
+    polygon.covers_line(
+      positions[..shapes.corner_count],
+      positions[line.from],
+      positions[line.to],
+      slack,
+    )
+  })
+
+  may_suffice = checks.may_be_settled_by(supposed(usable))
+  usable
+    .filter(line => may_suffice or checks.line_gain(line) >= least_gain)
+    .sorted_by(line => -checks.line_gain(line))
+}
