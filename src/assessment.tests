@@ -947,8 +947,17 @@ test "a shallow bay gets ready, though its marks are chalked up to 20 mm off" {
   installer.expect_true_outline(slack: 5)
 }
 
-// Where 24 marks were once chalked on that bay, and the earlier points that each was measured from.
-const bay_marks: List<((Int, Int), List<site.Point>)> = [
+// Where a mark is, and the earlier points that it's measured from.
+type MeasuredMark = ((Int, Int), List<site.Point>)
+
+fn Installer.add_measured_marks(edit self, marks: [MeasuredMark]) {
+  for (spot, ties) in marks {
+    @add_mark(at([spot])[0])
+    for point in ties { @read(Line.between(point, @points.size - 1)) }
+  }
+}
+
+const bay_marks: List<MeasuredMark> = [
   ((2902, -21), [0, 1, 2, 3]),
   ((2378, -19), [0, 1, 2, 3, 4]),
   ((1176, -236), [0, 1, 2, 3, 4, 5]),
@@ -978,13 +987,7 @@ const bay_marks: List<((Int, Int), List<site.Point>)> = [
 test "a shallow bay that has used up its marks gets ready by its open lines" {
   var installer = Installer.resuming(shallow_bay, "AB 1705, BC 1666, CD 1705, AD 5000", 0)
   installer.enter("AC 3352, BD 3352")
-  for (spot, ties) in bay_marks {
-    installer.add_mark(at([spot])[0])
-    for point in ties {
-      installer.read(Line.between(point, installer.points.size - 1))
-    }
-  }
-
+  installer.add_measured_marks(bay_marks)
   expect installer.survey.notebook.readings.size == 113
   _ = installer.finish(max_requests: 10)
   installer.expect_true_outline(slack: 5)
@@ -1046,4 +1049,57 @@ test "whoever is told that no open line would help can't finish by entering them
     _ = installer.follow_to_end(400)
     expect assess(installer.survey).task != :send
   }
+}
+
+const walkway = [(0, 0), (10_000, 0), (10_000, 800), (800, 800), (800, 10_000), (0, 10_000)]
+
+// The last was asked for at 950 from D, 1250 from the first and 1550 from A, which are in a line.
+const walkway_marks: List<MeasuredMark> = [
+  ((299, 314), [0, 1, 2, 3, 4, 5]),
+  ((9590, 289), [0, 1, 2, 3]),
+  ((227, 9523), [0, 3, 4, 5]),
+  ((8884, 251), [0, 2, 3]),
+  ((252, 8987), [0, 3, 4]),
+  ((813, 317), [0, 6, 10]),
+  ((221, 930), [3, 10, 11]),
+  ((1542, 195), [0, 3, 6]),
+]
+
+// Follows the requests to the end, and expects none for a mark to be an earlier one over again.
+fn Installer.follow_without_repeats(edit self, take requests: List<Task> = []) {
+  for _ in 0..400 {
+    task = assess(@survey).task
+    if task is :add_mark(_) {
+      expect not requests.has(task)
+      requests.push(task)
+    }
+
+    if not @follow() { return }
+  }
+
+  panic("it never finished")
+}
+
+test "no mark is asked for twice on a walkway, where a request could fit either arm" {
+  set_time_limit(10m)
+  var installer = Installer.resuming(walkway, "", 0), requests = List<Task>()
+  installer.slip = each(0.0, 20.0)
+  if each(false, true) {
+    installer.enter("AB 10000, BC 800, CD 9200, DE 9200, EF 800, AF 10000, AC 10032, BD 9235")
+    installer.enter("DF 9235, AE 10032, AD 1131")
+    installer.add_measured_marks(walkway_marks)
+    done = [(3, 950), (6, 1250), (0, 1550)]
+    requests.push(:add_mark(done.map(((point, mm)) => planner.Anchor { point, about_mm: mm })))
+  }
+
+  installer.follow_without_repeats(requests)
+  expect assess(installer.survey).task == :send
+  installer.expect_true_outline(slack: 5)
+}
+
+test "the marks that are to single out a bent line are each asked for in new words" {
+  floor = [(0, 100), (100, 0), (3900, 0), (4000, 100), (4000, 1500), (0, 1500)]
+  var installer = Installer.resuming(floor, "", each(0..3))
+  (installer.bent, installer.blocks_bent) = ([line("BF")], false)
+  installer.follow_without_repeats()
 }
