@@ -181,6 +181,7 @@ type Installer {
   swapped: site.Point? = none,
   struck: List<Line> = [],
   chalked: List<Set<site.Point>> = [],  // each mark's anchors
+  last_request: List<planner.Anchor> = [],
   has_doubted_order: Bool = false,
 }
 
@@ -238,6 +239,7 @@ fn Installer.try_to_read(edit self, asked: Line) {
 fn Installer.chalk(edit self, anchors: [planner.Anchor]) {
   @add_mark(@careful_spot(anchors) else @rough_spot(anchors))
   @chalked.push(Set.of(anchors.map(anchor => anchor.point)))
+  @last_request = anchors
 }
 
 fn Installer.add_mark(edit self, spot: Position) {
@@ -294,6 +296,7 @@ fn Installer.expect_fair(self, assessment: Assessment) {
     :strike_out(asked) => expect @strikes(asked) < 2
     :add_mark(anchors) => {
       expect @chalked.count(it => it == Set.of(anchors.map(anchor => anchor.point))) < 4
+      if anchors == @last_request { expect not @has_measured_last_mark() }
       for suspect in assessment.suspects {
         doubtful = suspect.length.line
         expect @survey.site.blocked.has(doubtful)
@@ -302,6 +305,11 @@ fn Installer.expect_fair(self, assessment: Assessment) {
     }
     else => {}
   }
+}
+
+// From any of the points that it was asked for from.
+fn Installer.has_measured_last_mark(self) -> Bool {
+  @last_request.any(anchor => network_of(@survey).has(Line.between(anchor.point, @points.size - 1)))
 }
 
 fn Installer.strikes(self, of: Line) -> Int { @struck.count(it => it == of) }
