@@ -34,6 +34,7 @@ None.
 18. Once I'm shown an outline, I'm asked for a mark only where that outline leaves a clear line to every
     point that's named.
 19. I'm never told that no open line would help when one would, nor sent to clear a line if none is blocked.
+20. I'm never asked again for a mark that I've just chalked and measured.
 
 ## Other rules
 - Measuring a side twice is no independent check. A side's check is the length that the *other* lines
@@ -113,7 +114,9 @@ None.
   that does. If no reading or pair does, the worst-fitting one is struck out once. Nothing is struck out
   while the lengths agree on an outline that crosses itself.
 - A mark's distances are rounded to 50 mm, and its lines have to be clear from any spot on the floor that's
-  within 50 mm of all three.
+  within 50 mm of all three. No such spot may be over 500 mm from the one that's meant.
+- A request for a mark that gives no distances also names the latest mark, if that was measured from any of
+  its points. A request may come again if none of its mark's lines could be measured.
 - One disagreement gets three marks at most. No mark is asked for from a point whose lines to the last
   four such marks were blocked.
 - A spare line comes before a mark if it does much good, or a quarter as much as that mark would.

@@ -181,6 +181,7 @@ type Installer {
   swapped: site.Point? = none,
   struck: List<Line> = [],
   chalked: List<Set<site.Point>> = [],  // each mark's anchors
+  max_marks_per_anchors: Int = 4,
   last_request: List<planner.Anchor> = [],
   has_doubted_order: Bool = false,
 }
@@ -295,7 +296,8 @@ fn Installer.expect_fair(self, assessment: Assessment) {
       expect lines.all(asked => not @survey.site.blocked.has(asked) and @strikes(asked) < 2)
     :strike_out(asked) => expect @strikes(asked) < 2
     :add_mark(anchors) => {
-      expect @chalked.count(it => it == Set.of(anchors.map(anchor => anchor.point))) < 4
+      expect @chalked.count(it => it == Set.of(anchors.map(anchor => anchor.point)))
+        < @max_marks_per_anchors
       if anchors == @last_request { expect not @has_measured_last_mark() }
       for suspect in assessment.suspects {
         doubtful = suspect.length.line
@@ -1023,7 +1025,10 @@ test "a floor that's too thin to confirm is called so, and nobody is sent to cle
   set_time_limit(10m)
   var installer = Installer.resuming([(0, 0), (3000, 0), (6000, 0), (6000, 100), (0, 100)], "", 0)
   installer.slip = 0.0
-  _ = installer.follow_to_end(400)
+
+  // The same three corners rightly serve for marks all along the strip.
+  installer.max_marks_per_anchors = site.max_marks
+  installer.follow_without_repeats()
   next = progress_view.of(installer.survey, assess(installer.survey)).next
   expect next.action == :unsettled and next.say.contains("too thin")
   expect not next.say.lower_ascii().contains("clear")

@@ -39,7 +39,12 @@ pub fn worth_trying(
 }
 
 // For when no open line is worth trying. Returns whether it would be no use to clear blocked ones.
-pub fn is_too_thin(open: [Line], blocked: [Line], shapes: Shapes, checks: read Inspection?) -> Bool {
+pub fn is_too_thin(
+  open: [Line],
+  blocked: [Line],
+  shapes: Shapes,
+  checks: read Inspection?,
+) -> Bool {
   claim result or not blocked.is_empty()
 
   if blocked.is_empty() { return true }

@@ -4,6 +4,7 @@ import math { tau }
 import vectors { vec2 }
 import ./fit { Fit, Gradient, Position }
 import ./inspection { Inspection }
+import ./network { Network }
 import ./polygon
 import ./shape { Shapes }
 import ./site { Line, Point }
@@ -26,19 +27,34 @@ const fine_advantage = 3.0
 // A tripod, and how much good it can be counted on to do.
 pub data Offer { tripod: Tripod, worth: F64 }
 
-// Returns none if the floor has no free spot from which three points are sure to be seen.
-pub fn best_offer(shapes: Shapes, near: Line, worth: fn(Tripod) -> F64) -> Offer? {
+// Returns none if the floor has no free spot from which three points are sure to be seen, short of
+// the tripods that `is_done`.
+pub fn best_offer(
+  shapes: Shapes,
+  near: Line,
+  worth: fn(Tripod) -> F64,
+  is_done: fn(Tripod) -> Bool,
+) -> Offer? {
   if not shapes.is_complete() { return none }
 
   positions = shapes.best().positions
   floor = positions[..shapes.corner_count]
-  coarse = best_on(shapes, grid(floor), worth)
-  fine = best_on(shapes, grid_around(floor, positions[near.from], positions[near.to]), worth)
-    else return coarse
+  coarse = best_on(shapes, grid(floor), worth, is_done)
+  fine = best_on(
+    shapes,
+    grid_around(floor, positions[near.from], positions[near.to]),
+    worth,
+    is_done,
+  ) else return coarse
   if coarse is some(it) and fine_advantage * it.worth >= fine.worth { coarse } else { fine }
 }
 
-fn best_on(shapes: Shapes, grid: Grid, worth: fn(Tripod) -> F64) -> Offer? {
+fn best_on(
+  shapes: Shapes,
+  grid: Grid,
+  worth: fn(Tripod) -> F64,
+  is_done: fn(Tripod) -> Bool,
+) -> Offer? {
   Grid { spots, pitch } = grid
   positions = shapes.best().positions
 
@@ -53,6 +69,7 @@ fn best_on(shapes: Shapes, grid: Grid, worth: fn(Tripod) -> F64) -> Offer? {
   for hope in hopes.sorted_by(it => -it.worth) {
     to_beat = best?.worth else -F64.infinity()
     if hope.worth <= to_beat { break }
+    if is_done(hope.tripod) { continue }
     if hope.as_worded(shapes, to_beat, worth) is some(offer) { best = offer }
   }
 
@@ -69,17 +86,32 @@ pub fn Tripod.about_mm(self, fit: Fit, point: Point) -> Int {
 // the chalk.
 const leeway_mm = 50.0
 
+// Whether a mark's readings are about what a request for this tripod would say.
+pub fn Tripod.is_like(self, mark: Point, fit: Fit, network: Network) -> Bool {
+  @points.all(
+    point => point != mark and network.lengths.any(length => {
+      length.line == Line.between(point, mark)
+        and F64((length.mm - @about_mm(fit, point)).abs()) <= 2.0 * leeway_mm
+    })
+  )
+}
+
+// If the distances fit a spot that's further off than this, nothing says which is meant.
+const max_stray_mm = 500.0
+
 // Any spot is a little worse off to one side, so it only counts against a request if it's left with
 // less than this share of its worth.
 const kept_share = 0.5
 
 // The installer has only the distances to go by, so a request is as good as the worst spot that
-// they fit. Returns none if that's no better than `to_beat`, or one of them can't see all its
-// points.
+// they fit. Returns none if that's no better than `to_beat`, or if one of them is somewhere else
+// or can't see all its points.
 fn Offer.as_worded(self, shapes: Shapes, to_beat: F64, worth: fn(Tripod) -> F64) -> Offer? {
   fit = shapes.best()
   floor = fit.positions[..shapes.corner_count]
   spots = @tripod.spots_alike(fit).filter(spot => polygon.contains(floor, spot))
+  if spots.any(spot => (spot - @tripod.spot).length() > max_stray_mm) { return none }
+
   var least = @worth
   for spot in spots {
     least = min(least, worth(Tripod { ..@tripod, spot }) / kept_share)
@@ -91,9 +123,10 @@ fn Offer.as_worded(self, shapes: Shapes, to_beat: F64, worth: fn(Tripod) -> F64)
   if is_clear { Offer { ..self, worth: least } } else { none }
 }
 
-// The slack is only for the last bits of a float, so a line that shaves a corner isn't clear.
+// The slack is only for the last bits of a float, so a line that shaves a corner isn't clear. A
+// mark that's chalked at the very edge may be fitted just beyond it.
 fn is_in_sight(floor: [Position], spot: Position, target: Position) -> Bool {
-  polygon.covers_line(floor, spot, target, slack: 0.001)
+  polygon.covers_line(floor, spot, polygon.nearest_inside(floor, target), slack: 0.001)
 }
 
 // The spots that are within the leeway of all three distances, a few centimeters apart.

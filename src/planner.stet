@@ -16,10 +16,6 @@ pub data Anchor { point: Point, about_mm: Int? = none }
 // A mark is asked for only when no line would help.
 pub type Choice = lines(List<Line>) | mark(List<Anchor>)
 
-fn lines_or_mark(take lines: List<Line>, anchors: [Point]) -> Choice {
-  if lines.is_empty() { :mark(anchors.map(point => Anchor { point })) } else { :lines(lines) }
-}
-
 // `paths[a][b]` is the shortest way from a to b along measured lines. It stands in for a distance
 // while the shape isn't known.
 pub type Planner {
@@ -71,6 +67,26 @@ fn Planner.tie_count(self, point: Point, others: [Point]) -> Int {
   others.count(other => other != point and @network.has(Line.between(point, other)))
 }
 
+// A request with no distances names the latest mark too, if that's measured from any of its points.
+// Otherwise it could be the very request that the mark was chalked for.
+fn Planner.lines_or_mark(self, take lines: List<Line>, take points: List<Point>) -> Choice {
+  claim if result is :lines(chosen) { chosen == old lines }
+
+  if not lines.is_empty() { return :lines(lines) }
+  if @marks().last() is some(latest) and @tie_count(latest, points) > 0 {
+    points.push_unique(latest)
+  }
+
+  :mark(points.map(point => Anchor { point }))
+}
+
+fn Planner.marks(self) -> List<Point> {
+  List.filled_by(
+    @network.point_count - @network.corner_count,
+    i => Point(@network.corner_count + i),
+  )
+}
+
 // Lines that tie another point to those that are placed. Short ones are the least often blocked.
 pub fn Planner.to_complete(self) -> Choice {
   claim @allows(result)
@@ -100,14 +116,14 @@ pub fn Planner.to_complete(self) -> Choice {
   behind = placed.filter(point => point != last).min_by(point => @paths[last][point])
     else panic("a line has two ends")
   lines = ranked.sorted_by(((rank, _)) => rank).map(((_, line)) => line)
-  lines_or_mark(lines, [last, behind, bridge.other_end(last)])
+  @lines_or_mark(lines, [last, behind, bridge.other_end(last)])
 }
 
 // For when no line from a corner has been measured.
 fn Planner.to_start(self) -> Choice {
   claim @allows(result)
 
-  lines_or_mark(@open.filter(line => line.from < @network.corner_count), [0, 1])
+  @lines_or_mark(@open.filter(line => line.from < @network.corner_count), [0, 1])
 }
 
 fn Planner.path_to(self, point: Point, line: Line) -> F64 {
@@ -145,7 +161,7 @@ fn Planner.by_telling_mark(self, shapes: Shapes) -> Choice {
   covered = site.all_lines(@network.point_count).filter(line => shapes.covers(line))
   unsure = covered.filter(line => shapes.spread(line) > @network.tolerance)
   near = unsure.min_by(line => @path(line)) else covered[0]
-  best = marks.best_offer(shapes, near, tripod => tripod.telling(shapes))
+  best = @best_offer(shapes, near, tripod => tripod.telling(shapes))
   @by_mark(shapes, near, best, tripod => tripod.telling(shapes))
 }
 
@@ -174,7 +190,7 @@ pub fn Planner.to_check(self, shapes: Shapes, inspection: Inspection) -> Choice 
   useful = gaining(gains, least_gain)
   if not is_chalked and not useful.is_empty() { return :lines(useful) }
 
-  best = marks.best_offer(shapes, near, tripod => tripod.gain(inspection))
+  best = @best_offer(shapes, near, tripod => tripod.gain(inspection))
   if not is_chalked and best is some(offer) {
     cheaper = gaining(gains, max(offer.worth / lines_per_mark, slightest_gain))
     if not cheaper.is_empty() { return :lines(cheaper) }
@@ -212,6 +228,25 @@ pub fn Planner.to_firm_up(self, crossed: Shapes) -> List<Line> {
     .sorted_by(line => -loose.gain(line))
 }
 
+// The best mark that hasn't been chalked and measured. Requests aren't stored, so that goes by the
+// marks' readings. A mark that's still being measured doesn't count, so this gives what it's for.
+fn Planner.best_offer(self, shapes: Shapes, near: Line, worth: fn(Tripod) -> F64) -> Offer? {
+  chalked = @new_mark(shapes.placed)
+  earlier = @marks().filter(mark => chalked != mark)
+  marks.best_offer(shapes, near, worth, tripod => {
+    earlier.any(mark => tripod.is_like(mark, shapes.best(), @network))
+      or (earlier.last() is some(latest) and @may_be_answer(latest, tripod.points))
+  })
+}
+
+// Whether a mark may have been chalked for a request that named these points, however far it is
+// from where that meant.
+fn Planner.may_be_answer(self, mark: Point, points: [Point]) -> Bool {
+  ties = @tie_count(mark, points)
+  ties == points.size
+    or (ties > 0 and points.any(point => point != mark and @blocked.has(Line.between(point, mark))))
+}
+
 // Asks for a mark where it's worth the most, or for the lines of the one that was just chalked. If
 // no spot can be worked out, the mark goes anywhere that `near` can be reached from.
 fn Planner.by_mark(
@@ -224,7 +259,7 @@ fn Planner.by_mark(
   claim @allows(result)
 
   mark = @new_mark(shapes.placed) else {
-    tripod = best?.tripod else return lines_or_mark([], ends_in_sight(shapes, near))
+    tripod = best?.tripod else return @lines_or_mark([], ends_in_sight(shapes, near))
     return :mark(tripod.points.map(point => Anchor {
       point,
       about_mm: tripod.about_mm(shapes.best(), point),
@@ -293,8 +328,17 @@ fn Planner.to_surround(self, suspected: [Line]) -> Choice {
 
   near = suspected[0]
   ends = suspected.flat_map(line => [line.from, line.to])
-  lines = @open.filter(
-    line => ends.has(line.from) and (ends.has(line.to) or line.to >= @network.corner_count)
-  )
-  lines_or_mark(lines.sorted_by(line => (line.to, @path_to(line.from, near))), [near.from, near.to])
+  lines = @open.filter(line => {
+    if ends.has(line.from) { return ends.has(line.to) or line.to >= @network.corner_count }
+
+    // The request for a mark named the one before it.
+    line.from >= @network.corner_count
+      and line.to == line.from + 1
+      and @tie_count(line.from, [near.from, near.to]) > 0
+  })
+
+  @lines_or_mark(lines.sorted_by(line => (line.to, @path_to(line.from, near))), [
+    near.from,
+    near.to,
+  ])
 }

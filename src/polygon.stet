@@ -56,9 +56,13 @@ fn touches_another_side(corners: [Position], i: Size) -> Bool {
 }
 
 fn distance_to_side(spot: Position, from: Position, to: Position) -> F64 {
+  (spot - nearest_on_side(spot, from, to)).length()
+}
+
+fn nearest_on_side(spot: Position, from: Position, to: Position) -> Position {
   side = to - from
   along = (spot - from).dot(side) / max(side.length_squared(), 1.0)
-  (spot - from.mix(to, along.clamp(0.0, 1.0))).length()
+  from.mix(to, along.clamp(0.0, 1.0))
 }
 
 // Positive if the corners go counterclockwise.
@@ -91,6 +95,14 @@ pub fn contains(corners: [Position], point: Position) -> Bool {
   }
 
   is_inside
+}
+
+// The spot itself if it's inside, and otherwise the nearest one on a side.
+pub fn nearest_inside(corners: [Position], spot: Position) -> Position {
+  if contains(corners, spot) { return spot }
+
+  on_sides = List.filled_by(corners.size, i => nearest_on_side(spot, corners[i], next(corners, i)))
+  on_sides.min_by(it => (it - spot).length_squared()) else panic("an outline has sides")
 }
 
 // Whether a tape can run between two spots. It may run along a side, which a fit only has to within

@@ -41,3 +41,6 @@ test "a tape can run along a wall, but not through a step at the very end of its
   expect holds_line(floor, floor[2], floor[3]) and holds_line(floor, floor[0], floor[4])
   expect not holds_line(floor, floor[1], floor[4])
 }
+
+expect nearest_inside(l_shaped(), vec2(-10.0, 500.0)) == vec2(0.0, 500.0)
+expect nearest_inside(l_shaped(), vec2(10.0, 500.0)) == vec2(10.0, 500.0)
