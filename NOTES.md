@@ -119,7 +119,7 @@ None.
   its points. A request may come again if none of its mark's lines could be measured.
 - One disagreement gets three marks at most. No mark is asked for from a point whose lines to the last
   four such marks were blocked.
-- A spare line comes before a mark if it does much good, or a quarter as much as that mark would.
+- A spare line comes before a mark if it does much good. Near the end, a quarter of the mark's good is enough.
 - If the readings agree and there can be no more marks, the service asks for each open line that might still
   finish the survey or show up a mistake, even one that seems to leave the floor. Then it ends in `unsettled`
   if a line was given up. It also does if the floor is too thin: all 24 marks are chalked, and clearing every

@@ -1029,6 +1029,7 @@ test "a floor that's too thin to confirm is called so, and nobody is sent to cle
   // The same three corners rightly serve for marks all along the strip.
   installer.max_marks_per_anchors = site.max_marks
   installer.follow_without_repeats()
+  expect installer.survey.notebook.readings.size <= 200
   next = progress_view.of(installer.survey, assess(installer.survey)).next
   expect next.action == :unsettled and next.say.contains("too thin")
   expect not next.say.lower_ascii().contains("clear")

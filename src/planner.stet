@@ -191,7 +191,8 @@ pub fn Planner.to_check(self, shapes: Shapes, inspection: Inspection) -> Choice 
   if not is_chalked and not useful.is_empty() { return :lines(useful) }
 
   best = @best_offer(shapes, near, tripod => tripod.gain(inspection))
-  if not is_chalked and best is some(offer) {
+  is_close = inspection.doubts.all(doubt => doubt.variance <= 2.0 * doubt.goal)
+  if not is_chalked and is_close and best is some(offer) {
     cheaper = gaining(gains, max(offer.worth / lines_per_mark, slightest_gain))
     if not cheaper.is_empty() { return :lines(cheaper) }
   }
@@ -199,8 +200,9 @@ pub fn Planner.to_check(self, shapes: Shapes, inspection: Inspection) -> Choice 
   @by_mark(shapes, near, best, tripod => tripod.gain(inspection))
 }
 
-// A mark takes three readings and the chalking, and there's only room for so many. On a thin floor,
-// where nothing does much good, a line comes first unless the mark is worth this many of it.
+// A mark takes three readings and the chalking, and there's only room for so many. So once the doubts
+// are nearly settled, a line comes first unless the mark is worth this many of it. Any earlier, that
+// would only draw out a survey that may be too thin to finish.
 const lines_per_mark = 4.0
 
 // Less than this is nothing, even if no mark would do better.
