@@ -119,6 +119,7 @@ None.
   its points. A request may come again if none of its mark's lines could be measured.
 - One disagreement gets three marks at most. No mark is asked for from a point whose lines to the last
   four such marks were blocked.
+- If the readings still fit two shapes after a mark, open lines that nothing checks come before another.
 - A spare line comes before a mark if it does much good. Near the end, a quarter of the mark's good is enough.
 - If the readings agree and there can be no more marks, the service asks for each open line that might still
   finish the survey or show up a mistake, even one that seems to leave the floor. Then it ends in `unsettled`

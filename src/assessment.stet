@@ -192,7 +192,7 @@ fn assess_with_room(survey: Survey) -> Assessment {
     }
     :ambiguous => Assessment {
       status: :measuring,
-      task: measuring_task(survey, planner, planner.to_decide(shapes), shapes),
+      task: measuring_task(survey, planner, planner.to_fix(shapes), shapes),
     }
     :conflict | :crossed => {
       ranked = suspects.rank(network, shapes)

@@ -1015,6 +1015,8 @@ test "a typo that only an open diagonal can show is found, with or without new m
   installer.enter("IJ 659, EJ 1109, DJ 1177")
   for name in "AD BD BE AE AG AH AI AJ BG BH BI BJ".words() { installer.enter("{name} blocked") }
 
+  expect assess(installer.survey).task is :measure(lines) and lines.has(line("CF"))
+
   installer.blocks_marks = each(false, true)
   _ = installer.follow_to_end(400)
   expect not installer.survey.notebook.current().has(length("AC", 2018))

@@ -4,6 +4,7 @@ import ./fit { Fit }
 import ./inspection { Inspection, least_gain }
 import ./network { Network }
 import ./pairs { Pair }
+import ./precision { Precision }
 import ./shape { Shapes }
 import ./sharpness
 import ./site { Line, Point }
@@ -152,6 +153,24 @@ pub fn Planner.to_decide(self, rivals: Shapes, is_shown: Bool = false) -> Choice
   if not lines.is_empty() { return :lines(lines) }
 
   @by_telling_mark(if is_shown { rivals } else { shapes })
+}
+
+// For lengths that fit several shapes. If they still do after a mark, a blunder may be why, and would
+// put the next mark in the wrong place too. So open lines that nothing checks come before that.
+pub fn Planner.to_fix(self, rivals: Shapes) -> Choice {
+  claim @allows(result)
+
+  choice = @to_decide(rivals)
+  if choice is :lines(_) or @marks().is_empty() { return choice }
+
+  precision = Precision(rivals.best(), rivals.lengths)
+  unchecked = @open.filter(line => {
+    rivals.covers(line)
+      and not inspection.is_checked(precision, line)
+      and rivals.fits.any(fit => rivals.is_over_floor(fit, line))
+  })
+
+  if unchecked.is_empty() { choice } else { :lines(unchecked.sorted_by(line => @path(line))) }
 }
 
 // A mark that tells the other shapes from the first, on whose floor it's placed.
