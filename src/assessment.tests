@@ -1119,3 +1119,26 @@ test "the marks that are to single out a bent line are each asked for in new wor
   (installer.bent, installer.blocks_bent) = ([line("BF")], false)
   installer.follow_without_repeats()
 }
+
+test "a line that doesn't tell two shapes apart is still asked for, since it may show up a typo" {
+  var installer = Installer.resuming(
+    [(0, 0), (5199, 0), (5199, 2570), (698, 2570), (698, 2520), (0, 2520)],
+    "",
+    0,
+  )
+  spots = at([(992, 385), (3583, 881), (345, 1918), (9, 453), (19, 452)])
+    + at([(3624, 1229), (7, 2010), (199, 1234), (920, 88), (1181, 736)])
+  for spot in spots { installer.add_mark(spot) }
+
+  // J to M is truly 1557.
+  installer.enter("BC 2570, DE 50, EF 698, BF 5778, CH 2337, BH 1841, EH 3318, CE 4501, DH 3343")
+  installer.enter("AH 3690, BG 4224, GH 2638, AG 1064, DG 2205, FG 2355, CI 4898, BI 5219, GI 1664")
+  installer.enter("HJ 3600, AK 452, GK 975, BL 1998, GL 2764, DL 3219, EM 858, IM 350, AM 2010")
+  installer.enter("BM 5567, AN 1250, FN 1301, EN 1379, KN 802, GO 305, KO 972, AO 924, GP 399")
+  installer.enter("NP 1101, CP 4417, JP 1205, JM 1530, LN 3425")
+  open = "BN BO BP CN CO FL FO HM HO IL LO MN MO".words().map(name => line(name))
+  installer.survey.site.blocked =
+    site.all_lines(16).filter(it => not open.has(it) and not network_of(installer.survey).has(it))
+  _ = installer.finish()
+  expect installer.chalked.is_empty()
+}

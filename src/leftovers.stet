@@ -5,11 +5,10 @@ import ./inspection { Inspection, least_gain }
 import ./network { Network }
 import ./notebook { Length }
 import ./polygon
-import ./precision { Precision }
 import ./shape { Shapes }
 import ./site { Line }
 
-// The likeliest to help come first. `checks` is none unless the shape is fixed.
+// `checks` is none unless the shape is fixed.
 pub fn worth_trying(
   network: Network,
   open: [Line],
@@ -18,24 +17,20 @@ pub fn worth_trying(
 ) -> List<Line> {
   claim every line in result { open.has(line) }
 
-  fullest = Network { ..network, lengths: network.lengths + supposed(open) }
-  reach = fullest.without_idle_marks().placing_order()
-  if any corner in 0..network.corner_count { not reach.has(corner) } { return [] }
+  // It takes three lines at a corner before any of them is checked.
+  fullest = Network { ..network, lengths: network.lengths + supposed(open) }.without_idle_marks()
+  (reach, ties) = (fullest.placing_order(), fullest.neighbors())
+  if any corner in 0..network.corner_count { not reach.has(corner) or ties[corner].size < 3 } { return [] }
 
   reachable = open.filter(line => reach.has(line.from) and reach.has(line.to))
-  (within, beyond) = (
-    reachable.filter(line => shapes.covers(line)),
-    reachable.filter(line => not shapes.covers(line)),
-  )
-  if shapes.verdict is :incomplete { return beyond + within }
-
-  inspection = checks else return revealing(within, shapes, network.tolerance) + beyond
-  if inspection.rival is some(rival) {
-    rivals = Shapes { ..shapes, fits: [shapes.best(), rival] }
-    return revealing(within, rivals, network.tolerance) + beyond
+  within = reachable.filter(line => shapes.covers(line))
+  beyond = reachable.filter(line => not shapes.covers(line))
+  if checks is some(inspection) and inspection.rival is none {
+    return firming(within, shapes, inspection, network.tolerance) + beyond
   }
 
-  firming(within, shapes, inspection, network.tolerance) + beyond
+  // With the shape itself in doubt, any line may show up the mistake that's behind that.
+  beyond + within.sorted_by(line => -shapes.spread(line))
 }
 
 // For when no open line is worth trying. Returns whether it would be no use to clear blocked ones.
@@ -61,19 +56,6 @@ pub fn is_too_thin(
 
 // Readings of these lines, for work that doesn't look at how long they are.
 fn supposed(lines: [Line]) -> List<Length> { lines.map(line => Length { line, mm: 1 }) }
-
-// Lines that differ between rival shapes, and lines that nothing checks yet. One of those can show
-// up the mistake that left room for a rival.
-fn revealing(lines: [Line], rivals: Shapes, tolerance: F64) -> List<Line> {
-  claim every line in result { lines.has(line) }
-
-  precision = Precision(rivals.best(), rivals.lengths)
-  lines
-    .filter(
-      line => rivals.spread(line) > tolerance / 2.0 or not inspection.is_checked(precision, line)
-    )
-    .sorted_by(line => -rivals.spread(line))
-}
 
 // Lines that firm up what's in doubt. However little each does, they count if they may do it all
 // between them.
