@@ -115,8 +115,8 @@ None.
   while the lengths agree on an outline that crosses itself.
 - A mark's distances are rounded to 50 mm, and its lines have to be clear from any spot on the floor that's
   within 50 mm of all three. No such spot may be over 500 mm from the one that's meant.
-- A request for a mark that gives no distances also names the latest mark, if that was measured from any of
-  its points. A request may come again if none of its mark's lines could be measured.
+- A request for a mark that gives no distances also names the latest mark, if that has a reading and
+  was tried from any of its points. A request may come again if none of its mark's lines could be measured.
 - One disagreement gets three marks at most. No mark is asked for from a point whose lines to the last
   four such marks were blocked.
 - If the readings still fit two shapes after a mark, open lines that nothing checks come before another.

@@ -309,9 +309,8 @@ fn Installer.expect_fair(self, assessment: Assessment) {
   }
 }
 
-// From any of the points that it was asked for from.
 fn Installer.has_measured_last_mark(self) -> Bool {
-  @last_request.any(anchor => network_of(@survey).has(Line.between(anchor.point, @points.size - 1)))
+  @survey.notebook.current().any(length => length.line.to == @points.size - 1)
 }
 
 fn Installer.strikes(self, of: Line) -> Int { @struck.count(it => it == of) }

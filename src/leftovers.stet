@@ -20,7 +20,9 @@ pub fn worth_trying(
   // It takes three lines at a corner before any of them is checked.
   fullest = Network { ..network, lengths: network.lengths + supposed(open) }.without_idle_marks()
   (reach, ties) = (fullest.placing_order(), fullest.neighbors())
-  if any corner in 0..network.corner_count { not reach.has(corner) or ties[corner].size < 3 } { return [] }
+  if any corner in 0..network.corner_count { not reach.has(corner) or ties[corner].size < 3 } {
+    return []
+  }
 
   reachable = open.filter(line => reach.has(line.from) and reach.has(line.to))
   within = reachable.filter(line => shapes.covers(line))

@@ -4,7 +4,6 @@ import math { tau }
 import vectors { vec2 }
 import ./fit { Fit, Gradient, Position }
 import ./inspection { Inspection }
-import ./network { Network }
 import ./polygon
 import ./shape { Shapes }
 import ./site { Line, Point }
@@ -86,14 +85,12 @@ pub fn Tripod.about_mm(self, fit: Fit, point: Point) -> Int {
 // the chalk.
 const leeway_mm = 50.0
 
-// Whether a mark's readings are about what a request for this tripod would say.
-pub fn Tripod.is_like(self, mark: Point, fit: Fit, network: Network) -> Bool {
-  @points.all(
-    point => point != mark and network.lengths.any(length => {
-      length.line == Line.between(point, mark)
-        and F64((length.mm - @about_mm(fit, point)).abs()) <= 2.0 * leeway_mm
-    })
-  )
+// Whether a mark is about where a request for this tripod would lead.
+pub fn Tripod.leads_to(self, mark: Point, fit: Fit) -> Bool {
+  @points.all(point => {
+    mm = (fit.positions[point] - fit.positions[mark]).length()
+    (mm - F64(@about_mm(fit, point))).abs() <= leeway_mm
+  })
 }
 
 // If the distances fit a spot that's further off than this, nothing says which is meant.

@@ -68,17 +68,27 @@ fn Planner.tie_count(self, point: Point, others: [Point]) -> Int {
   others.count(other => other != point and @network.has(Line.between(point, other)))
 }
 
-// A request with no distances names the latest mark too, if that's measured from any of its points.
+// A request with no distances names the latest mark too, if that was tried from its points.
 // Otherwise it could be the very request that the mark was chalked for.
 fn Planner.lines_or_mark(self, take lines: List<Line>, take points: List<Point>) -> Choice {
   claim if result is :lines(chosen) { chosen == old lines }
 
   if not lines.is_empty() { return :lines(lines) }
-  if @marks().last() is some(latest) and @tie_count(latest, points) > 0 {
+  if @marks().last() is some(latest) and @was_tried_from(latest, points) {
     points.push_unique(latest)
   }
 
   :mark(points.map(point => Anchor { point }))
+}
+
+// Whether a mark has some reading, and its line to one of these points is measured or blocked.
+fn Planner.was_tried_from(self, mark: Point, points: [Point]) -> Bool {
+  is_measured = @network.lengths.any(length => length.line.from == mark or length.line.to == mark)
+  is_measured and (@tie_count(mark, points) > 0 or @is_blocked_from(mark, points))
+}
+
+fn Planner.is_blocked_from(self, mark: Point, points: [Point]) -> Bool {
+  points.any(point => point != mark and @blocked.has(Line.between(point, mark)))
 }
 
 fn Planner.marks(self) -> List<Point> {
@@ -155,8 +165,9 @@ pub fn Planner.to_decide(self, rivals: Shapes, is_shown: Bool = false) -> Choice
   @by_telling_mark(if is_shown { rivals } else { shapes })
 }
 
-// For lengths that fit several shapes. If they still do after a mark, a blunder may be why, and would
-// put the next mark in the wrong place too. So open lines that nothing checks come before that.
+// For lengths that fit several shapes. If they still do after a mark, a blunder may be why, and
+// would put the next mark in the wrong place too. So open lines that nothing checks come before
+// that.
 pub fn Planner.to_fix(self, rivals: Shapes) -> Choice {
   claim @allows(result)
 
@@ -219,9 +230,9 @@ pub fn Planner.to_check(self, shapes: Shapes, inspection: Inspection) -> Choice 
   @by_mark(shapes, near, best, tripod => tripod.gain(inspection))
 }
 
-// A mark takes three readings and the chalking, and there's only room for so many. So once the doubts
-// are nearly settled, a line comes first unless the mark is worth this many of it. Any earlier, that
-// would only draw out a survey that may be too thin to finish.
+// A mark takes three readings and the chalking, and there's only room for so many. So once the
+// doubts are nearly settled, a line comes first unless the mark is worth this many of it. Any
+// earlier, that would only draw out a survey that may be too thin to finish.
 const lines_per_mark = 4.0
 
 // Less than this is nothing, even if no mark would do better.
@@ -250,22 +261,24 @@ pub fn Planner.to_firm_up(self, crossed: Shapes) -> List<Line> {
 }
 
 // The best mark that hasn't been chalked and measured. Requests aren't stored, so that goes by the
-// marks' readings. A mark that's still being measured doesn't count, so this gives what it's for.
+// marks that there are. One that's still being measured doesn't count, so this gives what it's for.
 fn Planner.best_offer(self, shapes: Shapes, near: Line, worth: fn(Tripod) -> F64) -> Offer? {
   chalked = @new_mark(shapes.placed)
-  earlier = @marks().filter(mark => chalked != mark)
+  latest = @marks().filter(mark => chalked != mark).last()
+  (fit, placed) = (shapes.best(), @marks().filter(mark => shapes.placed.has(mark)))
   marks.best_offer(shapes, near, worth, tripod => {
-    earlier.any(mark => tripod.is_like(mark, shapes.best(), @network))
-      or (earlier.last() is some(latest) and @may_be_answer(latest, tripod.points))
+    placed.any(mark => tripod.leads_to(mark, fit))
+      or (latest is some(mark) and @may_be_answer(mark, tripod.points, placed.has(mark)))
   })
 }
 
 // Whether a mark may have been chalked for a request that named these points, however far it is
 // from where that meant.
-fn Planner.may_be_answer(self, mark: Point, points: [Point]) -> Bool {
+fn Planner.may_be_answer(self, mark: Point, points: [Point], is_placed: Bool) -> Bool {
+  if not is_placed { return @was_tried_from(mark, points) }
+
   ties = @tie_count(mark, points)
-  ties == points.size
-    or (ties > 0 and points.any(point => point != mark and @blocked.has(Line.between(point, mark))))
+  ties == points.size or (ties > 0 and @is_blocked_from(mark, points))
 }
 
 // Asks for a mark where it's worth the most, or for the lines of the one that was just chalked. If
@@ -355,11 +368,9 @@ fn Planner.to_surround(self, suspected: [Line]) -> Choice {
     // The request for a mark named the one before it.
     line.from >= @network.corner_count
       and line.to == line.from + 1
-      and @tie_count(line.from, [near.from, near.to]) > 0
+      and @was_tried_from(line.from, [near.from, near.to])
   })
 
-  @lines_or_mark(lines.sorted_by(line => (line.to, @path_to(line.from, near))), [
-    near.from,
-    near.to,
-  ])
+  ranked = lines.sorted_by(line => (line.to, @path_to(line.from, near)))
+  @lines_or_mark(ranked, [near.from, near.to])
 }
