@@ -1141,3 +1141,22 @@ test "a line that doesn't tell two shapes apart is still asked for, since it may
   _ = installer.finish()
   expect installer.chalked.is_empty()
 }
+
+test "with no room for a mark, a line is only to be cleared if that could finish the survey" {
+  var bay = Installer.resuming(shallow_bay, "AB 1705, BC 1666, CD 1705, AD 5000, AC 3352", 0)
+  bay.enter("BD 3352")
+  bay.add_measured_marks(bay_marks)
+  bay.survey.site.blocked = site.all_lines(28).filter(it => not network_of(bay.survey).has(it))
+  expect assess(bay.survey).task == :clear_a_line
+
+  // Here it's the building that blocks them.
+  var ledge =
+    Installer.resuming([(0, 0), (8000, 0), (8000, 250), (250, 250), (250, 8000), (0, 8000)], "", 0)
+  for i in 0..12 {
+    (along, across) = (100 + 650 * i, 40 + 170 * (i % 2))
+    for spot in at([(along + 50, across), (across, along)]) { ledge.add_mark(spot) }
+  }
+
+  ledge.enter_every_open_line()
+  expect not ledge.survey.site.blocked.is_empty() and assess(ledge.survey).task == :too_thin
+}

@@ -14,7 +14,7 @@ import ./marks { Offer, Tripod }
 // A point that the tape should reach from a new mark, and about how far away, if that matters.
 pub data Anchor { point: Point, about_mm: Int? = none }
 
-// A mark is asked for only when no line would help.
+// A mark is asked for only when no line would do enough good.
 pub type Choice = lines(List<Line>) | mark(List<Anchor>)
 
 // `paths[a][b]` is the shortest way from a to b along measured lines. It stands in for a distance
