@@ -93,6 +93,15 @@ Following those requests always ends in one of these:
 After either of the last two, sending is refused as `not_confirmed`. The installer can still enter,
 strike out and unblock lines, or change the tolerance, and the survey goes on from there.
 
+A request for a mark gives each distance to the nearest 50 mm, if there's a shape to go by. Once an outline
+is shown, that outline leaves a clear line from the mark to every point that's named.
+
+**Some floors are too thin to confirm,** since lengths along a narrow floor say little about its angles. It
+takes all 24 marks, and often 150 to 300 requests, to find that out. With a true tape, the limit is about:
+- 500 mm wide for an L-shaped walkway with arms of 5 to 12 m. At 600 mm nearly all get ready, and at 400 none did.
+- 200 mm wide for a straight strip with a corner along one edge. A plain rectangle can be far narrower.
+- 150 mm deep for a curved front that meets its wall at under 15°.
+
 In an order, `corners` and `sides` describe the slab's edge. A railing's center line runs parallel to
 its side, the inset in, until it meets the next center line or a wall. Positions are measured along the
 edge from the side's first corner, and then square in by the inset. The line runs from `start_mm` to
@@ -147,6 +156,7 @@ Proved about readings:
 - Replaced and struck-out readings don't affect the confirmed outline. Nor does the inset.
 - The service never asks in any way for a line that has been struck out twice. Nor does it ask for a
   reading of a blocked line, or for a repeat of one that has six readings.
+- It never ends in `clear_a_line` unless some line is blocked. That clearing one would help is only tested.
 
 Proved about checks:
 - Every side of an order has a check. Its fitted length is within tolerance of that check, and so is its
@@ -212,7 +222,9 @@ Only tested:
   traded names, and the result is compared with the true shape.
 - That the requests come to an end, and that the end is `ready` if the tape reads true from some point
   on and the lines are open. The simulated installer tries that with typos, a bent line, blocked marks
-  and a tape that never reads the same twice. NOTES.md has the exceptions.
+  and a tape that never reads the same twice. NOTES.md has the exceptions, and a floor that's too thin is one.
+- That no open line would help when the service says so, that a mark can see the points that its request
+  names, and that it isn't asked for again once it's measured. That a shallow curve isn't called too sharp.
 - The inset's geometry, on chosen floors and on random ones, against a slow model that intersects
   the lines and walks along them. That the inset changes no request, and which refusal comes first.
 - That the installer hears that the corners may be out of order before a fourth mark is asked for.
