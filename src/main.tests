@@ -7,25 +7,17 @@ import server/scenarios {
   Reply, TestClient, anonymous, as_user, day, kill, start, stored_rows, wait,
 }
 import server/two_worlds
-import ./fit { Position }
 import ./railing { Panel }
 import ./samples { at, stepped, true_mm, usual }
 import ./site { Ends }
+import ./scenes/steps {
+  add_mark, add_measured_mark, balcony, cuts, enter, expect_refusal, finished_survey, inset_balcony,
+  inset_cuts, inset_railings, log_in, measure, open_workshop, own_order, preview, progress,
+  railings, readings, restart, send, set_blocked, set_inset, sign_up, slabs, start_survey,
+  strike_out, survey_floor, with_server, withdraw,
+}
 
 with scenarios
-
-fn with_server(scenario: fn()) { scenarios.run(main, scenario) }
-
-fn sign_up(name: Str) -> TestClient {
-  as_user(name).with_login(anonymous().post("/join", "name={name}&password={name}+password", :form))
-}
-
-fn log_in(name: Str) -> TestClient {
-  as_user(name)
-    .with_login(anonymous().post("/login", "name={name}&password={name}+password", :form))
-}
-
-const balcony = `{"name":"Flat 4","corners":["A","B","C","D"],"direction":"clockwise","walls":[{"from":"D","to":"A"}]}`
 
 test "a survey needs three corners, a direction and walls that are sides" {
   with_server(() => {
@@ -36,13 +28,8 @@ test "a survey needs three corners, a direction and walls that are sides" {
     expect ann.post("/surveys", balcony.replace(`"direction":"clockwise",`, "")).status() == 400
 
     diagonal_wall = balcony.replace(`"from":"D"`, `"from":"C"`)
-    expect ann.post("/surveys", diagonal_wall).text_at("error") == "not_a_side"
+    expect_refusal(ann.post("/surveys", diagonal_wall), 400, "not_a_side")
   })
-}
-
-// Returns the path of the new survey.
-fn start_survey(installer: TestClient, body: Str = balcony) -> Text {
-  "/surveys/{installer.post("/surveys", body).text_at("id")}"
 }
 
 test "surveys are listed newest first, and can be changed and deleted" {
@@ -66,13 +53,6 @@ test "surveys are listed newest first, and can be changed and deleted" {
   })
 }
 
-fn measure(installer: TestClient, survey: Str, from: Str, to: Str, mm: Int) -> Reply {
-  installer.post(
-    "{survey}/readings",
-    json.object().put("from", from).put("to", to).put("mm", mm).finish(),
-  )
-}
-
 test "replaced and struck-out readings stay visible, even after a crash" {
   with_server(() => {
     ann = sign_up("ann")
@@ -80,14 +60,11 @@ test "replaced and struck-out readings stay visible, even after a crash" {
     expect measure(ann, survey, "A", "B", 4230).int_at("number") == 1
     expect measure(ann, survey, "B", "A", 4320).int_at("number") == 2
     expect measure(ann, survey, "B", "C", 1500).int_at("number") == 3
-    expect ann.post("{survey}/readings/3/strike-out", "").text_at("status") == "struck_out"
-    expect ann.post("{survey}/readings/1/strike-out", "").text_at("error") == "not_current"
-    for number in [0, 4] {
-      expect ann.post("{survey}/readings/{number}/strike-out", "").status() == 404
-    }
+    expect strike_out(ann, survey, 3).text_at("status") == "struck_out"
+    expect_refusal(strike_out(ann, survey, 1), 409, "not_current")
+    for number in [0, 4] { expect strike_out(ann, survey, number).status() == 404 }
 
-    kill()
-    start([])
+    restart()
     shown = ann.get(survey)
     for i, (mm, status) in [(4230, "replaced"), (4320, "current"), (1500, "struck_out")] {
       expect shown.int_at("readings.{i}.mm") == mm
@@ -105,23 +82,18 @@ test "a reading is a whole number of millimeters between two of the survey's poi
     }
 
     expect ann.post("{survey}/readings", `{"from":"A","to":"B","mm":4.32}`).status() == 400
-    expect measure(ann, survey, "A", "X", 900).text_at("error") == "unknown_point"
-    expect measure(ann, survey, "A", "A", 900).text_at("error") == "same_point"
+    expect_refusal(measure(ann, survey, "A", "X", 900), 400, "unknown_point")
+    expect_refusal(measure(ann, survey, "A", "A", 900), 400, "same_point")
     expect ann.get(survey).int_at("readings.size") == 0
   })
-}
-
-fn set_blocked(installer: TestClient, survey: Str, from: Str, to: Str, blocked: Bool) -> Reply {
-  body = json.object().put("from", from).put("to", to).put("blocked", blocked).finish()
-  installer.put("{survey}/blocked", body)
 }
 
 test "a line is blocked until it's cleared or measured" {
   with_server(() => {
     ann = sign_up("ann")
     survey = start_survey(ann)
-    expect ann.post("{survey}/marks", `{"name":"M"}`).status() == 201
-    expect ann.post("{survey}/marks", `{"name":"m"}`).text_at("error") == "name_taken"
+    expect add_mark(ann, survey, "M").status() == 201
+    expect_refusal(add_mark(ann, survey, "m"), 400, "name_taken")
     for to in ["C", "C", "D", "M"] {
       expect set_blocked(ann, survey, "A", to, true).status() == 204
     }
@@ -133,17 +105,6 @@ test "a line is blocked until it's cleared or measured" {
     expect ann.get(survey).json_at("blocked") == `[{"from":"A","to":"C"}]`
   })
 }
-
-const readings = [
-  ("A", "B", 3200),
-  ("B", "C", 1482),
-  ("C", "D", 3090),
-  ("A", "D", 1531),
-  ("A", "C", 3462),
-  ("B", "D", 3511),
-]
-
-fn progress(installer: TestClient, survey: Str) -> Reply { installer.get("{survey}/progress") }
 
 test "the service asks for each length, and tracks down a typo" {
   with_server(() => {
@@ -183,7 +144,7 @@ test "a blocked diagonal gives way to the other, and then to a mark" {
     asked = progress(ann, survey)
     expect asked.text_at("next.action") == "add_mark" and asked.int_at("next.anchors.size") == 3
 
-    _ = ann.post("{survey}/marks", `{"name":"M"}`)
+    _ = add_mark(ann, survey, "M")
     expect progress(ann, survey).text_at("next.to") == "M"
   })
 }
@@ -214,20 +175,6 @@ test "whatever fails, readings sent at once are each kept once, and one is curre
   })
 }
 
-fn require_inset(owner: TestClient, mm: Int, limits: railing.Limits = usual) -> Reply {
-  owner.put(
-    "/workshop",
-    json.object().put("name", "Forge").put("min_inset_mm", mm).put("limits", limits).finish(),
-  )
-}
-
-fn open_workshop(owner: TestClient, name: Str = "Forge", limits: railing.Limits = usual) -> Reply {
-  owner.put(
-    "/workshop",
-    json.object().put("name", name).put("max_tolerance_mm", 5).put("limits", limits).finish(),
-  )
-}
-
 test "a workshop keeps its code when its limits change" {
   with_server(() => {
     bo = sign_up("bo")
@@ -243,47 +190,28 @@ test "a workshop keeps its code when its limits change" {
   })
 }
 
-fn finished_survey(installer: TestClient, body: Str = balcony) -> Text {
-  survey = start_survey(installer, body)
-  for (from, to, mm) in readings { _ = measure(installer, survey, from, to, mm) }
-  survey
-}
-
-fn send(installer: TestClient, survey: Str, code: Str) -> Reply {
-  installer.post("{survey}/send", json.object().put("workshop", code).finish())
-}
-
 test "nothing reaches the workshop until every side is confirmed" {
   with_server(() => {
     (ann, bo) = (sign_up("ann"), sign_up("bo"))
-    (survey, code) = (start_survey(ann), open_workshop(bo).text_at("code"))
+    (survey, code) = (start_survey(ann), open_workshop(bo, max_tolerance_mm: 5).text_at("code"))
     for (from, to, mm) in readings {
-      expect send(ann, survey, code).text_at("error") == "not_confirmed"
+      expect_refusal(send(ann, survey, code), 409, "not_confirmed")
       _ = measure(ann, survey, from, to, if mm == 3090 { 3099 } else { mm })
     }
 
-    expect send(ann, survey, code).text_at("error") == "not_confirmed"
+    expect_refusal(send(ann, survey, code), 409, "not_confirmed")
 
     // A looser tolerance confirms the survey, but not for this workshop.
     _ = ann.put("{survey}/tolerance", `{"tolerance_mm":25}`)
-    expect send(ann, survey, code).text_at("error") == "tolerance_too_loose"
+    expect_refusal(send(ann, survey, code), 409, "tolerance_too_loose")
     expect bo.get("/orders").int_at("orders.size") == 0
 
     _ = ann.put("{survey}/tolerance", `{"tolerance_mm":5}`)
     _ = measure(ann, survey, "C", "D", 3090)
-    expect send(ann, survey, "guess").text_at("error") == "unknown_workshop"
+    expect_refusal(send(ann, survey, "guess"), 400, "unknown_workshop")
     expect send(ann, survey, code).status() == 201
     expect bo.get("/orders").text_at("orders.0.name") == "Flat 4"
   })
-}
-
-// Enters readings such as "AB 4000, AC 2000".
-fn enter(installer: TestClient, survey: Str, entries: Str) {
-  for entry in entries.split(',') {
-    [ends, mm] = entry.words().list() else panic("it has a line and a length")
-    reply = measure(installer, survey, ends[..1], ends[1..], mm.to_int() else panic("it's whole"))
-    expect reply.status() == 201
-  }
 }
 
 test "a needle of a corner is named, and isn't sent" {
@@ -295,7 +223,7 @@ test "a needle of a corner is named, and isn't sent" {
     )
 
     // B and C traded names, on a front that's bowed by 20 mm.
-    _ = ann.post("{survey}/marks", `{"name":"M"}`)
+    _ = add_mark(ann, survey, "M")
     enter(ann, survey, "AB 4000, AC 2000, AD 4308, AE 1600, AM 1749, BC 2000, BD 1600, BE 4308")
     enter(ann, survey, "BM 2657, CD 2549, CE 2549, CM 1012, DE 4000, DM 2596, EM 1655")
     shown = progress(ann, survey)
@@ -303,8 +231,7 @@ test "a needle of a corner is named, and isn't sent" {
     expect shown.text_at("next.say").contains("too sharp at B (")
     expect shown.text_at("next.say").contains("the corners may be out of order")
 
-    refusal = send(ann, survey, open_workshop(ann).text_at("code"))
-    expect refusal.status() == 409 and refusal.text_at("error") == "not_confirmed"
+    expect_refusal(send(ann, survey, open_workshop(ann).text_at("code")), 409, "not_confirmed")
   })
 }
 
@@ -314,10 +241,8 @@ fn follow_with_bent_tape(installer: TestClient, survey: Str) -> Reply {
   for step in 0..=50 {
     asked = progress(installer, survey)
     match asked.text_at("next.action") {
-      "add_mark" =>
-        _ = installer.post("{survey}/marks", json.object().put("name", "M{step}").finish())
-      "strike_out" =>
-        _ = installer.post("{survey}/readings/{asked.int_at("next.reading")}/strike-out", "")
+      "add_mark" => _ = add_mark(installer, survey, "M{step}")
+      "strike_out" => _ = strike_out(installer, survey, asked.int_at("next.reading"))
       "measure" | "measure_again" => {
         (from, to) = (asked.text_at("next.from"), asked.text_at("next.to"))
         _ = match readings.first_where(((a, b, _)) => a == from and b == to) {
@@ -341,8 +266,7 @@ test "a disagreement that nothing can settle is left unsettled, until the readin
     expect stopped.text_at("next.action") == "unsettled"
     expect readings.all(((from, to, _)) => stopped.text_at("next.say").contains("{from} to {to}"))
 
-    refusal = send(ann, survey, code)
-    expect refusal.status() == 409 and refusal.text_at("error") == "not_confirmed"
+    expect_refusal(send(ann, survey, code), 409, "not_confirmed")
 
     for (from, to, mm) in readings { _ = measure(ann, survey, from, to, mm) }
     expect progress(ann, survey).text_at("status") == "ready"
@@ -368,7 +292,7 @@ test "only the chosen workshop gets the order, made to the limits that it had th
     expect order.json_at("cutting_list.0") == `{"part":"post","length_mm":1100,"count":9}`
 
     _ = open_workshop(bo, limits: railing.Limits { ..usual, max_gap_mm: 80 })
-    expect measure(ann, survey, "A", "B", 3201).text_at("error") == "sent"
+    expect_refusal(measure(ann, survey, "A", "B", 3201), 409, "sent")
     expect ann.delete("{survey}?keep_order=true").status() == 204
     expect bo.get(path).body == order.body
   })
@@ -379,7 +303,7 @@ test "a long side that wide boards can't fill isn't just called too short" {
     ann = sign_up("ann")
     boards = railing.Limits { ..usual, bar_width_mm: 160, max_gap_mm: 10 }
     refusal = send(ann, finished_survey(ann), open_workshop(ann, limits: boards).text_at("code"))
-    expect refusal.text_at("error") == "does_not_fit"
+    expect_refusal(refusal, 409, "does_not_fit")
     expect refusal.text_at("message").ends_with("no whole number of bars fills its panels")
   })
 }
@@ -389,7 +313,7 @@ test "the first side that doesn't fit is named by its corners" {
     ann = sign_up("ann")
     boards = railing.Limits { ..usual, bar_width_mm: 140, max_gap_mm: 10 }
     refusal = send(ann, finished_survey(ann), open_workshop(ann, limits: boards).text_at("code"))
-    expect refusal.status() == 409 and refusal.text_at("error") == "does_not_fit"
+    expect_refusal(refusal, 409, "does_not_fit")
     expect refusal.text_at("message").starts_with("the side from B to C is ")
   })
 }
@@ -400,8 +324,8 @@ test "whichever side doesn't fit, its corners are named just as the installer wr
     names: List<Text> = [`"door"`, `{to}`, `Süd\`, `{from} 100%`]
     ends = List.filled_by(4, i => Ends { from: names[i], to: names[(i + 1) % 4] })
 
-    // These slabs fill no side, so it's the first one that isn't a wall.
-    (side, slabs) = (each(0..4), railing.Limits { ..usual, bar_width_mm: 400, max_gap_mm: 5 })
+    // Slabs fill no side, so it's the first one that isn't a wall.
+    side = each(0..4)
     plan = json.object().put("name", "Flat").put("corners", names).put("direction", "clockwise")
     survey = start_survey(ann, plan.put("walls", copy ends[..side]).finish())
     for (from, to, mm) in readings {
@@ -409,7 +333,7 @@ test "whichever side doesn't fit, its corners are named just as the installer wr
     }
 
     refusal = send(ann, survey, open_workshop(ann, limits: slabs).text_at("code"))
-    expect refusal.status() == 409 and refusal.text_at("error") == "does_not_fit"
+    expect_refusal(refusal, 409, "does_not_fit")
     expect refusal.text_at("message")
       .starts_with("the side from {ends[side].from} to {ends[side].to} is ")
   })
@@ -419,9 +343,9 @@ test "a withdrawn order stays on the workshop's list, and its survey reopens" {
   with_server(() => {
     (ann, bo) = (sign_up("ann"), sign_up("bo"))
     (survey, code) = (finished_survey(ann), open_workshop(bo).text_at("code"))
-    expect ann.post("{survey}/withdraw", "").text_at("error") == "not_sent"
+    expect_refusal(withdraw(ann, survey), 409, "not_sent")
     _ = send(ann, survey, code)
-    expect ann.post("{survey}/withdraw", "").status() == 204
+    expect withdraw(ann, survey).status() == 204
     expect measure(ann, survey, "A", "B", 3201).status() == 201
 
     second = "/orders/{send(ann, survey, code).text_at("order")}"
@@ -430,7 +354,7 @@ test "a withdrawn order stays on the workshop's list, and its survey reopens" {
       and orders.text_at("orders.1.status") == "withdrawn"
 
     expect ann.delete(second).status() == 404 and bo.delete(second).status() == 204
-    expect ann.post("{survey}/withdraw", "").status() == 204
+    expect withdraw(ann, survey).status() == 204
     expect bo.get("/orders").int_at("orders.size") == 1
   })
 }
@@ -443,7 +367,7 @@ test "a sent survey is deleted only once it's withdrawn, or if its order is to b
     as_sent = (ann.get(survey).body, bo.get(order).body)
     for query in ["", "?keep_order=false"] {
       refusal = ann.delete("{survey}{query}")
-      expect refusal.status() == 409 and refusal.text_at("error") == "sent"
+      expect_refusal(refusal, 409, "sent")
       expect refusal.text_at("message").contains("withdraw")
       expect refusal.text_at("message").contains("DELETE /surveys/:id?keep_order=true")
     }
@@ -452,7 +376,7 @@ test "a sent survey is deleted only once it's withdrawn, or if its order is to b
     for query in ["", "?keep_order=true"] { expect bo.delete("{survey}{query}").status() == 404 }
     expect (ann.get(survey).body, bo.get(order).body) == as_sent
 
-    _ = ann.post("{survey}/withdraw", "")
+    _ = withdraw(ann, survey)
     expect ann.delete("{survey}{each("", "?keep_order=true")}").status() == 204
     expect bo.get(order).text_at("status") == "withdrawn"
 
@@ -474,7 +398,7 @@ test "whatever is done at once, a live order can be withdrawn unless it was kept
     replies = simulate(only: [], () => rounds.flat_map(moves => tasks.map_index(2, i => {
       reply = match moves[i] {
         :send => send(ann, survey, code)
-        :withdraw => ann.post("{survey}/withdraw", "")
+        :withdraw => withdraw(ann, survey)
         :delete => ann.delete(survey)
         :delete_and_keep => ann.delete("{survey}?keep_order=true")
       }
@@ -482,7 +406,7 @@ test "whatever is done at once, a live order can be withdrawn unless it was kept
       (moves[i], reply.status())
     })))
 
-    _ = ann.post("{survey}/withdraw", "")
+    _ = withdraw(ann, survey)
     orders = bo.get("/orders")
     for i in 0..orders.int_at("orders.size") {
       expect orders.text_at("orders.{i}.status") == "withdrawn"
@@ -510,7 +434,7 @@ test "a workshop whose account was deleted gets no order, even before its rows a
       send(ann, survey, code)
     })
 
-    expect refusal.status() == 400 and refusal.text_at("error") == "unknown_workshop"
+    expect_refusal(refusal, 400, "unknown_workshop")
     expect measure(ann, survey, "A", "B", 3201).status() == 201
   })
 }
@@ -530,17 +454,13 @@ test "a workshop's new code replaces the old one, and its orders stay" {
     expect open_workshop(bo).text_at("code") == code
     expect ann.post("/workshop/code", "").status() == 404 and ann.get("/workshop").status() == 404
 
-    if each(false, true) {
-      kill()
-      start([])
-    }
+    if each(false, true) { restart() }
 
-    refusal = send(ann, second, leaked)
-    expect refusal.status() == 400 and refusal.text_at("error") == "unknown_workshop"
+    expect_refusal(send(ann, second, leaked), 400, "unknown_workshop")
     expect send(ann, second, code).status() == 201
 
     expect bo.get(order).body == as_sent
-    expect ann.post("{first}/withdraw", "").status() == 204
+    expect withdraw(ann, first).status() == 204
     expect bo.get(order).text_at("status") == "withdrawn"
   })
 }
@@ -564,7 +484,7 @@ test "whatever fails or is done at once, only a workshop's latest code takes an 
     given = (replies + retried).filter(it => it.end is :status(200)).map(it => it.text_at("code"))
     expect latest != leaked and given.has(latest)
     for code in [leaked] + given.filter(it => it != latest) {
-      expect send(ann, survey, code).text_at("error") == "unknown_workshop"
+      expect_refusal(send(ann, survey, code), 400, "unknown_workshop")
     }
 
     expect send(ann, survey, latest).status() == 201
@@ -597,12 +517,6 @@ test "whatever fails, a send that's retried makes one order" {
   })
 }
 
-fn set_inset(installer: TestClient, survey: Str, mm: Int) -> Reply {
-  installer.put("{survey}/inset", json.object().put("inset_mm", mm).finish())
-}
-
-const inset_balcony = balcony.replace(`"direction"`, `"inset_mm":80,"direction"`)
-
 test "an inset is a whole number from 0 to 500, and changes no request or check" {
   with_server(() => {
     ann = sign_up("ann")
@@ -624,40 +538,6 @@ test "an inset is a whole number from 0 to 500, and changes no request or check"
   })
 }
 
-// Each railing of an order, as in "AB 0 to 3200 [20,1080,2140,3200]".
-fn railings(order: Reply) -> List<Text> {
-  List.filled_by(order.int_at("railings.size"), i => {
-    side = order.text_at("railings.{i}.from") + order.text_at("railings.{i}.to")
-    (first, last) = (order.int_at("railings.{i}.start_mm"), order.int_at("railings.{i}.end_mm"))
-    expect order.int_at("railings.{i}.length_mm") == last - first
-    "{side} {first} to {last} {order.json_at("railings.{i}.posts_mm")}"
-  })
-}
-
-// Sends a survey to its installer's own workshop, and returns the order.
-fn own_order(installer: TestClient, survey: Str, limits: railing.Limits = usual) -> Reply {
-  code = open_workshop(installer, limits: limits).text_at("code")
-  installer.get("/orders/{send(installer, survey, code).text_at("order")}")
-}
-
-const inset_railings: List<Text> = [
-  "AB 2 to 3116 [22,1054,2085,3116]",
-  "BC 84 to 1407 [84,746,1407]",
-  "CD 75 to 3091 [75,1074,2073,3071]",
-]
-
-fn cuts(order: Reply) -> Text {
-  List
-    .filled_by(order.int_at("cutting_list.size"), i => {
-      cut = "cutting_list.{i}"
-      "{order.int_at("{cut}.count")} {order.text_at("{cut}.part")} {order.int_at("{cut}.length_mm")}"
-    })
-    .join(", ")
-}
-
-const inset_cuts =
-  "9 post 1100, 2 rail 992, 4 rail 991, 4 rail 959, 2 rail 958, 2 rail 622, 2 rail 621, 61 bar 950"
-
 test "an inset moves the railings and changes the cutting list, but not the sides" {
   with_server(() => {
     ann = sign_up("ann")
@@ -668,8 +548,7 @@ test "an inset moves the railings and changes the cutting list, but not the side
     expect cuts(order) == inset_cuts
     expect List.filled_by(4, i => order.int_at("sides.{i}.length_mm")) == [3200, 1482, 3090, 1531]
 
-    refusal = set_inset(ann, survey, 90)
-    expect refusal.status() == 409 and refusal.text_at("error") == "sent"
+    expect_refusal(set_inset(ann, survey, 90), 409, "sent")
 
     plain = own_order(ann, finished_survey(ann))
     expect plain.int_at("inset_mm") == 0
@@ -678,34 +557,17 @@ test "an inset moves the railings and changes the cutting list, but not the side
   })
 }
 
-// Surveys a counterclockwise floor, with a reading between every two corners.
-fn survey_floor(installer: TestClient, floor: [Position], walls: Str, inset: Int) -> Text {
-  names = List.filled_by(floor.size, i => Text("ABCDEFGH"[i..i + 1]))
-  plan = json.object()
-    .put("name", "Floor")
-    .put("corners", names)
-    .put("direction", "counterclockwise")
-    .put("walls", walls.words().map(wall => Ends { from: wall[..1], to: wall[1..] }))
-    .put("inset_mm", inset)
-  survey = start_survey(installer, plan.finish())
-  for line in site.all_lines(floor.size) {
-    _ = measure(installer, survey, names[line.from], names[line.to], true_mm(floor, line))
-  }
-
-  survey
-}
-
 // The refusal names a side and the trouble with it, and leaves no order and no lock.
 fn expect_misfit(installer: TestClient, survey: Str, side: Str, trouble: Str) {
   orders = installer.get("/orders").body
   refusal = send(installer, survey, open_workshop(installer).text_at("code"))
-  expect refusal.status() == 409 and refusal.text_at("error") == "does_not_fit"
+  expect_refusal(refusal, 409, "does_not_fit")
 
   message = refusal.text_at("message")
   expect message.starts_with("the side from {side} ") and message.contains(trouble)
   expect message.ends_with("a smaller inset may help")
   expect installer.get("/orders").body == orders
-  expect installer.post("{survey}/withdraw", "").text_at("error") == "not_sent"
+  expect_refusal(withdraw(installer, survey), 409, "not_sent")
 }
 
 test "a railing runs past an inner corner, unless a wall starts there" {
@@ -736,20 +598,12 @@ test "a railing reaches from one slanted wall to the other" {
   })
 }
 
-// A floor that's only railed from A to B, and whose survey needs a mark M with these readings.
-fn slanted_floor(installer: TestClient, corners: [(Int, Int)], to_mark: Str, inset: Int) -> Text {
-  walls = if corners.size == 4 { "BC CD DA" } else { "BC CD DE EA" }
-  survey = survey_floor(installer, at(corners), walls, inset)
-  _ = installer.post("{survey}/marks", `{"name":"M"}`)
-  enter(installer, survey, to_mark)
-  survey
-}
-
 test "a railing doesn't run on in front of a wall that's nearly in line with its side" {
   with_server(() => {
     ann = sign_up("ann")
-    floor = [(0, 0), (2000, 0), (5000, 100), (5000, 1500), (0, 1500)]
-    survey = slanted_floor(ann, floor, "BM 1536, AM 2012, CM 3814", inset: 80)
+    floor = at([(0, 0), (2000, 0), (5000, 100), (5000, 1500), (0, 1500)])
+    survey = survey_floor(ann, floor, "BC CD DE EA", inset: 80)
+    add_measured_mark(ann, survey, "M", "BM 1536, AM 2012, CM 3814")
     code = open_workshop(ann).text_at("code")
     expect_refusal(preview(ann, survey, code), 409, "does_not_fit")
     expect preview(ann, survey, code).body == send(ann, survey, code).body
@@ -764,16 +618,18 @@ test "a railing may end at a wall up to 500 mm past its corner, at either end" {
   with_server(() => {
     ann = sign_up("ann")
     code = open_workshop(ann).text_at("code")
-    floor = [(0, 0), (2000, 0), (5000, 1000), (5000, 1500), (0, 1500)]
-    late = slanted_floor(ann, floor, "AM 1312, BM 2230, DM 4817", inset: 80)
+    floor = at([(0, 0), (2000, 0), (5000, 1000), (5000, 1500), (0, 1500)])
+    late = survey_floor(ann, floor, "BC CD DE EA", inset: 80)
+    add_measured_mark(ann, late, "M", "AM 1312, BM 2230, DM 4817")
     expect railings(preview(ann, late, code)) == ["AB 0 to 2240 [20,1120,2220]"]
     _ = set_inset(ann, late, 168)
     expect_misfit(ann, late, "A to B", "over 500 mm past its corner")
     _ = set_inset(ann, late, 166)
     expect railings(own_order(ann, late)) == ["AB 0 to 2498 [20,840,1659,2478]"]
 
-    leaning = [(0, 0), (2000, 0), (2000, 1500), (-3000, 1500)]
-    early = slanted_floor(ann, leaning, "BM 1748, AM 1802, DM 4048", inset: 251)
+    leaning = at([(0, 0), (2000, 0), (2000, 1500), (-3000, 1500)])
+    early = survey_floor(ann, leaning, "BC CD DA", inset: 251)
+    add_measured_mark(ann, early, "M", "BM 1748, AM 1802, DM 4048")
     expect_misfit(ann, early, "A to B", "over 500 mm past its corner")
     _ = set_inset(ann, early, 250)
     expect railings(own_order(ann, early)) == ["AB -500 to 2000 [-480,340,1160,1980]"]
@@ -820,8 +676,11 @@ test "two railings may stand on one line, or pass it by the 2 mm for rounding" {
 test "a workshop's least inset is from 0 to 500, and is 0 whenever it's left out" {
   with_server(() => {
     bo = sign_up("bo")
-    expect require_inset(bo, 500).int_at("min_inset_mm") == 500
-    for wrong in [-1, 501] { expect require_inset(bo, wrong).status() == 400 }
+    expect open_workshop(bo, min_inset_mm: 500).int_at("min_inset_mm") == 500
+    for wrong in [-1, 501] {
+      expect open_workshop(bo, min_inset_mm: wrong).status() == 400
+    }
+
     _ = bo.post("/workshop/code", "")
     expect bo.get("/workshop").int_at("min_inset_mm") == 500
     _ = open_workshop(bo)
@@ -832,26 +691,22 @@ test "a workshop's least inset is from 0 to 500, and is 0 whenever it's left out
 test "too small an inset is refused, after the tolerance and before the fit" {
   with_server(() => {
     (ann, bo) = (sign_up("ann"), sign_up("bo"))
-    slabs = railing.Limits { ..usual, bar_width_mm: 400, max_gap_mm: 5 }
-    (survey, code) = (finished_survey(ann), require_inset(bo, 80, slabs).text_at("code"))
+    (survey, code) =
+      (finished_survey(ann), open_workshop(bo, limits: slabs, min_inset_mm: 80).text_at("code"))
     _ = set_inset(ann, survey, 79)
     _ = ann.put("{survey}/tolerance", `{"tolerance_mm":6}`)
-    expect send(ann, survey, code).text_at("error") == "tolerance_too_loose"
+    expect_refusal(send(ann, survey, code), 409, "tolerance_too_loose")
 
     _ = ann.put("{survey}/tolerance", `{"tolerance_mm":5}`)
     refusal = send(ann, survey, code)
-    expect refusal.status() == 409 and refusal.text_at("error") == "inset_too_small"
+    expect_refusal(refusal, 409, "inset_too_small")
     expect refusal.text_at("message").contains("80 mm")
 
     _ = set_inset(ann, survey, 80)
-    expect send(ann, survey, code).text_at("error") == "does_not_fit"
-    _ = require_inset(bo, 80)
+    expect_refusal(send(ann, survey, code), 409, "does_not_fit")
+    _ = open_workshop(bo, min_inset_mm: 80)
     expect send(ann, survey, code).status() == 201
   })
-}
-
-fn expect_refusal(reply: Reply, status: Int, code: Str) {
-  expect reply.status() == status and reply.text_at("error") == code
 }
 
 test "the installer sees a sent survey's order just as the workshop does, while there is one" {
@@ -861,29 +716,26 @@ test "the installer sees a sent survey's order just as the workshop does, while 
     expect_refusal(ann.get("{survey}/order"), 409, "not_sent")
 
     first = "/orders/{send(ann, survey, open_workshop(bo).text_at("code")).text_at("order")}"
-    _ = require_inset(bo, 100)
+    _ = open_workshop(bo, min_inset_mm: 100)
     expect railings(ann.get("{survey}/order")) == inset_railings
 
     _ = open_workshop(bo, limits: railing.Limits { ..usual, max_post_spacing_mm: 800 })
     code = bo.post("/workshop/code", "").text_at("code")
-    if each(false, true) {
-      kill()
-      start([])
-    }
+    if each(false, true) { restart() }
 
     expect ann.get("{survey}/order").body == bo.get(first).body
     expect railings(ann.get("{survey}/order")) == inset_railings
     expect bo.get("{survey}/order").status() == 404 and set_inset(bo, survey, 90).status() == 404
     expect ann.get(first).status() == 404 and ann.get("/orders").int_at("orders.size") == 0
 
-    _ = ann.post("{survey}/withdraw", "")
+    _ = withdraw(ann, survey)
     expect_refusal(ann.get("{survey}/order"), 409, "not_sent")
 
     second = "/orders/{send(ann, survey, code).text_at("order")}"
     expect railings(ann.get("{survey}/order"))[0] == "AB 2 to 3116 [22,796,1570,2343,3116]"
     expect bo.delete(second).status() == 204
     expect_refusal(ann.get("{survey}/order"), 410, "order_gone")
-    expect ann.post("{survey}/withdraw", "").status() == 204
+    expect withdraw(ann, survey).status() == 204
   })
 }
 
@@ -900,12 +752,8 @@ test "an order is gone with its workshop's account, even before its row is" {
     expect_refusal(at_once, 410, "order_gone")
     wait(1m)
     expect_refusal(ann.get("{survey}/order"), 410, "order_gone")
-    expect ann.post("{survey}/withdraw", "").status() == 204
+    expect withdraw(ann, survey).status() == 204
   })
-}
-
-fn preview(installer: TestClient, survey: Str, code: Str) -> Reply {
-  installer.post("{survey}/preview", json.object().put("workshop", code).finish())
 }
 
 // Each field of a reply but these, with its JSON.
@@ -954,14 +802,13 @@ test "a preview is refused just as sending is" {
   with_server(() => {
     (ann, bo) = (sign_up("ann"), sign_up("bo"))
     (survey, refusal) = (finished_survey(ann, inset_balcony), each(Refusal.all))
-    var code = require_inset(bo, 80).text_at("code")
+    var code = open_workshop(bo, min_inset_mm: 80).text_at("code")
     match refusal {
-      :not_confirmed => _ = ann.post("{survey}/readings/6/strike-out", "")
+      :not_confirmed => _ = strike_out(ann, survey, 6)
       :unknown_workshop => code = "guess"
       :tolerance_too_loose => _ = ann.put("{survey}/tolerance", `{"tolerance_mm":6}`)
       :inset_too_small => _ = set_inset(ann, survey, 79)
-      :does_not_fit =>
-        _ = require_inset(bo, 80, railing.Limits { ..usual, bar_width_mm: 400, max_gap_mm: 5 })
+      :does_not_fit => _ = open_workshop(bo, limits: slabs, min_inset_mm: 80)
       :sent => _ = send(ann, survey, code)
     }
 
@@ -1026,10 +873,7 @@ test "one spacer sets each panel, in the preview and both copies, and after a re
     expect_spaced_flat(preview(ann, survey, code))
 
     order = "/orders/{send(ann, survey, code).text_at("order")}"
-    if each(false, true) {
-      kill()
-      start([])
-    }
+    if each(false, true) { restart() }
 
     expect_spaced_flat(bo.get(order))
     expect_spaced_flat(ann.get("{survey}/order"))
@@ -1099,18 +943,18 @@ fn set_up_customer(name: Str) -> Customer {
   (owner, spare) = (sign_up(name), log_in(name))
   survey = start_survey(owner, balcony.replace("Flat 4", "{name}'s flat"))
   _ = measure(owner, survey, "A", "B", 4230)
-  _ = owner.post("{survey}/marks", `{"name":"M"}`)
+  _ = add_mark(owner, survey, "M")
   for blocked in [true, false] { _ = set_blocked(owner, survey, "A", "M", blocked) }
-  _ = owner.post("{survey}/readings/1/strike-out", "")
+  _ = strike_out(owner, survey, 1)
   _ = measure(owner, survey, "A", "B", 4320)
   mirrored = balcony.replace(`"clockwise"`, `"counterclockwise","tolerance_mm":3,"inset_mm":80`)
   _ = progress(owner, start_survey(owner, mirrored.replace(`"B"`, json.quote("{name}'s door"))))
-  _ = require_inset(owner, 80)
-  code = open_workshop(owner, "{name}'s forge").text_at("code")
+  _ = open_workshop(owner, min_inset_mm: 80)
+  code = open_workshop(owner, "{name}'s forge", max_tolerance_mm: 5).text_at("code")
   loft = finished_survey(owner, balcony.replace("Flat 4", "{name}'s loft"))
   _ = preview(owner, loft, code)
   _ = send(owner, loft, code)
-  _ = owner.post("{loft}/withdraw", "")
+  _ = withdraw(owner, loft)
   _ = send(owner, loft, code)
   Customer { people: [owner], leavers: [(spare, spare.new_request("POST", "/logout", ""))] }
 }
