@@ -1,5 +1,5 @@
-// The tests in this folder run the real server on a simulated network, disk and clock. These are the
-// steps that they share.
+// The tests in this folder run the real server on a simulated network, disk and clock. These are
+// the steps that they share.
 import json { Json }
 import server/scenarios { Reply, TestClient, anonymous, as_user, kill, start }
 import /src/fit { Position }
@@ -121,7 +121,13 @@ pub const slabs = Limits { ..usual, bar_width_mm: 400, max_gap_mm: 5 }
 data WorkshopBody is Json { name: Text, limits: Limits, max_tolerance_mm: Int?, min_inset_mm: Int? }
 
 // A setting that's none is left out of the request.
-pub fn open_workshop(owner: TestClient, name: Str = "Forge", limits: Limits = usual, max_tolerance_mm: Int? = none, min_inset_mm: Int? = none) -> Reply {
+pub fn open_workshop(
+  owner: TestClient,
+  name: Str = "Forge",
+  limits: Limits = usual,
+  max_tolerance_mm: Int? = none,
+  min_inset_mm: Int? = none,
+) -> Reply {
   owner.put("/workshop", json.encode(WorkshopBody { name, limits, max_tolerance_mm, min_inset_mm }))
 }
 
