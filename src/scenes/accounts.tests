@@ -1,5 +1,5 @@
-// Deleting an account, and what becomes of its orders.
-import server/scenarios { day, wait }
+// What takes an account, and what becomes of its orders when it's deleted.
+import server/scenarios { anonymous, day, wait }
 import ./steps {
   expect_refusal, finished_survey, measure, open_workshop, send, sign_up, with_server, withdraw,
 }
@@ -54,4 +54,8 @@ test "an order is gone with its workshop's account, even before its row is" {
     expect_refusal(ann.get("{survey}/order"), 410, "order_gone")
     expect withdraw(ann, survey).status() == 204
   })
+}
+
+test "the health check needs no account" {
+  with_server(() => { expect anonymous().get("/healthz").status() == 200 })
 }

@@ -1,6 +1,6 @@
 // An order once it has been sent: reading it, withdrawing it and deleting its survey.
 import tasks
-import server/scenarios
+import server/scenarios { Reply, TestClient }
 import /src/railing { Limits }
 import /src/samples { usual }
 import ./steps {
@@ -113,5 +113,61 @@ test "whatever is done at once, a live order can be withdrawn unless it was kept
       expect orders.text_at("orders.{i}.status") == "withdrawn"
         or replies.has((:delete_and_keep, 204))
     }
+  })
+}
+
+// Sends the flat under each of these names, and returns the surveys' paths.
+fn send_flats(installer: TestClient, code: Str, names: [Str]) -> List<Text> {
+  names.map(name => {
+    survey = finished_survey(installer, inset_balcony.replace("Flat 4", name))
+    expect send(installer, survey, code).status() == 201
+    survey
+  })
+}
+
+// One field of each order in a list.
+fn listed(page: Reply, field: Str) -> List<Text> {
+  List.filled_by(page.int_at("orders.size"), i => page.text_at("orders.{i}.{field}"))
+}
+
+test "orders are listed newest first, a page at a time, and say when they were withdrawn" {
+  with_server(() => {
+    (ann, bo) = (sign_up("ann"), sign_up("bo"))
+    surveys = send_flats(ann, open_workshop(bo).text_at("code"), ["One", "Two", "Three"])
+    _ = withdraw(ann, surveys[0])
+
+    first = bo.get("/orders?limit=2")
+    expect listed(first, "name") == ["Three", "Two"]
+    last = bo.get("/orders?limit=2&from={first.text_at("next")}")
+    expect listed(last, "name") == ["One"] and listed(last, "status") == ["withdrawn"]
+    expect not last.body.contains(`"next"`)
+
+    expect bo.get("/orders?limit=200").status() == 200
+    for limit in [0, 201] { expect bo.get("/orders?limit={limit}").status() == 400 }
+
+    expect not bo.get("/orders/{last.text_at("orders.0.id")}").text_at("withdrawn_at").is_empty()
+    standing = bo.get("/orders/{first.text_at("orders.1.id")}")
+    expect standing.text_at("name") == "Two" and not standing.contains("withdrawn_at")
+  })
+}
+
+test "whoever takes a deleted member's name gets none of their surveys or orders" {
+  with_server(() => {
+    (ann, bo) = (sign_up("ann"), sign_up("bo"))
+    code = open_workshop(bo).text_at("code")
+    surveys = send_flats(ann, code, ["One", "Two", "Three"])
+    _ = withdraw(ann, surveys[0])
+    expect ann.delete("/me").status() == 204 and ann.get("/surveys").status() == 401
+
+    namesake = sign_up("ann")
+    expect namesake.get("/surveys").int_at("surveys.size") == 0
+    expect namesake.get(surveys[1]).status() == 404
+    expect namesake.get("{surveys[1]}/order").status() == 404
+
+    _ = send_flats(namesake, code, ["Flat 4"])
+    orders = bo.get("/orders")
+    expect listed(orders, "name") == ["Flat 4", "Three", "Two", "One"]
+    expect listed(orders, "installer") == ["ann", "ann", "ann", "ann"]
+    expect listed(orders, "status") == ["sent", "sent", "sent", "withdrawn"]
   })
 }

@@ -21,6 +21,13 @@ test "a survey needs three corners, a direction and walls that are sides" {
   })
 }
 
+test "a survey needs a side that isn't a wall" {
+  with_server(() => {
+    walled = `{"name":"Shaft","corners":["A","B","C"],"direction":"clockwise","walls":[{"from":"A","to":"B"},{"from":"B","to":"C"},{"from":"C","to":"A"}]}`
+    expect_refusal(sign_up("ann").post("/surveys", walled), 400, "no_railing")
+  })
+}
+
 test "surveys are listed newest first, and can be changed and deleted" {
   with_server(() => {
     ann = sign_up("ann")
