@@ -2,10 +2,21 @@ import bytes
 import codec
 import server/private_rows { Private }
 import ./order { Part }
-import ./outline { Corner, Outline, Side }
-import ./samples { forge, order_for, usual }
+import ./outline
+import ./samples { at, forge, order_for, outline_of, usual }
 import ./site { Site }
 import ./survey { Survey }
+
+// What the workshop sees once this order has been sent to it.
+fn as_shown(order: Order) -> Contents {
+  delivery = Delivery { installer: "ann", sent_at: Moment.epoch(), order: Private("bo", order) }
+  of("id", delivery, order).contents.value
+}
+
+fn stored_order(base64: Str) -> Order {
+  row = codec.from_base64(base64) else panic("it's base64")
+  bytes.read_row<Order>(row) else panic("an old order still opens")
+}
 
 type SideLength = Int where 100 <= it <= 6_000
 
@@ -18,8 +29,7 @@ test "the cutting list has just the pieces that the railings show" (
   }
 
   order = order_for(sides.map(((mm, _)) => outline.Extent(mm)), walls)
-  delivery = Delivery { installer: "ann", sent_at: Moment.epoch(), order: Private("bo", order) }
-  shown = of("id", delivery, order).contents.value
+  shown = as_shown(order)
   expect shown.railings.size == sides.count(((_, is_wall)) => not is_wall)
 
   // A post is named for where it stands, so one that two sides share is counted once.
@@ -41,19 +51,10 @@ test "the cutting list has just the pieces that the railings show" (
 }
 
 test "an order that was sent before sharp corners were refused is shown as it was" {
-  corners: List<Corner> = [
-    Corner { x_mm: 0, y_mm: 0, angle: 8 },
-    Corner { x_mm: 5000, y_mm: 0, angle: 90 },
-    Corner { x_mm: 5000, y_mm: 703, angle: 82 },
-  ]
-
-  lengths: List<outline.Extent> = [5000, 703, 5049]
-  sides = lengths.map(mm => Side { length_mm: mm, measured_mm: mm, check_mm: mm })
-  wedge = Outline.if_confirmed(corners, sides, 5) else panic("its checks agree")
+  wedge = outline_of(at([(0, 0), (5000, 0), (5000, 703)]))
   plan = Site { corners: ["A", "B", "C"], direction: :counterclockwise }
   order = Order(Survey { name: "Wedge", site: plan, tolerance: 5 }, "ann", wedge, forge)
-  delivery = Delivery { installer: "ann", sent_at: Moment.epoch(), order: Private("bo", order) }
-  shown = of("id", delivery, order).contents.value
+  shown = as_shown(order)
   expect shown.corners[0].angle == 8
   expect shown.railings.map(railing => railing.length_mm) == [5000, 703, 5049]
 }
@@ -62,10 +63,7 @@ test "an order that was sent before sharp corners were refused is shown as it wa
 const old_row = "iAcY3zBBX6tpjXDluqfuaPjAjVpFUG9yY2iGLjeFXqqEI6qLs57tGbAEGbYDGUwEDBhjGChkQlAwQlAxQlAyQlAzRAAAAAFDYW5ugzpeq2m1xwWkA86QktNM6QAAGSgjAAAZKCMAABkoIwAAGSgjpAOrQoSPl/MZHAQZHAQZHAQZawQZawQZawQZHAQZHAQZHAQZawQZawQZawQA"
 
 test "an order that was sent before panels had one spacer keeps its gaps" {
-  row = codec.from_base64(old_row) else panic("it's base64")
-  order = bytes.read_row<Order>(row) else panic("an old order still opens")
-  delivery = Delivery { installer: "ann", sent_at: Moment.epoch(), order: Private("bo", order) }
-  shown = of("id", delivery, order).contents.value
+  shown = as_shown(stored_order(old_row))
   expect shown.railings.map(railing => railing.posts_mm) == [[20, 1052], [0, 1131], [0, 1032]]
   expect shown.railings.flat_map(railing => railing.panels).map(panel => panel.gaps_mm) == [
     [89, 89, 89, 89, 88, 88, 88, 88, 88, 88],
@@ -78,10 +76,7 @@ test "an order that was sent before panels had one spacer keeps its gaps" {
 const overrun_row = "iQcY3zAKQEFfq2mNcOW6p+5o+MCGXEVTbGFudMBPbYYuN4VeqoQjqouznu0ZsAQZtgMZTAQMGGMYKGVBQUFCQUNBREFFRQABAQEBQ2FuboM6XqtptccFpQPOkJLTTOkAABkoIxnQBwAZkEUZiBMYZBnoIxmIExncBRkoIwAZ3AUZKCOlA6tChI+X8xnQBxnQBxnQBxm6Cxm6Cxm6Cxl4BRl4BRl4BRmIExmIExmIExncBRncBRncBRhQ"
 
 test "an order that was sent before overruns were refused keeps its railing" {
-  row = codec.from_base64(overrun_row) else panic("it's base64")
-  order = bytes.read_row<Order>(row) else panic("an old order still opens")
-  delivery = Delivery { installer: "ann", sent_at: Moment.epoch(), order: Private("bo", order) }
-  [railing] = of("id", delivery, order).contents.value.railings else panic("one side is railed")
+  [railing] = as_shown(stored_order(overrun_row)).railings else panic("one side is railed")
   expect (railing.start_mm, railing.end_mm) == (0, 4386)
   expect railing.posts_mm == [20, 1107, 2194, 3280, 4366]
 }

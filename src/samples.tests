@@ -5,7 +5,7 @@ import ./network { Network }
 import ./notebook { Length }
 import ./railing { Limits }
 import ./order { Order }
-import ./outline { Corner, Outline, Side }
+import ./outline { Corner, Extent, Outline, Side }
 import ./polygon
 import ./site { Line, Site }
 import ./survey { Survey }
@@ -62,6 +62,12 @@ pub fn is_near(value: F64, expected: F64, within: F64) -> Bool {
   (value - expected).abs() <= within
 }
 
+// An outline whose sides were each measured and checked at just these lengths.
+fn confirmed(take corners: List<Corner>, lengths: [Extent], tolerance: Int = 5) -> Outline {
+  sides = lengths.map(mm => Side { length_mm: mm, measured_mm: mm, check_mm: mm })
+  Outline.if_confirmed(corners, sides, tolerance) else panic("its checks agree")
+}
+
 // The outline that exact readings give for a floor whose first side starts the x axis.
 pub fn outline_of(floor: [Position]) -> Outline {
   corners = List.filled_by(floor.size, i => Corner {
@@ -70,9 +76,7 @@ pub fn outline_of(floor: [Position]) -> Outline {
     angle: polygon.shown_angle(floor, i),
   })
 
-  lengths = site.sides(floor.size).map(side => outline.Extent(true_mm(floor, side)))
-  sides = lengths.map(mm => Side { length_mm: mm, measured_mm: mm, check_mm: mm })
-  Outline.if_confirmed(corners, sides, 5) else panic("its checks agree")
+  confirmed(corners, site.sides(floor.size).map(side => Extent(true_mm(floor, side))))
 }
 
 // Whether each side is one of some walls, such as "AB DA".
@@ -83,16 +87,9 @@ pub fn wall_list(corner_count: Size, walls: Str) -> List<Bool> {
 pub const forge = Workshop { code: "code", name: "Forge", max_tolerance: 5, limits: usual }
 
 // An order for sides of these lengths. Its angles mean nothing.
-pub fn order_for(lengths: [outline.Extent], walls: Str, tolerance: Int = 5) -> Order {
+pub fn order_for(lengths: [Extent], walls: Str, tolerance: Int = 5) -> Order {
   corners = List.filled_by(lengths.size, i => site.PointName("P{i}"))
   plan = Site { corners, direction: :clockwise, walls: walls.words().map(name => line(name)) }
-  sides = lengths.map(mm => Side { length_mm: mm, measured_mm: mm, check_mm: mm })
-  confirmed =
-    Outline.if_confirmed(lengths.map(_ => Corner { x_mm: 0, y_mm: 0, angle: 90 }), sides, tolerance)
-  Order(
-    Survey { name: "Porch", site: plan, tolerance },
-    "ann",
-    confirmed else panic("its checks agree"),
-    forge,
-  )
+  outline = confirmed(lengths.map(_ => Corner { x_mm: 0, y_mm: 0, angle: 90 }), lengths, tolerance)
+  Order(Survey { name: "Porch", site: plan, tolerance }, "ann", outline, forge)
 }
