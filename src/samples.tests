@@ -45,6 +45,16 @@ pub fn network(corner_count: Size, take lengths: List<Length>, mark_count: Size 
   Network { corner_count, point_count: corner_count + mark_count, lengths, tolerance: 5.0 }
 }
 
+// Its corners are named P0, P1 and so on, and its marks go on from there with M.
+pub fn survey_with(corner_count: Size, lengths: [Length], mark_count: Size = 0) -> Survey {
+  corners = List.filled_by(corner_count, i => site.PointName("P{i}"))
+  marks = List.filled_by(mark_count, i => site.PointName("M{corner_count + i}"))
+  plan = Site { corners, direction: :counterclockwise, marks }
+  var survey = Survey { name: "Balcony", site: plan, tolerance: 5 }
+  for each_length in lengths { survey.notebook.record(each_length, Moment.epoch()) }
+  survey
+}
+
 pub fn line(name: Str) -> Line { Line.between(Int(name[0] - 'A'), Int(name[1] - 'A')) }
 
 pub fn true_mm(points: [Position], of: Line) -> Int {
@@ -54,6 +64,11 @@ pub fn true_mm(points: [Position], of: Line) -> Int {
 // Exact readings of some lines, such as "AB BC AC".
 pub fn measured(points: [Position], names: Str) -> List<Length> {
   names.words().map(name => Length { line: line(name), mm: true_mm(points, line(name)) })
+}
+
+// Exact readings between every two points, even two that are on one spot.
+pub fn every_line(points: [Position]) -> List<Length> {
+  site.all_lines(points.size).map(it => Length { line: it, mm: max(true_mm(points, it), 1) })
 }
 
 pub fn length(name: Str, mm: Int) -> Length { Length { line: line(name), mm } }
