@@ -40,7 +40,7 @@ fn Installer.true_mm(self, line: Line) -> Int {
 }
 
 fn Installer.measure(edit self, line: Line) {
-  is_clear = polygon.holds_line(@floor(), @points[line.from], @points[line.to])
+  is_clear = polygon.stays_on_floor(@floor(), @points[line.from], @points[line.to])
   if not is_clear and not @survey.site.sides().has(line) {
     return @survey.site.set_blocked(line, true)
   }

@@ -317,11 +317,11 @@ fn settling_task(survey: Survey, planner: Planner, choice: Choice, suspected: [L
   new_lines(survey, planner, choice)
 }
 
-fn hunting_task(survey: Survey, planner: Planner, clash: Shapes, ranked: [Suspect]) -> Task {
+fn hunting_task(survey: Survey, planner: Planner, disputed: Shapes, ranked: [Suspect]) -> Task {
   proved require plans_for(planner, survey)
   claim is_fair(survey, result)
 
-  dispute = Dispute(clash, survey.tolerance)
+  dispute = Dispute(disputed, survey.tolerance)
   lines = ranked.map(suspect => suspect.length.line)
   if again(effort.unrepeated(survey, lines)) is some(task) { return task }
   if again(effort.unrepeated(survey, dispute.foremost)) is some(task) { return task }
@@ -348,7 +348,7 @@ fn hunting_task(survey: Survey, planner: Planner, clash: Shapes, ranked: [Suspec
   blamed = if effort.is_erratic(survey, lines[0]) {
     Pairs {}
   } else {
-    pairs.find(network_of(survey), clash, single?.length.line)
+    pairs.find(network_of(survey), disputed, single?.length.line)
   }
 
   if blamed.could_be_to_blame() {

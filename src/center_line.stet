@@ -73,7 +73,7 @@ pub fn CenterLine.clash(
   past_end = @end_mm - outline.sides[side].length_mm
   from = floor[side] + ahead.scale(F64(@start_mm)) + inward
   to = floor[(side + 1) % floor.size] + ahead.scale(F64(past_end)) + inward
-  if not polygon.covers_line(floor, from, to, slack_mm) { return :off_the_floor }
+  if not polygon.stays_on_floor(floor, from, to, slack_mm) { return :off_the_floor }
 
   for other, is_other_wall in is_wall {
     if other == side or is_other_wall { continue }

@@ -1,4 +1,4 @@
-import ./samples { at, outline_of, stepped, wall_list }
+import ./samples { at, outline_of, small_l, wall_list }
 
 fn ends(floor: [Position], walls: Str, side: Size, inset: Inset) -> (Int, Int)? {
   line = try along(outline_of(floor), wall_list(floor.size, walls), side, inset)
@@ -6,11 +6,11 @@ fn ends(floor: [Position], walls: Str, side: Size, inset: Inset) -> (Int, Int)? 
 }
 
 test "with no inset, a center line is its side, even at a wall that turns away" {
-  expect ends(stepped(), each("", "BC", "DE"), 2, inset: 0) == (0, 2500)
+  expect ends(small_l(), each("", "BC", "DE"), 2, inset: 0) == (0, 2500)
 }
 
 test "center lines meet short of an outer corner, and past an inner one" {
-  expect List.filled_by(4, i => ends(stepped(), "FA AB", i + 1, inset: 100))
+  expect List.filled_by(4, i => ends(small_l(), "FA AB", i + 1, inset: 100))
     == [(0, 1400), (100, 2600), (-100, 1900), (100, 1500)]
 }
 
@@ -26,7 +26,7 @@ test "a center line ends where it meets a slanted wall" {
 }
 
 test "a center line misses a wall at 180° or more" {
-  expect ends(stepped(), "DE", 2, inset: 1) is none and ends(stepped(), "CD", 3, inset: 1) is none
+  expect ends(small_l(), "DE", 2, inset: 1) is none and ends(small_l(), "CD", 3, inset: 1) is none
 
   straight = at([(0, 0), (1000, 0), (3000, 0), (3000, 2000), (0, 2000)])
   expect ends(straight, "BC", 0, inset: 1) is none

@@ -16,8 +16,8 @@ const firm_variance = 64.0
 // A side with no reading is cut to what the others give for it, so that has to be better still.
 const derived_variance = 9.0
 
-// A check this sharp can only be out of tolerance if the readings conflict (see `has_conflict`).
-const sharp_variance = 3.0
+// A check this precise can only be out of tolerance if the readings conflict (see `has_conflict`).
+const decisive_variance = 3.0
 
 // An angle is judged by how far it swings the end of its shorter side, or a point this far out.
 // Leaving out any one reading, that has to be at most 4 times as uncertain as a reading is.
@@ -72,7 +72,7 @@ pub fn inspect(shapes: Shapes, network: Network, tolerance: Int) -> Inspection {
     stretch = precision.fit.stretch(line)
     side = checked_side(precision, shapes.lengths, line, precision.quantity(stretch))
     is_missed = side.check_mm is not none and not side.is_confirmed(tolerance)
-    goal = if is_missed { sharp_variance } else { variance_limit(side.measured_mm is not none) }
+    goal = if is_missed { decisive_variance } else { variance_limit(side.measured_mm is not none) }
     sides.push(side)
     doubts.append(doubts_about(precision, stretch, goal, line))
 

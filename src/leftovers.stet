@@ -25,8 +25,8 @@ pub fn worth_trying(
   }
 
   reachable = open.filter(line => reach.has(line.from) and reach.has(line.to))
-  within = reachable.filter(line => shapes.covers(line))
-  beyond = reachable.filter(line => not shapes.covers(line))
+  within = reachable.filter(line => shapes.has_placed(line))
+  beyond = reachable.filter(line => not shapes.has_placed(line))
   if checks is some(inspection) and inspection.rival is none {
     return firming(within, shapes, inspection, network.tolerance) + beyond
   }
@@ -47,12 +47,12 @@ pub fn is_too_thin(
   if blocked.is_empty() { return true }
 
   inspection = checks else return false
-  if not blocked.all(line => shapes.covers(line)) { return false }
+  if not blocked.all(line => shapes.has_placed(line)) { return false }
 
   // Nobody can clear a line that goes through the building.
   fit = shapes.best()
   on_floor =
-    (open + blocked).filter(line => shapes.covers(line) and shapes.is_over_floor(fit, line))
+    (open + blocked).filter(line => shapes.has_placed(line) and shapes.stays_on_floor(fit, line))
   not inspection.may_be_settled_by(supposed(on_floor))
 }
 
@@ -68,7 +68,7 @@ fn firming(lines: [Line], shapes: Shapes, checks: Inspection, tolerance: F64) ->
   slack = tolerance * (checks.doubts.first()?.variance else 0.0).sqrt()
   positions = checks.precision.fit.positions
   usable = lines.filter(line => {
-    polygon.covers_line(
+    polygon.stays_on_floor(
       positions[..shapes.corner_count],
       positions[line.from],
       positions[line.to],

@@ -2,7 +2,7 @@
 // a mark with three acts as one spare reading among their far ends.
 import math { tau }
 import vectors { vec2 }
-import ./fit { Fit, Gradient, Position }
+import ./fit { Fit, Position }
 import ./inspection { Inspection }
 import ./polygon
 import ./shape { Shapes }
@@ -115,15 +115,16 @@ fn Offer.as_worded(self, shapes: Shapes, to_beat: F64, worth: fn(Tripod) -> F64)
     if least <= to_beat { return none }
   }
 
-  is_clear =
-    spots.all(spot => @tripod.points.all(point => is_in_sight(floor, spot, fit.positions[point])))
+  is_clear = spots.all(
+    spot => @tripod.points.all(point => stays_wholly_on_floor(floor, spot, fit.positions[point]))
+  )
   if is_clear { Offer { ..self, worth: least } } else { none }
 }
 
 // The slack is only for the last bits of a float, so a line that shaves a corner isn't clear. A
 // mark that's chalked at the very edge may be fitted just beyond it.
-fn is_in_sight(floor: [Position], spot: Position, target: Position) -> Bool {
-  polygon.covers_line(floor, spot, polygon.nearest_inside(floor, target), slack: 0.001)
+fn stays_wholly_on_floor(floor: [Position], spot: Position, target: Position) -> Bool {
+  polygon.stays_on_floor(floor, spot, polygon.nearest_inside(floor, target), slack: 0.001)
 }
 
 // The spots that are within the leeway of all three distances, a few centimeters apart.
@@ -150,7 +151,7 @@ fn Tripod.spots_alike(self, fit: Fit) -> List<Position> {
 pub fn tripods(shapes: Shapes, spot: Position) -> List<Tripod> {
   positions = shapes.best().positions
   visible = shapes.placed.filter(
-    point => is_in_sight(positions[..shapes.corner_count], spot, positions[point])
+    point => stays_wholly_on_floor(positions[..shapes.corner_count], spot, positions[point])
   )
   nearest = visible.sorted_by(point => (positions[point] - spot).length())
   marks = nearest.filter(point => point >= shapes.corner_count)

@@ -22,7 +22,12 @@ const work_limit = 5e9
 
 // `single` is the line that explains the disagreement alone, if one does. It's in no pair, and a
 // pair has to leave about as good a fit as it does.
-pub fn find(network: Network, clash: Shapes, single: Line?, max_work: F64 = work_limit) -> Pairs {
+pub fn find(
+  network: Network,
+  disputed: Shapes,
+  single: Line?,
+  max_work: F64 = work_limit,
+) -> Pairs {
   max_cost = match single {
     some(line) =>
       shape.reconstruct(network.without(line)).best().cost + network.tolerance.powi(2) / 2.0
@@ -30,7 +35,7 @@ pub fn find(network: Network, clash: Shapes, single: Line?, max_work: F64 = work
   }
 
   var pairs = List<Pair>(), work = 0.0
-  for first in misfits(clash, single, least_share: 0.0).first_items(max_tried) {
+  for first in misfits(disputed, single, least_share: 0.0).first_items(max_tried) {
     if work > max_work { return Pairs { found: pairs, is_all: false } }
 
     others = network.without(first)
@@ -57,8 +62,8 @@ pub fn find(network: Network, clash: Shapes, single: Line?, max_work: F64 = work
 }
 
 // The lines that account for at least this share of the misfit, the worst first.
-fn misfits(clash: Shapes, skipped: Line?, least_share: F64) -> List<Line> {
-  precision = Precision(clash.best(), clash.lengths)
+fn misfits(disputed: Shapes, skipped: Line?, least_share: F64) -> List<Line> {
+  precision = Precision(disputed.best(), disputed.lengths)
   precision.rows
     .filter(row => precision.surprise(row).powi(2) >= least_share * precision.fit.cost)
     .sorted_by(row => -precision.surprise(row))
@@ -73,7 +78,7 @@ const harmless_error = 6.0
 fn Pair.is_harmless(self, network: Network) -> Bool {
   limit = harmless_error * network.tolerance
   network.lengths.filter(length => @lines.has(length.line)).all(length => {
-    @rest.covers(length.line) and @rest.fits.any(fit => fit.residual(length).abs() <= limit)
+    @rest.has_placed(length.line) and @rest.fits.any(fit => fit.residual(length).abs() <= limit)
   })
 }
 

@@ -158,8 +158,8 @@ pub fn Planner.to_decide(self, rivals: Shapes, is_shown: Bool = false) -> Choice
 
   shapes = Shapes { ..rivals, fits: rivals.fits.sorted_by(fit => @oddities(rivals, fit)) }
   gap = 4.0 * @network.tolerance
-  telling = @open.filter(line => shapes.covers(line) and shapes.spread(line) > gap)
-  lines = telling.sorted_by(line => (not shapes.is_over_floor(shapes.fits[0], line), @path(line)))
+  telling = @open.filter(line => shapes.has_placed(line) and shapes.spread(line) > gap)
+  lines = telling.sorted_by(line => (not shapes.stays_on_floor(shapes.fits[0], line), @path(line)))
   if not lines.is_empty() { return :lines(lines) }
 
   @by_telling_mark(if is_shown { rivals } else { shapes })
@@ -176,9 +176,9 @@ pub fn Planner.to_fix(self, rivals: Shapes) -> Choice {
 
   precision = Precision(rivals.best(), rivals.lengths)
   unchecked = @open.filter(line => {
-    rivals.covers(line)
+    rivals.has_placed(line)
       and not inspection.is_checked(precision, line)
-      and rivals.fits.any(fit => rivals.is_over_floor(fit, line))
+      and rivals.fits.any(fit => rivals.stays_on_floor(fit, line))
   })
 
   if unchecked.is_empty() { choice } else { :lines(unchecked.sorted_by(line => @path(line))) }
@@ -188,7 +188,7 @@ pub fn Planner.to_fix(self, rivals: Shapes) -> Choice {
 fn Planner.by_telling_mark(self, shapes: Shapes) -> Choice {
   claim @allows(result)
 
-  covered = site.all_lines(@network.point_count).filter(line => shapes.covers(line))
+  covered = site.all_lines(@network.point_count).filter(line => shapes.has_placed(line))
   unsure = covered.filter(line => shapes.spread(line) > @network.tolerance)
   near = unsure.min_by(line => @path(line)) else covered[0]
   best = @best_offer(shapes, near, tripod => tripod.telling(shapes))
@@ -199,9 +199,9 @@ fn Planner.by_telling_mark(self, shapes: Shapes) -> Choice {
 // on it. That only guides where to look next, and never rules a shape out.
 fn Planner.oddities(self, shapes: Shapes, fit: Fit) -> Int {
   sides = site.sides(shapes.corner_count)
-  shapes.lengths.count(it => not sides.has(it.line) and not shapes.is_over_floor(fit, it.line))
+  shapes.lengths.count(it => not sides.has(it.line) and not shapes.stays_on_floor(fit, it.line))
     + @blocked.count(
-      it => shapes.covers(it) and not sides.has(it) and shapes.is_over_floor(fit, it)
+      it => shapes.has_placed(it) and not sides.has(it) and shapes.stays_on_floor(fit, it)
     )
 }
 
@@ -213,7 +213,8 @@ pub fn Planner.to_check(self, shapes: Shapes, inspection: Inspection) -> Choice 
     return @to_decide(Shapes { ..shapes, fits: [shapes.best(), rival] }, is_shown: true)
   }
 
-  usable = @open.filter(line => shapes.covers(line) and shapes.is_over_floor(shapes.fits[0], line))
+  usable =
+    @open.filter(line => shapes.has_placed(line) and shapes.stays_on_floor(shapes.fits[0], line))
   gains = usable.map(line => (line, inspection.line_gain(line)))
   near = inspection.doubts.first()?.side else site.sides(@network.corner_count)[0]
   is_chalked = @new_mark(shapes.placed) is not none
@@ -256,7 +257,7 @@ pub fn Planner.to_firm_up(self, crossed: Shapes) -> List<Line> {
 
   loose = sharpness.loose_angles(crossed, @network.tolerance) else return []
   @open
-    .filter(line => crossed.covers(line) and loose.gain(line) >= least_gain)
+    .filter(line => crossed.has_placed(line) and loose.gain(line) >= least_gain)
     .sorted_by(line => -loose.gain(line))
 }
 
@@ -293,7 +294,7 @@ fn Planner.by_mark(
   claim @allows(result)
 
   mark = @new_mark(shapes.placed) else {
-    tripod = best?.tripod else return @lines_or_mark([], ends_in_sight(shapes, near))
+    tripod = best?.tripod else return @lines_or_mark([], reachable_ends(shapes, near))
     return :mark(tripod.points.map(point => Anchor {
       point,
       about_mm: tripod.about_mm(shapes.best(), point),
@@ -317,8 +318,8 @@ fn Planner.by_mark(
 }
 
 // No spot need see both ends of a line that leaves the floor.
-fn ends_in_sight(shapes: Shapes, line: Line) -> List<Point> {
-  if shapes.is_over_floor(shapes.best(), line) { [line.from, line.to] } else { [line.from] }
+fn reachable_ends(shapes: Shapes, line: Line) -> List<Point> {
+  if shapes.stays_on_floor(shapes.best(), line) { [line.from, line.to] } else { [line.from] }
 }
 
 // Each suspect, if it's the blunder, leaves a different shape, so those are rivals to tell apart.
@@ -352,7 +353,7 @@ fn Planner.to_tell_apart(self, rivals: [Shapes], suspected: [Line]) -> Choice {
   }
 
   placed = rivals[0].placed.filter(point => rivals.all(rival => rival.placed.has(point)))
-  lengths = rivals[0].lengths.filter(length => rivals.all(rival => rival.covers(length.line)))
+  lengths = rivals[0].lengths.filter(length => rivals.all(rival => rival.has_placed(length.line)))
   @to_decide(Shapes { ..rivals[0], placed, lengths, fits: rivals.map(rival => rival.best()) })
 }
 

@@ -105,12 +105,6 @@ pub fn nearest_inside(corners: [Position], spot: Position) -> Position {
   on_sides.min_by(it => (it - spot).length_squared()) else panic("an outline has sides")
 }
 
-// Whether a tape can run between two spots. It may run along a side, which a fit only has to within
-// a millimeter or two.
-pub fn holds_line(corners: [Position], from: Position, to: Position) -> Bool {
-  covers_line(corners, from, to, slack: 2.0)
-}
-
 // How near the line between two spots comes to one of the sides.
 pub fn clearance(corners: [Position], side: Size, from: Position, to: Position) -> F64 {
   (a, b) = (corners[side], next(corners, side))
@@ -121,8 +115,16 @@ pub fn clearance(corners: [Position], side: Size, from: Position, to: Position) 
   )
 }
 
+// A tape may run along a side, which a fit only has to within a millimeter or two.
+const tape_slack_mm = 2.0
+
 // Whether all of the line between two spots is inside, or at most `slack` outside.
-pub fn covers_line(corners: [Position], from: Position, to: Position, slack: F64) -> Bool {
+pub fn stays_on_floor(
+  corners: [Position],
+  from: Position,
+  to: Position,
+  slack: F64 = tape_slack_mm,
+) -> Bool {
   // Cut where it crosses a side or passes a corner, each piece is wholly inside or wholly outside.
   way = to - from
   var cuts: List<F64> = [0.0, 1.0]

@@ -38,8 +38,8 @@ expect not contains(l_shaped(), vec2(-10.0, 500.0))
 
 test "a tape can run along a wall, but not through a step at the very end of its line" {
   floor = at([(0, 0), (3700, 0), (3700, 2400), (1000, 2400), (1000, 2450), (0, 2450)])
-  expect holds_line(floor, floor[2], floor[3]) and holds_line(floor, floor[0], floor[4])
-  expect not holds_line(floor, floor[1], floor[4])
+  expect stays_on_floor(floor, floor[2], floor[3]) and stays_on_floor(floor, floor[0], floor[4])
+  expect not stays_on_floor(floor, floor[1], floor[4])
 }
 
 expect nearest_inside(l_shaped(), vec2(-10.0, 500.0)) == vec2(0.0, 500.0)

@@ -50,7 +50,7 @@ test "a tape run along the pieces ends at the last post" (
   expect reached == length
 }
 
-// A slow model, which tries every spacer, starting with the ticket's. It takes a panel with its
+// A slow model, which tries every spacer, starting with the equal share. It takes a panel with its
 // spare millimeters in the first gaps, and hands them out to the two ends in turn.
 fn reset_by_hand(panel: Panel, limits: Limits) -> Panel {
   if panel.bars < 2 { return panel }

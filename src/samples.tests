@@ -29,7 +29,7 @@ pub fn l_shaped() -> List<Position> {
 }
 
 // An L whose inner corner is D.
-pub fn stepped() -> List<Position> {
+pub fn small_l() -> List<Position> {
   at([(0, 0), (4000, 0), (4000, 1500), (1500, 1500), (1500, 3500), (0, 3500)])
 }
 

@@ -39,7 +39,10 @@ pub fn Shapes.is_complete(self) -> Bool {
 
 pub fn Shapes.is_disputed(self) -> Bool { @verdict is :conflict | :crossed }
 
-pub fn Shapes.covers(self, line: Line) -> Bool { @placed.has(line.from) and @placed.has(line.to) }
+// Whether both ends of a line are placed.
+pub fn Shapes.has_placed(self, line: Line) -> Bool {
+  @placed.has(line.from) and @placed.has(line.to)
+}
 
 // None of its outlines has a sharp corner.
 pub spec fn Shapes.is_blunt(self) -> Bool {
@@ -96,12 +99,12 @@ pub fn search(network: Network) -> Shapes {
     invariant shapes.verdict is :incomplete and shapes.corner_count == network.corner_count
     invariant every length in shapes.lengths { network.lengths.has(length) }
     invariant every length in network.lengths {
-      if shapes.covers(length.line) { shapes.lengths.has(length) }
+      if shapes.has_placed(length.line) { shapes.lengths.has(length) }
     }
 
     ties = neighbors[point].filter(((other, _)) => shapes.placed.has(other))
     shapes.placed.push(point)
-    shapes.lengths = network.lengths.filter(length => shapes.covers(length.line))
+    shapes.lengths = network.lengths.filter(length => shapes.has_placed(length.line))
 
     tried = shapes.fits.flat_map(fit => extended(fit, point, ties, shapes.lengths))
     shapes.work += F64(tried.sum(fit => fit.steps)) * F64(network.point_count).powi(3)
@@ -250,9 +253,9 @@ pub fn Shapes.spread(self, line: Line) -> F64 {
 
 // Whether a tape along this line would stay on the balcony. That's assumed until every corner has
 // a place.
-pub fn Shapes.is_over_floor(self, fit: Fit, line: Line) -> Bool {
+pub fn Shapes.stays_on_floor(self, fit: Fit, line: Line) -> Bool {
   if not @is_complete() { return true }
-  polygon.holds_line(
+  polygon.stays_on_floor(
     fit.positions[..@corner_count],
     fit.positions[line.from],
     fit.positions[line.to],

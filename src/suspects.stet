@@ -29,18 +29,18 @@ data Theory { suspect: Suspect, weight: F64 }
 const max_tried = 24
 
 // Returns at least one suspect, the likeliest first.
-pub fn rank(network: Network, clash: Shapes) -> List<Suspect> {
-  precision = Precision(clash.best(), clash.lengths)
+pub fn rank(network: Network, disputed: Shapes) -> List<Suspect> {
+  precision = Precision(disputed.best(), disputed.lengths)
   worst = precision.rows.sorted_by(row => -precision.surprise(row))
   tried = worst.first_items(max_tried)
-  whole = explanations(network, clash, tried)
+  whole = explanations(network, disputed, tried)
   if not whole.is_empty() {
     return whole.map(suspect => Suspect { ..suspect, explains_all: true })
   }
 
   // There may be a second blunder elsewhere, so look only at the part that was found to disagree.
-  if clash.lengths.size < network.lengths.size {
-    local = explanations(Network { ..network, lengths: clash.lengths }, clash, tried)
+  if disputed.lengths.size < network.lengths.size {
+    local = explanations(Network { ..network, lengths: disputed.lengths }, disputed, tried)
     if not local.is_empty() { return local }
   }
 
@@ -48,13 +48,13 @@ pub fn rank(network: Network, clash: Shapes) -> List<Suspect> {
 }
 
 // Returns those of these readings without which the rest agree, the likeliest first.
-fn explanations(network: Network, clash: Shapes, tried: [Row]) -> List<Suspect> {
+fn explanations(network: Network, disputed: Shapes, tried: [Row]) -> List<Suspect> {
   var theories = List<Theory>()
   for row in tried {
     rest = shape.reconstruct(network.without(row.length.line))
     if rest.is_disputed() { continue }
 
-    if clash.placed.all(point => rest.placed.has(point)) {
+    if disputed.placed.all(point => rest.placed.has(point)) {
       theories.push(best_theory(rest, row.length, network.tolerance))
     } else if row.residual.abs() > 0.01 {
       // A reading that fits exactly takes no part in the conflict, and leaving it out only hid

@@ -167,8 +167,8 @@ fn main() {
     }
   }
 
-  clash = api.get_json<Progress>("/surveys/{id}/progress")
-  if clash.status != "disagreeing" or clash.suspects[0].reading != 1 {
+  disputed = api.get_json<Progress>("/surveys/{id}/progress")
+  if disputed.status != "disagreeing" or disputed.suspects[0].reading != 1 {
     panic("the blunder wasn't found")
   }
 

@@ -1,6 +1,6 @@
 // Where an inset puts the railings, and when they don't fit.
 import server/scenarios { TestClient }
-import /src/samples { at, stepped }
+import /src/samples { at, small_l }
 import ./steps {
   add_measured_mark, cuts, expect_refusal, finished_survey, inset_balcony, inset_cuts,
   inset_railings, measure, open_workshop, own_order, preview, progress, railings, readings, send,
@@ -65,7 +65,7 @@ fn expect_misfit(installer: TestClient, survey: Str, side: Str, trouble: Str) {
 test "a railing runs past an inner corner, unless a wall starts there" {
   with_server(() => {
     ann = sign_up("ann")
-    order = own_order(ann, survey_floor(ann, stepped(), "FA AB", inset: 100))
+    order = own_order(ann, survey_floor(ann, small_l(), "FA AB", inset: 100))
     expect railings(order) == [
       "BC 0 to 1400 [20,710,1400]",
       "CD 100 to 2600 [100,934,1767,2600]",
@@ -74,7 +74,7 @@ test "a railing runs past an inner corner, unless a wall starts there" {
     ]
     expect order.int_at("cutting_list.0.count") == 10
 
-    walled = survey_floor(ann, stepped(), "FA AB DE EF", inset: 100)
+    walled = survey_floor(ann, small_l(), "FA AB DE EF", inset: 100)
     expect_misfit(ann, walled, "C to D", "misses the wall")
     expect set_inset(ann, walled, 0).status() == 204
     expect own_order(ann, walled).text_at("status") == "sent"

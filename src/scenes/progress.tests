@@ -18,11 +18,11 @@ test "the service asks for each length, and tracks down a typo" {
       _ = measure(ann, survey, from, to, if mm == 1482 { 1842 } else { mm })
     }
 
-    clash = progress(ann, survey)
-    expect clash.text_at("status") == "disagreeing" and clash.int_at("sides.size") == 0
-    expect clash.text_at("next.say") == "Measure from B to C again."
-    expect clash.int_at("suspects.0.reading") == 2
-      and clash.text_at("suspects.0.slip") == "swapped_digits"
+    disputed = progress(ann, survey)
+    expect disputed.text_at("status") == "disagreeing" and disputed.int_at("sides.size") == 0
+    expect disputed.text_at("next.say") == "Measure from B to C again."
+    expect disputed.int_at("suspects.0.reading") == 2
+      and disputed.text_at("suspects.0.slip") == "swapped_digits"
 
     _ = measure(ann, survey, "B", "C", 1482)
     done = progress(ann, survey)
