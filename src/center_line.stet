@@ -1,7 +1,7 @@
 // A railing's center line, which runs parallel to its side of the slab, on the floor's side.
 import vectors { vec2 }
 import ./fit { Position }
-import ./outline { Degrees, Outline }
+import ./outline { Degrees, Outline, whole_mm }
 import ./polygon
 import ./site { Direction }
 
@@ -34,16 +34,12 @@ pub fn along(outline: Outline, is_wall: [Bool], side: Size, inset: Inset) -> Cen
 fn short_of(angle: Degrees, wall_mm: outline.Extent?, inset: Inset) -> Int? {
   if inset == 0 { return 0 }
 
-  wall = wall_mm else return whole(F64(inset) / (radians(angle) / 2.0).tan())
-  if angle >= 180 or whole(F64(inset) / radians(angle).sin()) > wall { return none }
-  whole(F64(inset) / radians(angle).tan())
+  wall = wall_mm else return whole_mm(F64(inset) / (radians(angle) / 2.0).tan())
+  if angle >= 180 or whole_mm(F64(inset) / radians(angle).sin()) > wall { return none }
+  whole_mm(F64(inset) / radians(angle).tan())
 }
 
 fn radians(angle: Degrees) -> F64 { (F64(angle.units) / 100.0).to_radians() }
-
-fn whole(mm: F64) -> Int {
-  mm.round().to_int() else panic("an outline with an inset has no needle of a corner")
-}
 
 pub type Clash = off_the_floor | near_another_edge
 

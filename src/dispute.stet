@@ -14,12 +14,11 @@ pub data Dispute { all: List<Line>, foremost: List<Line>, is_slight: Bool, is_cr
 
 pub fn Dispute.new(shapes: Shapes, tolerance: Int) -> Dispute {
   precision = Precision(shapes.best(), shapes.lengths)
-  rows = precision.rows.sorted_by(row => -precision.surprise(row))
+  rows = precision.worst_first()
   worst = precision.surprise(rows[0])
   foremost = rows.filter(row => precision.surprise(row) >= worst / 2.0)
   is_close = worst <= F64(tolerance)
-  crosses = shapes.is_complete()
-    and polygon.counts_as_crossed(shapes.best().positions[..shapes.corner_count])
+  crosses = shapes.is_complete() and polygon.counts_as_crossed(shapes.floor())
   is_crossed = shapes.verdict is :crossed or (is_close and crosses)
   Dispute {
     all: rows.map(row => row.length.line),

@@ -27,6 +27,9 @@ pub fn Fit.new(take positions: List<Position>, lengths: [Length]) -> Fit {
   fit
 }
 
+// Where the corners are, which come before the marks.
+pub fn Fit.floor(self, corner_count: Size) -> [Position] { @positions[..corner_count] }
+
 pub fn Fit.distance(self, line: Line) -> F64 {
   (@positions[line.to] - @positions[line.from]).length()
 }

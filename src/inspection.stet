@@ -3,7 +3,7 @@ import ./fit { Fit, Gradient, Position }
 import ./folds
 import ./network { Network }
 import ./notebook { Length }
-import ./outline { Corner, Extent, Outline, Side }
+import ./outline { Corner, Extent, Outline, Side, extent, whole_mm }
 import ./polygon
 import ./precision { Precision, Quantity }
 import ./shape { Shapes }
@@ -84,7 +84,7 @@ pub fn inspect(shapes: Shapes, network: Network, tolerance: Int) -> Inspection {
     }
 
     arm = min(precision.fit.distance(shorter), longest_arm)
-    swing = swing(precision.fit.positions[..lines.size], i, arm)
+    swing = swing(shapes.floor(), i, arm)
     doubts.append(doubts_about(precision, swing, swing_variance, shorter))
   }
 
@@ -221,21 +221,13 @@ pub fn corners(fit: Fit, corner_count: Size, direction: Direction) -> List<Corne
     corner.angle == polygon.shown_angle(fit.positions[..corner_count], i)
   }
 
-  positions = fit.positions[..corner_count]
+  positions = fit.floor(corner_count)
   axis = fit.direction(Line.between(0, 1))
   is_mirrored = (polygon.signed_area(positions) > 0.0) != (direction is :counterclockwise)
   List.filled_by(corner_count, i => {
     offset = positions[i] - positions[0]
     y = if is_mirrored { -axis.cross(offset) } else { axis.cross(offset) }
     angle = polygon.shown_angle(positions, i)
-    Corner { x_mm: whole(axis.dot(offset)), y_mm: whole(y), angle }
+    Corner { x_mm: whole_mm(axis.dot(offset)), y_mm: whole_mm(y), angle }
   })
-}
-
-fn whole(mm: F64) -> Int {
-  mm.round().to_int() else panic("a fitted position is finite")
-}
-
-pub fn extent(mm: F64) -> Extent {
-  Extent.of(whole(mm)) else panic("a fit stays near its lengths")
 }

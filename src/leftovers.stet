@@ -68,12 +68,7 @@ fn firming(lines: [Line], shapes: Shapes, checks: Inspection, tolerance: F64) ->
   slack = tolerance * (checks.doubts.first()?.variance else 0.0).sqrt()
   positions = checks.precision.fit.positions
   usable = lines.filter(line => {
-    polygon.stays_on_floor(
-      positions[..shapes.corner_count],
-      positions[line.from],
-      positions[line.to],
-      slack,
-    )
+    polygon.stays_on_floor(shapes.floor(), positions[line.from], positions[line.to], slack)
   })
 
   may_suffice = checks.may_be_settled_by(supposed(usable))

@@ -4,6 +4,7 @@ import math { tau }
 import vectors { vec2 }
 import ./fit { Fit, Position }
 import ./inspection { Inspection }
+import ./outline { extent }
 import ./polygon
 import ./shape { Shapes }
 import ./site { Line, Point }
@@ -37,7 +38,7 @@ pub fn best_offer(
   if not shapes.is_complete() { return none }
 
   positions = shapes.best().positions
-  floor = positions[..shapes.corner_count]
+  floor = shapes.floor()
   coarse = best_on(shapes, grid(floor), worth, is_done)
   fine = best_on(
     shapes,
@@ -78,7 +79,7 @@ fn best_on(
 // How far the spot is from a point, to the nearest 50 mm, so that nobody takes it for a length to
 // enter.
 pub fn Tripod.about_mm(self, fit: Fit, point: Point) -> Int {
-  50 * inspection.extent((fit.positions[point] - @spot).length() / 50.0)
+  50 * extent((fit.positions[point] - @spot).length() / 50.0)
 }
 
 // A mark may be this far from each distance that's asked for: half for the rounding, and half for
@@ -105,7 +106,7 @@ const kept_share = 0.5
 // or can't see all its points.
 fn Offer.as_worded(self, shapes: Shapes, to_beat: F64, worth: fn(Tripod) -> F64) -> Offer? {
   fit = shapes.best()
-  floor = fit.positions[..shapes.corner_count]
+  floor = shapes.floor()
   spots = @tripod.spots_alike(fit).filter(spot => polygon.contains(floor, spot))
   if spots.any(spot => (spot - @tripod.spot).length() > max_stray_mm) { return none }
 
@@ -150,9 +151,8 @@ fn Tripod.spots_alike(self, fit: Fit) -> List<Position> {
 // The ways to tie a mark at this spot.
 pub fn tripods(shapes: Shapes, spot: Position) -> List<Tripod> {
   positions = shapes.best().positions
-  visible = shapes.placed.filter(
-    point => stays_wholly_on_floor(positions[..shapes.corner_count], spot, positions[point])
-  )
+  visible =
+    shapes.placed.filter(point => stays_wholly_on_floor(shapes.floor(), spot, positions[point]))
   nearest = visible.sorted_by(point => (positions[point] - spot).length())
   marks = nearest.filter(point => point >= shapes.corner_count)
   near_marks = marks.first_items(max_mark_anchors)

@@ -13,6 +13,14 @@ pub data Corner { x_mm: Int, y_mm: Int, angle: Degrees }
 // A fitted length. No chain of readings can reach the limit.
 pub type Extent = Int where 0 <= it <= 100_000_000
 
+pub fn whole_mm(mm: F64) -> Int {
+  mm.round().to_int() else panic("a distance on a floor is finite")
+}
+
+pub fn extent(mm: F64) -> Extent {
+  Extent.of(whole_mm(mm)) else panic("a fit stays near its lengths")
+}
+
 // `length_mm` is what all the readings give together, and `measured_mm` is the side's own reading.
 // `check_mm` is what the readings give without that one. For a side that couldn't be measured, it's
 // what they give without the one that moves it most. It's none if they can't say precisely.

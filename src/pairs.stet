@@ -64,9 +64,8 @@ pub fn find(
 // The lines that account for at least this share of the misfit, the worst first.
 fn misfits(disputed: Shapes, skipped: Line?, least_share: F64) -> List<Line> {
   precision = Precision(disputed.best(), disputed.lengths)
-  precision.rows
+  precision.worst_first()
     .filter(row => precision.surprise(row).powi(2) >= least_share * precision.fit.cost)
-    .sorted_by(row => -precision.surprise(row))
     .map(row => row.length.line)
     .filter(line => skipped != line)
 }

@@ -57,6 +57,8 @@ pub fn Precision.surprise(self, row: Row) -> F64 {
   min(row.residual.abs() / row.redundancy.sqrt(), @fit.cost.sqrt())
 }
 
+pub fn Precision.worst_first(self) -> List<Row> { @rows.sorted_by(row => -@surprise(row)) }
+
 // Whether some reading is out of tolerance with what the others give for it, and by more than the
 // ordinary scatter of those others could explain.
 pub fn Precision.has_conflict(self, tolerance: F64) -> Bool {

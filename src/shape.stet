@@ -33,6 +33,10 @@ pub data Shapes {
 
 pub fn Shapes.best(self) -> Fit { @fits[0] }
 
+// The floor as one of the fits has it, and as the best one does.
+pub fn Shapes.floor_of(self, fit: Fit) -> [Position] { fit.floor(@corner_count) }
+pub fn Shapes.floor(self) -> [Position] { @floor_of(@fits[0]) }
+
 pub fn Shapes.is_complete(self) -> Bool {
   every corner in 0..@corner_count { @placed.has(corner) }
 }
@@ -195,10 +199,9 @@ fn judged(take shapes: Shapes, tolerance: F64) -> Shapes {
 
   (corner_count, is_complete) = (shapes.corner_count, shapes.is_complete())
   if is_complete {
-    simple = shapes.fits.filter(fit => not polygon.counts_as_crossed(fit.positions[..corner_count]))
+    simple = shapes.fits.filter(fit => not polygon.counts_as_crossed(fit.floor(corner_count)))
     if simple.is_empty() { return Shapes { ..shapes, verdict: :crossed } }
-    shapes.crossed =
-      shapes.fits.filter(fit => polygon.counts_as_crossed(fit.positions[..corner_count]))
+    shapes.crossed = shapes.fits.filter(fit => polygon.counts_as_crossed(fit.floor(corner_count)))
     shapes.fits = simple
   }
 
@@ -217,18 +220,17 @@ fn judged(take shapes: Shapes, tolerance: F64) -> Shapes {
   }
 
   // A corner that's folded inward takes away floor, and most corners aren't.
-  shapes.fits.sort_by(fit => -polygon.signed_area(fit.positions[..corner_count]).abs())
+  shapes.fits.sort_by(fit => -polygon.signed_area(fit.floor(corner_count)).abs())
   Shapes { ..shapes, verdict: :ambiguous }
 }
 
 // For a crossed shape. An outline whose only fault is a sharp corner may be the true one, so it's
 // preferred to any that crosses itself.
 pub fn Shapes.sharp_corners(self) -> List<Point> {
-  likeliest = @fits.first_where(fit => not polygon.crosses_itself(fit.positions[..@corner_count]))
-    else @best()
+  likeliest = @fits.first_where(fit => not polygon.crosses_itself(@floor_of(fit))) else @best()
   List
     .filled_by(@corner_count, corner => Point(corner))
-    .filter(corner => polygon.is_sharp(likeliest.positions[..@corner_count], corner))
+    .filter(corner => polygon.is_sharp(@floor_of(likeliest), corner))
 }
 
 // The most that two fits differ on the distance between two corners.
@@ -255,9 +257,5 @@ pub fn Shapes.spread(self, line: Line) -> F64 {
 // a place.
 pub fn Shapes.stays_on_floor(self, fit: Fit, line: Line) -> Bool {
   if not @is_complete() { return true }
-  polygon.stays_on_floor(
-    fit.positions[..@corner_count],
-    fit.positions[line.from],
-    fit.positions[line.to],
-  )
+  polygon.stays_on_floor(@floor_of(fit), fit.positions[line.from], fit.positions[line.to])
 }

@@ -21,7 +21,7 @@ pub fn loose_angles(crossed: Shapes, tolerance: F64) -> LooseAngles? {
 }
 
 fn loose_in(crossed: Shapes, fit: Fit, tolerance: F64) -> LooseAngles? {
-  (precision, corners) = (Precision(fit, crossed.lengths), fit.positions[..crossed.corner_count])
+  (precision, corners) = (Precision(fit, crossed.lengths), crossed.floor_of(fit))
   var angles = List<Quantity>()
   for i in 0..corners.size {
     angle = precision.quantity(inspection.swing(corners, i, arm: 1.0))

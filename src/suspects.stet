@@ -4,10 +4,9 @@
 import math { tau }
 import ./cholesky { dot }
 import ./fit { Fit }
-import ./inspection
 import ./network { Network }
 import ./notebook { Length }
-import ./outline { Extent }
+import ./outline { Extent, extent }
 import ./precision { Precision, Row }
 import ./shape { Shapes }
 import ./slips { Slip }
@@ -30,8 +29,7 @@ const max_tried = 24
 
 // Returns at least one suspect, the likeliest first.
 pub fn rank(network: Network, disputed: Shapes) -> List<Suspect> {
-  precision = Precision(disputed.best(), disputed.lengths)
-  worst = precision.rows.sorted_by(row => -precision.surprise(row))
+  worst = Precision(disputed.best(), disputed.lengths).worst_first()
   tried = worst.first_items(max_tried)
   whole = explanations(network, disputed, tried)
   if not whole.is_empty() {
@@ -91,7 +89,7 @@ fn theory(fit: Fit, others: [Length], length: Length, tolerance: F64) -> Theory 
   }
 
   Theory {
-    suspect: Suspect { length, expected_mm: inspection.extent(expected), slip },
+    suspect: Suspect { length, expected_mm: extent(expected), slip },
     weight: total.ln() - fit.cost / (2.0 * scatter * scatter),
   }
 }
