@@ -19,23 +19,38 @@ pub fn along(outline: Outline, is_wall: [Bool], side: Size, inset: Inset) -> Cen
     result is some(line) and line.start_mm == 0 and line.end_mm == outline.sides[side].length_mm
   }
 
-  (before, after) = ((side + is_wall.size - 1) % is_wall.size, (side + 1) % is_wall.size)
-  wall_before = if is_wall[before] { some(outline.sides[before].length_mm) } else { none }
-  wall_after = if is_wall[after] { some(outline.sides[after].length_mm) } else { none }
+  next = (side + 1) % is_wall.size
   CenterLine {
-    start_mm: try short_of(outline.corners[side].angle, wall_before, inset),
+    start_mm: try short_of(outline, side, wall_before(is_wall, side), inset),
     end_mm: outline.sides[side].length_mm
-      - try short_of(outline.corners[after].angle, wall_after, inset),
+      - try short_of(outline, next, wall_after(is_wall, side), inset),
   }
 }
 
+// The side that comes before this one, if that's a wall.
+pub fn wall_before(is_wall: [Bool], side: Size) -> Size? {
+  require side < is_wall.size
+
+  before = if side == 0 { is_wall.size - 1 } else { side - 1 }
+  if is_wall[before] { before } else { none }
+}
+
+pub fn wall_after(is_wall: [Bool], side: Size) -> Size? {
+  require side < is_wall.size
+
+  after = if side == is_wall.size - 1 { 0 } else { side + 1 }
+  if is_wall[after] { after } else { none }
+}
+
 // How far short of a corner the line stops, which is negative if it runs past. It stops at the wall
-// there, if `wall_mm` gives the length of one, and otherwise at the next center line.
-fn short_of(angle: Degrees, wall_mm: outline.Extent?, inset: Inset) -> Int? {
+// there, if there is one, and otherwise at the next center line.
+fn short_of(outline: Outline, corner: Size, wall: Size?, inset: Inset) -> Int? {
   if inset == 0 { return 0 }
 
-  wall = wall_mm else return whole_mm(F64(inset) / (radians(angle) / 2.0).tan())
-  if angle >= 180 or whole_mm(F64(inset) / radians(angle).sin()) > wall { return none }
+  angle = outline.corners[corner].angle
+  side = wall else return whole_mm(F64(inset) / (radians(angle) / 2.0).tan())
+  wall_mm = outline.sides[side].length_mm
+  if angle >= 180 or whole_mm(F64(inset) / radians(angle).sin()) > wall_mm { return none }
   whole_mm(F64(inset) / radians(angle).tan())
 }
 

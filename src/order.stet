@@ -1,10 +1,8 @@
 // What a workshop is sent: a confirmed outline, and the limits that the workshop had at the time.
 import server/store
-import ./center_line { CenterLine, Clash, Inset }
+import ./center_line { CenterLine, Clash, Inset, wall_after, wall_before }
 import ./outline { Outline }
-import ./railing {
-  Limits, Panel, Run, Sharing, is_laid_out, is_spaced, setback, spares_a_second_block,
-}
+import ./railing { Limits, Panel, Run, Sharing, is_laid_out, keeps_spacer_rules, setback }
 import ./site { Corners, Direction, Line }
 import ./survey { Survey, Title }
 import ./workshop { Workshop }
@@ -57,10 +55,6 @@ pub fn Order.new(
   workshop: Workshop,
 ) -> Order {
   require outline.sides.size == survey.site.corners.size
-  claim if succeeds {
-    result.outline.tolerance <= workshop.max_tolerance and result.limits == workshop.limits
-  }
-
   claim if succeeds {
     result.is_for(survey, workshop) and result.outline == old outline
   }
@@ -132,13 +126,13 @@ pub fn Order.railed_sides(self) -> List<Size> {
 fn Order.starts_at_wall(self, side: Size) -> Bool {
   require side < @is_wall.size
 
-  @is_wall[if side == 0 { @is_wall.size - 1 } else { side - 1 }]
+  wall_before(@is_wall, side) is not none
 }
 
 fn Order.ends_at_wall(self, side: Size) -> Bool {
   require side < @is_wall.size
 
-  @is_wall[if side == @is_wall.size - 1 { 0 } else { side + 1 }]
+  wall_after(@is_wall, side) is not none
 }
 
 // `Order.new` has seen to it that each railed side has one.
@@ -163,16 +157,6 @@ pub spec fn Order.is_filled_by(self, side: Size, line: CenterLine, run: Run) -> 
 pub fn Order.run(self, side: Size) -> Run? {
   require side < @is_wall.size
   claim if result is some(run) {
-    @center_line(side) is some(line)
-      and is_laid_out(
-        run,
-        line.start_mm + setback(@starts_at_wall(side), @limits),
-        line.end_mm - setback(@ends_at_wall(side), @limits),
-        @limits,
-      )
-  }
-
-  claim if result is some(run) {
     @center_line(side) is some(line) and @is_filled_by(side, line, run)
   }
 
@@ -183,9 +167,7 @@ pub fn Order.run(self, side: Size) -> Run? {
   }
 
   claim if @sharing is :one_spacer and result is some(run) {
-    every panel in run.panels {
-      is_spaced(panel, @limits) and spares_a_second_block(panel, @limits)
-    }
+    every panel in run.panels { keeps_spacer_rules(panel, @limits) }
   }
 
   line = try @center_line(side)

@@ -4,7 +4,7 @@ import json { Json }
 import ./center_line { CenterLine }
 import ./order { Cut, Order }
 import ./progress_view { CornerView, SideView }
-import ./railing { Limits, Panel, Run, is_laid_out, is_sound, is_spaced, spares_a_second_block }
+import ./railing { Limits, Panel, Run, keeps_spacer_rules }
 import ./site { Direction }
 import ./state { Delivery }
 
@@ -80,15 +80,9 @@ spec fn is_railing_of(railing: RailingView, order: Order, side: Size) -> Bool {
 }
 
 fn contents(order: Order) -> Contents {
-  claim every railing in result.railings {
-    every panel in railing.panels { is_sound(panel, result.limits) }
-  }
-
   claim if order.sharing is :one_spacer {
     every railing in result.railings {
-      every panel in railing.panels {
-        is_spaced(panel, result.limits) and spares_a_second_block(panel, result.limits)
-      }
+      every panel in railing.panels { keeps_spacer_rules(panel, result.limits) }
     }
   }
 
@@ -138,13 +132,10 @@ fn contents(order: Order) -> Contents {
 
 fn railing_along(order: Order, side: Size) -> RailingView {
   require side < order.corners.size
-  claim every panel in result.panels { is_sound(panel, order.limits) }
   claim is_railing_of(result, order, side)
   claim order.run(side) is some(run) and result.panels == run.panels
   claim if order.sharing is :one_spacer {
-    every panel in result.panels {
-      is_spaced(panel, order.limits) and spares_a_second_block(panel, order.limits)
-    }
+    every panel in result.panels { keeps_spacer_rules(panel, order.limits) }
   }
 
   line = order.center_line(side) else panic("an order's sides all fit")

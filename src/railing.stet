@@ -26,7 +26,7 @@ pub data Panel is Json { length_mm: Int, bars: Size, gaps_mm: List<Int> }
 // `posts_mm` has each post's center, measured along the edge from the side's first corner.
 pub data Run { posts_mm: List<Int>, panels: List<Panel> }
 
-pub spec fn is_sound(panel: Panel, limits: Limits) -> Bool {
+spec fn is_sound(panel: Panel, limits: Limits) -> Bool {
   panel.gaps_mm.size == panel.bars + 1
     and panel.bars * limits.bar_width_mm + panel.gaps_mm.sum() == panel.length_mm
     and every gap in panel.gaps_mm { 1 <= gap <= limits.max_gap_mm }
@@ -48,7 +48,7 @@ spec fn uses_spacer(panel: Panel, spacer: Int) -> Bool {
 
 // The spacer is an equal share, rounded down if that will do, and otherwise up. The first gap has
 // the odd millimeter.
-pub spec fn is_spaced(panel: Panel, limits: Limits) -> Bool {
+spec fn is_spaced(panel: Panel, limits: Limits) -> Bool {
   share = (panel.length_mm - panel.bars * limits.bar_width_mm) / (panel.bars + 1)
   spacer = if could_use(panel, share, limits) { share } else { share + 1 }
   panel.gaps_mm.size == panel.bars + 1
@@ -58,11 +58,16 @@ pub spec fn is_spaced(panel: Panel, limits: Limits) -> Bool {
 
 // The welder never has to change blocks if any one block could do the panel, and one always can if
 // bars are narrower than the widest gap.
-pub spec fn spares_a_second_block(panel: Panel, limits: Limits) -> Bool {
+spec fn spares_a_second_block(panel: Panel, limits: Limits) -> Bool {
   panel.gaps_mm.size < 4
     or uses_spacer(panel, panel.gaps_mm[1])
     or (limits.bar_width_mm >= limits.max_gap_mm
       and every spacer: Int { not could_use(panel, spacer, limits) })
+}
+
+// All that `one_spacer` promises of a panel.
+pub spec fn keeps_spacer_rules(panel: Panel, limits: Limits) -> Bool {
+  is_spaced(panel, limits) and spares_a_second_block(panel, limits)
 }
 
 // Splits a total into whole parts that differ by at most 1, with the larger ones first.
@@ -166,9 +171,7 @@ pub fn lay_out(first: Int, last: Int, limits: Limits, sharing: Sharing) -> Run? 
   }
 
   claim if sharing is :one_spacer and result is some(run) {
-    every panel in run.panels {
-      is_spaced(panel, limits) and spares_a_second_block(panel, limits)
-    }
+    every panel in run.panels { keeps_spacer_rules(panel, limits) }
   }
 
   // The posts depend on the span and the spacing alone, so `sharing` moves none.
@@ -196,9 +199,7 @@ pub fn lay_out(first: Int, last: Int, limits: Limits, sharing: Sharing) -> Run? 
     }
 
     invariant if sharing is :one_spacer {
-      every panel in run.panels {
-        is_spaced(panel, limits) and spares_a_second_block(panel, limits)
-      }
+      every panel in run.panels { keeps_spacer_rules(panel, limits) }
     }
 
     run.panels.push(try fill(try Extent.of(spacing - limits.post_width_mm), limits, sharing))
