@@ -4,12 +4,11 @@ import ./dispute { Dispute }
 import ./effort
 import ./inspection { Inspection }
 import ./leftovers
-import ./network { Network }
-import ./outline { Corner, Outline, Side }
+import ./outline { Corner, Side }
 import ./pairs { Pairs }
 import ./planner { Anchor, Choice, Planner }
 import ./shape { Shapes }
-import ./site { Direction, Line, Point }
+import ./site { Line, Point }
 import ./survey { Survey }
 import ./suspects { Suspect }
 
@@ -38,87 +37,6 @@ pub data Assessment {
   sharp: List<Point> = [],
 }
 
-// The only way from a survey to the geometry, so replaced readings never get there.
-fn network_of(survey: Survey) -> Network {
-  claim result.lengths == survey.notebook.current()
-  claim result.corner_count == survey.site.corners.size
-  claim result.point_count == survey.site.point_count()
-
-  Network {
-    corner_count: survey.site.corners.size,
-    point_count: survey.site.point_count(),
-    lengths: survey.notebook.current(),
-    tolerance: F64(survey.tolerance),
-  }
-}
-
-// Returns none unless the survey is ready for the workshop.
-pub fn confirmed_outline(survey: Survey) -> Outline? {
-  claim if result is some(outline) {
-    outline.sides.size == survey.site.corners.size and outline.tolerance == survey.tolerance
-  }
-
-  claim if result is some(outline) { outline.holds_together(survey.site.direction) }
-
-  // No two railings lie almost on top of each other.
-  claim if result is some(outline) {
-    every corner in outline.corners { 10 <= corner.angle <= 350 }
-  }
-
-  // A side that has a current reading is held to that one.
-  claim if result is some(outline) {
-    every i, line in survey.site.sides() {
-      every length in survey.notebook.current() {
-        if length.line == line { outline.sides[i].measured_mm == length.mm }
-      }
-    }
-  }
-
-  // No side is confirmed by its own reading.
-  claim if result is some(outline) {
-    found = shape.reconstruct(network_of(survey))
-    every i, line in survey.site.sides() {
-      inspection.is_independent(outline.sides[i], line, found.best(), found.lengths)
-    }
-  }
-
-  outline_of(network_of(survey), survey.site.direction, survey.tolerance)
-}
-
-// A survey, and its outline if it's confirmed. No other survey's outline can be put with it.
-pub type Checked { pub readonly survey: Survey, pub readonly outline: Outline? }
-  claim @outline == confirmed_outline(@survey)
-
-pub fn Checked.new(survey: Survey) -> Checked {
-  Checked { survey, outline: confirmed_outline(survey) }
-}
-
-fn outline_of(network: Network, direction: Direction, tolerance: Int) -> Outline? {
-  claim if result is some(outline) { outline.holds_together(direction) }
-  claim if result is some(outline) {
-    every corner in outline.corners { 10 <= corner.angle <= 350 }
-  }
-
-  claim if result is some(outline) {
-    found = shape.reconstruct(network)
-    every i, line in site.sides(network.corner_count) {
-      inspection.is_independent(outline.sides[i], line, found.best(), found.lengths)
-    }
-  }
-
-  shapes = shape.reconstruct(network)
-  if shapes.verdict is not :fixed { return none }
-  inspection.inspect(shapes, network, tolerance).outline(direction, tolerance)
-}
-
-// Whatever was replaced or struck out along the way, the same current readings give the same
-// outline.
-pub proof fn only_current_readings_count(a: Survey, b: Survey) {
-  require a.site == b.site, a.tolerance == b.tolerance
-  require a.notebook.current() == b.notebook.current()
-  claim confirmed_outline(a) == confirmed_outline(b)
-}
-
 // A line that has no current reading, and is neither blocked nor given up.
 spec fn is_new(survey: Survey, line: Line) -> Bool {
   survey.notebook.strike_count(line) < 2
@@ -135,7 +53,7 @@ spec fn plans_for(planner: Planner, survey: Survey) -> Bool {
 fn planner_for(survey: Survey) -> Planner {
   claim plans_for(result, survey)
 
-  Planner(network_of(survey), survey.site.blocked, effort.given_up(survey))
+  Planner(survey.network(), survey.site.blocked, effort.given_up(survey))
 }
 
 // Whether a task is one that the installer can be asked to do. Going back to a line raises one of
@@ -172,7 +90,7 @@ pub fn assess(survey: Survey) -> Assessment {
 fn assess_with_room(survey: Survey) -> Assessment {
   claim is_fair(survey, result.task)
 
-  network = network_of(survey)
+  network = survey.network()
   shapes = shape.reconstruct(network)
   planner = planner_for(survey)
   if shapes.verdict is :crossed {
@@ -271,7 +189,7 @@ fn measuring_task(
 
   if new_lines(survey, planner, choice) is some(task) { return task }
 
-  network = network_of(survey)
+  network = survey.network()
   lines = leftovers.worth_trying(network, planner.open, shapes, checks)
   if not lines.is_empty() { return :measure(lines) }
 
@@ -348,7 +266,7 @@ fn hunting_task(survey: Survey, planner: Planner, disputed: Shapes, ranked: [Sus
   blamed = if effort.is_erratic(survey, lines[0]) {
     Pairs {}
   } else {
-    pairs.find(network_of(survey), disputed, single?.length.line)
+    pairs.find(survey.network(), disputed, single?.length.line)
   }
 
   if blamed.could_be_to_blame() {

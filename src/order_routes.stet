@@ -7,7 +7,7 @@ import server/private_rows { Private }
 import server/saved_state { Tx }
 import server/verbs { Verbs }
 import ./access
-import ./assessment { Checked }
+import ./confirmation { Checked }
 import ./order { Misfit, Order, OrderError }
 import ./order_view { OrderStatus, OrderView, Preview }
 import ./paging { Page }

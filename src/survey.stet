@@ -1,5 +1,6 @@
 // All that an installer has entered about one balcony.
 import ./center_line { Inset }
+import ./network { Network }
 import ./notebook { Notebook }
 import ./site { Site }
 
@@ -18,6 +19,20 @@ pub data Survey {
   notebook: Notebook = Notebook(),
   sent: Sent? = none,
   inset: Inset = 0,
+}
+
+// The only way from a survey to the geometry, so replaced readings never get there.
+pub fn Survey.network(self) -> Network {
+  claim result.lengths == @notebook.current()
+  claim result.corner_count == @site.corners.size
+  claim result.point_count == @site.point_count()
+
+  Network {
+    corner_count: @site.corners.size,
+    point_count: @site.point_count(),
+    lengths: @notebook.current(),
+    tolerance: F64(@tolerance),
+  }
 }
 
 // A reading names its points by their numbers, so renaming a point would rewrite it too.

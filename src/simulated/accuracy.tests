@@ -1,5 +1,6 @@
 // How true an outline comes out, and how large a mistake can pass.
-import /src/assessment { assess, confirmed_outline }
+import /src/assessment { assess }
+import /src/confirmation { confirmed_outline }
 import /src/notebook { Length }
 import /src/samples { true_mm }
 import ./balconies { Plan }

@@ -1,5 +1,6 @@
 // Corners that are named out of order.
-import /src/assessment { Status, assess, confirmed_outline }
+import /src/assessment { Status, assess }
+import /src/confirmation { confirmed_outline }
 import /src/samples { at, every_line, line, measured, skewed, survey_with }
 import /src/site
 import ./balconies { Plan }

@@ -4,7 +4,8 @@
 import math { tau }
 import random { Rng }
 import vectors { vec2 }
-import /src/assessment { Assessment, Task, assess, confirmed_outline }
+import /src/assessment { Assessment, Task, assess }
+import /src/confirmation { confirmed_outline }
 import /src/fit { Position }
 import /src/notebook { Length }
 import /src/planner { Anchor }

@@ -1,7 +1,8 @@
 // Corners under 10° or over 350°, and shallow curves that only seem to have one.
 import random { Rng }
 import vectors { vec2 }
-import /src/assessment { Status, assess, confirmed_outline }
+import /src/assessment { Status, assess }
+import /src/confirmation { confirmed_outline }
 import /src/progress_view
 import /src/samples { at, every_line, survey_with }
 import ./installers { Installer }
