@@ -6,11 +6,12 @@ import ./inspection { Inspection }
 import ./leftovers
 import ./outline { Corner, Side }
 import ./pairs { Pairs }
-import ./planner { Anchor, Choice, Planner }
+import ./planner
 import ./shape { Shapes }
 import ./site { Line, Point }
 import ./survey { Survey }
 import ./suspects { Suspect }
+import ./worksheet { Anchor, Choice, Worksheet }
 
 pub type Status = measuring | checking | disagreeing | crossed | ready
 
@@ -46,14 +47,14 @@ spec fn is_new(survey: Survey, line: Line) -> Bool {
     }
 }
 
-spec fn plans_for(planner: Planner, survey: Survey) -> Bool {
-  every line in planner.open { is_new(survey, line) }
+spec fn is_sheet_of(sheet: Worksheet, survey: Survey) -> Bool {
+  every line in sheet.open { is_new(survey, line) }
 }
 
-fn planner_for(survey: Survey) -> Planner {
-  claim plans_for(result, survey)
+fn sheet_for(survey: Survey) -> Worksheet {
+  claim is_sheet_of(result, survey)
 
-  Planner(survey.network(), survey.site.blocked, effort.given_up(survey))
+  Worksheet(survey.network(), survey.site.blocked, effort.given_up(survey))
 }
 
 // Whether a task is one that the installer can be asked to do. Going back to a line raises one of
@@ -92,13 +93,13 @@ fn assess_with_room(survey: Survey) -> Assessment {
 
   network = survey.network()
   shapes = shape.reconstruct(network)
-  planner = planner_for(survey)
+  sheet = sheet_for(survey)
   if shapes.verdict is :crossed {
-    lines = planner.to_firm_up(shapes)
+    lines = planner.to_firm_up(sheet, shapes)
     if not lines.is_empty() {
       return Assessment {
         status: :measuring,
-        task: measuring_task(survey, planner, :lines(lines), shapes),
+        task: measuring_task(survey, sheet, :lines(lines), shapes),
       }
     }
   }
@@ -106,31 +107,31 @@ fn assess_with_room(survey: Survey) -> Assessment {
   match shapes.verdict {
     :incomplete => Assessment {
       status: :measuring,
-      task: measuring_task(survey, planner, planner.to_complete(), shapes),
+      task: measuring_task(survey, sheet, planner.to_complete(sheet), shapes),
     }
     :ambiguous => Assessment {
       status: :measuring,
-      task: measuring_task(survey, planner, planner.to_fix(shapes), shapes),
+      task: measuring_task(survey, sheet, planner.to_fix(sheet, shapes), shapes),
     }
     :conflict | :crossed => {
       ranked = suspects.rank(network, shapes)
       status = if shapes.verdict is :crossed { Status.crossed } else { Status.disagreeing }
-      task = hunting_task(survey, planner, shapes, ranked)
+      task = hunting_task(survey, sheet, shapes, ranked)
       sharp = if status is :crossed { shapes.sharp_corners() } else { [] }
       Assessment { status, task, suspects: ranked, sharp }
     }
     :fixed =>
-      assess_fixed(survey, planner, shapes, inspection.inspect(shapes, network, survey.tolerance))
+      assess_fixed(survey, sheet, shapes, inspection.inspect(shapes, network, survey.tolerance))
   }
 }
 
 fn assess_fixed(
   survey: Survey,
-  planner: Planner,
+  sheet: Worksheet,
   shapes: Shapes,
   checks: Inspection,
 ) -> Assessment {
-  proved require plans_for(planner, survey)
+  proved require is_sheet_of(sheet, survey)
   claim is_fair(survey, result.task)
 
   if checks.outline(survey.site.direction, survey.tolerance) is some(outline) {
@@ -144,14 +145,14 @@ fn assess_fixed(
 
   Assessment {
     status: :checking,
-    task: checking_task(survey, planner, shapes, checks),
+    task: checking_task(survey, sheet, shapes, checks),
     corners: inspection.corners(shapes.best(), checks.sides.size, survey.site.direction),
     sides: checks.sides,
   }
 }
 
-fn checking_task(survey: Survey, planner: Planner, shapes: Shapes, checks: Inspection) -> Task {
-  proved require plans_for(planner, survey)
+fn checking_task(survey: Survey, sheet: Worksheet, shapes: Shapes, checks: Inspection) -> Task {
+  proved require is_sheet_of(sheet, survey)
   claim is_fair(survey, result)
 
   var missed = List<Line>()
@@ -164,33 +165,33 @@ fn checking_task(survey: Survey, planner: Planner, shapes: Shapes, checks: Inspe
   measured = missed.filter(line => shapes.lengths.any(length => length.line == line))
   if again(effort.unrepeated(survey, measured)) is some(task) { return task }
 
-  choice = planner.to_check(shapes, checks)
+  choice = planner.to_check(sheet, shapes, checks)
   if missed.is_empty() or choice is :lines(_) {
-    return measuring_task(survey, planner, choice, shapes, checks)
+    return measuring_task(survey, sheet, choice, shapes, checks)
   }
 
   // So are the lines that its check comes from.
   dispute = Dispute(shapes, survey.tolerance)
   again(effort.unrepeated(survey, dispute.foremost))
     else again(effort.short_of_three(survey, dispute.foremost))
-    else settling_task(survey, planner, choice, missed)
+    else settling_task(survey, sheet, choice, missed)
     else last_task(survey, missed, dispute)
 }
 
 fn measuring_task(
   survey: Survey,
-  planner: Planner,
+  sheet: Worksheet,
   choice: Choice,
   shapes: Shapes,
   checks: read Inspection? = none,
 ) -> Task {
-  proved require plans_for(planner, survey) and planner.allows(choice)
+  proved require is_sheet_of(sheet, survey) and sheet.allows(choice)
   claim is_fair(survey, result)
 
-  if new_lines(survey, planner, choice) is some(task) { return task }
+  if new_lines(survey, sheet, choice) is some(task) { return task }
 
   network = survey.network()
-  lines = leftovers.worth_trying(network, planner.open, shapes, checks)
+  lines = leftovers.worth_trying(network, sheet.open, shapes, checks)
   if not lines.is_empty() { return :measure(lines) }
 
   // The lines that were given up may be the very ones that it lacks.
@@ -201,22 +202,18 @@ fn measuring_task(
   if survey.site.marks.size < site.max_marks { return :clear_a_line }
 
   blocked = survey.site.blocked.filter(line => not network.has(line))
-  if leftovers.is_too_thin(planner.open, blocked, shapes, checks) {
-    :too_thin
-  } else {
-    :clear_a_line
-  }
+  if leftovers.is_too_thin(sheet.open, blocked, shapes, checks) { :too_thin } else { :clear_a_line }
 }
 
 // The sides come before any diagonal. Returns none if it takes a mark that isn't worth asking for.
-fn new_lines(survey: Survey, planner: Planner, choice: Choice) -> Task? {
-  proved require plans_for(planner, survey) and planner.allows(choice)
+fn new_lines(survey: Survey, sheet: Worksheet, choice: Choice) -> Task? {
+  proved require is_sheet_of(sheet, survey) and sheet.allows(choice)
   claim if result is some(task) { is_fair(survey, task) }
   claim if result is none and survey.site.marks.size < site.max_marks {
     not survey.site.blocked.is_empty()
   }
 
-  sides = planner.open_sides()
+  sides = sheet.open_sides()
   if not sides.is_empty() { return Task.measure(sides) }
   match choice {
     :lines(lines) => Task.measure(lines)
@@ -227,16 +224,16 @@ fn new_lines(survey: Survey, planner: Planner, choice: Choice) -> Task? {
 }
 
 // New lines that are meant to settle a doubt about these, unless marks have already failed to.
-fn settling_task(survey: Survey, planner: Planner, choice: Choice, suspected: [Line]) -> Task? {
-  proved require plans_for(planner, survey) and planner.allows(choice)
+fn settling_task(survey: Survey, sheet: Worksheet, choice: Choice, suspected: [Line]) -> Task? {
+  proved require is_sheet_of(sheet, survey) and sheet.allows(choice)
   claim if result is some(task) { is_fair(survey, task) }
 
   if choice is :mark(_) and effort.has_had_its_marks(survey, suspected) { return none }
-  new_lines(survey, planner, choice)
+  new_lines(survey, sheet, choice)
 }
 
-fn hunting_task(survey: Survey, planner: Planner, disputed: Shapes, ranked: [Suspect]) -> Task {
-  proved require plans_for(planner, survey)
+fn hunting_task(survey: Survey, sheet: Worksheet, disputed: Shapes, ranked: [Suspect]) -> Task {
+  proved require is_sheet_of(sheet, survey)
   claim is_fair(survey, result)
 
   dispute = Dispute(disputed, survey.tolerance)
@@ -252,7 +249,7 @@ fn hunting_task(survey: Survey, planner: Planner, disputed: Shapes, ranked: [Sus
 
   // The blunder repeats itself, as when something bends the tape. Only new lines can single it out.
   if explanations > 1 {
-    return settling_task(survey, planner, planner.to_single_out(ranked), lines)
+    return settling_task(survey, sheet, planner.to_single_out(sheet, ranked), lines)
       else last_task(survey, lines, dispute)
   }
 
@@ -270,7 +267,7 @@ fn hunting_task(survey: Survey, planner: Planner, disputed: Shapes, ranked: [Sus
   }
 
   if blamed.could_be_to_blame() {
-    return pairs_task(survey, planner, lines, single, blamed)
+    return pairs_task(survey, sheet, lines, single, blamed)
       else last_task(survey, blamed.along_with(lines), dispute)
   }
 
@@ -285,18 +282,18 @@ fn hunting_task(survey: Survey, planner: Planner, disputed: Shapes, ranked: [Sus
 // A line is struck out only if every explanation needs that. Until then, it takes new lines.
 fn pairs_task(
   survey: Survey,
-  planner: Planner,
+  sheet: Worksheet,
   suspected: [Line],
   single: Suspect?,
   blamed: Pairs,
 ) -> Task? {
-  proved require plans_for(planner, survey)
+  proved require is_sheet_of(sheet, survey)
   claim if result is some(task) { is_fair(survey, task) }
 
   wrong = blamed.in_all()
   if single is not none or wrong.is_empty() {
-    choice = planner.to_rule_out(single, blamed.found, blamed.along_with(suspected))
-    return settling_task(survey, planner, choice, suspected)
+    choice = planner.to_rule_out(sheet, single, blamed.found, blamed.along_with(suspected))
+    return settling_task(survey, sheet, choice, suspected)
   }
 
   if again(effort.unrepeated(survey, wrong)) is some(task) { return task }

@@ -2,11 +2,11 @@
 import json { Json }
 import ./assessment { Assessment, Status, Task }
 import ./outline { Corner, Degrees, Side }
-import ./planner { Anchor }
 import ./site { Ends, Line, Point, Site, max_marks }
 import ./slips { Slip }
 import ./survey { Survey }
 import ./suspects { Suspect }
+import ./worksheet { Anchor }
 
 // The most alternatives and suspects that are worth reading on a balcony.
 const max_shown = 5

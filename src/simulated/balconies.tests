@@ -2,10 +2,10 @@
 import math { tau }
 import vectors { vec2 }
 import /src/fit { Position }
-import /src/planner { Anchor }
 import /src/polygon
 import /src/samples { at, curved, l_shaped, skewed }
 import /src/site { Point }
+import /src/worksheet { Anchor }
 
 pub type Plan =
   | triangle

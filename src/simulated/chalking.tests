@@ -1,8 +1,8 @@
 // Where marks are asked for, and that none is asked for twice.
 import random { Rng }
 import /src/assessment { Task, assess }
-import /src/planner { Anchor }
 import /src/samples { line }
+import /src/worksheet { Anchor }
 import ./installers { Installer, MeasuredMark, Tape }
 
 test "an L doesn't fill one arm with marks" {

@@ -8,12 +8,12 @@ import /src/assessment { Assessment, Task, assess }
 import /src/confirmation { confirmed_outline }
 import /src/fit { Position }
 import /src/notebook { Length }
-import /src/planner { Anchor }
 import /src/polygon
 import /src/progress_view
 import /src/samples { at, is_near, length, line, survey_with, true_mm }
 import /src/site { Line, Point }
 import /src/survey { Survey }
+import /src/worksheet { Anchor }
 import ./balconies { Balcony, Plan, corners_of }
 
 pub data Installer {
