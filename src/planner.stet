@@ -8,7 +8,7 @@ import ./shape { Shapes }
 import ./sharpness
 import ./site { Line, Point }
 import ./suspects { Suspect }
-import ./marks { Offer, Tripod }
+import ./tripods { Offer, Tripod }
 import ./worksheet { Anchor, Choice, Worksheet }
 
 // A request with no distances names the latest mark too, if that was tried from its points.
@@ -205,7 +205,7 @@ fn best_offer(sheet: Worksheet, shapes: Shapes, near: Line, worth: fn(Tripod) ->
   chalked = new_mark(sheet, shapes.placed)
   latest = sheet.marks().filter(mark => chalked != mark).last()
   (fit, placed) = (shapes.best(), sheet.marks().filter(mark => shapes.placed.has(mark)))
-  marks.best_offer(shapes, near, worth, tripod => {
+  tripods.best_offer(shapes, near, worth, tripod => {
     placed.any(mark => tripod.leads_to(mark, fit))
       or (latest is some(mark) and may_be_answer(sheet, mark, tripod.points, placed.has(mark)))
   })
@@ -241,7 +241,7 @@ fn by_mark(
 
   var lines = List<Line>()
   if best?.tripod is some(asked) {
-    possible = marks.tripods(shapes, asked.spot).filter(
+    possible = tripods.at_spot(shapes, asked.spot).filter(
       tripod => sheet.ties(mark, tripod.points).size + sheet.tie_count(mark, tripod.points) == 3
     )
     if possible.max_by(tripod => (tripod.points == asked.points, worth(tripod))) is some(tripod) {

@@ -63,7 +63,7 @@ fn best_on(
     spot => shapes.placed.all(point => (positions[point] - spot).length() > pitch / 2.0)
   )
   hopes = free
-    .flat_map(spot => tripods(shapes, spot))
+    .flat_map(spot => at_spot(shapes, spot))
     .map(tripod => Offer { tripod, worth: worth(tripod) })
   var best: Offer? = none
   for hope in hopes.sorted_by(it => -it.worth) {
@@ -149,7 +149,7 @@ fn Tripod.spots_alike(self, fit: Fit) -> List<Position> {
 }
 
 // The ways to tie a mark at this spot.
-pub fn tripods(shapes: Shapes, spot: Position) -> List<Tripod> {
+pub fn at_spot(shapes: Shapes, spot: Position) -> List<Tripod> {
   positions = shapes.best().positions
   visible =
     shapes.placed.filter(point => stays_wholly_on_floor(shapes.floor(), spot, positions[point]))
