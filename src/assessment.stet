@@ -4,6 +4,7 @@ import ./dispute { Dispute }
 import ./effort
 import ./inspection { Inspection }
 import ./leftovers
+import ./marks
 import ./outline { Corner, Side }
 import ./pairs { Pairs }
 import ./planner
@@ -217,8 +218,7 @@ fn new_lines(survey: Survey, sheet: Worksheet, choice: Choice) -> Task? {
   if not sides.is_empty() { return Task.measure(sides) }
   match choice {
     :lines(lines) => Task.measure(lines)
-    :mark(anchors) if effort.may_chalk(survey, anchors.map(it => it.point)) =>
-      Task.add_mark(anchors)
+    :mark(anchors) if marks.may_chalk(survey, anchors.map(it => it.point)) => Task.add_mark(anchors)
     :mark(_) => none
   }
 }
@@ -228,7 +228,7 @@ fn settling_task(survey: Survey, sheet: Worksheet, choice: Choice, suspected: [L
   proved require is_sheet_of(sheet, survey) and sheet.allows(choice)
   claim if result is some(task) { is_fair(survey, task) }
 
-  if choice is :mark(_) and effort.has_had_its_marks(survey, suspected) { return none }
+  if choice is :mark(_) and marks.has_had_its_marks(survey, suspected) { return none }
   new_lines(survey, sheet, choice)
 }
 

@@ -1,7 +1,8 @@
 // How much the service may ask of the installer. A request that's followed adds a reading, a block
-// or a mark, or strikes a reading out. Each of those has a limit here, so the requests have to end.
+// or a mark, or strikes a reading out. Each of those has a limit, so the requests have to end.
+// The limits on lines are here, and those on marks are in marks.stet.
 import ./dispute { Dispute }
-import ./site { Line, Point, max_marks }
+import ./site { Line }
 import ./survey { Survey }
 
 // A line that never reads the same twice isn't asked for again after this many readings.
@@ -75,48 +76,4 @@ pub fn worn_out(survey: Survey, dispute: Dispute) -> List<Line> {
     is_worn = survey.notebook.reading_count(line) >= max_readings_of_line and not done.has(line)
     is_worn and survey.notebook.strike_count(line) == 0 and not survey.site.blocked.has(line)
   })
-}
-
-// If a point couldn't be reached from this many marks in a row, another is unlikely to do better.
-const max_blocked_marks = 4
-
-// Whether to ask for a mark with clear lines to these points.
-pub fn may_chalk(survey: Survey, anchors: [Point]) -> Bool {
-  claim result or survey.site.marks.size >= max_marks or not survey.site.blocked.is_empty()
-
-  if survey.site.marks.size >= max_marks { return false }
-  if survey.site.marks.size < max_blocked_marks { return true }
-
-  latest = List.filled_by(max_blocked_marks, i => Point(survey.site.point_count() - 1 - i))
-  is_cut_off = anchors.any(anchor => {
-    latest.all(mark => mark != anchor and survey.site.blocked.has(Line.between(anchor, mark)))
-  })
-
-  not is_cut_off or latest.any(mark => serves_elsewhere(survey, mark, anchors))
-}
-
-// A mark that's tied to the shape, but was never tried from all these points, was chalked for some
-// other purpose. So its blocked lines say nothing about a new one.
-fn serves_elsewhere(survey: Survey, mark: Point, anchors: [Point]) -> Bool {
-  ties = survey.notebook.current()
-    .map(length => length.line)
-    .filter(line => line.from == mark or line.to == mark)
-  wanted = anchors.filter(anchor => anchor != mark).map(anchor => Line.between(anchor, mark))
-  ties.size >= 3 and wanted.any(line => not ties.has(line) and not survey.site.blocked.has(line))
-}
-
-const max_marks_for_dispute = 3
-
-// Whether enough marks have failed to settle a doubt about these lines. The doubt dates from when
-// the last of them was first read again, since that's always asked for before a mark.
-pub fn has_had_its_marks(survey: Survey, lines: [Line]) -> Bool {
-  var earlier = Map<Line, Int>(), marks = Set<Point>(), marks_before = 0
-  for reading in survey.notebook.readings {
-    line = reading.length.line
-    if lines.has(line) and (earlier.get(line) else 0) < 2 { marks_before = marks.size }
-    if line.to >= survey.site.corners.size { marks.add(line.to) }
-    earlier.increment(line)
-  }
-
-  marks.size - marks_before >= max_marks_for_dispute
 }
