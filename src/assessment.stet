@@ -4,7 +4,7 @@ import ./dispute { Dispute }
 import ./effort
 import ./inspection { Inspection }
 import ./leftovers
-import ./marks
+import ./marks { NoMark }
 import ./outline { Corner, Side }
 import ./pairs { Pairs }
 import ./planner
@@ -23,7 +23,7 @@ pub type Task =
   | measure_again(List<Line>)
   | strike_out(Line)
   | add_mark(List<Anchor>)
-  | clear_a_line
+  | clear_a_line(NoMark)
   | too_thin
   | unsettled(List<Line>)
   | send
@@ -69,7 +69,7 @@ spec fn is_fair(survey: Survey, task: Task) -> Bool {
         and survey.notebook.strike_count(line) < 2
         and survey.notebook.reading_count(line) < 6
     )
-    :clear_a_line => not survey.site.blocked.is_empty()
+    :clear_a_line(_) => not survey.site.blocked.is_empty()
     else => true
   }
 }
@@ -92,49 +92,39 @@ pub fn assess(survey: Survey) -> Assessment {
 fn assess_with_room(survey: Survey) -> Assessment {
   claim is_fair(survey, result.task)
 
-  network = survey.network()
-  shapes = shape.reconstruct(network)
   sheet = sheet_for(survey)
-  if shapes.verdict is :crossed {
-    lines = planner.to_firm_up(sheet, shapes)
-    if not lines.is_empty() {
-      return Assessment {
-        status: :measuring,
-        task: measuring_task(survey, sheet, :lines(lines), shapes),
-      }
-    }
-  }
-
+  shapes = shape.reconstruct(sheet.network)
   match shapes.verdict {
-    :incomplete => Assessment {
-      status: :measuring,
-      task: measuring_task(survey, sheet, planner.to_complete(sheet), shapes),
+    :incomplete => assess_unfixed(survey, sheet, shapes, planner.to_complete(sheet))
+    :ambiguous => assess_unfixed(survey, sheet, shapes, planner.to_fix(sheet, shapes))
+    :crossed => match planner.to_firm_up(sheet, shapes) {
+      some(choice) => assess_unfixed(survey, sheet, shapes, choice)
+      none => assess_disputed(survey, sheet, shapes)
     }
-    :ambiguous => Assessment {
-      status: :measuring,
-      task: measuring_task(survey, sheet, planner.to_fix(sheet, shapes), shapes),
-    }
-    :conflict | :crossed => {
-      ranked = suspects.rank(network, shapes)
-      status = if shapes.verdict is :crossed { Status.crossed } else { Status.disagreeing }
-      task = hunting_task(survey, sheet, shapes, ranked)
-      sharp = if status is :crossed { shapes.sharp_corners() } else { [] }
-      Assessment { status, task, suspects: ranked, sharp }
-    }
-    :fixed =>
-      assess_fixed(survey, sheet, shapes, inspection.inspect(shapes, network, survey.tolerance))
+    :conflict => assess_disputed(survey, sheet, shapes)
+    :fixed => assess_fixed(survey, sheet, shapes)
   }
 }
 
-fn assess_fixed(
-  survey: Survey,
-  sheet: Worksheet,
-  shapes: Shapes,
-  checks: Inspection,
-) -> Assessment {
+// When the readings agree.
+
+fn assess_unfixed(survey: Survey, sheet: Worksheet, shapes: Shapes, choice: Choice) -> Assessment {
+  proved require is_sheet_of(sheet, survey) and sheet.allows(choice)
+  claim is_fair(survey, result.task)
+
+  task = ask_for(survey, sheet, choice) catch why {
+    // With no one shape to go by, any blocked line might help.
+    measure(leftovers.to_fix(sheet, shapes)) else dead_end(survey, sheet, why, _ => true)
+  }
+
+  Assessment { status: :measuring, task }
+}
+
+fn assess_fixed(survey: Survey, sheet: Worksheet, shapes: Shapes) -> Assessment {
   proved require is_sheet_of(sheet, survey)
   claim is_fair(survey, result.task)
 
+  checks = inspection.inspect(shapes, sheet.network, survey.tolerance)
   if checks.outline(survey.site.direction, survey.tolerance) is some(outline) {
     return Assessment {
       status: :ready,
@@ -146,13 +136,19 @@ fn assess_fixed(
 
   Assessment {
     status: :checking,
-    task: checking_task(survey, sheet, shapes, checks),
+    task: task_for_unconfirmed_shape(survey, sheet, shapes, checks),
     corners: inspection.corners(shapes.best(), checks.sides.size, survey.site.direction),
     sides: checks.sides,
   }
 }
 
-fn checking_task(survey: Survey, sheet: Worksheet, shapes: Shapes, checks: Inspection) -> Task {
+// Either a side misses its check, or the checks aren't firm enough yet.
+fn task_for_unconfirmed_shape(
+  survey: Survey,
+  sheet: Worksheet,
+  shapes: Shapes,
+  checks: Inspection,
+) -> Task {
   proved require is_sheet_of(sheet, survey)
   claim is_fair(survey, result)
 
@@ -167,72 +163,66 @@ fn checking_task(survey: Survey, sheet: Worksheet, shapes: Shapes, checks: Inspe
   if again(effort.unrepeated(survey, measured)) is some(task) { return task }
 
   choice = planner.to_check(sheet, shapes, checks)
-  if missed.is_empty() or choice is :lines(_) {
-    return measuring_task(survey, sheet, choice, shapes, checks)
+  if not missed.is_empty() and choice is :mark(_) {
+    // So are the lines that its check comes from.
+    dispute = Dispute(shapes, survey.tolerance)
+    return again(effort.unrepeated(survey, dispute.foremost))
+      else again(effort.short_of_three(survey, dispute.foremost))
+      else ask_for_evidence(survey, sheet, choice, missed)
+      else task_for_deadlock(survey, missed, dispute)
   }
 
-  // So are the lines that its check comes from.
-  dispute = Dispute(shapes, survey.tolerance)
-  again(effort.unrepeated(survey, dispute.foremost))
-    else again(effort.short_of_three(survey, dispute.foremost))
-    else settling_task(survey, sheet, choice, missed)
-    else last_task(survey, missed, dispute)
+  ask_for(survey, sheet, choice) catch why {
+    measure(leftovers.to_check(sheet, shapes, checks)) else dead_end(
+      survey,
+      sheet,
+      why,
+      blocked => leftovers.may_clearing_help(sheet, blocked, shapes, checks),
+    )
+  }
 }
 
-fn measuring_task(
+// Says why a survey can't go on, when there can be no mark and no open line would help.
+fn dead_end(
   survey: Survey,
   sheet: Worksheet,
-  choice: Choice,
-  shapes: Shapes,
-  checks: read Inspection? = none,
+  why: NoMark,
+  may_clearing_help: fn([Line]) -> Bool,
 ) -> Task {
-  proved require is_sheet_of(sheet, survey) and sheet.allows(choice)
+  proved require why is :no_room or not survey.site.blocked.is_empty()
   claim is_fair(survey, result)
-
-  if new_lines(survey, sheet, choice) is some(task) { return task }
-
-  network = survey.network()
-  lines = leftovers.worth_trying(network, sheet.open, shapes, checks)
-  if not lines.is_empty() { return :measure(lines) }
 
   // The lines that were given up may be the very ones that it lacks.
   given_up = effort.given_up(survey)
   if not given_up.is_empty() { return :unsettled(given_up) }
+  if why is :last_marks_blocked { return :clear_a_line(why) }
 
-  // With room for another mark, it was blocked lines that ruled one out.
-  if survey.site.marks.size < site.max_marks { return :clear_a_line }
-
-  blocked = survey.site.blocked.filter(line => not network.has(line))
-  if leftovers.is_too_thin(sheet.open, blocked, shapes, checks) { :too_thin } else { :clear_a_line }
+  blocked = survey.site.blocked.filter(line => not sheet.network.has(line))
+  if not blocked.is_empty() and may_clearing_help(blocked) { :clear_a_line(why) } else { :too_thin }
 }
 
-// The sides come before any diagonal. Returns none if it takes a mark that isn't worth asking for.
-fn new_lines(survey: Survey, sheet: Worksheet, choice: Choice) -> Task? {
-  proved require is_sheet_of(sheet, survey) and sheet.allows(choice)
-  claim if result is some(task) { is_fair(survey, task) }
-  claim if result is none and survey.site.marks.size < site.max_marks {
-    not survey.site.blocked.is_empty()
-  }
+// When the readings disagree, or agree only on an outline that's crossed.
 
-  sides = sheet.open_sides()
-  if not sides.is_empty() { return Task.measure(sides) }
-  match choice {
-    :lines(lines) => Task.measure(lines)
-    :mark(anchors) if marks.may_chalk(survey, anchors.map(it => it.point)) => Task.add_mark(anchors)
-    :mark(_) => none
+fn assess_disputed(survey: Survey, sheet: Worksheet, disputed: Shapes) -> Assessment {
+  proved require is_sheet_of(sheet, survey)
+  claim is_fair(survey, result.task)
+
+  ranked = suspects.rank(sheet.network, disputed)
+  task = task_for_suspects(survey, sheet, disputed, ranked)
+  if disputed.verdict is :crossed {
+    Assessment { status: :crossed, task, suspects: ranked, sharp: disputed.sharp_corners() }
+  } else {
+    Assessment { status: :disagreeing, task, suspects: ranked }
   }
 }
 
-// New lines that are meant to settle a doubt about these, unless marks have already failed to.
-fn settling_task(survey: Survey, sheet: Worksheet, choice: Choice, suspected: [Line]) -> Task? {
-  proved require is_sheet_of(sheet, survey) and sheet.allows(choice)
-  claim if result is some(task) { is_fair(survey, task) }
-
-  if choice is :mark(_) and marks.has_had_its_marks(survey, suspected) { return none }
-  new_lines(survey, sheet, choice)
-}
-
-fn hunting_task(survey: Survey, sheet: Worksheet, disputed: Shapes, ranked: [Suspect]) -> Task {
+// The suspects are read again first. Then new lines tell them apart, and at last one is struck out.
+fn task_for_suspects(
+  survey: Survey,
+  sheet: Worksheet,
+  disputed: Shapes,
+  ranked: [Suspect],
+) -> Task {
   proved require is_sheet_of(sheet, survey)
   claim is_fair(survey, result)
 
@@ -249,13 +239,13 @@ fn hunting_task(survey: Survey, sheet: Worksheet, disputed: Shapes, ranked: [Sus
 
   // The blunder repeats itself, as when something bends the tape. Only new lines can single it out.
   if explanations > 1 {
-    return settling_task(survey, sheet, planner.to_single_out(sheet, ranked), lines)
-      else last_task(survey, lines, dispute)
+    return ask_for_evidence(survey, sheet, planner.to_single_out(sheet, ranked), lines)
+      else task_for_deadlock(survey, lines, dispute)
   }
 
   // If the corners are out of order, every reading is right. Striking some out could leave only
   // those that also fit the outline with a part folded over, and that would then be confirmed.
-  if dispute.is_crossed { return last_task(survey, lines, dispute) }
+  if dispute.is_crossed { return task_for_deadlock(survey, lines, dispute) }
 
   // If two lines read wrong, striking out the right ones around them would get those two confirmed.
   // But a suspect that disagrees with itself isn't a right one.
@@ -267,8 +257,8 @@ fn hunting_task(survey: Survey, sheet: Worksheet, disputed: Shapes, ranked: [Sus
   }
 
   if blamed.could_be_to_blame() {
-    return pairs_task(survey, sheet, lines, single, blamed)
-      else last_task(survey, blamed.along_with(lines), dispute)
+    return task_for_suspect_pairs(survey, sheet, lines, single, blamed)
+      else task_for_deadlock(survey, blamed.along_with(lines), dispute)
   }
 
   // A reading that doesn't explain everything is struck out only once, to see how the rest fit
@@ -276,11 +266,11 @@ fn hunting_task(survey: Survey, sheet: Worksheet, disputed: Shapes, ranked: [Sus
   strikes = if explanations == 1 { effort.max_strikes } else { 1 }
   if survey.notebook.strike_count(lines[0]) < strikes { return :strike_out(lines[0]) }
 
-  last_task(survey, lines, dispute)
+  task_for_deadlock(survey, lines, dispute)
 }
 
 // A line is struck out only if every explanation needs that. Until then, it takes new lines.
-fn pairs_task(
+fn task_for_suspect_pairs(
   survey: Survey,
   sheet: Worksheet,
   suspected: [Line],
@@ -293,7 +283,7 @@ fn pairs_task(
   wrong = blamed.in_all()
   if single is not none or wrong.is_empty() {
     choice = planner.to_rule_out(sheet, single, blamed.found, blamed.along_with(suspected))
-    return settling_task(survey, sheet, choice, suspected)
+    return ask_for_evidence(survey, sheet, choice, suspected)
   }
 
   if again(effort.unrepeated(survey, wrong)) is some(task) { return task }
@@ -302,8 +292,8 @@ fn pairs_task(
   )
 }
 
-// For when nothing else would settle a dispute.
-fn last_task(survey: Survey, suspected: [Line], dispute: Dispute) -> Task {
+// When nothing else would settle a dispute, it gets a last round of readings and is left unsettled.
+fn task_for_deadlock(survey: Survey, suspected: [Line], dispute: Dispute) -> Task {
   claim is_fair(survey, result)
 
   if again(effort.last_round(survey, dispute)) is some(task) { return task }
@@ -312,6 +302,39 @@ fn last_task(survey: Survey, suspected: [Line], dispute: Dispute) -> Task {
   }
 
   :unsettled(suspected + dispute.foremost.filter(line => not suspected.has(line)))
+}
+
+// Making a task of what was chosen.
+
+// The sides come before any diagonal. Fails if it takes a mark that can't be asked for.
+fn ask_for(survey: Survey, sheet: Worksheet, choice: Choice) -> Task {
+  proved require is_sheet_of(sheet, survey) and sheet.allows(choice)
+  claim if succeeds { is_fair(survey, result) }
+  claim if fails :no_room { survey.site.marks.size >= site.max_marks }
+  claim if fails :last_marks_blocked { not survey.site.blocked.is_empty() }
+
+  if measure(sheet.open_sides()) is some(task) { return task }
+  match choice {
+    :lines(lines) => :measure(lines)
+    :mark(anchors) => {
+      if marks.refusal(survey, anchors.map(it => it.point)) is some(why) { fail why }
+      :add_mark(anchors)
+    }
+  }
+}
+
+// The same for a choice that's meant to settle a doubt about these lines. Returns none if it takes
+// a mark that can't be asked for, or if marks have already failed to settle it.
+fn ask_for_evidence(survey: Survey, sheet: Worksheet, choice: Choice, suspected: [Line]) -> Task? {
+  proved require is_sheet_of(sheet, survey) and sheet.allows(choice)
+  claim if result is some(task) { is_fair(survey, task) }
+
+  if choice is :mark(_) and marks.has_had_its_marks(survey, suspected) { return none }
+  ask_for(survey, sheet, choice) catch _ { return none }
+}
+
+fn measure(take lines: List<Line>) -> Task? {
+  if lines.is_empty() { none } else { Task.measure(lines) }
 }
 
 fn again(take lines: List<Line>) -> Task? {

@@ -7,53 +7,63 @@ import ./notebook { Length }
 import ./polygon
 import ./shape { Shapes }
 import ./site { Line }
+import ./worksheet { Worksheet }
 
-// `checks` is none unless the shape is fixed.
-pub fn worth_trying(
-  network: Network,
-  open: [Line],
-  shapes: Shapes,
-  checks: read Inspection?,
-) -> List<Line> {
-  claim every line in result { open.has(line) }
+// With the shape itself in doubt, any line may show up the mistake that's behind that.
+pub fn to_fix(sheet: Worksheet, shapes: Shapes) -> List<Line> {
+  claim every line in result { sheet.open.has(line) }
+
+  lines = reachable(sheet)
+  within = lines.filter(line => shapes.has_placed(line))
+  lines.filter(line => not shapes.has_placed(line)) + within.sorted_by(line => -shapes.spread(line))
+}
+
+// For a shape that's fixed, but not confirmed.
+pub fn to_check(sheet: Worksheet, shapes: Shapes, checks: Inspection) -> List<Line> {
+  claim every line in result { sheet.open.has(line) }
+
+  if checks.rival is not none { return to_fix(sheet, shapes) }
+
+  lines = reachable(sheet)
+  if lines.is_empty() { return [] }
+
+  within = lines.filter(line => shapes.has_placed(line))
+  firming(within, shapes, checks, sheet.network.tolerance)
+    + lines.filter(line => not shapes.has_placed(line))
+}
+
+// The open lines between points that could be placed. There are none if it wouldn't be enough to
+// measure every open line.
+fn reachable(sheet: Worksheet) -> List<Line> {
+  claim every line in result { sheet.open.has(line) }
+
+  lengths = sheet.network.lengths + supposed(sheet.open)
+  fullest = Network { ..sheet.network, lengths }.without_idle_marks()
+  (reach, ties) = (fullest.placing_order(), fullest.neighbors())
 
   // It takes three lines at a corner before any of them is checked.
-  fullest = Network { ..network, lengths: network.lengths + supposed(open) }.without_idle_marks()
-  (reach, ties) = (fullest.placing_order(), fullest.neighbors())
-  if any corner in 0..network.corner_count { not reach.has(corner) or ties[corner].size < 3 } {
+  if any corner in 0..fullest.corner_count { not reach.has(corner) or ties[corner].size < 3 } {
     return []
   }
 
-  reachable = open.filter(line => reach.has(line.from) and reach.has(line.to))
-  within = reachable.filter(line => shapes.has_placed(line))
-  beyond = reachable.filter(line => not shapes.has_placed(line))
-  if checks is some(inspection) and inspection.rival is none {
-    return firming(within, shapes, inspection, network.tolerance) + beyond
-  }
-
-  // With the shape itself in doubt, any line may show up the mistake that's behind that.
-  beyond + within.sorted_by(line => -shapes.spread(line))
+  sheet.open.filter(line => reach.has(line.from) and reach.has(line.to))
 }
 
-// For when no open line is worth trying. Returns whether it would be no use to clear blocked ones.
-pub fn is_too_thin(
-  open: [Line],
+// Whether a fixed shape might be confirmed if these blocked lines were cleared.
+pub fn may_clearing_help(
+  sheet: Worksheet,
   blocked: [Line],
   shapes: Shapes,
-  checks: read Inspection?,
+  checks: Inspection,
 ) -> Bool {
-  claim result or not blocked.is_empty()
-
-  if blocked.is_empty() { return true }
-
-  inspection = checks else return false
-  if not blocked.all(line => shapes.has_placed(line)) { return false }
+  if not blocked.all(line => shapes.has_placed(line)) { return true }
 
   // Nobody can clear a line that goes through the building.
   fit = shapes.best()
-  on_floor =
-    (open + blocked).filter(line => shapes.has_placed(line) and shapes.stays_on_floor(fit, line))
-  not inspection.may_be_settled_by(supposed(on_floor))
+  on_floor = (sheet.open + blocked).filter(
+    line => shapes.has_placed(line) and shapes.stays_on_floor(fit, line)
+  )
+  checks.may_be_settled_by(supposed(on_floor))
 }
 
 // Readings of these lines, for work that doesn't look at how long they are.

@@ -144,19 +144,24 @@ pub fn named_links(sheet: Worksheet, points: [Point]) -> List<Line> {
 // If a point couldn't be reached from this many marks in a row, another is unlikely to do better.
 const max_blocked_marks = 4
 
-// Whether to ask for a mark with clear lines to these points.
-pub fn may_chalk(survey: Survey, anchors: [Point]) -> Bool {
-  claim result or survey.site.marks.size >= max_marks or not survey.site.blocked.is_empty()
+// Why another mark isn't asked for.
+pub type NoMark = no_room | last_marks_blocked
 
-  if survey.site.marks.size >= max_marks { return false }
-  if survey.site.marks.size < max_blocked_marks { return true }
+// Returns none if a mark with clear lines to these points may be asked for.
+pub fn refusal(survey: Survey, anchors: [Point]) -> NoMark? {
+  claim if result == :no_room { survey.site.marks.size >= max_marks }
+  claim if result == :last_marks_blocked { not survey.site.blocked.is_empty() }
+
+  if survey.site.marks.size >= max_marks { return :no_room }
+  if survey.site.marks.size < max_blocked_marks { return none }
 
   latest = List.filled_by(max_blocked_marks, i => Point(survey.site.point_count() - 1 - i))
   is_cut_off = anchors.any(anchor => {
     latest.all(mark => mark != anchor and survey.site.blocked.has(Line.between(anchor, mark)))
   })
 
-  not is_cut_off or latest.any(mark => serves_elsewhere(survey, mark, anchors))
+  if not is_cut_off or latest.any(mark => serves_elsewhere(survey, mark, anchors)) { return none }
+  :last_marks_blocked
 }
 
 // A mark that's tied to the shape, but was never tried from all these points, was chalked for some

@@ -159,14 +159,13 @@ fn gaining(gains: [(Line, F64)], least: F64) -> List<Line> {
     .map(((line, _)) => line)
 }
 
-// Lines that could show that a crossed outline is a sound one after all.
-pub fn to_firm_up(sheet: Worksheet, crossed: Shapes) -> List<Line> {
-  claim every line in result { sheet.open.has(line) }
+// Lines that could show that a crossed outline is a sound one after all, if there are any.
+pub fn to_firm_up(sheet: Worksheet, crossed: Shapes) -> Choice? {
+  claim if result is some(choice) { sheet.allows(choice) }
 
-  loose = sharpness.loose_angles(crossed, sheet.network.tolerance) else return []
-  sheet.open
-    .filter(line => crossed.has_placed(line) and loose.gain(line) >= least_gain)
-    .sorted_by(line => -loose.gain(line))
+  loose = try sharpness.loose_angles(crossed, sheet.network.tolerance)
+  lines = sheet.open.filter(line => crossed.has_placed(line) and loose.gain(line) >= least_gain)
+  any_of(lines.sorted_by(line => -loose.gain(line)))
 }
 
 // Each suspect, if it's the blunder, leaves a different shape, so those are rivals to tell apart.

@@ -2,7 +2,7 @@
 import json { Json }
 import ./assessment { Assessment, Status, Task }
 import ./outline { Corner, Degrees, Side }
-import ./site { Ends, Line, Point, Site, max_marks }
+import ./site { Ends, Line, Point, Site }
 import ./slips { Slip }
 import ./survey { Survey }
 import ./suspects { Suspect }
@@ -65,7 +65,7 @@ fn next(survey: Survey, assessment: Assessment) -> NextView {
   is_slow = asked.action is :add_mark and survey.site.marks.size >= marks_before_doubt
   say = if assessment.status is :crossed {
     "{why_crossed(survey.site, assessment.sharp)} {asked.say}"
-  } else if is_slow or assessment.task is :clear_a_line | :too_thin {
+  } else if is_slow or assessment.task is :clear_a_line(_) | :too_thin {
     "{asked.say} But the corners may be out of order, so check their order first."
   } else {
     asked.say
@@ -105,11 +105,11 @@ fn request(survey: Survey, task: Task) -> NextView {
       say: "Chalk a mark on the floor, with a clear line to {anchors.map(it => spoken_anchor(site, it)).join(", ")}.",
       anchors: anchors.map(it => AnchorView { point: site.name(it.point), about_mm: it.about_mm }),
     }
-    :clear_a_line if site.marks.size < max_marks => NextView {
+    :clear_a_line(:last_marks_blocked) => NextView {
       action: :clear_a_line,
       say: "The survey can't be finished as it stands. No open line would help, and the lines to the last few marks were blocked. Clear a blocked line, or start a new survey.",
     }
-    :clear_a_line => NextView {
+    :clear_a_line(:no_room) => NextView {
       action: :clear_a_line,
       say: "No open line would help, and there's no room for another mark. Clear a blocked line, or start a new survey.",
     }

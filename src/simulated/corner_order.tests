@@ -92,5 +92,5 @@ test "being told to clear a line comes with a doubt about the order, however man
     survey_with(4, measured(skewed(), "AB BC CD DA"), mark_count: each(4, site.max_marks))
   survey.site.blocked = site.all_lines(survey.site.point_count())
   ending = assess(survey)
-  expect ending.task == :clear_a_line and doubts_the_order(survey, ending)
+  expect ending.task is :clear_a_line(_) and doubts_the_order(survey, ending)
 }

@@ -15,7 +15,8 @@ test "when no mark can be reached, the installer is told so, and can go on by cl
   var installer = Installer(:narrow, 0)
   installer.obstacles.blocks_marks = true
   installer.follow_to_end(max_requests: 30)
-  expect assess(installer.survey).task == :clear_a_line and installer.survey.site.marks.size == 4
+  expect assess(installer.survey).task == :clear_a_line(:last_marks_blocked)
+  expect installer.survey.site.marks.size == 4
 
   installer.set_marks_blocked(false)
   installer.survey.site.blocked = []
@@ -33,7 +34,7 @@ test "whoever is told that no open line would help can't finish by entering them
 
   installer.set_marks_blocked(true)
   installer.follow_to_end()
-  if assess(installer.survey).task is :clear_a_line {
+  if assess(installer.survey).task is :clear_a_line(_) {
     installer.read_every_open_line()
     installer.follow_to_end()
     expect assess(installer.survey).task != :send
@@ -106,7 +107,7 @@ test "with no room for a mark, a line is only to be cleared if that could finish
   bay.enter("AB 1705, BC 1666, CD 1705, AD 5000, AC 3352, BD 3352")
   bay.add_measured_marks(bay_marks)
   bay.survey.site.blocked = bay.unmeasured()
-  expect assess(bay.survey).task == :clear_a_line
+  expect assess(bay.survey).task == :clear_a_line(:no_room)
 
   // Here it's the building that blocks them.
   var ledge = Installer.exact([(0, 0), (8000, 0), (8000, 250), (250, 250), (250, 8000), (0, 8000)])

@@ -305,7 +305,7 @@ pub fn doubts_the_order(survey: Survey, shown: Assessment) -> Bool {
 fn Installer.listen(edit self, shown: Assessment) {
   is_doubted = doubts_the_order(@survey, shown)
   if shown.task is :add_mark(_) { expect @diary.chalked.size < 3 or @diary.has_doubted_order }
-  if shown.task is :clear_a_line { expect is_doubted }
+  if shown.task is :clear_a_line(_) { expect is_doubted }
   if is_doubted { @diary.has_doubted_order = true }
 }
 
