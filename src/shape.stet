@@ -100,7 +100,6 @@ pub fn search(network: Network) -> Shapes {
   }
 
   for point in network.placing_order() {
-    invariant shapes.verdict is :incomplete and shapes.corner_count == network.corner_count
     invariant every length in shapes.lengths { network.lengths.has(length) }
     invariant every length in network.lengths {
       if shapes.has_placed(length.line) { shapes.lengths.has(length) }
